@@ -1,0 +1,3 @@
+# Parcel Subdivision Registry
+
+An HTTP service on Postgres for a county's land records office. SPEC.md says what it's for.
