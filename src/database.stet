@@ -16,5 +16,13 @@ pub Migrations is db.Schema {
     idempotency_sql.create_table,
     session_sql.create_table,
     members_sql.create_table,
+    db.step(
+      "create_surveyor",
+      """
+        create table surveyor (
+          id text primary key references st_member,
+          license text not null unique)
+        """,
+    ),
   ]
 }

@@ -1,0 +1,45 @@
+// Helpers for tests that run the real server beside an empty database, on a simulated network and
+// clock.
+import json
+import server/db { Schema }
+import server/scenarios { Reply, TestClient, anonymous, as_user }
+import server/test_db
+import ./database
+import ./main
+
+pub fn with_server(scene: fn()) {
+  given = ["REGISTRAR_NAME=rita", "REGISTRAR_PASSWORD={password_of("rita")}"]
+  test_db.run(main.main, database.Migrations.steps, settings: given, scene)
+}
+
+pub fn password_of(name: Str) -> Text { "the password of {name}" }
+
+pub fn try_log_in(name: Str, password: Str) -> Reply {
+  anonymous().post("/login", json.object().put("name", name).put("password", password).finish())
+}
+
+pub fn signed_in(name: Str) -> TestClient {
+  as_user(name).with_login(try_log_in(name, password_of(name)))
+}
+
+pub fn clerk_json(name: Str) -> Text {
+  json.object().put("name", name).put("password", password_of(name)).finish()
+}
+
+pub fn surveyor_json(name: Str, license: Str) -> Text {
+  json.object()
+    .put("name", name)
+    .put("password", password_of(name))
+    .put("license", license)
+    .finish()
+}
+
+pub fn new_clerk(name: Str) -> TestClient {
+  expect signed_in("rita").post("/clerks", clerk_json(name)).status() == 201
+  signed_in(name)
+}
+
+pub fn new_surveyor(clerk: TestClient, name: Str) -> TestClient {
+  expect clerk.post("/surveyors", surveyor_json(name, "LS-{name}")).status() == 201
+  signed_in(name)
+}
