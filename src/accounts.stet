@@ -22,13 +22,21 @@ pub fn add_routes(edit router: http.Router<Text>) {
 
   router.write("POST /logout", log_out)
   router.read("GET /surveyors", list_surveyors)
+  router.read("GET /accounts", list_accounts)
+  router.change("DELETE /accounts/:id/sessions", end_sign_ins)
+  router.change("PUT /accounts/:id/suspension", suspend)
+  router.change("DELETE /accounts/:id/suspension", reinstate)
 }
 
-data Account is Json { id: Text, name: Text, role: Role }
+data Account is Json { id: Text, name: Text, role: Role, is_suspended: Bool }
+
+fn Account.of(member: members.Member) -> Account {
+  role = Role.all.get(member.role) else panic("every member was given one of our roles")
+  Account { id: member.id, name: member.name, role, is_suspended: member.disabled }
+}
 
 fn account_reply(status: u16, member: members.Member) -> Response {
-  role = Role.all.get(member.role) else panic("every member was given one of our roles")
-  http.json(status, json.encode(Account { id: member.id, name: member.name, role }))
+  http.json(status, json.encode(Account.of(member)))
 }
 
 // The library slows down anyone who guesses, and adds the session's token to the reply.
@@ -103,4 +111,26 @@ fn list_surveyors(clerk: Clerk, paging: owned.Wanted<100>) -> Page<Surveyor> {
     from {access.surveyors(clerk)} join {members_sql.member_names()} member using (id)
     """
   db.page<Surveyor>(rows, "name, id", paging.page())
+}
+
+data AccountPaging is http.Query { after: Text = "" }
+
+fn list_accounts(_: Clerk, paging: AccountPaging) -> Page<Account> {
+  found = members_sql.list(paging.after, limit: 100)
+  Page { items: found.items.map(member => Account.of(member)), next: found.next }
+}
+
+// `as_staff` only covers lower roles. So in these three, a clerk can act on a surveyor, and a
+// registrar on a clerk too.
+fn end_sign_ins(clerk: Clerk, edit tx: Tx, id: Str) {
+  members.end_sessions(edit tx, id, members.as_staff(clerk), database.accounts)
+}
+
+// This is for a license that has lapsed, or a stolen tablet that has the password saved on it.
+fn suspend(clerk: Clerk, edit tx: Tx, id: Str) {
+  members.disable(edit tx, id, members.as_staff(clerk), database.accounts)
+}
+
+fn reinstate(clerk: Clerk, edit tx: Tx, id: Str) {
+  members.enable(edit tx, id, members.as_staff(clerk), database.accounts)
 }

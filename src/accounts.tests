@@ -1,5 +1,5 @@
 import keys { FakeKeys }
-import server/scenarios { anonymous, as_user }
+import server/scenarios { TestClient, anonymous, as_user, kill, start }
 import ./office {
   new_clerk, new_surveyor, clerk_json, signed_in, password_of, surveyor_json, try_log_in,
   with_server,
@@ -54,5 +54,50 @@ test "logging out ends one sign-in, and a new password ends the rest" {
     expect third.get("/surveyors").status() == 401 and renewed.get("/surveyors").status() == 200
     expect try_log_in("cleo", password_of("cleo")).status() == 401
     expect try_log_in("cleo", "known only to cleo").status() == 200
+  })
+}
+
+// A surveyor is refused this route with 403, and a stranger with 401.
+fn is_signed_in(client: TestClient) -> Bool { client.get("/accounts").status() != 401 }
+
+test "a clerk ends all of one surveyor's sign-ins, and a restart doesn't bring them back" {
+  with_server(() => {
+    cleo = new_clerk("cleo")
+    (stolen, spare, sue) = (new_surveyor(cleo, "sam"), signed_in("sam"), new_surveyor(cleo, "sue"))
+    sessions = "/accounts/{office.account_id("sam")}/sessions"
+    expect sue.delete(sessions).status() == 403 and is_signed_in(stolen)
+
+    expect cleo.delete(sessions).status() == 204
+    expect not is_signed_in(stolen) and not is_signed_in(spare)
+
+    kill()
+    start([])
+    expect not is_signed_in(stolen) and is_signed_in(sue) and is_signed_in(signed_in("sam"))
+    expect cleo.delete("/accounts/nobody/sessions").status() == 404
+  })
+}
+
+test "a suspended surveyor can't sign in until they're reinstated" {
+  with_server(() => {
+    cleo = new_clerk("cleo")
+    sam = new_surveyor(cleo, "sam")
+    suspension = "/accounts/{office.account_id("sam")}/suspension"
+    expect cleo.put(suspension, "").status() == 204
+    expect not is_signed_in(sam) and try_log_in("sam", password_of("sam")).status() == 403
+    expect cleo.get("/accounts").json_at("items.2.is_suspended") == "true"
+
+    expect cleo.delete(suspension).status() == 204
+    expect not is_signed_in(sam) and is_signed_in(signed_in("sam"))
+  })
+}
+
+test "only a registrar can shut a clerk out" {
+  with_server(() => {
+    (cleo, carl) = (new_clerk("cleo"), new_clerk("carl"))
+    account = "/accounts/{office.account_id("carl")}"
+    expect cleo.delete("{account}/sessions").status() == 403
+    expect cleo.put("{account}/suspension", "").status() == 403 and is_signed_in(carl)
+    expect signed_in("rita").put("{account}/suspension", "").status() == 204
+    expect not is_signed_in(carl)
   })
 }

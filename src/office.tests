@@ -43,3 +43,5 @@ pub fn new_surveyor(clerk: TestClient, name: Str) -> TestClient {
   expect clerk.post("/surveyors", surveyor_json(name, "LS-{name}")).status() == 201
   signed_in(name)
 }
+
+pub fn account_id(name: Str) -> Text { try_log_in(name, password_of(name)).text_at("id") }
