@@ -1,0 +1,93 @@
+// Points, lines and polygons on the county grid. x runs east and y runs north, in feet.
+import big { Integer }
+import json { Json }
+import ./fraction { Fraction }
+
+pub data Point is Json { x: Fraction, y: Fraction }
+
+// Orders points from west to east, and then from south to north.
+pub fn Point.is_before(self, other: Point) -> Bool {
+  if @x == other.x { @y.is_below(other.y) } else { @x.is_below(other.x) }
+}
+
+// The points where a*x + b*y + c is zero. It has a direction, and that sum is positive to its left.
+// The coefficients are whole, so asking which side a point is on needs no division.
+pub type Line { a: Integer, b: Integer, c: Integer }
+
+// Returns (x * w, y * w, w), for a positive w that makes all three whole.
+fn Point.scaled(self) -> (Integer, Integer, Integer) {
+  (
+    @x.numerator.mul(@y.denominator),
+    @y.numerator.mul(@x.denominator),
+    @x.denominator.mul(@y.denominator),
+  )
+}
+
+fn determinant(a: Integer, b: Integer, c: Integer, d: Integer) -> Integer { a.mul(d).sub(b.mul(c)) }
+
+pub fn Line.through(from: Point, to: Point) -> Line {
+  ((x1, y1, w1), (x2, y2, w2)) = (from.scaled(), to.scaled())
+  Line {
+    a: determinant(y1, w1, y2, w2),
+    b: determinant(w1, x1, w2, x2),
+    c: determinant(x1, y1, x2, y2),
+  }
+}
+
+pub type Side = left | on | right
+
+fn side_by_sign(n: Integer) -> Side {
+  if n.is_zero() { :on } else if n.negative { :right } else { :left }
+}
+
+pub fn Line.side_of(self, point: Point) -> Side {
+  (x, y, w) = point.scaled()
+  side_by_sign(@a.mul(x).add(@b.mul(y)).add(@c.mul(w)))
+}
+
+// Which way `other` turns from this line's direction. It's :on if they're parallel.
+pub fn Line.turn_to(self, other: Line) -> Side {
+  side_by_sign(determinant(@a, @b, other.a, other.b))
+}
+
+// Returns none if the lines are parallel.
+pub fn Line.crossing(self, other: Line) -> Point? {
+  w = determinant(@a, @b, other.a, other.b)
+  if w.is_zero() { return none }
+  Point {
+    x: Fraction(determinant(@b, @c, other.b, other.c), w),
+    y: Fraction(determinant(@c, @a, other.c, other.a), w),
+  }
+}
+
+pub const max_corners = 1_000
+
+// The corners of a boundary, in either direction. The last is joined to the first. It may cross
+// itself, as a surveyor's mistake can.
+pub type Polygon = List<Point>
+  where 3 <= it.size <= max_corners and not repeats_a_corner(it),
+    "must have 3 to 1000 corners, each unlike the next, and the last unlike the first"
+
+fn repeats_a_corner(corners: [Point]) -> Bool {
+  for at, corner in corners {
+    if corner == corners[(at + 1) % corners.size] { return true }
+  }
+
+  false
+}
+
+// In square feet, by the shoelace formula. It means nothing if the boundary crosses itself.
+pub fn area(polygon: Polygon) -> Fraction {
+  var total = Fraction.whole(0)
+  for at, corner in polygon {
+    total = total.add(swept(corner, polygon[(at + 1) % polygon.size]))
+  }
+
+  total.abs()
+}
+
+// The signed area of the triangle that an edge makes with the grid's origin.
+fn swept(from: Point, to: Point) -> Fraction {
+  ((x1, y1, w1), (x2, y2, w2)) = (from.scaled(), to.scaled())
+  Fraction(determinant(x1, y1, x2, y2), w1.mul(w2).mul_int(2))
+}

@@ -1,0 +1,14 @@
+// Helpers that write shapes briefly, as in "0,0 4,0 4,1/3".
+import ./fraction { Fraction }
+import ./geometry { Point, Polygon }
+
+pub fn number(text: Str) -> Fraction { Fraction.read(text) else panic("not a fraction") }
+
+pub fn point(text: Str) -> Point {
+  (x, y) = text.cut(',')
+  Point { x: number(x), y: number(y else panic("not a point")) }
+}
+
+pub fn points(text: Str) -> List<Point> { text.words().map(word => point(word)) }
+
+pub fn polygon(text: Str) -> Polygon { Polygon.of(points(text)) else panic("not a polygon") }
