@@ -1,0 +1,81 @@
+// Decides whether lots tile their parent, and names all that's wrong if they don't.
+import format { Flat }
+import json { Json }
+import ./fraction { Fraction }
+import ./geometry { Point, Polygon }
+import ./outline { Outline }
+import ./overlay
+
+// A lot's position in its filing, counting from 1.
+pub type LotNumber = Int
+
+pub type Defect =
+  | self_crossing(SelfCrossing)
+  | gap(Outline)
+  | overlap(Covered)
+  | outside_parent(Covered)
+  | sliver(Sliver)
+  | areas_differ(Areas)
+
+pub Defect is Json { tag = :member("kind") }
+
+pub data SelfCrossing { lot: LotNumber, at: Point }
+pub data Covered { lots: List<LotNumber>, outline: Flat<Outline> }
+pub data Sliver { lot: LotNumber, area: Fraction, minimum: Fraction, boundary: Polygon }
+pub data Areas { parent_area: Fraction, lots_area: Fraction }
+
+// The parent is laid down first, so each lot's layer is its number.
+const parent_layer = 0
+
+// The lots may be registered if this is empty. The parent's own boundary mustn't cross itself.
+pub fn defects(parent: Polygon, lots: [Polygon], minimum: Fraction) -> List<Defect> {
+  laid = overlay.of([parent] + lots)
+  var found = List<Defect>()
+  for crossing in laid.self_crossings {
+    found.push(:self_crossing(SelfCrossing { lot: crossing.layer, at: crossing.at }))
+  }
+
+  for region in laid.regions { found.append(region_defects(region, laid.points)) }
+
+  crossed = Set.of(laid.self_crossings.map(crossing => crossing.layer))
+  found + area_defects(parent, lots, minimum, crossed)
+}
+
+fn region_defects(region: overlay.Region, points: [Point]) -> List<Defect> {
+  is_in_parent = region.layers.has(parent_layer)
+  lots = region.layers.filter(layer => layer != parent_layer)
+  if is_in_parent and lots.size == 1 { return [] }
+
+  shape = outline.of(region, points)
+  if lots.is_empty() { return [:gap(shape)] }
+
+  covered = Covered { lots, outline: Flat(shape) }
+  var found = List<Defect>()
+  if lots.size > 1 { found.push(:overlap(covered)) }
+  if not is_in_parent { found.push(:outside_parent(covered)) }
+  found
+}
+
+// A lot in `crossed` crosses itself. So it has no area to judge, and nor do the lots together.
+fn area_defects(
+  parent: Polygon,
+  lots: [Polygon],
+  minimum: Fraction,
+  crossed: Set<LotNumber>,
+) -> List<Defect> {
+  var found = List<Defect>(), lots_area = Fraction.whole(0)
+  for at, boundary in lots {
+    area = geometry.area(boundary)
+    lots_area = lots_area.add(area)
+    if area.is_below(minimum) and not crossed.has(at + 1) {
+      found.push(:sliver(Sliver { lot: at + 1, area, minimum, boundary }))
+    }
+  }
+
+  parent_area = geometry.area(parent)
+  if lots_area != parent_area and crossed.is_empty() {
+    found.push(:areas_differ(Areas { parent_area, lots_area }))
+  }
+
+  found
+}
