@@ -1,0 +1,152 @@
+// Compares the tiling check with plain methods that share none of its geometry.
+import big { Integer }
+import random { Rng }
+import ./fraction { Fraction }
+import ./geometry { Point, Polygon }
+import ./outline { Outline }
+import ./tiling { Defect }
+
+type Spot = (Int, Int)
+
+// Corners lie on a small grid, so that edges often meet, overlap and run due north.
+fn random_ring(edit rng: Rng) -> List<Spot> {
+  var ring = List<Spot>()
+  size = 3 + rng.below(4)
+  while ring.size < size {
+    spot = (rng.below(6), rng.below(6))
+    if ring.last() != spot and (ring.size < size - 1 or ring[0] != spot) { ring.push(spot) }
+  }
+
+  ring
+}
+
+fn polygon_of(ring: [Spot], denominator: Int = 1) -> Polygon {
+  below = Integer.from_int(denominator)
+  corners = ring.map(((x, y)) => {
+    Point { x: Fraction(Integer.from_int(x), below), y: Fraction(Integer.from_int(y), below) }
+  })
+
+  Polygon.of(corners) else panic("not a polygon")
+}
+
+fn turn(a: Spot, b: Spot, c: Spot) -> Int {
+  ((b.0 - a.0) * (c.1 - a.1) - (b.1 - a.1) * (c.0 - a.0)).sign()
+}
+
+fn lies_on(spot: Spot, a: Spot, b: Spot) -> Bool {
+  turn(a, b, spot) == 0 and min(a, b) <= spot <= max(a, b)
+}
+
+// No corner lies on an edge but its own two, and no two edges cross.
+fn is_simple(ring: [Spot]) -> Bool {
+  for i, a in ring {
+    b = ring[(i + 1) % ring.size]
+    for j, c in ring {
+      d = ring[(j + 1) % ring.size]
+      if j != i and j != (i + 1) % ring.size and lies_on(c, a, b) { return false }
+      if turn(a, b, c) * turn(a, b, d) < 0 and turn(c, d, a) * turn(c, d, b) < 0 { return false }
+    }
+  }
+
+  true
+}
+
+fn to_float(n: Fraction) -> F64 {
+  n.numerator.divide_to_float(n.denominator) else panic("too large")
+}
+
+// Counts the edges that a ray to the east crosses.
+fn surrounds(ring: [Point], x: F64, y: F64) -> Bool {
+  var is_inside = false
+  for at, a in ring {
+    b = ring[(at + 1) % ring.size]
+    (ax, ay, bx, by) = (to_float(a.x), to_float(a.y), to_float(b.x), to_float(b.y))
+    if (ay > y) != (by > y) and x < ax + (y - ay) * (bx - ax) / (by - ay) {
+      is_inside = not is_inside
+    }
+  }
+
+  is_inside
+}
+
+fn covers(shape: Outline, x: F64, y: F64) -> Bool {
+  surrounds(shape.boundary, x, y) and not shape.holes.any(hole => surrounds(hole, x, y))
+}
+
+fn reported_at(found: [Defect], x: F64, y: F64) -> List<Text> {
+  found.filter_map(defect => match defect {
+    :gap(shape) if covers(shape, x, y) => some("gap")
+    :overlap(part) if covers(part.outline.value, x, y) => some("overlap {part.lots}")
+    :outside_parent(part) if covers(part.outline.value, x, y) => some("outside {part.lots}")
+    else => none
+  })
+}
+
+fn expected_at(parent: Polygon, lots: [Polygon], x: F64, y: F64) -> List<Text> {
+  var numbers = List<Int>(), expected = List<Text>()
+  for at, lot in lots {
+    if surrounds(lot, x, y) { numbers.push(at + 1) }
+  }
+
+  if surrounds(parent, x, y) and numbers.is_empty() { expected.push("gap") }
+  if numbers.size > 1 { expected.push("overlap {numbers}") }
+  if not surrounds(parent, x, y) and numbers.size > 0 { expected.push("outside {numbers}") }
+  expected
+}
+
+test "each spot of land is reported just as counting the lots over it says" (seed: u64) {
+  set_time_limit(120s)
+  var rng = random.new(seed), parent_ring = random_ring(edit rng), rings = List<List<Spot>>()
+  while not is_simple(parent_ring) { parent_ring = random_ring(edit rng) }
+
+  for _ in 0..=rng.below(4) { rings.push(random_ring(edit rng)) }
+
+  (parent, lots) = (polygon_of(parent_ring), rings.map(ring => polygon_of(ring)))
+  found = tiling.defects(parent, lots, Fraction.whole(1))
+  for at, ring in rings {
+    expect found.any(defect => defect is :self_crossing(place) and place.lot == at + 1)
+      == not is_simple(ring)
+  }
+
+  // These offsets keep each spot far enough from every edge that floats can't misplace it.
+  for i in 0..15 {
+    for j in 0..15 {
+      (x, y) = (F64(i) / 3.0 + 0.013, F64(j) / 3.0 + 0.001)
+      expect reported_at(found, x, y) == expected_at(parent, lots, x, y)
+    }
+  }
+}
+
+const unit = 6.pow(10)
+
+// Cuts one triangle after another in two, from a corner to a third or a half of the way along the
+// opposite edge. The neighbor across that edge gets no corner there.
+fn cut_up(edit rng: Rng, whole: [Spot]) -> List<List<Spot>> {
+  var lots: List<List<Spot>> = [copy whole]
+  for _ in 0..10 {
+    (lot, at, parts) = (lots.swap_remove(rng.below(lots.size)), rng.below(3), 2 + rng.below(2))
+    (a, b, c) = (lot[at], lot[(at + 1) % 3], lot[(at + 2) % 3])
+    cut = (b.0 + (c.0 - b.0) / parts, b.1 + (c.1 - b.1) / parts)
+    lots.append([[a, b, cut], [a, c, cut]])
+  }
+
+  lots
+}
+
+test "any tiling passes, and fails once a corner is nudged or a lot is left out" (seed: u64) {
+  var rng = random.new(seed)
+  whole: List<Spot> = [(-5 * unit, 0), (7 * unit, -unit), (7 * unit, 9 * unit)]
+  var lots = cut_up(edit rng, whole)
+  minimum = Fraction(Integer.from_int(1), Integer.from_int(unit))
+  parent = polygon_of(whole, unit)
+  expect tiling.defects(parent, lots.map(lot => polygon_of(lot, unit)), minimum).is_empty()
+
+  without_first = tiling.defects(parent, lots[1..].map(lot => polygon_of(lot, unit)), minimum)
+  [:gap(shape), :areas_differ(_)] = without_first else panic("one gap is expected")
+  expect shape.boundary.size == 3
+    and polygon_of(lots[0], unit).all(corner => shape.boundary.has(corner))
+
+  lots[rng.below(lots.size)][rng.below(3)].0 += 1
+  nudged = tiling.defects(parent, lots.map(lot => polygon_of(lot, unit)), minimum)
+  expect nudged.any(defect => defect is :gap(_) | :overlap(_) | :outside_parent(_))
+}
