@@ -3,6 +3,7 @@
 import json { Json }
 import sql
 import server/http
+import server/row_ids
 import server/tables
 import server/verbs
 
@@ -35,3 +36,27 @@ Surveyors is tables.Shared {
 }
 
 pub fn surveyors(_: Clerk) -> sql.Writable<Surveyors, sql.Everyone> { Surveyors.rows() }
+
+pub type Parcels {}
+
+Parcels is tables.Shared {
+  name = "parcel"
+  fixed = ["id", "parent_id"]
+}
+
+pub Parcels is row_ids.Table {
+  Key = Int
+  fn column() -> row_ids.Column { Parcels.whole().ids_in("id") }
+}
+
+// A surveyor needs a parcel's boundary to divide it, so anyone who's signed in may read them all.
+pub fn parcels(_: http.SignedIn<Text>) -> sql.Rows<Parcels> { Parcels.rows().read_only() }
+
+pub fn original_parcels(_: Clerk) -> sql.Writable<Parcels, sql.Everyone> {
+  Parcels.rows().restrict_to("parent_id is null")
+}
+
+pub type CountyMap {}
+CountyMap is tables.Shared { name = "county_map" }
+
+pub fn county_map(_: Clerk) -> sql.Writable<CountyMap, sql.Everyone> { CountyMap.rows() }

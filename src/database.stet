@@ -24,5 +24,27 @@ pub Migrations is db.Schema {
           license text not null unique)
         """,
     ),
+    db.step(
+      "create_parcel",
+      """
+        create table parcel (
+          id bigserial primary key,
+          parent_id bigint references parcel,
+          owner text not null,
+          status text not null default 'active' check (status in ('active', 'retired')),
+          boundary jsonb not null,
+          area text not null,
+          area_key numeric not null,
+          west numeric not null,
+          south numeric not null,
+          east numeric not null,
+          north numeric not null,
+          extent box not null generated always as (box(point(west, south), point(east, north))) stored);
+        create index parcel_by_parent on parcel (parent_id, id);
+        create index parcel_by_extent on parcel using gist (extent);
+        create table county_map (edition bigint not null);
+        insert into county_map values (0)
+        """,
+    ),
   ]
 }

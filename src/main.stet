@@ -15,9 +15,12 @@ import server/session_sql
 import ./access { Role }
 import ./accounts
 import ./database
+import ./parcels
+import ./refusal
 
 fn add_routes(edit router: http.Router<Text>) {
   accounts.add_routes(edit router)
+  parcels.add_routes(edit router)
   router.health("/healthz", () => true)
 }
 
@@ -50,7 +53,7 @@ fn main() {
         port,
         http_config,
         request => members_sql.identify_caller(request, database.accounts),
-        http.json_errors,
+        refusal.reply,
         add_routes,
       )
     }

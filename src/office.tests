@@ -6,6 +6,7 @@ import server/scenarios { Reply, TestClient, anonymous, as_user }
 import server/test_db
 import ./database
 import ./main
+import ./shapes
 
 pub fn with_server(scene: fn()) {
   given = ["REGISTRAR_NAME=rita", "REGISTRAR_PASSWORD={password_of("rita")}"]
@@ -45,3 +46,15 @@ pub fn new_surveyor(clerk: TestClient, name: Str) -> TestClient {
 }
 
 pub fn account_id(name: Str) -> Text { try_log_in(name, password_of(name)).text_at("id") }
+
+// `boundary` is written as for `shapes.points`.
+pub fn try_register(clerk: TestClient, boundary: Str, owner: Str = "Ann Lee") -> Reply {
+  body = json.object().put("owner", owner).put("boundary", shapes.points(boundary)).finish()
+  clerk.post("/parcels", body)
+}
+
+pub fn new_parcel(clerk: TestClient, boundary: Str, owner: Str = "Ann Lee") -> Int {
+  try_register(clerk, boundary, owner).int_at("id")
+}
+
+pub const square: Str = "0,0 100,0 100,100 0,100"

@@ -1,0 +1,89 @@
+// The parcels on the register. An original parcel is one that a clerk entered, and every other is a
+// lot from a subdivision.
+import error
+import format { Flat }
+import json { Json }
+import sql { Row }
+import server/db { Tx }
+import server/http { Created, SignedIn }
+import server/row
+import server/row_ids { Id }
+import server/verbs { Verbs }
+import ./access { Clerk, Parcels }
+import ./geometry { Polygon }
+import ./limits
+import ./overlay { TooTangled }
+import ./refusal
+import ./shape { Shape }
+
+pub fn add_routes(edit router: http.Router<Text>) {
+  router.read("GET /parcels/:id", show)
+  router.with(limits.for_geometry, group => group.change("POST /parcels", register))
+}
+
+pub type Status = active | retired
+pub Status is Json, Row
+
+// The area is kept as its text, since a long fraction is slow to read.
+pub data Parcel { id: Id<Parcels>, parent_id: Int?, owner: Text, status: Status, area: Text }
+pub Parcel is Json { writes_null = true }
+pub Parcel is Row
+
+data Stored is Row { parcel: Parcel, boundary: json.AsText<Polygon> }
+data WithBoundary is Json { parcel: Flat<Parcel>, boundary: Polygon }
+
+fn show(caller: SignedIn<Text>, id: Int) -> WithBoundary {
+  stored = error.found(db.find<Stored>(access.parcels(caller), id))
+  WithBoundary { parcel: Flat(stored.parcel), boundary: stored.boundary.value }
+}
+
+type Owner = Text
+  where not it.is_blank() and it.char_count() <= 200, "must have 1 to 200 characters"
+
+data NewParcel is Json { owner: Owner, boundary: Polygon }
+
+fn register(clerk: Clerk, edit tx: Tx, new: NewParcel) -> Created<Parcel> {
+  shape = Shape.of(new.boundary)
+  check_original(edit tx, clerk, shape)
+  Created(row.required(tx.execute_one<Parcel>("""
+    insert into {access.original_parcels(clerk)} (owner, boundary, area, area_key, west, south, east, north)
+    values ({new.owner}, {shape.boundary}, {shape.area}, {shape.area_key}::numeric,
+      {shape.west}::numeric, {shape.south}::numeric, {shape.east}::numeric, {shape.north}::numeric)
+    returning id, parent_id, owner, status, area
+    """)))
+}
+
+data Neighbor is Row { id: Int, boundary: json.AsText<Polygon> }
+
+// Refuses a boundary that crosses itself or takes in registered land. Lots tile their parents, so
+// the original parcels cover all of that, counting those that are retired.
+fn check_original(edit tx: Tx, clerk: Clerk, shape: Shape) {
+  // A serializable transaction doesn't protect what it reads through a GiST index. So all that add
+  // land to the register write this one row, and take turns.
+  tx.must_change("update {access.county_map(clerk)} set edition = edition + 1")
+
+  neighbors = tx.all<Neighbor>("""
+    select id, boundary from {access.original_parcels(clerk)}
+    where extent && box(point({shape.west}::numeric, {shape.south}::numeric),
+      point({shape.east}::numeric, {shape.north}::numeric))
+    order by id
+    """)
+
+  laid = overlay.of(
+    [shape.boundary.value] + neighbors.map(neighbor => copy neighbor.boundary.value)
+  ) catch TooTangled(_) {
+    fail error.new(422, "The boundary crosses itself or others too often.", code: "too_tangled")
+  }
+
+  if not laid.self_crossings.is_empty() {
+    e = error.new(422, "The boundary crosses or touches itself.", code: "self_crossing")
+    fail refusal.with_details(e, "at", laid.self_crossings.map(crossing => copy crossing.at))
+  }
+
+  // Neighbors never overlap, so a region's second layer is a neighbor under the new boundary.
+  taken = laid.regions.flat_map(region => region.layers[1..].map(layer => neighbors[layer - 1].id))
+  if not taken.is_empty() {
+    e = error.conflict("The boundary takes in land that's registered.", code: "land_taken")
+    fail refusal.with_details(e, "parcels", Set.of(taken).keys().sorted())
+  }
+}

@@ -1,0 +1,58 @@
+import keys { FakeKeys }
+import tasks
+import server/scenarios { anonymous }
+import ./office { new_clerk, new_parcel, new_surveyor, square, try_register, with_server }
+import ./shapes { points }
+
+with scenarios
+with Keys, KeyChecks = FakeKeys.with_keys([("DATABASE_URL", "".bytes)])
+
+test "a clerk registers a parcel, and a surveyor reads it back exactly" {
+  with_server(() => {
+    cleo = new_clerk("cleo")
+    sam = new_surveyor(cleo, "sam")
+    id = new_parcel(cleo, "0,0 100/3,0 0,10.5")
+
+    parcel = sam.get("/parcels/{id}")
+    expect parcel.text_at("area") == "175" and parcel.text_at("status") == "active"
+    expect parcel.json_at("boundary") == json.encode(points("0,0 100/3,0 0,21/2"))
+    expect sam.get("/parcels/99").status() == 404
+    expect anonymous().get("/parcels/{id}").status() == 401
+    expect try_register(sam, "0,0 -1,0 0,-1").status() == 403
+  })
+}
+
+test "a boundary has to be a polygon that doesn't cross itself" {
+  with_server(() => {
+    cleo = new_clerk("cleo")
+    expect try_register(cleo, "0,0 1,1").status() == 400
+    expect try_register(cleo, square, owner: " ").status() == 400
+    crossed = try_register(cleo, "0,0 1,1 1,0 0,2")
+    expect crossed.status() == 422 and crossed.json_at("at") == json.encode(points("2/3,2/3"))
+  })
+}
+
+test "a parcel may border another, but not take in any of its land" {
+  with_server(() => {
+    cleo = new_clerk("cleo")
+    _ = new_parcel(cleo, "0,0 100,0 0,100")
+    id = new_parcel(cleo, "100,0 100,100 0,100")
+    for boundary in [
+      "90,90 95,90 95,95",
+      "99.99999999999999999,0 200,0 200,100 99.99999999999999999,100",
+    ] {
+      expect try_register(cleo, boundary).status() == 409
+    }
+
+    expect try_register(cleo, "90,90 95,90 95,95").json_at("parcels") == "[{id}]"
+    expect try_register(cleo, "-1,-1 101,-1 101,101 -1,101").status() == 409
+    expect try_register(cleo, "100,0 200,0 200,100 100,100").status() == 201
+  })
+}
+
+test "when two clerks register the same land at once, only one succeeds" {
+  with_server(() => {
+    clerks = [new_clerk("cleo"), new_clerk("carl")]
+    expect tasks.map_index(2, i => try_register(clerks[i], square).status()).sorted() == [201, 409]
+  })
+}
