@@ -1,5 +1,6 @@
 // Who is calling, and which rows they may reach. A statement takes each table from one of these
 // functions, so a handler can't forget whose rows they are.
+import error
 import json { Json }
 import sql
 import server/http
@@ -23,6 +24,17 @@ pub Registrar is verbs.Caller<Text> {
   role = Int(Role.registrar)
   fn admit(take by: Clerk, _given: (), edit _tx: verbs.NoDatabase) -> Registrar {
     Registrar { clerk: by }
+  }
+}
+
+// Clerks outrank surveyors, but hold no license, so they can't file.
+pub check Surveyor { pub caller: http.SignedIn<Text> }
+
+pub Surveyor is verbs.Caller<Text> {
+  checks = ["surveyor"]
+  fn admit(take by: http.SignedIn<Text>, _given: (), edit _tx: verbs.NoDatabase) -> Surveyor {
+    if by.role != Int(Role.surveyor) { fail error.forbidden("Only a surveyor may do that.") }
+    Surveyor { caller: by }
   }
 }
 
@@ -60,3 +72,19 @@ pub type CountyMap {}
 CountyMap is tables.Shared { name = "county_map" }
 
 pub fn county_map(_: Clerk) -> sql.Writable<CountyMap, sql.Everyone> { CountyMap.rows() }
+
+pub type Filings {}
+
+Filings is tables.Shared {
+  name = "filing"
+  fixed = ["id", "parent_id", "surveyor_id", "lots"]
+}
+
+pub Filings is row_ids.Table {
+  Key = Int
+  fn column() -> row_ids.Column { Filings.whole().ids_in("id") }
+}
+
+pub fn own_filings(surveyor: Surveyor) -> sql.Writable<Filings, sql.Everyone> {
+  Filings.rows().restrict_to("surveyor_id = {surveyor.caller.id}")
+}

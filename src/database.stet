@@ -46,5 +46,21 @@ pub Migrations is db.Schema {
         insert into county_map values (0)
         """,
     ),
+    db.step(
+      "create_filing",
+      """
+        create table filing (
+          id bigserial primary key,
+          parent_id bigint not null references parcel,
+          surveyor_id text not null references surveyor,
+          lots jsonb not null,
+          filed_at timestamptz not null default now(),
+          status text not null default 'pending'
+            check (status in ('pending', 'approved', 'rejected', 'superseded')));
+        create index filing_by_parent on filing (parent_id, id);
+        create index filing_by_surveyor on filing (surveyor_id, status, id);
+        create index filing_by_status on filing (status, id)
+        """,
+    ),
   ]
 }

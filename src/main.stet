@@ -14,13 +14,16 @@ import server/session
 import server/session_sql
 import ./access { Role }
 import ./accounts
+import ./county
 import ./database
+import ./filings
 import ./parcels
 import ./refusal
 
 fn add_routes(edit router: http.Router<Text>) {
   accounts.add_routes(edit router)
   parcels.add_routes(edit router)
+  filings.add_routes(edit router)
   router.health("/healthz", () => true)
 }
 
@@ -29,6 +32,7 @@ fn main() {
   system.private_file_modes()  // so that this machine's other users can't read what it saves
   host = settings.host("HOST") else "127.0.0.1"
   port = settings.port("PORT") else 8080
+  rules = county.read_rules()
   http_config = http.Config { max_body: 65_536, staff_role: Int(Role.clerk) }
 
   // Check the settings first, since a migration can't be undone.
@@ -47,7 +51,9 @@ fn main() {
   }
 
   cores.each(config.core_count(port), _ => {
-    with Db = opened, session.Sessions = session_sql.in_db() {
+    with Db = opened,
+        session.Sessions = session_sql.in_db(),
+        settings.Given = settings.give(rules) {
       http.serve(
         host,
         port,

@@ -9,7 +9,7 @@ import ./main
 import ./shapes
 
 pub fn with_server(scene: fn()) {
-  given = ["REGISTRAR_NAME=rita", "REGISTRAR_PASSWORD={password_of("rita")}"]
+  given = ["MIN_LOT_AREA=1000", "REGISTRAR_NAME=rita", "REGISTRAR_PASSWORD={password_of("rita")}"]
   test_db.run(main.main, database.Migrations.steps, settings: given, scene)
 }
 
@@ -58,3 +58,22 @@ pub fn new_parcel(clerk: TestClient, boundary: Str, owner: Str = "Ann Lee") -> I
 }
 
 pub const square: Str = "0,0 100,0 100,100 0,100"
+pub const halves: [Str] = ["0,0 50,0 50,100 0,100", "50,0 100,0 100,100 50,100"]
+
+pub fn try_file(surveyor: TestClient, parent_id: Int, lots: [Str]) -> Reply {
+  boundaries = lots.map(lot => shapes.points(lot))
+  surveyor.post(
+    "/filings",
+    json.object().put("parent_id", parent_id).put("lots", boundaries).finish(),
+  )
+}
+
+pub fn new_filing(surveyor: TestClient, parent_id: Int, lots: [Str]) -> Int {
+  try_file(surveyor, parent_id, lots).int_at("id")
+}
+
+// A clerk, a surveyor, and the id of a parcel whose boundary is `square`.
+pub fn open_office() -> (TestClient, TestClient, Int) {
+  cleo = new_clerk("cleo")
+  (cleo, new_surveyor(cleo, "sam"), new_parcel(cleo, square))
+}

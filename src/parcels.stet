@@ -37,6 +37,10 @@ fn show(caller: SignedIn<Text>, id: Int) -> WithBoundary {
   WithBoundary { parcel: Flat(stored.parcel), boundary: stored.boundary.value }
 }
 
+pub fn boundary_of(caller: SignedIn<Text>, id: Int) -> Polygon {
+  error.found(db.find<Stored>(access.parcels(caller), id)).boundary.value
+}
+
 type Owner = Text
   where not it.is_blank() and it.char_count() <= 200, "must have 1 to 200 characters"
 
@@ -72,7 +76,7 @@ fn check_original(edit tx: Tx, clerk: Clerk, shape: Shape) {
   laid = overlay.of(
     [shape.boundary.value] + neighbors.map(neighbor => copy neighbor.boundary.value)
   ) catch TooTangled(_) {
-    fail error.new(422, "The boundary crosses itself or others too often.", code: "too_tangled")
+    fail refusal.too_tangled()
   }
 
   if not laid.self_crossings.is_empty() {

@@ -16,3 +16,11 @@ pub fn reply(request: http.Request, e: error.Error) -> http.Response {
     .raw(member, details.utf8() else panic("JSON is UTF-8"))
   http.json(e.status, body.finish())
 }
+
+pub fn retired() -> error.Error {
+  error.conflict("That parcel has been subdivided.", code: "retired")
+}
+
+pub fn too_tangled() -> error.Error {
+  error.new(422, "The boundaries cross too often to list what's wrong.", code: "too_tangled")
+}

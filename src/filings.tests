@@ -1,0 +1,53 @@
+import keys { FakeKeys }
+import server/scenarios { anonymous }
+import server/test_db
+import ./office { halves, new_filing, new_surveyor, open_office, try_file, with_server }
+import ./shapes { points }
+
+with scenarios
+with Keys, KeyChecks = FakeKeys.with_keys([("DATABASE_URL", "".bytes)])
+
+test "a sound filing waits for a clerk, and changes no parcel" {
+  with_server(() => {
+    (_, sam, parent) = open_office()
+    filed = try_file(sam, parent, halves)
+    expect filed.status() == 201 and filed.text_at("status") == "pending"
+    expect filed.int_at("defects.size") == 0
+    expect sam.get("/parcels/{parent}").text_at("status") == "active"
+  })
+}
+
+test "a surveyor is told a filing's defects at once" {
+  with_server(() => {
+    (_, sam, parent) = open_office()
+    filed = try_file(sam, parent, ["0,0 28/3,0 28/3,100 0,100", "9.34,0 100,0 100,100 9.34,100"])
+    expect filed.status() == 201 and filed.int_at("defects.size") == 3
+    expect filed.text_at("defects.0.kind") == "gap"
+    expect filed.json_at("defects.0.boundary")
+      == json.encode(points("28/3,0 9.34,0 9.34,100 28/3,100"))
+    expect filed.text_at("defects.1.kind") == "sliver"
+      and filed.text_at("defects.1.area") == "2800/3"
+    expect filed.text_at("defects.2.lots_area") == "29998/3"
+  })
+}
+
+test "a filing needs a surveyor, a parent and polygons" {
+  with_server(() => {
+    (cleo, sam, parent) = open_office()
+    expect try_file(cleo, parent, halves).status() == 403
+    expect try_file(anonymous(), parent, halves).status() == 401
+    expect try_file(sam, parent + 1, halves).status() == 404
+    expect try_file(sam, parent, []).status() == 400
+    expect try_file(sam, parent, [halves[0], "0,0 1,1"]).text_at("field") == "lots[1]"
+  })
+}
+
+test "a tablet that retries doesn't file twice" {
+  with_server(() => {
+    (_, sam, parent) = open_office()
+    tablet = sam.with_header("idempotency-key", "k")
+    _ = simulate(only: [:lost_reply], () => try_file(tablet, parent, halves))
+    expect try_file(tablet, parent, halves).status() == 201
+    expect test_db.rows("select id from filing").size == 1
+  })
+}
