@@ -16,6 +16,7 @@ pub type Role = surveyor | clerk | registrar
 pub Role is Json
 
 pub type Clerk = http.Staff<Text>
+pub type User = http.MaybeStaff<Text>  // a surveyor or a clerk
 
 pub check Registrar { pub clerk: Clerk }
 
@@ -87,4 +88,12 @@ pub Filings is row_ids.Table {
 
 pub fn own_filings(surveyor: Surveyor) -> sql.Writable<Filings, sql.Everyone> {
   Filings.rows().restrict_to("surveyor_id = {surveyor.caller.id}")
+}
+
+pub fn all_filings(_: Clerk) -> sql.Writable<Filings, sql.Everyone> { Filings.rows() }
+
+// Clerks see every filing, and a surveyor only their own.
+pub fn visible_filings(user: User) -> sql.Rows<Filings> {
+  if user.staff is some(clerk) { return all_filings(clerk).read_only() }
+  Filings.rows().where("surveyor_id = {user.caller.id}").read_only()
 }

@@ -62,5 +62,14 @@ pub Migrations is db.Schema {
         create index filing_by_status on filing (status, id)
         """,
     ),
+    db.step(
+      "add_filing_decision",
+      """
+        alter table filing
+          add decided_by text references st_member,
+          add decided_at timestamptz,
+          add reason text
+        """,
+    ),
   ]
 }

@@ -1,13 +1,15 @@
-// Surveyors submit filings, and clerks read them.
+// Surveyors submit filings, and clerks review them.
 import error
+import format { Flat }
 import json { Json }
 import sql { Row }
-import server/db { Tx }
+import server/db { Page, Tx }
 import server/http { CallKey, Created, Request }
+import server/owned
 import server/row
 import server/row_ids { Id }
 import server/verbs { Verbs }
-import ./access { Filings, Surveyor }
+import ./access { Clerk, Filings, Surveyor, User }
 import ./county
 import ./geometry { Polygon }
 import ./limits
@@ -19,7 +21,12 @@ import ./tiling { Defect }
 pub fn add_routes(edit router: http.Router<Text>) {
   router.with(limits.for_geometry, group => {
     group.change_after("POST /filings", check_submission, submit)
+    group.read("GET /filings/:id", show)
+    group.read("GET /filings/:id/defects", report)
   })
+
+  router.read("GET /filings", list)
+  router.change("POST /filings/:id/reject", reject)
 }
 
 // A filing is superseded when another for the same parent is approved.
@@ -70,4 +77,67 @@ fn submit(surveyor: Surveyor, edit tx: Tx, submission: Submission) -> Created<Re
     values ({parent_id}, {surveyor.caller.id}, {json.AsText(lots)}) returning id
     """))
   Created(Receipt { id, status: :pending, defects: submission.defects })
+}
+
+// The last three fields are null while it's pending, and only a rejection has a reason.
+pub data Filing {
+  id: Id<Filings>,
+  parent_id: Int,
+  surveyor_id: Text,
+  filed_at: Moment,
+  status: Status,
+  decided_by: Text?,
+  decided_at: Moment?,
+  reason: Text?,
+}
+
+pub Filing is Json { writes_null = true }
+pub Filing is Row
+
+data Filter is http.Query {
+  status: Status? = none,
+  parent_id: Int? = none,
+  surveyor_id: Text? = none,
+}
+
+// Oldest first, so that `?status=pending` is the clerks' queue.
+fn list(user: User, filter: Filter, paging: owned.Wanted<100>) -> Page<Filing> {
+  var rows = access.visible_filings(user)
+  if filter.status is some(status) { rows = rows.where("status = {status}") }
+  if filter.parent_id is some(id) { rows = rows.where("parent_id = {id}") }
+  if filter.surveyor_id is some(id) { rows = rows.where("surveyor_id = {id}") }
+  db.page<Filing>(rows, "id", paging.page())
+}
+
+pub data Stored is Row { filing: Filing, lots: json.AsText<Lots> }
+data WithLots is Json { filing: Flat<Filing>, lots: Lots }
+
+fn show(user: User, id: Int) -> WithLots {
+  stored = error.found(db.find<Stored>(access.visible_filings(user), id))
+  WithLots { filing: Flat(stored.filing), lots: stored.lots.value }
+}
+
+data Report is Json { defects: List<Defect> }
+
+// A report is never saved, so it's always about the parent as it now stands.
+fn report(user: User, request: Request, id: Int) -> Report {
+  stored = error.found(db.find<Stored>(access.visible_filings(user), id))
+  parent = parcels.boundary_of(user.caller, stored.filing.parent_id)
+  Report { defects: find_defects(request, parent, stored.lots.value) }
+}
+
+type Reason = Text
+  where not it.is_blank() and it.char_count() <= 2_000, "must have 1 to 2000 characters"
+
+data Rejection is Json { reason: Reason }
+
+fn reject(clerk: Clerk, edit tx: Tx, id: Int, rejection: Rejection) -> Filing {
+  filings = access.all_filings(clerk)
+  if error.found(tx.find<Filing>(filings, id)).status is not :pending { fail refusal.decided() }
+  row.required(tx.execute_one<Filing>("""
+    update {filings}
+    set status = 'rejected', decided_by = {clerk.id}, decided_at = now(), reason = {rejection.reason}
+    where id = {id}
+    returning id, parent_id, surveyor_id, filed_at, status, decided_by, decided_at, reason
+    """))
 }

@@ -24,3 +24,7 @@ pub fn retired() -> error.Error {
 pub fn too_tangled() -> error.Error {
   error.new(422, "The boundaries cross too often to list what's wrong.", code: "too_tangled")
 }
+
+pub fn decided() -> error.Error {
+  error.conflict("That filing no longer awaits approval.", code: "decided")
+}
