@@ -7,4 +7,4 @@ limits src/main.stet
 
   // One file says which rows a statement can reach. Plain SQL can reach any.
   only src/access may use server/tables
-  nobody may use db.unchecked
+  only src/approvals may use db.unchecked  // for the key of the group that it locks

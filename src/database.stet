@@ -1,5 +1,7 @@
 // The tables, and the accounts that are kept in them.
 import server/db
+import server/db_group
+import server/db_rules
 import server/idempotency_sql
 import server/members_sql
 import server/session_sql
@@ -71,5 +73,25 @@ pub Migrations is db.Schema {
           add reason text
         """,
     ),
+    db_group.create_table,
+
+    // Whatever writes to these tables, a parcel can't be subdivided twice.
+    db.step(
+      "add_lots",
+      """
+        alter table parcel
+          add lot_number bigint,
+          add check ((lot_number is null) = (parent_id is null)),
+          add constraint one_set_of_lots unique (parent_id, lot_number);
+        create unique index one_approved_filing on filing (parent_id) where status = 'approved'
+        """,
+    ),
+    db_rules.always(
+      "retired_just_if_divided",
+      "parcel",
+      "(status = 'retired') = exists (select 1 from parcel lot where lot.parent_id = parcel.id)",
+    ),
+    db_rules.on_update("retired_parcel_is_final", "parcel", "old.status = 'active'"),
+    db_rules.on_update("decision_is_final", "filing", "old.status = 'pending'"),
   ]
 }

@@ -14,6 +14,7 @@ import server/session
 import server/session_sql
 import ./access { Role }
 import ./accounts
+import ./approvals
 import ./county
 import ./database
 import ./filings
@@ -24,6 +25,7 @@ fn add_routes(edit router: http.Router<Text>) {
   accounts.add_routes(edit router)
   parcels.add_routes(edit router)
   filings.add_routes(edit router)
+  approvals.add_routes(edit router)
   router.health("/healthz", () => true)
 }
 

@@ -77,3 +77,18 @@ pub fn open_office() -> (TestClient, TestClient, Int) {
   cleo = new_clerk("cleo")
   (cleo, new_surveyor(cleo, "sam"), new_parcel(cleo, square))
 }
+
+pub fn try_approve(clerk: TestClient, filing_id: Int) -> Reply {
+  clerk.post("/filings/{filing_id}/approve", "")
+}
+
+// Files and approves a subdivision, and returns the ids of its lots.
+pub fn subdivide(
+  clerk: TestClient,
+  surveyor: TestClient,
+  parent_id: Int,
+  lots: [Str],
+) -> List<Int> {
+  approved = try_approve(clerk, new_filing(surveyor, parent_id, lots))
+  List.filled_by(lots.size, at => approved.int_at("lot_ids.{at}"))
+}

@@ -25,7 +25,15 @@ pub type Status = active | retired
 pub Status is Json, Row
 
 // The area is kept as its text, since a long fraction is slow to read.
-pub data Parcel { id: Id<Parcels>, parent_id: Int?, owner: Text, status: Status, area: Text }
+pub data Parcel {
+  id: Id<Parcels>,
+  parent_id: Int?,
+  lot_number: Int?,
+  owner: Text,
+  status: Status,
+  area: Text,
+}
+
 pub Parcel is Json { writes_null = true }
 pub Parcel is Row
 
@@ -53,7 +61,7 @@ fn register(clerk: Clerk, edit tx: Tx, new: NewParcel) -> Created<Parcel> {
     insert into {access.original_parcels(clerk)} (owner, boundary, area, area_key, west, south, east, north)
     values ({new.owner}, {shape.boundary}, {shape.area}, {shape.area_key}::numeric,
       {shape.west}::numeric, {shape.south}::numeric, {shape.east}::numeric, {shape.north}::numeric)
-    returning id, parent_id, owner, status, area
+    returning id, parent_id, lot_number, owner, status, area
     """)))
 }
 

@@ -1,11 +1,19 @@
 // A parcel's boundary as it's stored, with the columns that searches use.
+import decimal
 import json
 import sql { Row }
 import ./fraction { Fraction }
 import ./geometry { Polygon }
 
-// The text of a numeric column, by which the database can compare and sort a fraction.
-pub type SearchKey = Text
+// A numeric column, by which the database can compare and sort a fraction.
+pub type SearchKey { number: decimal.Unbounded }
+
+pub SearchKey is Equal
+
+pub SearchKey is Shown, FromText {
+  fn text(self) -> Text { "{@number}" }
+  fn read(text: Str) -> SearchKey? { SearchKey { number: try decimal.Unbounded.read(text) } }
+}
 
 // Keeps 12 decimal places, rounding down, and adds a 5 if anything was lost. So the key is on the
 // same side as the fraction itself of any number with up to 12 places, and equals it only if the
@@ -14,9 +22,7 @@ pub fn search_key(n: Fraction) -> SearchKey {
   division =
     n.numerator.mul_int(10.pow(12)).div_rem_floor(n.denominator) else panic("it's positive")
   key = division.quotient.mul_int(10).add_int(if division.remainder.is_zero() { 0 } else { 5 })
-  digits = "{key.magnitude}".pad_start(14, '0')
-  point = digits.size - 13
-  "{if key.negative { "-" } else { "" }}{digits[..point]}.{digits[point..]}"
+  SearchKey.read("{key}e-13") else panic("that's a number")
 }
 
 // Only `Shape.of` makes one, so that the other columns agree with the boundary.

@@ -10,34 +10,26 @@ import ./overlay { TooTangled }
 import ./parcels
 import ./refusal
 import ./shape { Shape }
-import ./tiling
+import ./tiling { LotNumber }
 
 pub data Parent is Row { owner: Text, status: parcels.Status, boundary: json.AsText<Polygon> }
-pub data Lot is Row { lot_number: tiling.LotNumber, owner: Text, shape: Shape }
 pub data Decision is Row { status: filings.Status, decided_by: Text?, decided_at: Moment? }
 
-// A parcel, with its lots and with how each filing for it stands. The Maps' keys are rows' ids.
-pub data Family {
-  parent: Parent? = none,
-  lots: Map<Int, Lot> = Map(),
-  decisions: Map<Int, Decision> = Map(),
-}
+// A parcel, and how each filing for it stands, by the filing's id.
+pub data Docket { parent: Parent? = none, decisions: Map<Int, Decision> = Map() }
 
-// Either nothing has happened to the parcel, or all of one subdivision has.
-pub fn Family.is_consistent(self) -> Bool {
-  parent = @parent else return @lots.is_empty() and @decisions.is_empty()
+// A retired parcel has one approved filing, and an active one has none.
+pub fn Docket.is_consistent(self) -> Bool {
   approved = maps.count(@decisions, decision => decision.status is :approved)
-  match parent.status {
-    :active => @lots.is_empty() and approved == 0
-    :retired => not @lots.is_empty() and approved == 1
-  }
+  approved == if @parent?.status == :retired { 1 } else { 0 }
 }
 
-pub data Approval { filing_id: Int, lots: filings.Lots, clerk_id: Text, at: Moment }
+pub data Approval { filing_id: Int, parent_id: Int, lots: filings.Lots, clerk_id: Text, at: Moment }
+pub data Lot is Row { parent_id: Int, lot_number: LotNumber, owner: Text, shape: Shape }
 
-// Retires the parent and adds the lots, which keep its owner. Its other pending filings could never
-// be approved after that, so they leave the clerks' queue.
-pub fn Family.approve(edit self, approval: Approval, min_lot_area: Fraction) {
+// Retires the parent, and returns the lots to register, which keep its owner. Its other pending
+// filings could never be approved after that, so they leave the clerks' queue.
+pub fn Docket.approve(edit self, approval: Approval, min_lot_area: Fraction) -> List<Lot> {
   edit parent = @parent else fail error.not_found()
   filed = @decisions.get(approval.filing_id) else fail error.not_found()
   if filed.status is not :pending { fail refusal.decided() }
@@ -45,15 +37,18 @@ pub fn Family.approve(edit self, approval: Approval, min_lot_area: Fraction) {
   check_tiling(parent.boundary.value, approval.lots, min_lot_area)
 
   parent.status = :retired
-  for at, boundary in approval.lots {
-    maps.add(edit @lots, Lot { lot_number: at + 1, owner: parent.owner, shape: Shape.of(boundary) })
-  }
-
   for id, edit decision in @decisions {
     if decision.status is not :pending { continue }
     status: filings.Status = if id == approval.filing_id { :approved } else { :superseded }
     decision = Decision { status, decided_by: approval.clerk_id, decided_at: approval.at }
   }
+
+  List.filled_by(approval.lots.size, at => Lot {
+    parent_id: approval.parent_id,
+    lot_number: at + 1,
+    owner: parent.owner,
+    shape: Shape.of(approval.lots[at]),
+  })
 }
 
 fn check_tiling(parent: Polygon, lots: [Polygon], minimum: Fraction) {

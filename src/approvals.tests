@@ -1,0 +1,133 @@
+import keys { FakeKeys }
+import sql
+import tasks
+import server/db
+import server/scenarios
+import server/test_db
+import ./office {
+  halves, new_clerk, new_filing, open_office, subdivide, try_approve, try_file, with_server,
+}
+import ./shapes { points }
+
+with scenarios
+with Keys, KeyChecks = FakeKeys.with_keys([("DATABASE_URL", "".bytes)])
+
+const thirds: [Str] = [
+  "0,0 100,0 100,100/3 0,100/3",
+  "0,100/3 100,100/3 100,200/3 0,200/3",
+  "0,200/3 100,200/3 100,100 0,100",
+]
+
+fn count(query: Sql) -> Int { test_db.rows(query).size }
+
+test "approval retires the parent and registers each lot under a new id" {
+  with_server(() => {
+    (cleo, sam, parent) = open_office()
+    ids = subdivide(cleo, sam, parent, thirds)
+    expect sam.get("/parcels/{parent}").text_at("status") == "retired"
+    expect sam.get("/filings").text_at("items.0.status") == "approved"
+    for at, id in ids {
+      lot = sam.get("/parcels/{id}")
+      expect lot.text_at("status") == "active" and lot.text_at("owner") == "Ann Lee"
+      expect lot.int_at("parent_id") == parent and lot.int_at("lot_number") == at + 1
+      expect lot.text_at("area") == "10000/3"
+        and lot.json_at("boundary") == json.encode(points(thirds[at]))
+    }
+  })
+}
+
+test "a faulty filing is refused with its defects, and stays pending" {
+  with_server(() => {
+    (cleo, sam, parent) = open_office()
+    id = new_filing(sam, parent, [thirds[0], thirds[2]])
+    refused = try_approve(cleo, id)
+    expect refused.status() == 422 and refused.text_at("defects.0.kind") == "gap"
+    expect refused.json_at("defects.0.boundary") == json.encode(points(thirds[1]))
+    expect cleo.get("/filings/{id}").text_at("status") == "pending"
+    expect count("select id from parcel where status = 'active'") == 1
+
+    sliver =
+      new_filing(sam, parent, ["0,0 9.999,0 9.999,100 0,100", "9.999,0 100,0 100,100 9.999,100"])
+    expect try_approve(cleo, sliver).text_at("defects.0.kind") == "sliver"
+  })
+}
+
+test "only a clerk approves, and only a pending filing" {
+  with_server(() => {
+    (cleo, sam, parent) = open_office()
+    id = new_filing(sam, parent, halves)
+    expect try_approve(sam, id).status() == 403 and try_approve(cleo, id + 1).status() == 404
+    expect cleo.post("/filings/{id}/reject", `{"reason": "No fee."}`).status() == 200
+    expect try_approve(cleo, id).status() == 409
+  })
+}
+
+test "a retired parcel is never divided again" {
+  with_server(() => {
+    (cleo, sam, parent) = open_office()
+    (first, second) = (new_filing(sam, parent, halves), new_filing(sam, parent, thirds))
+    expect try_approve(cleo, first).status() == 200
+    expect try_approve(cleo, first).status() == 409 and try_approve(cleo, second).status() == 409
+    expect cleo.get("/filings/{second}").text_at("status") == "superseded"
+    expect try_file(sam, parent, thirds).text_at("code") == "retired"
+    expect count("select id from parcel") == 3
+  })
+}
+
+test "when two clerks approve rival filings as a third comes in, only one divides the parcel" {
+  set_time_limit(120s)
+  with_server(() => {
+    (cleo, sam, parent) = open_office()
+    (clerks, ids) = (
+      [cleo, new_clerk("carl")],
+      [new_filing(sam, parent, halves), new_filing(sam, parent, thirds)],
+    )
+    statuses = simulate(only: [], () => tasks.map_index(3, i => {
+      if i < 2 {
+        try_approve(clerks[i], ids[i]).status()
+      } else {
+        try_file(sam, parent, halves).status()
+      }
+    }))
+
+    expect statuses[..2].sorted() == [200, 409]
+    expect count("select id from parcel where status = 'active'")
+      == if statuses[0] == 200 { 2 } else { 3 }
+    expect count("select id from filing where status = 'pending'") == 0
+  })
+}
+
+test "whatever fails, an approval is saved whole or not at all" {
+  set_time_limit(120s)
+  with_server(() => {
+    (cleo, sam, parent) = open_office()
+    id = new_filing(sam, parent, thirds)
+    reply = simulate(() => try_approve(cleo, id))
+
+    retired = count("select id from parcel where status = 'retired'")
+    expect count("select id from parcel where parent_id is not null") == 3 * retired
+    expect count("select id from filing where status = 'approved'") == retired
+    if reply.end is :status(200) { expect retired == 1 }
+  })
+}
+
+test "the database itself refuses a second subdivision, or half of one" {
+  with_server(() => {
+    (cleo, sam, parent) = open_office()
+    _ = new_filing(sam, parent, thirds)
+    _ = subdivide(cleo, sam, parent, halves)
+    with db.Pool = db.new_pool(), db.Db = test_db.of_scene() {
+      expect db.transaction(
+        tx => tx.execute("update parcel set status = 'active' where parent_id is null")
+      ) fails _
+      expect db.transaction(
+        tx => tx.execute("update parcel set status = 'retired' where lot_number = 1")
+      ) fails _
+      expect db.transaction(tx => tx.execute("update filing set status = 'pending'")) fails _
+      expect db.transaction(tx => tx.execute("""
+        insert into filing (parent_id, surveyor_id, lots, status)
+        select parent_id, surveyor_id, lots, 'approved' from filing where status = 'superseded'
+        """)) fails error.Error { cause: :duplicate("one_approved_filing"), .. }
+    }
+  })
+}
