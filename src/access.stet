@@ -65,6 +65,8 @@ pub Parcels is row_ids.Table {
 // A surveyor needs a parcel's boundary to divide it, so anyone who's signed in may read them all.
 pub fn parcels(_: http.SignedIn<Text>) -> sql.Rows<Parcels> { Parcels.rows().read_only() }
 
+pub fn all_parcels(_: Clerk) -> sql.Rows<Parcels> { Parcels.rows().read_only() }
+
 pub fn lots_of(_: Clerk, parent_id: Int) -> sql.Writable<Parcels, sql.Everyone> {
   Parcels.rows().restrict_to("parent_id = {parent_id}")
 }
@@ -72,6 +74,11 @@ pub fn lots_of(_: Clerk, parent_id: Int) -> sql.Writable<Parcels, sql.Everyone> 
 pub fn original_parcels(_: Clerk) -> sql.Writable<Parcels, sql.Everyone> {
   Parcels.rows().restrict_to("parent_id is null")
 }
+
+pub type Corrections {}
+Corrections is tables.Shared { name = "correction" }
+
+pub fn corrections(_: Clerk) -> sql.Writable<Corrections, sql.Everyone> { Corrections.rows() }
 
 pub type CountyMap {}
 CountyMap is tables.Shared { name = "county_map" }

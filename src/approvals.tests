@@ -5,7 +5,8 @@ import server/db
 import server/scenarios
 import server/test_db
 import ./office {
-  halves, new_clerk, new_filing, open_office, subdivide, try_approve, try_file, with_server,
+  halves, new_clerk, new_filing, open_office, subdivide, try_approve, try_correct, try_file,
+  with_server,
 }
 import ./shapes { points }
 
@@ -129,5 +130,41 @@ test "the database itself refuses a second subdivision, or half of one" {
         select parent_id, surveyor_id, lots, 'approved' from filing where status = 'superseded'
         """)) fails error.Error { cause: :duplicate("one_approved_filing"), .. }
     }
+  })
+}
+
+const wider: Str = "0,0 101,0 101,100 0,100"
+
+test "a filing is judged against the parent as it stands at approval" {
+  with_server(() => {
+    (cleo, sam, parent) = open_office()
+    fitted_then = new_filing(sam, parent, halves)
+    fits_now = try_file(sam, parent, [halves[0], "50,0 101,0 101,100 50,100"])
+    expect fits_now.text_at("defects.0.kind") == "outside_parent"
+    expect try_correct(cleo, parent, wider).status() == 200
+
+    gap = json.encode(points("100,0 101,0 101,100 100,100"))
+    expect sam.get("/filings/{fitted_then}/defects").json_at("defects.0.boundary") == gap
+    expect try_approve(cleo, fitted_then).json_at("defects.0.boundary") == gap
+    expect try_approve(cleo, fits_now.int_at("id")).status() == 200
+  })
+}
+
+test "when a correction races an approval, only one of them happens" {
+  set_time_limit(120s)
+  with_server(() => {
+    (cleo, sam, parent) = open_office()
+    (carl, id) = (new_clerk("carl"), new_filing(sam, parent, halves))
+    statuses = simulate(only: [], () => tasks.map_index(2, i => {
+      if i == 0 {
+        try_approve(cleo, id).status()
+      } else {
+        try_correct(carl, parent, wider).status()
+      }
+    }))
+
+    expect statuses == [200, 409] or statuses == [422, 200]
+    expect cleo.get("/parcels/{parent}").text_at("area")
+      == if statuses[0] == 200 { "10000" } else { "10100" }
   })
 }

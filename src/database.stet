@@ -93,5 +93,21 @@ pub Migrations is db.Schema {
     ),
     db_rules.on_update("retired_parcel_is_final", "parcel", "old.status = 'active'"),
     db_rules.on_update("decision_is_final", "filing", "old.status = 'pending'"),
+    db.step(
+      "create_correction",
+      """
+        create table correction (
+          id bigserial primary key,
+          parcel_id bigint not null references parcel,
+          former_boundary jsonb not null,
+          corrected_by text not null references st_member,
+          corrected_at timestamptz not null default now())
+        """,
+    ),
+    db_rules.on_update(
+      "lot_keeps_its_boundary",
+      "parcel",
+      "old.parent_id is null or new.boundary = old.boundary",
+    ),
   ]
 }

@@ -92,3 +92,10 @@ pub fn subdivide(
   approved = try_approve(clerk, new_filing(surveyor, parent_id, lots))
   List.filled_by(lots.size, at => approved.int_at("lot_ids.{at}"))
 }
+
+pub fn try_correct(clerk: TestClient, id: Int, boundary: Str) -> Reply {
+  clerk.put(
+    "/parcels/{id}/boundary",
+    json.object().put("boundary", shapes.points(boundary)).finish(),
+  )
+}

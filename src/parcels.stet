@@ -18,7 +18,10 @@ import ./shape { Shape }
 
 pub fn add_routes(edit router: http.Router<Text>) {
   router.read("GET /parcels/:id", show)
-  router.with(limits.for_geometry, group => group.change("POST /parcels", register))
+  router.with(limits.for_geometry, group => {
+    group.change("POST /parcels", register)
+    group.change("PUT /parcels/:id/boundary", correct)
+  })
 }
 
 pub type Status = active | retired
@@ -65,11 +68,35 @@ fn register(clerk: Clerk, edit tx: Tx, new: NewParcel) -> Created<Parcel> {
     """)))
 }
 
+data Correction is Json { boundary: Polygon }
+data Surveyed is Row { id: Int, shape: Shape }
+
+// For a resurvey. Pending filings stay as they are, and are judged against the new boundary.
+fn correct(clerk: Clerk, edit tx: Tx, id: Int, correction: Correction) -> Parcel {
+  parcels = access.all_parcels(clerk)
+  parcel = error.found(tx.find<Parcel>(parcels, id))
+  if parcel.status is :retired { fail refusal.retired() }
+  if parcel.parent_id is not none {
+    fail error.conflict("A lot's boundary is fixed by its subdivision.", code: "not_original")
+  }
+
+  shape = Shape.of(correction.boundary)
+  check_original(edit tx, clerk, shape, replacing: id)
+
+  before = row.required(tx.find<Surveyed>(parcels, id))
+  tx.save(access.original_parcels(clerk), before, Surveyed { id, shape })
+  tx.execute("""
+    insert into {access.corrections(clerk)} (parcel_id, former_boundary, corrected_by)
+    values ({id}, {before.shape.boundary}, {clerk.id})
+    """)
+  Parcel { ..parcel, area: "{shape.area}" }
+}
+
 data Neighbor is Row { id: Int, boundary: json.AsText<Polygon> }
 
 // Refuses a boundary that crosses itself or takes in registered land. Lots tile their parents, so
 // the original parcels cover all of that, counting those that are retired.
-fn check_original(edit tx: Tx, clerk: Clerk, shape: Shape) {
+fn check_original(edit tx: Tx, clerk: Clerk, shape: Shape, replacing: Int? = none) {
   // A serializable transaction doesn't protect what it reads through a GiST index. So all that add
   // land to the register write this one row, and take turns.
   tx.must_change("update {access.county_map(clerk)} set edition = edition + 1")
@@ -78,6 +105,7 @@ fn check_original(edit tx: Tx, clerk: Clerk, shape: Shape) {
     select id, boundary from {access.original_parcels(clerk)}
     where extent && box(point({shape.west}::numeric, {shape.south}::numeric),
       point({shape.east}::numeric, {shape.north}::numeric))
+      and id is distinct from {replacing}
     order by id
     """)
 

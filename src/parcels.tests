@@ -1,7 +1,11 @@
 import keys { FakeKeys }
 import tasks
 import server/scenarios { anonymous }
-import ./office { new_clerk, new_parcel, new_surveyor, square, try_register, with_server }
+import server/test_db
+import ./office {
+  halves, open_office, subdivide, try_correct, new_clerk, new_parcel, new_surveyor, square,
+  try_register, with_server,
+}
 import ./shapes { points }
 
 with scenarios
@@ -54,5 +58,32 @@ test "when two clerks register the same land at once, only one succeeds" {
   with_server(() => {
     clerks = [new_clerk("cleo"), new_clerk("carl")]
     expect tasks.map_index(2, i => try_register(clerks[i], square).status()).sorted() == [201, 409]
+  })
+}
+
+test "a clerk corrects a boundary, but not onto a neighbor's land, and the old one is kept" {
+  with_server(() => {
+    (cleo, sam, id) = open_office()
+    _ = new_parcel(cleo, "100,0 200,0 200,100 100,100")
+    taller = "0,0 100,0 100,150 0,150"
+    expect try_correct(sam, id, taller).status() == 403
+    expect try_correct(cleo, id, "0,0 101,0 101,100 0,100").text_at("code") == "land_taken"
+    expect try_correct(cleo, id, "0,0 100,100 100,0 0,100").status() == 422
+
+    expect try_correct(cleo, id, taller).text_at("area") == "15000"
+    expect sam.get("/parcels/{id}").json_at("boundary") == json.encode(points(taller))
+    expect try_register(cleo, "0,120 10,120 0,130").status() == 409
+    expect test_db.rows("select id from correction where former_boundary -> 2 ->> 'y' = '100'").size
+      == 1
+  })
+}
+
+test "once a parcel is divided, neither it nor its lots can be corrected or registered again" {
+  with_server(() => {
+    (cleo, sam, parent) = open_office()
+    lots = subdivide(cleo, sam, parent, halves)
+    expect try_correct(cleo, parent, halves[0]).text_at("code") == "retired"
+    expect try_correct(cleo, lots[0], "0,0 49,0 49,100 0,100").text_at("code") == "not_original"
+    expect try_register(cleo, halves[0]).text_at("code") == "land_taken"
   })
 }
