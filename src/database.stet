@@ -109,5 +109,12 @@ pub Migrations is db.Schema {
       "parcel",
       "old.parent_id is null or new.boundary = old.boundary",
     ),
+    db.step(
+      "index_parcel_searches",
+      """
+        create index parcel_by_owner on parcel (owner, id);
+        create index parcel_by_area on parcel (area_key, id)
+        """,
+    ),
   ]
 }

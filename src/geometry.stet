@@ -91,3 +91,23 @@ fn swept(from: Point, to: Point) -> Fraction {
   ((x1, y1, w1), (x2, y2, w2)) = (from.scaled(), to.scaled())
   Fraction(determinant(x1, y1, x2, y2), w1.mul(w2).mul_int(2))
 }
+
+// A point on the boundary counts as inside. Any other is inside if an odd number of edges pass
+// below it.
+pub fn contains(polygon: Polygon, point: Point) -> Bool {
+  var is_inside = false
+  for at, corner in polygon {
+    if corner == point { return true }
+    next = polygon[(at + 1) % polygon.size]
+    (start, end) = if corner.is_before(next) { (corner, next) } else { (next, corner) }
+    if not (start.is_before(point) and point.is_before(end)) { continue }
+
+    match Line.through(start, end).side_of(point) {
+      :on => return true
+      :left => is_inside = not is_inside
+      :right => {}
+    }
+  }
+
+  is_inside
+}

@@ -36,3 +36,10 @@ test "a polygon is read from JSON, and written back" {
   expect json.encode(polygon("0,0 1/3,0 0,-2.5")) == text
   expect json.decode<Polygon>(text.replace("1/3", "0")) fails json.Error { .. }
 }
+
+test "a polygon contains its inside and its boundary, and nothing in a notch" {
+  notched = polygon("0,0 6,0 6,6 3,2 0,6")
+  expect points("1,1 3,1 3,2 0,3 6,3 3,0 9/2,4 6,6 1,2").all(each => contains(notched, each))
+  expect not points("3,3 3,-1 0,7 0,-1 6,7 -1,0 7,6 3,6 9/2,4.0000001")
+    .any(each => contains(notched, each))
+}

@@ -20,12 +20,14 @@ import ./database
 import ./filings
 import ./parcels
 import ./refusal
+import ./search
 
 fn add_routes(edit router: http.Router<Text>) {
   accounts.add_routes(edit router)
   parcels.add_routes(edit router)
   filings.add_routes(edit router)
   approvals.add_routes(edit router)
+  search.add_routes(edit router)
   router.health("/healthz", () => true)
 }
 

@@ -1,0 +1,86 @@
+// Clerks search parcels by owner, area, status and location.
+import error
+import filters
+import json
+import sql { Row }
+import server/db { Page, Tx }
+import server/db_query
+import server/http
+import server/owned
+import server/verbs { Verbs }
+import ./access { Clerk, Parcels }
+import ./fraction { Fraction }
+import ./geometry { Point, Polygon }
+import ./limits
+import ./parcels { Parcel }
+import ./shape
+
+pub fn add_routes(edit router: http.Router<Text>) {
+  router.with(limits.for_geometry, group => group.query("GET /parcels", search))
+}
+
+// As in ?filter=owner contains "lee" and area >= 5000&sort=-area&x=100/3&y=20.
+data Search is http.Query {
+  filter: Text = "",
+  sort: Text = "",
+  x: Fraction? = none,
+  y: Fraction? = none,
+}
+
+fn Search.point(self) -> Point? {
+  match (@x, @y) {
+    (some(x), some(y)) => Point { x, y }
+    (none, none) => none
+    else => fail error.bad_request("Give both x and y, or neither.")
+  }
+}
+
+fn search(clerk: Clerk, edit tx: Tx, wanted: Search, paging: owned.Wanted<100>) -> Page<Parcel> {
+  filter = if wanted.filter.is_blank() {
+    filters.everything()
+  } else {
+    filters.parse(wanted.filter)
+  }
+
+  var rows = access.all_parcels(clerk)
+  if wanted.point() is some(point) {
+    rows = rows.where("id = any({ids_at(edit tx, clerk, point)})")
+  }
+
+  query = db_query.build("parcels", filter, filters.parse_sort(wanted.sort), _ => searchable(rows))
+  query.page_in<Parcel>(edit tx, paging.page())
+}
+
+fn searchable(rows: sql.Rows<Parcels>) -> db_query.Table {
+  db_query.table(
+    rows,
+    fields: [
+      db_query.column("id", :int),
+      db_query.column("parent_id", :int),
+      db_query.column("lot_number", :int),
+      db_query.column("owner", :text),
+      db_query.column("status", :text),
+      db_query.column<Parcels>("area", :text)
+        .compared_by(db_query.column("area_key", :decimal), as_given),
+      db_query.column("west", :decimal),
+      db_query.column("south", :decimal),
+      db_query.column("east", :decimal),
+      db_query.column("north", :decimal),
+    ],
+    rule: filters.everything(),
+  )
+}
+
+fn as_given(value: filters.Value) -> filters.Value { value }
+
+data Candidate is Row { id: Int, boundary: json.AsText<Polygon> }
+
+// The index finds the parcels whose extent has the point, and their exact boundaries decide.
+fn ids_at(edit tx: Tx, clerk: Clerk, point: Point) -> List<Int> {
+  (x, y) = (shape.search_key(point.x), shape.search_key(point.y))
+  candidates = tx.all<Candidate>("""
+    select id, boundary from {access.all_parcels(clerk)}
+    where extent && box(point({x}::numeric, {y}::numeric))
+    """)
+  candidates.filter(each => geometry.contains(each.boundary.value, point)).map(each => each.id)
+}
