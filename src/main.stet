@@ -18,6 +18,7 @@ import ./approvals
 import ./county
 import ./database
 import ./filings
+import ./lineage
 import ./parcels
 import ./refusal
 import ./search
@@ -28,6 +29,7 @@ fn add_routes(edit router: http.Router<Text>) {
   filings.add_routes(edit router)
   approvals.add_routes(edit router)
   search.add_routes(edit router)
+  lineage.add_routes(edit router)
   router.health("/healthz", () => true)
 }
 
