@@ -97,28 +97,34 @@ data Neighbor is Row { id: Int, boundary: json.AsText<Polygon> }
 // Refuses a boundary that crosses itself or takes in registered land. Lots tile their parents, so
 // the original parcels cover all of that, counting those that are retired.
 fn check_original(edit tx: Tx, clerk: Clerk, shape: Shape, replacing: Int? = none) {
+  crossings = overlay_of([shape.boundary.value]).self_crossings
+  if not crossings.is_empty() {
+    e = error.new(422, "The boundary crosses or touches itself.", code: "self_crossing")
+    fail refusal.with_details(e, "at", crossings.map(crossing => copy crossing.at))
+  }
+
   // A serializable transaction doesn't protect what it reads through a GiST index. So all that add
   // land to the register write this one row, and take turns.
   tx.must_change("update {access.county_map(clerk)} set edition = edition + 1")
 
-  neighbors = tx.all<Neighbor>("""
-    select id, boundary from {access.original_parcels(clerk)}
+  originals = access.original_parcels(clerk)
+  nearby = tx.all<Int>("""
+    select id from {originals}
     where extent && box(point({shape.west}::numeric, {shape.south}::numeric),
       point({shape.east}::numeric, {shape.north}::numeric))
       and id is distinct from {replacing}
     order by id
     """)
 
-  laid = overlay.of(
-    [shape.boundary.value] + neighbors.map(neighbor => copy neighbor.boundary.value)
-  ) catch TooTangled(_) {
-    fail refusal.too_tangled()
+  // A road's extent can take in most of the county, which is too much to hold at once.
+  for ids in nearby.chunks(100) {
+    neighbors = tx.all<Neighbor>("select id, boundary from {originals} where id = any({ids})")
+    check_is_clear_of(shape.boundary.value, neighbors)
   }
+}
 
-  if not laid.self_crossings.is_empty() {
-    e = error.new(422, "The boundary crosses or touches itself.", code: "self_crossing")
-    fail refusal.with_details(e, "at", laid.self_crossings.map(crossing => copy crossing.at))
-  }
+fn check_is_clear_of(boundary: Polygon, neighbors: [Neighbor]) {
+  laid = overlay_of([boundary] + neighbors.map(neighbor => copy neighbor.boundary.value))
 
   // Neighbors never overlap, so a region's second layer is a neighbor under the new boundary.
   taken = laid.regions.flat_map(region => region.layers[1..].map(layer => neighbors[layer - 1].id))
@@ -126,4 +132,8 @@ fn check_original(edit tx: Tx, clerk: Clerk, shape: Shape, replacing: Int? = non
     e = error.conflict("The boundary takes in land that's registered.", code: "land_taken")
     fail refusal.with_details(e, "parcels", Set.of(taken).keys().sorted())
   }
+}
+
+fn overlay_of(polygons: [Polygon]) -> overlay.Overlay {
+  overlay.of(polygons) catch TooTangled(_) { fail refusal.too_tangled() }
 }

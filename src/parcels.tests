@@ -54,6 +54,17 @@ test "a parcel may border another, but not take in any of its land" {
   })
 }
 
+test "a road is checked against every parcel in its extent, however many there are" {
+  set_time_limit(120s)
+  with_server(() => {
+    cleo = new_clerk("cleo")
+    for x in 0..101 { _ = new_parcel(cleo, "{x},1 {x + 1},1 {x},2") }
+
+    expect try_register(cleo, "0,0 102,0 102,2 100,3/2 101.5,1/2").json_at("parcels") == "[101]"
+    expect try_register(cleo, "0,0 102,0 102,2 101.5,1/2").status() == 201
+  })
+}
+
 test "when two clerks register the same land at once, only one succeeds" {
   with_server(() => {
     clerks = [new_clerk("cleo"), new_clerk("carl")]
