@@ -1,6 +1,7 @@
 // Exact fractions of any size. Every coordinate and every area is one, so nothing is ever rounded.
 import big { Integer, Nat }
 import system
+import ./ratio { Ratio }
 
 // The most digits on either side of the slash, in a fraction from outside.
 pub const max_digits = 20
@@ -11,18 +12,28 @@ pub type Fraction { pub readonly numerator: Integer, pub readonly denominator: I
 
 pub Fraction is Equal
 
+pub spec fn Fraction.value(self) -> Ratio {
+  Ratio { top: @numerator.value(), bottom: @denominator.value() }
+}
+
 pub fn Fraction.whole(n: Int) -> Fraction {
+  claim result.value() == Ratio { top: n, bottom: 1 }
+
   Fraction { numerator: Integer.from_int(n), denominator: Integer.from_int(1) }
 }
 
 pub fn Fraction.new(numerator: Integer, denominator: Integer) -> Fraction {
   require not denominator.is_zero()
+  claim result.value().top * denominator.value() == numerator.value() * result.value().bottom
 
   if denominator.negative { return reduced(numerator.neg(), denominator.neg()) }
   reduced(numerator, denominator)
 }
 
 fn reduced(numerator: Integer, denominator: Integer) -> Fraction {
+  proved require denominator.value() > 0
+  claim result.value().is_same_as(Ratio { top: numerator.value(), bottom: denominator.value() })
+
   common = common_factor(numerator, denominator)
   Fraction { numerator: divided(numerator, common), denominator: divided(denominator, common) }
 }
@@ -30,6 +41,8 @@ fn reduced(numerator: Integer, denominator: Integer) -> Fraction {
 fn common_factor(a: Integer, b: Integer) -> Integer { a.magnitude.gcd(b.magnitude).to_integer() }
 
 fn divided(n: Integer, factor: Integer) -> Integer {
+  claim factor.value() != 0 and result.value() * factor.value() == n.value()
+
   division = n.div_rem_truncated(factor) else panic("a denominator has no factor of zero")
   if not division.remainder.is_zero() { panic("a common factor leaves no remainder") }
   division.quotient
@@ -38,22 +51,25 @@ fn divided(n: Integer, factor: Integer) -> Integer {
 // A sum of many terms has a long denominator, and reducing it whole would be slow. Only a factor
 // that the two denominators share can cancel, so this looks at no others (Knuth, TAOCP 4.5.1).
 pub fn Fraction.add(self, other: Fraction) -> Fraction {
+  claim result.value().is_same_as(@value().plus(other.value()))
+
   shared_factor = common_factor(@denominator, other.denominator)
   (ours, theirs) = (divided(@denominator, shared_factor), divided(other.denominator, shared_factor))
   rest = reduced(@numerator.mul(theirs).add(other.numerator.mul(ours)), shared_factor)
   Fraction { numerator: rest.numerator, denominator: ours.mul(theirs).mul(rest.denominator) }
 }
 
-pub fn Fraction.neg(self) -> Fraction {
-  Fraction { numerator: @numerator.neg(), denominator: @denominator }
-}
-
 pub fn Fraction.abs(self) -> Fraction {
+  claim result.value() == @value().abs()
+
   Fraction { numerator: @numerator.abs(), denominator: @denominator }
 }
 
 // Returns -1, 0 or 1, as this is less than, equal to or greater than `other`.
 pub fn Fraction.compare(self, other: Fraction) -> Int {
+  claim (result < 0) == @value().is_below(other.value())
+  claim (result == 0) == @value().is_same_as(other.value())
+
   if @denominator == other.denominator { return @numerator.compare(other.numerator) }
   @numerator.mul(other.denominator).compare(other.numerator.mul(@denominator))
 }

@@ -32,7 +32,7 @@ test "arithmetic agrees with the schoolbook's, in lowest terms" (
 ) {
   (x, y) = (of(a, b), of(c, d))
   expect x.add(y) == of(Int(a) * d + Int(c) * b, b * d)
-  expect x.add(x.neg()) == Fraction.whole(0) and x.abs() == of(Int(a).abs(), b)
+  expect x.add(of(-Int(a), b)) == Fraction.whole(0) and x.abs() == of(Int(a).abs(), b)
   expect x.compare(y) == (Int(a) * d - Int(c) * b).sign()
   expect Fraction.read("{x}") == x
 }

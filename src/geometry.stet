@@ -2,6 +2,7 @@
 import big { Integer }
 import json { Json }
 import ./fraction { Fraction }
+import ./ratio { Ratio }
 
 pub data Point is Json { x: Fraction, y: Fraction }
 
@@ -76,18 +77,55 @@ fn repeats_a_corner(corners: [Point]) -> Bool {
   false
 }
 
-// In square feet, by the shoelace formula. It means nothing if the boundary crosses itself.
+// The shoelace formula, as a textbook gives it: half the sum of x1*y2 - x2*y1 over the edges.
+pub spec fn shoelace(corners: [Point]) -> Ratio { shoelace_sum(corners, corners.size).abs() }
+
+spec fn shoelace_sum(corners: [Point], edges: Int) -> Ratio {
+  if edges <= 0 or edges > corners.size { return Ratio { top: 0, bottom: 1 } }
+  shoelace_sum(corners, edges - 1)
+    .plus(shoelace_term(corners[edges - 1], corners[edges % corners.size]))
+}
+
+spec fn shoelace_term(a: Point, b: Point) -> Ratio {
+  a.x.value()
+    .times(b.y.value())
+    .minus(b.x.value().times(a.y.value()))
+    .times(Ratio { top: 1, bottom: 2 })
+}
+
+// In square feet. It means nothing if the boundary crosses itself.
 pub fn area(polygon: Polygon) -> Fraction {
+  claim result.value().is_same_as(shoelace(polygon))
+
   var total = Fraction.whole(0)
   for at, corner in polygon {
-    total = total.add(swept(corner, polygon[(at + 1) % polygon.size]))
+    invariant total.value().is_same_as(shoelace_sum(polygon, at))
+
+    next = polygon[(at + 1) % polygon.size]
+    term = swept(corner, next)
+    spec before = total.value()
+    total = total.add(term)
+    proof ratio.same_sums(
+      before,
+      term.value(),
+      shoelace_sum(polygon, at),
+      shoelace_term(corner, next),
+    )
+    proof ratio.same_is_transitive(
+      total.value(),
+      before.plus(term.value()),
+      shoelace_sum(polygon, at + 1),
+    )
   }
 
+  proof ratio.same_abs(total.value(), shoelace_sum(polygon, polygon.size))
   total.abs()
 }
 
 // The signed area of the triangle that an edge makes with the grid's origin.
 fn swept(from: Point, to: Point) -> Fraction {
+  claim result.value().is_same_as(shoelace_term(from, to))
+
   ((x1, y1, w1), (x2, y2, w2)) = (from.scaled(), to.scaled())
   Fraction(determinant(x1, y1, x2, y2), w1.mul(w2).mul_int(2))
 }

@@ -1,0 +1,47 @@
+// Schoolbook fractions, which are never reduced. Claims use them to say what a number should be.
+
+// It stands for a number only if `bottom` is positive.
+pub spec data Ratio { top: Int, bottom: Int }
+
+pub spec fn Ratio.plus(self, other: Ratio) -> Ratio {
+  Ratio { top: @top * other.bottom + other.top * @bottom, bottom: @bottom * other.bottom }
+}
+
+pub spec fn Ratio.minus(self, other: Ratio) -> Ratio {
+  Ratio { top: @top * other.bottom - other.top * @bottom, bottom: @bottom * other.bottom }
+}
+
+pub spec fn Ratio.times(self, other: Ratio) -> Ratio {
+  Ratio { top: @top * other.top, bottom: @bottom * other.bottom }
+}
+
+pub spec fn Ratio.abs(self) -> Ratio {
+  Ratio { top: if @top < 0 { -@top } else { @top }, bottom: @bottom }
+}
+
+pub spec fn Ratio.is_same_as(self, other: Ratio) -> Bool {
+  @bottom > 0 and other.bottom > 0 and @top * other.bottom == other.top * @bottom
+}
+
+pub spec fn Ratio.is_below(self, other: Ratio) -> Bool { @top * other.bottom < other.top * @bottom }
+
+pub proof fn same_is_transitive(a: Ratio, b: Ratio, c: Ratio) {
+  require a.is_same_as(b), b.is_same_as(c)
+  claim a.is_same_as(c)
+}
+
+pub proof fn same_sums(a: Ratio, b: Ratio, same_a: Ratio, same_b: Ratio) {
+  require a.is_same_as(same_a), b.is_same_as(same_b)
+  claim a.plus(b).is_same_as(same_a.plus(same_b))
+}
+
+pub proof fn same_order(a: Ratio, b: Ratio, same_a: Ratio, same_b: Ratio) {
+  require a.is_same_as(same_a), b.is_same_as(same_b)
+  claim a.is_below(b) == same_a.is_below(same_b)
+  claim a.is_same_as(b) == same_a.is_same_as(same_b)
+}
+
+pub proof fn same_abs(a: Ratio, same_a: Ratio) {
+  require a.is_same_as(same_a)
+  claim a.abs().is_same_as(same_a.abs())
+}
