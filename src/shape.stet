@@ -40,6 +40,9 @@ pub Shape is Row
 pub Shape is Equal
 
 pub fn Shape.of(boundary: Polygon) -> Shape {
+  claim result.boundary.value == boundary
+    and result.area.value().is_same_as(geometry.shoelace(boundary))
+
   area = geometry.area(boundary)
   (west, east) = ends(boundary.map(corner => copy corner.x))
   (south, north) = ends(boundary.map(corner => copy corner.y))

@@ -30,6 +30,42 @@ pub data Lot is Row { parent_id: Int, lot_number: LotNumber, owner: Text, shape:
 // Retires the parent, and returns the lots to register, which keep its owner. Its other pending
 // filings could never be approved after that, so they leave the clerks' queue.
 pub fn Docket.approve(edit self, approval: Approval, min_lot_area: Fraction) -> List<Lot> {
+  // Only an active parcel is divided, by a pending filing, and that retires it.
+  claim if succeeds {
+    (old @parent) is some(was)
+      and was.status is :active
+      and @parent == Parent { ..was, status: :retired }
+  }
+
+  claim if succeeds {
+    (old @decisions).get(approval.filing_id)?.status == :pending
+      and @decisions.get(approval.filing_id)?.status == :approved
+  }
+
+  claim if fails { identical(self, old self) }
+
+  // The lots are those that were filed, and they pass against the parent as it now stands.
+  claim if succeeds and @parent is some(parent) {
+    result.size == approval.lots.size and every at, lot in result {
+      lot.shape.boundary.value == approval.lots[at]
+        and lot.owner == parent.owner
+        and lot.parent_id == approval.parent_id
+    }
+  }
+
+  claim if succeeds and @parent is some(parent) {
+    tiling.defects(parent.boundary.value, approval.lots, min_lot_area).is_empty()
+  }
+
+  // So no owner gains or loses any area, and nobody is left with a sliver.
+  claim if succeeds and @parent is some(parent) {
+    tiling.areas_add_up(parent.boundary.value, approval.lots)
+  }
+
+  claim if succeeds {
+    every lot in result { not tiling.is_sliver(lot.shape.boundary.value, min_lot_area) }
+  }
+
   edit parent = @parent else fail error.not_found()
   filed = @decisions.get(approval.filing_id) else fail error.not_found()
   if filed.status is not :pending { fail refusal.decided() }

@@ -5,6 +5,7 @@ import ./fraction { Fraction }
 import ./geometry { Point, Polygon }
 import ./outline { Outline }
 import ./overlay
+import ./ratio { Ratio }
 
 // A lot's position in its filing, counting from 1.
 pub type LotNumber = Int
@@ -27,8 +28,25 @@ pub data Areas { parent_area: Fraction, lots_area: Fraction }
 // The parent is laid down first, so each lot's layer is its number.
 const parent_layer = 0
 
+spec fn area_of_first(lots: [Polygon], count: Int) -> Ratio {
+  if count <= 0 or count > lots.size { return Ratio { top: 0, bottom: 1 } }
+  area_of_first(lots, count - 1).plus(geometry.shoelace(lots[count - 1]))
+}
+
+pub spec fn areas_add_up(parent: Polygon, lots: [Polygon]) -> Bool {
+  area_of_first(lots, lots.size).is_same_as(geometry.shoelace(parent))
+}
+
+pub spec fn is_sliver(lot: Polygon, minimum: Fraction) -> Bool {
+  geometry.shoelace(lot).is_below(minimum.value())
+}
+
 // The lots may be registered if this is empty. The parent's own boundary mustn't cross itself.
 pub fn defects(parent: Polygon, lots: [Polygon], minimum: Fraction) -> List<Defect> {
+  claim if succeeds and result.is_empty() {
+    areas_add_up(parent, lots) and every lot in lots { not is_sliver(lot, minimum) }
+  }
+
   laid = overlay.of([parent] + lots)
   var found = List<Defect>()
   for crossing in laid.self_crossings {
@@ -63,17 +81,51 @@ fn area_defects(
   minimum: Fraction,
   crossed: Set<LotNumber>,
 ) -> List<Defect> {
+  claim if crossed.is_empty() {
+    result.is_empty()
+      == (areas_add_up(parent, lots) and every lot in lots { not is_sliver(lot, minimum) })
+  }
+
   var found = List<Defect>(), lots_area = Fraction.whole(0)
   for at, boundary in lots {
+    invariant lots_area.value().is_same_as(area_of_first(lots, at))
+    invariant if crossed.is_empty() {
+      found.is_empty() == every i in 0..at { not is_sliver(lots[i], minimum) }
+    }
+
     area = geometry.area(boundary)
+    spec before = lots_area.value()
     lots_area = lots_area.add(area)
+    proof ratio.same_sums(
+      before,
+      area.value(),
+      area_of_first(lots, at),
+      geometry.shoelace(boundary),
+    )
+    proof ratio.same_is_transitive(
+      lots_area.value(),
+      before.plus(area.value()),
+      area_of_first(lots, at + 1),
+    )
+    proof ratio.same_order(
+      area.value(),
+      minimum.value(),
+      geometry.shoelace(boundary),
+      minimum.value(),
+    )
     if area.is_below(minimum) and not crossed.has(at + 1) {
       found.push(:sliver(Sliver { lot: at + 1, area, minimum, boundary }))
     }
   }
 
   parent_area = geometry.area(parent)
-  if lots_area != parent_area and crossed.is_empty() {
+  proof ratio.same_order(
+    lots_area.value(),
+    parent_area.value(),
+    area_of_first(lots, lots.size),
+    geometry.shoelace(parent),
+  )
+  if lots_area.compare(parent_area) != 0 and crossed.is_empty() {
     found.push(:areas_differ(Areas { parent_area, lots_area }))
   }
 
