@@ -111,14 +111,8 @@ pub fn area(polygon: Polygon) -> Fraction {
       shoelace_sum(polygon, at),
       shoelace_term(corner, next),
     )
-    proof ratio.same_is_transitive(
-      total.value(),
-      before.plus(term.value()),
-      shoelace_sum(polygon, at + 1),
-    )
   }
 
-  proof ratio.same_abs(total.value(), shoelace_sum(polygon, polygon.size))
   total.abs()
 }
 

@@ -25,11 +25,6 @@ pub spec fn Ratio.is_same_as(self, other: Ratio) -> Bool {
 
 pub spec fn Ratio.is_below(self, other: Ratio) -> Bool { @top * other.bottom < other.top * @bottom }
 
-pub proof fn same_is_transitive(a: Ratio, b: Ratio, c: Ratio) {
-  require a.is_same_as(b), b.is_same_as(c)
-  claim a.is_same_as(c)
-}
-
 pub proof fn same_sums(a: Ratio, b: Ratio, same_a: Ratio, same_b: Ratio) {
   require a.is_same_as(same_a), b.is_same_as(same_b)
   claim a.plus(b).is_same_as(same_a.plus(same_b))
@@ -39,9 +34,4 @@ pub proof fn same_order(a: Ratio, b: Ratio, same_a: Ratio, same_b: Ratio) {
   require a.is_same_as(same_a), b.is_same_as(same_b)
   claim a.is_below(b) == same_a.is_below(same_b)
   claim a.is_same_as(b) == same_a.is_same_as(same_b)
-}
-
-pub proof fn same_abs(a: Ratio, same_a: Ratio) {
-  require a.is_same_as(same_a)
-  claim a.abs().is_same_as(same_a.abs())
 }

@@ -88,6 +88,7 @@ fn area_defects(
 
   var found = List<Defect>(), lots_area = Fraction.whole(0)
   for at, boundary in lots {
+    // The running total is exact, and a lot so far was reported just if it's too small.
     invariant lots_area.value().is_same_as(area_of_first(lots, at))
     invariant if crossed.is_empty() {
       found.is_empty() == every i in 0..at { not is_sliver(lots[i], minimum) }
@@ -101,17 +102,6 @@ fn area_defects(
       area.value(),
       area_of_first(lots, at),
       geometry.shoelace(boundary),
-    )
-    proof ratio.same_is_transitive(
-      lots_area.value(),
-      before.plus(area.value()),
-      area_of_first(lots, at + 1),
-    )
-    proof ratio.same_order(
-      area.value(),
-      minimum.value(),
-      geometry.shoelace(boundary),
-      minimum.value(),
     )
     if area.is_below(minimum) and not crossed.has(at + 1) {
       found.push(:sliver(Sliver { lot: at + 1, area, minimum, boundary }))
