@@ -13,9 +13,9 @@ fn set_up_surveyor(name: Str) -> Customer {
   surveyor = new_surveyor(clerk, name)
   boundary = if name == access_test.names[0] { "0,0 90,0 0,90" } else { "0,0 -90,0 0,-90" }
   parent = new_parcel(clerk, boundary)
-  rejected = new_filing(surveyor, parent, [boundary])
+  rejected = new_filing(surveyor, parent, [boundary, boundary])
   _ = clerk.post("/filings/{rejected}/reject", `{"reason": "No fee from ` + name + `."}`)
-  _ = new_filing(surveyor, parent, [boundary, boundary])
+  _ = new_filing(surveyor, parent, [boundary])
   _ = office.try_correct(clerk, parent, boundary)
   _ = clerk.get("/parcels?filter=area>1&sort=area&x=0&y=0")
 

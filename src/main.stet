@@ -1,5 +1,5 @@
 // A county's registry of parcels and their subdivisions. Any number of copies can share the
-// database. NOTES.md has the rules that must always hold, and README.md says what keeps each.
+// database. NOTES.md has the rules that must always hold, and README.md says what's proved.
 
 import cores
 import settings
