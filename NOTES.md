@@ -22,3 +22,27 @@
 6. Only a surveyor files, and only a clerk approves.
 7. Once a clerk has ended a surveyor's sign-ins, none of that surveyor's tablets works until it
    signs in again.
+
+## Other rules
+- An original parcel can't take in registered land. A refusal names parcels that are in the way,
+  though perhaps not all. The county minimum doesn't apply to it.
+- A correction may give up land, and keeps the former boundary in the table `correction`.
+- Lots keep their parent's owner. Nothing changes an owner.
+- A filing may have a single lot.
+- A filing that's refused at approval stays pending until a clerk rejects it. Approving one marks
+  the parent's other pending filings `superseded`, and a retired parcel takes no new ones.
+- The minimum that counts is the one that's set at approval.
+- A surveyor may have 1,000 pending filings.
+- If boundaries cross so often that the report would be huge (around 10,000 crossings, or fewer
+  where many lots pile up), the request gets 422 `too_tangled` with no list, and nothing is saved.
+  A true tiling never does.
+- An overlap is reported in pieces, one for each set of lots that covers it, and split at the
+  parent's boundary.
+- A lot that crosses itself is taken to cover what it surrounds an odd number of times. It isn't
+  judged as a sliver, and its filing's areas aren't compared.
+- Areas that agree to 12 decimal places may sort as a tie.
+- A sign-in lasts 30 days. Ending a surveyor's sign-ins leaves their password and their pending
+  filings as they are. If the tablet has the password saved, suspend the account.
+- Whoever adds an account chooses its first password, and could sign in as that person until they
+  change it. There's no reset for a forgotten one.
+- Clerks can't file. A clerk can't end another clerk's sign-ins, but a registrar can.

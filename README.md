@@ -1,3 +1,99 @@
 # Parcel Subdivision Registry
 
-An HTTP service on Postgres for a county's land records office. SPEC.md says what it's for.
+An HTTP service for a county's land records office, with its data in Postgres. Surveyors file
+subdivisions in exact fractions of a foot. The registry names every gap, overlap and sliver, and
+when a clerk approves a sound filing, it retires the parent and registers the lots.
+
+## Running it
+`stet build` writes the server to tmp/main. It needs Postgres 14 or later at DATABASE_URL, and
+creates its own tables. To try it, kit/bin/with-database starts a development database.
+
+    export MIN_LOT_AREA=1000   # the county minimum, in square feet
+    export REGISTRAR_NAME=rita REGISTRAR_PASSWORD='a long first password'
+    kit/bin/with-database tmp/main
+
+It listens on HOST and PORT, or 127.0.0.1:8080. In another shell:
+
+    call() { curl -s -w '\n' "127.0.0.1:8080$2" -H "Authorization: Bearer $1" --json "${3:-}"; }
+    log_in() { call none /login "$1" | sed 's/.*"token":"\([^"]*\)".*/\1/'; }
+
+    rita=$(log_in '{"name": "rita", "password": "a long first password"}')
+    call $rita /surveyors '{"name": "sam", "password": "known only to sam", "license": "LS-1"}'
+    call $rita /parcels '{"owner": "Ann Lee", "boundary":
+      [{"x":"0","y":"0"}, {"x":"100","y":"0"}, {"x":"0","y":"100"}]}'
+
+    # Sam rounds a third in one lot, and is shown the gap. The second filing is exact.
+    sam=$(log_in '{"name": "sam", "password": "known only to sam"}')
+    for x in 33.33 100/3; do
+      call $sam /filings '{"parent_id": 1, "lots": [
+        [{"x":"0","y":"0"}, {"x":"'$x'","y":"0"}, {"x":"0","y":"100"}],
+        [{"x":"100/3","y":"0"}, {"x":"100","y":"0"}, {"x":"0","y":"100"}]]}'
+    done
+
+    call $rita /filings/2/approve
+    curl -s '127.0.0.1:8080/parcels?x=50&y=10&sort=area' -H "Authorization: Bearer $rita"
+
+## Routes
+A registrar is a clerk who can also add and suspend clerks. The first comes from the settings.
+
+| Route | Who | What it does |
+|-|-|-|
+| `POST /login` | anyone | Takes `name` and `password`, and gives a bearer `token` |
+| `POST /logout`, `POST /password` | signed in | The second takes `old_password` and `new_password` |
+| `POST /clerks` | registrar | Takes `name` and `password` |
+| `POST /surveyors` | clerk | Takes those and a `license` |
+| `GET /surveyors`, `GET /accounts` | clerk | Lists licenses, or all accounts |
+| `DELETE /accounts/:id/sessions` | clerk | Ends all of a surveyor's sign-ins |
+| `PUT` or `DELETE /accounts/:id/suspension` | clerk | Keeps them out, or lets them back |
+| `POST /parcels` | clerk | Registers an original parcel, with an `owner` and a `boundary` |
+| `PUT /parcels/:id/boundary` | clerk | Corrects an original parcel's `boundary` |
+| `GET /parcels/:id` | signed in | A parcel, with its boundary and exact area |
+| `GET /parcels` | clerk | Searches, as below |
+| `GET /parcels/:id/lineage` | clerk | Its chain back to an original parcel, with each filing |
+| `POST /filings` | surveyor | Takes `parent_id` and `lots`, and gives an `id` and the `defects` |
+| `GET /filings` | signed in | Oldest first, by `status`, `parent_id` or `surveyor_id` |
+| `GET /filings/:id`, `GET /filings/:id/defects` | signed in | Its lots, or its defects as of now |
+| `POST /filings/:id/approve` | clerk | Gives the new `lot_ids`, or 422 with the `defects` |
+| `POST /filings/:id/reject` | clerk | Takes a `reason` |
+
+A surveyor sees only their own filings. A list has up to 100 `items`, and its `next` goes in
+`?after=`. A tablet that repeats a filing with the same `Idempotency-Key` header files it once.
+
+**Coordinates** are text, such as `"12"`, `"12.75"` or `"-51/4"`, with up to 20 digits a number. A
+boundary has 3 to 1,000 corners in either direction, and doesn't repeat the first at the end. A
+filing has up to 10,000 corners. Checking the largest takes about two seconds.
+
+**Defects** each have a `kind`. Lots are numbered from 1.
+
+| Kind | It has |
+|-|-|
+| `gap` | The `boundary` and `holes` of land in the parent that no lot covers |
+| `overlap`, `outside_parent` | The same, and the `lots` that cover that land |
+| `sliver` | The `lot`, its `boundary` and `area`, and the `minimum` |
+| `self_crossing` | The `lot`, and the point `at` which it crosses or touches itself |
+| `areas_differ` | The `parent_area` and the `lots_area` |
+
+**A search** takes a `filter`, such as `owner contains "lee" and status = "active" and area >= 5000`,
+and a `sort`, such as `-area,id`. Their fields are `id`, `owner`, `status`, `area`, `parent_id`,
+`lot_number`, and the extent's `west`, `south`, `east` and `north`. Comparing with a number of up to
+12 decimal places is exact. `x` and `y` keep the parcels that have that point inside or on their
+boundary.
+
+## What's proved, and what isn't
+These are proved of the function that decides an approval, whenever it approves:
+- The lots' exact areas, by the shoelace formula, add up to the parent's, and none is under the
+  minimum. That includes the arithmetic on fractions.
+- The parent was active and the filing pending. Afterward one is retired and the other approved.
+- The lots to register are the ones that were filed, and keep the parent's owner.
+- The check for defects found none against the parent's boundary as that function was given it.
+
+These are only tested:
+- That the check finds and outlines every gap, overlap, spill and self-crossing, and passes every
+  true tiling. It's compared with plain counting on random shapes.
+- That an approval is given the parent as it stands, and is saved whole or not at all, under races
+  and crashes.
+- Reading and printing fractions, signing in, roles, searches and lineage, and that original parcels
+  never overlap.
+
+The database checks on every write that a parcel has at most one approved filing, that it's retired
+just if it has lots, and that retired parcels, decided filings and lots' boundaries aren't updated.
