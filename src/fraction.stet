@@ -6,7 +6,8 @@ import ./ratio { Ratio }
 // The most digits on either side of the slash, in a fraction from outside.
 pub const max_digits = 20
 
-// It's always in lowest terms, so `==` compares values.
+// It's kept in lowest terms. That relies on `gcd`, which isn't proved, so decide by `compare`, and
+// not by `==`.
 pub type Fraction { pub readonly numerator: Integer, pub readonly denominator: Integer }
   claim @denominator.value() > 0
 

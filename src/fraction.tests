@@ -36,3 +36,26 @@ test "arithmetic agrees with the schoolbook's, in lowest terms" (
   expect x.compare(y) == (Int(a) * d - Int(c) * b).sign()
   expect Fraction.read("{x}") == x
 }
+
+fn is_in_lowest_terms(n: Fraction) -> Bool {
+  var a = copy n.numerator.magnitude, b = copy n.denominator.magnitude
+  while a.long_div_rem(b) is some(division) { (a, b) = (b, division.remainder) }
+
+  a.to_u64() == 1
+}
+
+// The library's `gcd` isn't proved, so this checks it by Euclid's method, on numbers of many words.
+test "a long sum is in lowest terms" (terms: List<(Int, u64, u8)>) {
+  var total = Fraction.whole(0)
+  for (above, below, power) in terms {
+    denominator = Nat.from_u64(below).to_integer().add_int(1).mul(Integer.from_int(6).pow(power))
+    term = Fraction(Integer.from_int(above), denominator)
+    total = total.add(term)
+    expect is_in_lowest_terms(term) and is_in_lowest_terms(total)
+  }
+}
+
+// The same number, as it would be if `gcd` had missed this factor.
+pub fn unreduced(n: Fraction, factor: Int) -> Fraction {
+  Fraction { numerator: n.numerator.mul_int(factor), denominator: n.denominator.mul_int(factor) }
+}

@@ -2,18 +2,37 @@
 import big { Integer }
 import json { Json }
 import ./fraction { Fraction }
+import ./plane
 import ./ratio { Ratio }
+import ./scaled { Scaled }
 
 pub data Point is Json { x: Fraction, y: Fraction }
 
 // Orders points from west to east, and then from south to north.
 pub fn Point.is_before(self, other: Point) -> Bool {
-  if @x == other.x { @y.is_below(other.y) } else { @x.is_below(other.x) }
+  claim result == plane.precedes(self, other)
+
+  by_x = @x.compare(other.x)
+  if by_x == 0 { @y.is_below(other.y) } else { by_x < 0 }
+}
+
+// Use this and not `==`, which is only right for fractions that are in lowest terms.
+pub fn Point.is_at(self, other: Point) -> Bool {
+  claim result == plane.coincide(self, other)
+
+  @x.compare(other.x) == 0 and @y.compare(other.y) == 0
 }
 
 // The points where a*x + b*y + c is zero. It has a direction, and that sum is positive to its left.
 // The coefficients are whole, so asking which side a point is on needs no division.
-pub type Line { a: Integer, b: Integer, c: Integer }
+pub type Line {
+  a: Integer,
+  b: Integer,
+  c: Integer,
+  pub readonly from: ProofOnly<Point>,
+  pub readonly to: ProofOnly<Point>,
+}
+  claim (@a.value(), @b.value(), @c.value()) == Scaled.of(@from).line_to(Scaled.of(@to))
 
 // Returns (x * w, y * w, w), for a positive w that makes all three whole.
 fn Point.scaled(self) -> (Integer, Integer, Integer) {
@@ -27,21 +46,32 @@ fn Point.scaled(self) -> (Integer, Integer, Integer) {
 fn determinant(a: Integer, b: Integer, c: Integer, d: Integer) -> Integer { a.mul(d).sub(b.mul(c)) }
 
 pub fn Line.through(from: Point, to: Point) -> Line {
+  claim result.from == from and result.to == to
+
   ((x1, y1, w1), (x2, y2, w2)) = (from.scaled(), to.scaled())
   Line {
     a: determinant(y1, w1, y2, w2),
     b: determinant(w1, x1, w2, x2),
     c: determinant(x1, y1, x2, y2),
+    from: proof_only(from),
+    to: proof_only(to),
   }
 }
 
-pub type Side = left | on | right
+pub table Side | sign: Int {
+  left         | 1
+  on           | 0
+  right        | -1
+}
 
 fn side_by_sign(n: Integer) -> Side {
   if n.is_zero() { :on } else if n.negative { :right } else { :left }
 }
 
 pub fn Line.side_of(self, point: Point) -> Side {
+  claim result.sign == plane.side(@from, @to, point)
+
+  proof scaled.side_is_determinant(@from, @to, point)
   (x, y, w) = point.scaled()
   side_by_sign(@a.mul(x).add(@b.mul(y)).add(@c.mul(w)))
 }
@@ -70,8 +100,11 @@ pub type Polygon = List<Point>
     "must have 3 to 1000 corners, each unlike the next, and the last unlike the first"
 
 fn repeats_a_corner(corners: [Point]) -> Bool {
+  claim result
+    == any i in 0..corners.size { plane.coincide(corners[i], corners[(i + 1) % corners.size]) }
+
   for at, corner in corners {
-    if corner == corners[(at + 1) % corners.size] { return true }
+    if corner.is_at(corners[(at + 1) % corners.size]) { return true }
   }
 
   false
@@ -129,7 +162,7 @@ fn swept(from: Point, to: Point) -> Fraction {
 pub fn contains(polygon: Polygon, point: Point) -> Bool {
   var is_inside = false
   for at, corner in polygon {
-    if corner == point { return true }
+    if corner.is_at(point) { return true }
     next = polygon[(at + 1) % polygon.size]
     (start, end) = if corner.is_before(next) { (corner, next) } else { (next, corner) }
     if not (start.is_before(point) and point.is_before(end)) { continue }

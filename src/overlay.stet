@@ -91,7 +91,7 @@ fn Sweep.add_edge(edit self, layer: Layer, a: Point, b: Point) {
 fn Sweep.next_stop(edit self) -> (Point, List<Int>)? {
   point = copy (try @stops.peek()).point
   var starting = List<Int>()
-  while @stops.peek() is some(stop) and stop.point == point {
+  while @stops.peek() is some(stop) and stop.point.is_at(point) {
     if stop.starting_edge is some(edge) { starting.push(edge) }
     _ = @stops.pop(is_earlier)
   }
@@ -107,7 +107,7 @@ fn Sweep.visit(edit self, point: Point, starting: [Int]) {
   while high < @strands.size and @lead(@strands[high]).line.side_of(point) == :on { high += 1 }
 
   arriving = @strands[low..high].flat_map(strand => copy strand.edges)
-  leaving = arriving.filter(edge => @edges[edge].end != point) + starting
+  leaving = arriving.filter(edge => not @edges[edge].end.is_at(point)) + starting
   @note_self_crossings(point, arriving + leaving)
   @steps += leaving.size
 

@@ -25,6 +25,10 @@ pub spec fn Ratio.is_same_as(self, other: Ratio) -> Bool {
 
 pub spec fn Ratio.is_below(self, other: Ratio) -> Bool { @top * other.bottom < other.top * @bottom }
 
+pub spec fn sign(n: Int) -> Int {
+  if n > 0 { 1 } else if n == 0 { 0 } else { -1 }
+}
+
 pub proof fn same_sums(a: Ratio, b: Ratio, same_a: Ratio, same_b: Ratio) {
   require a.is_same_as(same_a), b.is_same_as(same_b)
   claim a.plus(b).is_same_as(same_a.plus(same_b))

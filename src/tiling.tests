@@ -76,6 +76,21 @@ test "a lot that crosses or touches itself is refused, even if the land is all c
     == [:self_crossing(SelfCrossing { lot: 1, at: point("0,0") })]
 }
 
+fn unreduced(text: Str, factor: Int) -> Polygon {
+  corners = points(text).map(corner => {
+    Point { x: fraction.unreduced(corner.x, factor), y: fraction.unreduced(corner.y, factor) }
+  })
+
+  Polygon.of(corners) else panic("not a polygon")
+}
+
+test "the verdict doesn't rely on fractions being in lowest terms" {
+  (parent, south) = (unreduced(square, 2), unreduced("0,0 6,0 6,6", 3))
+  expect defects(parent, [south, unreduced("0,0 6,6 0,6", 5)], number("1")).is_empty()
+  expect defects(parent, [south, unreduced("0,0 3,3 0,6", 5)], number("1"))
+    is [:gap(_), :areas_differ(_)]
+}
+
 test "a defect's JSON has its kind and its coordinates" {
   corners = `[{"x":"0","y":"0"},{"x":"1/3","y":"0"},{"x":"0","y":"1"}]`
   expect json.encode(Defect.overlap(covered([1, 2], "0,0 1/3,0 0,1")))

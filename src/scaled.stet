@@ -1,0 +1,56 @@
+// The algebra behind plane.stet's terms. It's done on whole numbers, with the denominators cleared.
+import ./geometry { Point }
+import ./plane { side }
+import ./ratio { sign }
+
+// The point (x / w, y / w).
+pub spec data Scaled { x: Int, y: Int, w: Int }
+
+pub spec fn Scaled.of(point: Point) -> Scaled {
+  claim result.w > 0
+
+  (x, y) = (point.x.value(), point.y.value())
+  Scaled { x: x.top * y.bottom, y: y.top * x.bottom, w: x.bottom * y.bottom }
+}
+
+// The coefficients of x, y and w in the line's equation.
+pub spec fn Scaled.line_to(self, to: Scaled) -> (Int, Int, Int) {
+  (@y * to.w - @w * to.y, @w * to.x - @x * to.w, @x * to.y - @y * to.x)
+}
+
+pub spec fn determinant(from: Scaled, to: Scaled, point: Scaled) -> Int {
+  (a, b, c) = from.line_to(to)
+  a * point.x + b * point.y + c * point.w
+}
+
+proof fn positive_factor(n: Int, factor: Int) {
+  require factor > 0
+  claim sign(n * factor) == sign(n)
+}
+
+pub spec fn Scaled.east_to(self, to: Scaled) -> Int { to.x * @w - @x * to.w }
+pub spec fn Scaled.north_to(self, to: Scaled) -> Int { to.y * @w - @y * to.w }
+
+proof fn determinant_from_steps(a: Scaled, b: Scaled, c: Scaled) {
+  claim determinant(a, b, c) * a.w == a.east_to(b) * a.north_to(c) - a.north_to(b) * a.east_to(c)
+}
+
+proof fn steps_between(a: Point, b: Point) {
+  claim Scaled.of(a).east_to(Scaled.of(b))
+    == b.x.value().minus(a.x.value()).top * b.y.value().minus(a.y.value()).bottom
+  claim Scaled.of(a).north_to(Scaled.of(b))
+    == b.y.value().minus(a.y.value()).top * b.x.value().minus(a.x.value()).bottom
+}
+
+pub proof fn side_is_determinant(a: Point, b: Point, c: Point) {
+  claim side(a, b, c) == sign(determinant(Scaled.of(a), Scaled.of(b), Scaled.of(c)))
+
+  n = determinant(Scaled.of(a), Scaled.of(b), Scaled.of(c))
+  steps_between(a, b)
+  steps_between(a, c)
+  determinant_from_steps(Scaled.of(a), Scaled.of(b), Scaled.of(c))
+  prove plane.cross_product(a, b, c).top
+    == Scaled.of(a).east_to(Scaled.of(b)) * Scaled.of(a).north_to(Scaled.of(c))
+      - Scaled.of(a).north_to(Scaled.of(b)) * Scaled.of(a).east_to(Scaled.of(c))
+  positive_factor(n, Scaled.of(a).w)
+}
