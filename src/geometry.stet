@@ -2,7 +2,7 @@
 import big { Integer }
 import json { Json }
 import ./fraction { Fraction }
-import ./plane
+import ./plane { Segment }
 import ./ratio { Ratio }
 import ./scaled { Scaled }
 
@@ -100,8 +100,7 @@ pub type Polygon = List<Point>
     "must have 3 to 1000 corners, each unlike the next, and the last unlike the first"
 
 fn repeats_a_corner(corners: [Point]) -> Bool {
-  claim result
-    == any i in 0..corners.size { plane.coincide(corners[i], corners[(i + 1) % corners.size]) }
+  claim result == any edge in plane.edges(corners) { plane.coincide(edge.from, edge.to) }
 
   for at, corner in corners {
     if corner.is_at(corners[(at + 1) % corners.size]) { return true }
@@ -160,19 +159,41 @@ fn swept(from: Point, to: Point) -> Fraction {
 // A point on the boundary counts as inside. Any other is inside if an odd number of edges pass
 // below it.
 pub fn contains(polygon: Polygon, point: Point) -> Bool {
+  claim result == (plane.visits(polygon, point) > 0 or plane.covers(polygon, point))
+
+  spec edges = plane.edges(polygon)
   var is_inside = false
   for at, corner in polygon {
-    if corner.is_at(point) { return true }
-    next = polygon[(at + 1) % polygon.size]
-    (start, end) = if corner.is_before(next) { (corner, next) } else { (next, corner) }
-    if not (start.is_before(point) and point.is_before(end)) { continue }
+    invariant edges[..at].count(edge => edge.treads_on(point)) == 0
+    invariant is_inside == (edges[..at].count(edge => edge.passes_under(point)) % 2 == 1)
 
-    match Line.through(start, end).side_of(point) {
-      :on => return true
-      :left => is_inside = not is_inside
-      :right => {}
+    match passing(corner, polygon[(at + 1) % polygon.size], point) {
+      :treads_on => return true
+      :passes_under => is_inside = not is_inside
+      :misses => {}
     }
   }
 
   is_inside
+}
+
+type Passing = treads_on | passes_under | misses
+
+fn passing(from: Point, to: Point, point: Point) -> Passing {
+  proved require not plane.coincide(from, to)
+  claim (result is :treads_on) == Segment { from, to }.treads_on(point)
+  claim (result is :passes_under)
+    == (Segment { from, to }.passes_under(point) and result is not :treads_on)
+
+  proof plane.line_has_two_ways(from, to, point)
+  proof plane.line_has_its_ends(from, to, point)
+  if from.is_at(point) { return :treads_on }
+  (start, end) = if from.is_before(to) { (from, to) } else { (to, from) }
+  if point.is_before(start) or not point.is_before(end) { return :misses }
+
+  match Line.through(start, end).side_of(point) {
+    :on => if to.is_at(point) { :passes_under } else { :treads_on }
+    :left => :passes_under
+    :right => :misses
+  }
 }

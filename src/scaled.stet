@@ -23,7 +23,7 @@ pub spec fn determinant(from: Scaled, to: Scaled, point: Scaled) -> Int {
   a * point.x + b * point.y + c * point.w
 }
 
-proof fn positive_factor(n: Int, factor: Int) {
+pub proof fn positive_factor(n: Int, factor: Int) {
   require factor > 0
   claim sign(n * factor) == sign(n)
 }
@@ -35,7 +35,7 @@ proof fn determinant_from_steps(a: Scaled, b: Scaled, c: Scaled) {
   claim determinant(a, b, c) * a.w == a.east_to(b) * a.north_to(c) - a.north_to(b) * a.east_to(c)
 }
 
-proof fn steps_between(a: Point, b: Point) {
+pub proof fn steps_between(a: Point, b: Point) {
   claim Scaled.of(a).east_to(Scaled.of(b))
     == b.x.value().minus(a.x.value()).top * b.y.value().minus(a.y.value()).bottom
   claim Scaled.of(a).north_to(Scaled.of(b))
@@ -53,4 +53,21 @@ pub proof fn side_is_determinant(a: Point, b: Point, c: Point) {
     == Scaled.of(a).east_to(Scaled.of(b)) * Scaled.of(a).north_to(Scaled.of(c))
       - Scaled.of(a).north_to(Scaled.of(b)) * Scaled.of(a).east_to(Scaled.of(c))
   positive_factor(n, Scaled.of(a).w)
+}
+
+pub spec fn Scaled.precedes(self, other: Scaled) -> Bool {
+  @east_to(other) > 0 or (@east_to(other) == 0 and @north_to(other) > 0)
+}
+
+pub proof fn same_place(a: Scaled, b: Scaled, p: Scaled, q: Scaled) {
+  require p.w > 0, q.w > 0
+  claim if not p.precedes(q) and not q.precedes(p) {
+    sign(determinant(a, b, p)) == sign(determinant(a, b, q))
+  }
+
+  (for_x, for_y, _) = a.line_to(b)
+  prove determinant(a, b, q) * p.w - determinant(a, b, p) * q.w
+    == for_x * p.east_to(q) + for_y * p.north_to(q)
+  positive_factor(determinant(a, b, q), p.w)
+  positive_factor(determinant(a, b, p), q.w)
 }
