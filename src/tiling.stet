@@ -6,6 +6,7 @@ import ./geometry { Point, Polygon }
 import ./outline { Outline }
 import ./overlay
 import ./ratio { Ratio }
+import ./seams
 
 // A lot's position in its filing, counting from 1.
 pub type LotNumber = Int
@@ -47,6 +48,8 @@ pub fn defects(parent: Polygon, lots: [Polygon], minimum: Fraction) -> List<Defe
     areas_add_up(parent, lots) and every lot in lots { not is_sliver(lot, minimum) }
   }
 
+  if seams.is_tiling(parent, lots) { return area_defects(parent, lots, minimum, Set()) }
+
   laid = overlay.of([parent] + lots)
   var found = List<Defect>()
   for crossing in laid.self_crossings {
@@ -54,6 +57,8 @@ pub fn defects(parent: Polygon, lots: [Polygon], minimum: Fraction) -> List<Defe
   }
 
   for region in laid.regions { found.append(region_defects(region, laid.points)) }
+
+  if found.is_empty() { panic("lots that don't tile their parent have a defect") }
 
   crossed = Set.of(laid.self_crossings.map(crossing => crossing.layer))
   found + area_defects(parent, lots, minimum, crossed)

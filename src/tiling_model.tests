@@ -4,6 +4,7 @@ import random { Rng }
 import ./fraction { Fraction }
 import ./geometry { Point, Polygon }
 import ./outline { Outline }
+import ./overlay
 import ./tiling { Defect }
 
 type Spot = (Int, Int)
@@ -94,13 +95,7 @@ fn expected_at(parent: Polygon, lots: [Polygon], x: F64, y: F64) -> List<Text> {
   expected
 }
 
-test "each spot of land is reported just as counting the lots over it says" (seed: u64) {
-  set_time_limit(120s)
-  var rng = random.new(seed), parent_ring = random_ring(edit rng), rings = List<List<Spot>>()
-  while not is_simple(parent_ring) { parent_ring = random_ring(edit rng) }
-
-  for _ in 0..=rng.below(4) { rings.push(random_ring(edit rng)) }
-
+fn expect_plain_count(parent_ring: [Spot], rings: [List<Spot>]) {
   (parent, lots) = (polygon_of(parent_ring), rings.map(ring => polygon_of(ring)))
   found = tiling.defects(parent, lots, Fraction.whole(1))
   for at, ring in rings {
@@ -115,6 +110,16 @@ test "each spot of land is reported just as counting the lots over it says" (see
       expect reported_at(found, x, y) == expected_at(parent, lots, x, y)
     }
   }
+}
+
+test "each spot of land is reported just as counting the lots over it says" (seed: u64) {
+  set_time_limit(120s)
+  var rng = random.new(seed), parent_ring = random_ring(edit rng), rings = List<List<Spot>>()
+  while not is_simple(parent_ring) { parent_ring = random_ring(edit rng) }
+
+  for _ in 0..=rng.below(4) { rings.push(random_ring(edit rng)) }
+
+  expect_plain_count(parent_ring, rings)
 }
 
 const unit = 6.pow(10)
@@ -133,13 +138,23 @@ fn cut_up(edit rng: Rng, whole: [Spot]) -> List<List<Spot>> {
   lots
 }
 
+// A tiling's defects are never looked for, but the overlay has to agree that it has none.
+fn expect_tiling(parent: Polygon, lots: [Polygon], minimum: Fraction) {
+  expect tiling.defects(parent, lots, minimum).is_empty()
+
+  laid = overlay.of([parent] + lots)
+  expect laid.self_crossings.is_empty()
+  expect laid.regions.map(region => copy region.layers).sorted()
+    == List<List<Int>>.filled_by(lots.size, at => [0, at + 1])
+}
+
 test "any tiling passes, and fails once a corner is nudged or a lot is left out" (seed: u64) {
   var rng = random.new(seed)
   whole: List<Spot> = [(-5 * unit, 0), (7 * unit, -unit), (7 * unit, 9 * unit)]
   var lots = cut_up(edit rng, whole)
   minimum = Fraction(Integer.from_int(1), Integer.from_int(unit))
   parent = polygon_of(whole, unit)
-  expect tiling.defects(parent, lots.map(lot => polygon_of(lot, unit)), minimum).is_empty()
+  expect_tiling(parent, lots.map(lot => polygon_of(lot, unit)), minimum)
 
   without_first = tiling.defects(parent, lots[1..].map(lot => polygon_of(lot, unit)), minimum)
   [:gap(shape), :areas_differ(_)] = without_first else panic("one gap is expected")
@@ -149,4 +164,80 @@ test "any tiling passes, and fails once a corner is nudged or a lot is left out"
   lots[rng.below(lots.size)][rng.below(3)].0 += 1
   nudged = tiling.defects(parent, lots.map(lot => polygon_of(lot, unit)), minimum)
   expect nudged.any(defect => defect is :gap(_) | :overlap(_) | :outside_parent(_))
+}
+
+type Step = (Spot, Spot)
+
+fn steps_of(ring: [Spot]) -> List<Step> {
+  List.filled_by(ring.size, at => (ring[at], ring[(at + 1) % ring.size]))
+}
+
+// The ring around two that run counterclockwise, if they share an edge and that ring is simple.
+fn merged(a: [Spot], b: [Spot]) -> List<Spot>? {
+  both = steps_of(a) + steps_of(b)
+  steps = both.filter(((from, to)) => not both.has((to, from)))
+  if steps.size == both.size { return none }
+
+  next = Map.of_pairs(steps)
+  var ring: List<Spot> = [steps[0].0]
+  while ring.size < steps.size { ring.push(next[ring[ring.size - 1]]) }
+
+  if Set.of(ring).size == ring.size { ring } else { none }
+}
+
+// As a surveyor might write it: in either direction, and without some of its needless corners.
+fn redrawn(edit rng: Rng, take ring: List<Spot>) -> List<Spot> {
+  for at in reverse 0..ring.size {
+    (before, after) = (ring[(at + ring.size - 1) % ring.size], ring[(at + 1) % ring.size])
+    if turn(before, ring[at], after) == 0 and rng.below(3) > 0 { _ = ring.remove(at) }
+  }
+
+  if rng.below(2) == 0 { ring.reverse() }
+  ring
+}
+
+// Grows a parent from the triangles of a grid, and merges those into lots. So both have notches and
+// arms, and lots wrap around each other and meet partway along edges.
+fn ragged_tiling(edit rng: Rng) -> (List<Spot>, List<List<Spot>>) {
+  var triangles = List<List<Spot>>()
+  for x in 0..5 {
+    for y in 0..5 {
+      [a, b, c, d] = [(x, y), (x + 1, y), (x + 1, y + 1), (x, y + 1)]
+      triangles.append(
+        if rng.below(2) == 0 { [[a, b, c], [a, c, d]] } else { [[a, b, d], [b, c, d]] }
+      )
+    }
+  }
+
+  var parent = triangles.swap_remove(rng.below(triangles.size))
+  var lots: List<List<Spot>> = [copy parent]
+  for _ in 0..rng.below(300) {
+    if triangles.is_empty() { break }
+    at = rng.below(triangles.size)
+    parent = merged(parent, triangles[at]) else continue
+    lots.push(triangles.swap_remove(at))
+  }
+
+  for _ in 0..rng.below(400) {
+    (a, b) = (rng.below(lots.size), rng.below(lots.size))
+    if a == b { continue }
+    lots[a] = merged(lots[a], lots[b]) else continue
+    _ = lots.swap_remove(b)
+  }
+
+  (redrawn(edit rng, parent), lots.map(lot => redrawn(edit rng, lot)))
+}
+
+test "a ragged tiling passes, and moving one corner is reported as counting says" (seed: u64) {
+  set_time_limit(120s)
+  var rng = random.new(seed)
+  (parent, lots) = ragged_tiling(edit rng)
+  minimum = Fraction(Integer.from_int(1), Integer.from_int(2))
+  expect_tiling(polygon_of(parent), lots.map(lot => polygon_of(lot)), minimum)
+
+  var moved = copy lots
+  edit lot = moved[rng.below(lots.size)]
+  at = rng.below(lot.size)
+  lot[at] = ((lot[at].0 + rng.below(3) - 1).clamp(0, 5), (lot[at].1 + rng.below(3) - 1).clamp(0, 5))
+  if steps_of(lot).all(((from, to)) => from != to) { expect_plain_count(parent, moved) }
 }
