@@ -1,7 +1,7 @@
 // Schoolbook geometry on exact coordinates. Claims use it to say what's true of the land.
 part proofs/plane
 
-import ./geometry { Point }
+import ./geometry { Point, Polygon }
 import ./ratio { Ratio }
 import ./scaled { Scaled }
 
@@ -73,3 +73,15 @@ pub spec fn edges_under(corners: [Point], point: Point) -> Int {
 // The even-odd rule: a point is inside if a ray from it meets the boundary an odd number of times.
 // A point on the boundary goes with the land to its north, so that two neighbors don't share it.
 pub spec fn covers(corners: [Point], point: Point) -> Bool { edges_under(corners, point) % 2 == 1 }
+
+// The boundary doesn't cross, touch or retrace itself.
+pub spec fn is_simple(corners: [Point]) -> Bool {
+  every point: Point { visits(corners, point) <= 1 }
+}
+
+// Each point of the parent is in exactly one lot, and no other point is in any.
+pub spec fn tile(lots: [Polygon], parent: Polygon) -> Bool {
+  every point: Point {
+    lots.count(lot => covers(lot, point)) == Int(covers(parent, point))
+  }
+}

@@ -71,3 +71,64 @@ pub proof fn same_place(a: Scaled, b: Scaled, p: Scaled, q: Scaled) {
   positive_factor(determinant(a, b, q), p.w)
   positive_factor(determinant(a, b, p), q.w)
 }
+
+// How far ahead another point is, on a line that leans by one part in `lean`.
+spec fn Scaled.ahead_to(self, to: Scaled, lean: Int) -> Int { lean * @east_to(to) + @north_to(to) }
+
+proof fn slight_lean(a: Scaled, b: Scaled, lean: Int) {
+  require lean > a.north_to(b).abs()
+  claim (a.ahead_to(b, lean) > 0) == a.precedes(b)
+  claim (a.ahead_to(b, lean) < 0) == b.precedes(a)
+
+  scaling_keeps_order(a.east_to(b), 0, lean)
+}
+
+// A point's height over one line comes from its height over a segment, and those of the ends.
+proof fn heights_add_up(a: Scaled, b: Scaled, c: Scaled, d: Scaled, p: Scaled, lean: Int) {
+  claim determinant(a, b, p) * c.ahead_to(d, lean)
+    == determinant(a, b, c) * p.ahead_to(d, lean)
+      + determinant(a, b, d) * c.ahead_to(p, lean)
+      + determinant(c, d, p) * a.ahead_to(b, lean)
+}
+
+pub proof fn four_signs(a: Scaled, b: Scaled, c: Scaled, d: Scaled, p: Scaled) {
+  require a.precedes(b), c.precedes(d), not p.precedes(c), not d.precedes(p)
+  claim plane.could_be_sum(
+    sign(determinant(a, b, p)),
+    if p.precedes(d) { sign(determinant(a, b, c)) } else { 0 },
+    if c.precedes(p) { sign(determinant(a, b, d)) } else { 0 },
+    sign(determinant(c, d, p)),
+  )
+
+  lean = 1 + a.north_to(b).abs() + c.north_to(d).abs() + c.north_to(p).abs() + p.north_to(d).abs()
+  slight_lean(a, b, lean)
+  slight_lean(c, d, lean)
+  slight_lean(c, p, lean)
+  slight_lean(p, d, lean)
+  heights_add_up(a, b, c, d, p, lean)
+  signs_of_sum(
+    determinant(a, b, p),
+    c.ahead_to(d, lean),
+    determinant(a, b, c),
+    p.ahead_to(d, lean),
+    determinant(a, b, d),
+    c.ahead_to(p, lean),
+    determinant(c, d, p),
+    a.ahead_to(b, lean),
+  )
+}
+
+proof fn signs_of_sum(total: Int, t: Int, a: Int, i: Int, b: Int, j: Int, c: Int, k: Int) {
+  require total * t == a * i + b * j + c * k, t > 0, i >= 0, j >= 0, k > 0
+  claim plane.could_be_sum(
+    sign(total),
+    if i > 0 { sign(a) } else { 0 },
+    if j > 0 { sign(b) } else { 0 },
+    sign(c),
+  )
+
+  positive_factor(total, t)
+  if i > 0 { positive_factor(a, i) }
+  if j > 0 { positive_factor(b, j) }
+  positive_factor(c, k)
+}

@@ -48,3 +48,33 @@ pub proof fn line_has_its_ends(a: Point, b: Point, point: Point) {
   same_place_same_side(a, b, point, a)
   same_place_same_side(a, b, point, b)
 }
+
+// Whether three numbers with these signs can have a sum with that one.
+pub spec fn could_be_sum(total: Int, a: Int, b: Int, c: Int) -> Bool {
+  (if a >= 0 and b >= 0 and c >= 0 { total == max(a, max(b, c)) })
+    and (if a <= 0 and b <= 0 and c <= 0 { total == min(a, min(b, c)) })
+}
+
+// What's north of a segment from c to d is north of any line that both of its ends are north of,
+// and likewise for south.
+pub proof fn side_follows_segment(a: Point, b: Point, c: Point, d: Point, point: Point) {
+  require precedes(a, b), precedes(c, d), not precedes(point, c), not precedes(d, point)
+  claim could_be_sum(
+    side(a, b, point),
+    if precedes(point, d) { side(a, b, c) } else { 0 },
+    if precedes(c, point) { side(a, b, d) } else { 0 },
+    side(c, d, point),
+  )
+
+  steps_follow_order(a, b)
+  steps_follow_order(c, d)
+  steps_follow_order(point, c)
+  steps_follow_order(c, point)
+  steps_follow_order(point, d)
+  steps_follow_order(d, point)
+  scaled.side_is_determinant(a, b, point)
+  scaled.side_is_determinant(a, b, c)
+  scaled.side_is_determinant(a, b, d)
+  scaled.side_is_determinant(c, d, point)
+  scaled.four_signs(Scaled.of(a), Scaled.of(b), Scaled.of(c), Scaled.of(d), Scaled.of(point))
+}
