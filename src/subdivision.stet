@@ -8,6 +8,7 @@ import ./fraction { Fraction }
 import ./geometry { Polygon }
 import ./overlay { TooTangled }
 import ./parcels
+import ./plane
 import ./refusal
 import ./shape { Shape }
 import ./tiling { LotNumber }
@@ -42,6 +43,29 @@ pub fn Docket.approve(edit self, approval: Approval, min_lot_area: Fraction) -> 
       and @decisions.get(approval.filing_id)?.status == :approved
   }
 
+  // Such a filing is approved whenever it has no defects.
+  claim if (old @parent) is some(was)
+      and was.status is :active
+      and (old @decisions).get(approval.filing_id)?.status == :pending {
+    if tiling.defects(was.boundary.value, approval.lots, min_lot_area) returns defects {
+      succeeds == defects.is_empty()
+    }
+  }
+
+  // Its pending rivals are superseded, by the same clerk. Decided filings stay as they were.
+  claim if succeeds {
+    every id: Int {
+      match (old @decisions).get(id) {
+        some(was) if was.status is :pending => @decisions.get(id) == Decision {
+          status: if id == approval.filing_id { :approved } else { :superseded },
+          decided_by: approval.clerk_id,
+          decided_at: approval.at,
+        }
+        unchanged => @decisions.get(id) == unchanged
+      }
+    }
+  }
+
   claim if fails { identical(self, old self) }
 
   // The lots are those that were filed, and they pass against the parent as it now stands.
@@ -50,6 +74,8 @@ pub fn Docket.approve(edit self, approval: Approval, min_lot_area: Fraction) -> 
       lot.shape.boundary.value == approval.lots[at]
         and lot.owner == parent.owner
         and lot.parent_id == approval.parent_id
+        and lot.lot_number == at + 1
+        and lot.shape.area.value().is_same_as(geometry.shoelace(approval.lots[at]))
     }
   }
 
@@ -64,6 +90,13 @@ pub fn Docket.approve(edit self, approval: Approval, min_lot_area: Fraction) -> 
 
   claim if succeeds {
     every lot in result { not tiling.is_sliver(lot.shape.boundary.value, min_lot_area) }
+  }
+
+  // No land is left to nobody, given to two lots or taken from a neighbor.
+  claim if succeeds and @parent is some(parent) { plane.tile(approval.lots, parent.boundary.value) }
+
+  claim if succeeds {
+    every lot in result { plane.is_simple(lot.shape.boundary.value) }
   }
 
   edit parent = @parent else fail error.not_found()

@@ -5,6 +5,7 @@ import ./fraction { Fraction }
 import ./geometry { Point, Polygon }
 import ./outline { Outline }
 import ./overlay
+import ./plane
 import ./ratio { Ratio }
 import ./seams
 
@@ -46,6 +47,17 @@ pub spec fn is_sliver(lot: Polygon, minimum: Fraction) -> Bool {
 pub fn defects(parent: Polygon, lots: [Polygon], minimum: Fraction) -> List<Defect> {
   claim if succeeds and result.is_empty() {
     areas_add_up(parent, lots) and every lot in lots { not is_sliver(lot, minimum) }
+  }
+
+  claim if succeeds and result.is_empty() {
+    plane.tile(lots, parent) and every lot in lots { plane.is_simple(lot) }
+  }
+
+  // Nothing else is asked of a filing, and only one that doesn't tile can be too tangled.
+  claim if seams.is_tiling(parent, lots) returns true {
+    succeeds
+      and result.is_empty()
+        == (areas_add_up(parent, lots) and every lot in lots { not is_sliver(lot, minimum) })
   }
 
   if seams.is_tiling(parent, lots) { return area_defects(parent, lots, minimum, Set()) }
