@@ -39,12 +39,3 @@ pub proof fn same_order(a: Ratio, b: Ratio, same_a: Ratio, same_b: Ratio) {
   claim a.is_below(b) == same_a.is_below(same_b)
   claim a.is_same_as(b) == same_a.is_same_as(same_b)
 }
-
-pub proof fn order_is_transitive(a: Ratio, b: Ratio, c: Ratio) {
-  require a.bottom > 0, b.bottom > 0, c.bottom > 0
-  claim if a.is_below(b) and not c.is_below(b) { a.is_below(c) }
-  claim if not b.is_below(a) and b.is_below(c) { a.is_below(c) }
-  claim if b.is_below(a) and not b.is_below(c) { c.is_below(a) }
-  claim if not a.is_below(b) and c.is_below(b) { c.is_below(a) }
-  claim if a.is_same_as(b) and b.is_same_as(c) { a.is_same_as(c) }
-}

@@ -69,7 +69,6 @@ pub proof fn same_place(a: Scaled, b: Scaled, p: Scaled, q: Scaled) {
   prove determinant(a, b, q) * p.w - determinant(a, b, p) * q.w
     == for_x * p.east_to(q) + for_y * p.north_to(q)
   positive_factor(determinant(a, b, q), p.w)
-  positive_factor(determinant(a, b, p), q.w)
 }
 
 // How far ahead another point is, on a line that leans by one part in `lean`.
@@ -79,8 +78,6 @@ proof fn slight_lean(a: Scaled, b: Scaled, lean: Int) {
   require lean > a.north_to(b).abs()
   claim (a.ahead_to(b, lean) > 0) == a.precedes(b)
   claim (a.ahead_to(b, lean) < 0) == b.precedes(a)
-
-  scaling_keeps_order(a.east_to(b), 0, lean)
 }
 
 // A point's height over one line comes from its height over a segment, and those of the ends.
@@ -106,29 +103,4 @@ pub proof fn four_signs(a: Scaled, b: Scaled, c: Scaled, d: Scaled, p: Scaled) {
   slight_lean(c, p, lean)
   slight_lean(p, d, lean)
   heights_add_up(a, b, c, d, p, lean)
-  signs_of_sum(
-    determinant(a, b, p),
-    c.ahead_to(d, lean),
-    determinant(a, b, c),
-    p.ahead_to(d, lean),
-    determinant(a, b, d),
-    c.ahead_to(p, lean),
-    determinant(c, d, p),
-    a.ahead_to(b, lean),
-  )
-}
-
-proof fn signs_of_sum(total: Int, t: Int, a: Int, i: Int, b: Int, j: Int, c: Int, k: Int) {
-  require total * t == a * i + b * j + c * k, t > 0, i >= 0, j >= 0, k > 0
-  claim plane.could_be_sum(
-    sign(total),
-    if i > 0 { sign(a) } else { 0 },
-    if j > 0 { sign(b) } else { 0 },
-    sign(c),
-  )
-
-  positive_factor(total, t)
-  if i > 0 { positive_factor(a, i) }
-  if j > 0 { positive_factor(b, j) }
-  positive_factor(c, k)
 }

@@ -105,10 +105,9 @@ fn sweep(edges: [Frozen<Edge>]) -> Bool {
 
   stops = stops_of(edges)
   var cut = Cut(), started = 0
-  proof nothing_is_swept(edges)
   for at, stop in stops {
-    invariant 0 <= started <= edges.size
-    invariant is_swept_to(edges, started, cut, stops[..at].last())
+    // The cut has just the edges that the line meets, and all the land behind the line is sound.
+    invariant 0 <= started <= edges.size and is_swept_to(edges, started, cut, stops[..at].last())
 
     spec last = stops[..at].last()
     spec before = cut
@@ -140,12 +139,7 @@ fn stops_of(edges: [Frozen<Edge>]) -> List<Point> {
   claim are_stops_of(result, edges)
 
   var points = edges.map(edge => copy edge.start) + edges.map(edge => copy edge.end)
-  spec unsorted = points
   points.sort_with((a, b) => a.is_before(b))
-
-  prove every i, edge in edges {
-    unsorted[i] == edge.start and unsorted[edges.size + i] == edge.end
-  }
 
   prove every edge in edges { points.has(edge.start) and points.has(edge.end) }
   without_repeats(points)
@@ -155,16 +149,12 @@ fn without_repeats(sorted: [Point]) -> List<Point> {
   claim are_rising(result) and every point in sorted { is_among(point, result) }
 
   var stops = List<Point>()
-  for at, point in sorted {
-    invariant are_rising(stops) and every i in 0..at { is_among(sorted[i], stops) }
-
+  for point in sorted {
     if stops.last() is some(last) and not last.is_before(point) {
       if not last.is_at(point) { panic("the points were sorted") }
     } else {
       stops.push(point)
     }
-
-    prove coincide(point, stops[stops.size - 1])
   }
 
   stops
@@ -200,7 +190,6 @@ fn run_through(cut: [Frozen<Edge>], stop: Point) -> (Int, Int) {
 
   low = cut.partition_point(edge => edge.line.side_of(stop) is :left)
   prove low == 0 or cut[low - 1].side_of(stop) == 1
-  prove low == cut.size or cut[low].side_of(stop) <= 0
   var high = low
   while high < cut.size and cut[high].line.side_of(stop) is :on {
     invariant low <= high <= cut.size and every i in low..high { cut[i].side_of(stop) == 0 }
@@ -228,7 +217,6 @@ fn splice(edit cut: Cut, low: Int, high: Int, take edges: Cut) -> Bool {
     if not fits_at(cut, at) { return false }
   }
 
-  proof rest_is_joined(old cut, cut, low, high, old edges)
   true
 }
 

@@ -10,9 +10,6 @@ pub proof fn order_has_no_gaps(a: Point, b: Point, c: Point) {
   about precedes(a, b), precedes(b, c)
   claim if precedes(a, b) and precedes(b, c) { precedes(a, c) }
   claim if not precedes(a, b) and not precedes(b, c) { not precedes(a, c) }
-
-  ratio.order_is_transitive(a.x.value(), b.x.value(), c.x.value())
-  ratio.order_is_transitive(a.y.value(), b.y.value(), c.y.value())
 }
 
 pub proof fn line_has_two_ways(a: Point, b: Point, point: Point) {
@@ -34,7 +31,6 @@ pub proof fn same_place_same_side(a: Point, b: Point, point: Point, same: Point)
   claim if coincide(point, same) { side(a, b, point) == side(a, b, same) }
 
   steps_follow_order(point, same)
-  steps_follow_order(same, point)
   scaled.side_is_determinant(a, b, point)
   scaled.side_is_determinant(a, b, same)
   scaled.same_place(Scaled.of(a), Scaled.of(b), Scaled.of(point), Scaled.of(same))
@@ -43,7 +39,6 @@ pub proof fn same_place_same_side(a: Point, b: Point, point: Point, same: Point)
 pub proof fn line_has_its_ends(a: Point, b: Point, point: Point) {
   claim if coincide(point, a) or coincide(point, b) { side(a, b, point) == 0 }
 
-  scaled.side_is_determinant(a, b, a)
   scaled.side_is_determinant(a, b, b)
   same_place_same_side(a, b, point, a)
   same_place_same_side(a, b, point, b)
@@ -67,11 +62,6 @@ pub proof fn side_follows_segment(a: Point, b: Point, c: Point, d: Point, point:
   )
 
   steps_follow_order(a, b)
-  steps_follow_order(c, d)
-  steps_follow_order(point, c)
-  steps_follow_order(c, point)
-  steps_follow_order(point, d)
-  steps_follow_order(d, point)
   scaled.side_is_determinant(a, b, point)
   scaled.side_is_determinant(a, b, c)
   scaled.side_is_determinant(a, b, d)

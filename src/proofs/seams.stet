@@ -1,4 +1,7 @@
 // Why lots tile their parent if the sweep of seams passes them.
+//
+// Neighbors in a cut keep their order for as long as both go on. So the edges under any point are
+// the first few of a cut, and since they close and open lots in turn, just one lot is left open.
 part of seams
 
 // ## One edge
@@ -94,12 +97,11 @@ proof fn cut_is_in_order(cut: [Frozen<Edge>], point: Point, i: Int, j: Int) {
 
   if i < j {
     cut_is_in_order(cut, point, i, j - 1)
-    prove is_joined_at(cut, j)
     neighbors_keep_order(cut[j - 1], cut[j], point)
   }
 }
 
-// The lot that the land just south of this position belongs to, or `outside`. So does a seam's.
+// The lot that's open after this many edges. In the middle of a seam, it counts as `outside`.
 spec fn holder_at(cut: [Frozen<Edge>], at: Int) -> Layer {
   if 0 < at <= cut.size and cut[at - 1].opens { cut[at - 1].layer } else { outside }
 }
@@ -110,10 +112,7 @@ proof fn edges_alternate(cut: [Frozen<Edge>], at: Int, layer: Layer) {
   claim (cut[..at].count(edge => edge.layer == layer) % 2 == 1)
     == (((at == 0 or cut[at - 1].opens) and layer == holder_at(cut, at)) != (layer == outside))
 
-  if at > 0 {
-    edges_alternate(cut, at - 1, layer)
-    prove is_joined_at(cut, at - 1)
-  }
+  if at > 0 { edges_alternate(cut, at - 1, layer) }
 }
 
 // The point is in this lot and the parent and no other lot, or else it's in none of them.
@@ -138,7 +137,6 @@ proof fn cut_has_one_holder(cut: [Frozen<Edge>], point: Point) {
     cut_is_in_order(cut, point, at, j)
   }
 
-  prove is_joined_at(cut, at)
   if 0 < at < cut.size { neighbors_keep_order(cut[at - 1], cut[at], point) }
   prove at == 0 or cut[at - 1].opens
   prove every layer: Layer {
@@ -146,9 +144,6 @@ proof fn cut_has_one_holder(cut: [Frozen<Edge>], point: Point) {
   } by {
     edges_alternate(cut, at, layer)
     prove under_by(cut[at..], layer, point) == 0
-    prove under_by(cut[..at], layer, point) == cut[..at].count(edge => edge.layer == layer)
-    prove under_by(cut, layer, point)
-      == under_by(cut[..at], layer, point) + under_by(cut[at..], layer, point)
   }
 }
 
@@ -158,12 +153,9 @@ proof fn only_seams_touch(cut: [Frozen<Edge>], point: Point, i: Int, j: Int) {
   require cut[i].side_of(point) == 0, cut[j].side_of(point) == 0
   claim cut[i].layer != cut[j].layer
 
-  prove is_joined_at(cut, i + 1)
-
   cut_is_in_order(cut, point, i + 1, j)
   neighbors_keep_order(cut[i], cut[i + 1], point)
   if i + 1 < j {
-    prove is_joined_at(cut, i + 2)
     cut_is_in_order(cut, point, i + 2, j)
     neighbors_keep_order(cut[i + 1], cut[i + 2], point)
   }
@@ -179,9 +171,6 @@ proof fn cut_has_one_visit(cut: [Frozen<Edge>], point: Point, layer: Layer) {
   } by {
     only_seams_touch(cut, point, i, j)
   }
-
-  prove visits_by(cut[..i], layer, point) == 0
-  prove visits_by(cut[i + 1..], layer, point) == 0
 }
 
 // ## Passing one stop
@@ -216,9 +205,7 @@ proof fn all_meet(cut: [Frozen<Edge>], stop: Point, starting: [Frozen<Edge>], lo
   require can_pass(cut, stop, starting), is_run_through(cut, stop, low, high)
   claim every edge in cut[low..high] + starting { edge.reaches(stop) and edge.side_of(stop) == 0 }
 
-  prove every edge in starting { edge.side_of(stop) == 0 } by {
-    plane.line_has_its_ends(edge.start, edge.end, stop)
-  }
+  prove every edge in starting { edge.side_of(stop) == 0 }
 }
 
 proof fn others_go_past(edges: [Frozen<Edge>], stop: Point) {
@@ -250,31 +237,6 @@ proof fn run_is_replaced(
   others_go_past(south, stop)
   others_go_past(north, stop)
   prove identical(cut, south + run + north)
-  prove identical(
-    going_past(cut + starting, stop),
-    south + going_past(run, stop) + north + going_past(starting, stop),
-  )
-  prove identical(
-    going_past(run + starting, stop),
-    going_past(run, stop) + going_past(starting, stop),
-  )
-}
-
-proof fn rest_is_joined(
-  before: [Frozen<Edge>],
-  after: [Frozen<Edge>],
-  low: Int,
-  high: Int,
-  edges: [Frozen<Edge>],
-) {
-  require 0 <= low <= high <= before.size, identical(after, before[..low] + edges + before[high..])
-  require is_joined(before), every at in low..=low + edges.size { is_joined_at(after, at) }
-  claim is_joined(after)
-
-  prove every at in 0..low { is_joined_at(after, at) } by { prove is_joined_at(before, at) }
-  prove every at in low + edges.size + 1..=after.size { is_joined_at(after, at) } by {
-    prove is_joined_at(before, at - low - edges.size + high)
-  }
 }
 
 // ## The sweep
@@ -351,25 +313,9 @@ spec fn is_clear_to(edges: [Frozen<Edge>], last: Point?, point: Point) -> Bool {
   }
 }
 
-proof fn nothing_is_swept(edges: [Frozen<Edge>]) { claim is_swept_to(edges, 0, [], none) }
-
-proof fn no_stop_between(stops: [Point], at: Int, point: Point) {
-  require are_rising(stops), 0 <= at < stops.size, is_among(point, stops)
-  claim is_behind(point, stops[..at].last()) or not precedes(point, stops[at])
-}
-
 proof fn no_stop_is_skipped(edges: [Frozen<Edge>], stops: [Point], at: Int) {
   require are_stops_of(stops, edges), 0 <= at < stops.size
   claim is_clear_to(edges, stops[..at].last(), stops[at])
-
-  last = stops[..at].last()
-  prove every edge in edges {
-    (is_behind(edge.start, last) or not precedes(edge.start, stops[at]))
-      and (is_behind(edge.end, last) or not precedes(edge.end, stops[at]))
-  } by {
-    no_stop_between(stops, at, edge.start)
-    no_stop_between(stops, at, edge.end)
-  }
 }
 
 proof fn cut_has_open_edges(
@@ -400,10 +346,6 @@ proof fn cut_is_all_that_counts(
   }
 
   claim edges[..started].count(counts) == cut.count(counts)
-
-  open = edges[..started].filter(edge => not is_behind(edge.end, last))
-  permutation_filter(cut, open, counts)
-  prove open.count(counts) == edges[..started].count(counts)
 }
 
 proof fn has_one_holder(
@@ -419,13 +361,6 @@ proof fn has_one_holder(
   cut_has_open_edges(edges, started, cut, last)
   cut_has_one_holder(cut, point)
   prove every layer: Layer { under_by(edges, layer, point) == under_by(cut, layer, point) } by {
-    cut_is_all_that_counts(
-      edges,
-      started,
-      cut,
-      last,
-      edge => edge.layer == layer and edge.passes_under(point),
-    )
     prove under_by(edges[started..], layer, point) == 0
   }
 }
@@ -452,7 +387,6 @@ proof fn sound_between_stops(
 
   has_one_holder(edges, started, cut, last, point)
   cut_has_open_edges(edges, started, cut, last)
-  prove every edge in cut { edge.surrounds(point) }
   prove every layer: Layer { visits_by(edges, layer, point) <= 1 } by {
     cut_has_one_visit(cut, point, layer)
     cut_is_all_that_counts(
@@ -512,18 +446,10 @@ proof fn next_cut(
   filters_narrow(edges[..first], last, stop)
   prove identical(edges[..started], edges[..first] + starting)
   prove identical(
-    going_past(edges[..started], stop),
-    going_past(open, stop) + going_past(starting, stop),
-  )
-  prove identical(
     going_past(before + starting, stop),
     going_past(before, stop) + going_past(starting, stop),
   )
   prove is_permutation(after, going_past(edges[..started], stop))
-  prove identical(
-    going_past(edges[..started], stop),
-    edges[..started].filter(edge => not is_behind(edge.end, stop)),
-  )
   prove every i, edge in edges { (i < started) == is_behind(edge.start, stop) }
 }
 
@@ -559,7 +485,6 @@ proof fn one_visit_to_stop(
     edge => edge.layer == layer and edge.treads_on(stop),
   )
   prove visits_by(edges[started..], layer, stop) == 0
-  prove identical(edges, edges[..first] + edges[first..started] + edges[started..])
 }
 
 proof fn leaving_stop(
@@ -705,7 +630,6 @@ proof fn next_layer(
     }
   } by {
     one_layer(more, at + 1, lots[at], layer, point)
-    prove counts_as(edges, layer, corners_in(layer, parent, lots[..at]), point)
   }
 }
 
@@ -724,19 +648,10 @@ proof fn point_is_tiled(
   require are_edges_of(edges, parent, lots), is_held_by(edges, point, holder), lots.size <= 1 << 56
   claim lots.count(lot => covers(lot, point)) == Int(covers(parent, point))
 
-  prove every i, lot in lots { covers(lot, point) == (holder == i + 1) } by {
-    prove counts_as(edges, i + 1, corners_in(i + 1, parent, lots), point)
-  }
+  prove every i, lot in lots { covers(lot, point) == (holder == i + 1) }
 
   prove counts_as(edges, outside, corners_in(outside, parent, lots), point)
   prove counts_as(edges, holder, corners_in(holder, parent, lots), point)
-  prove covers(parent, point) == (holder != outside)
-  prove 0 <= holder <= lots.size
-
-  if holder != outside {
-    prove lots[..holder - 1].count(lot => covers(lot, point)) == 0
-    prove lots[holder..].count(lot => covers(lot, point)) == 0
-  }
 }
 
 proof fn sound_edges_tile(edges: [Frozen<Edge>], parent: Polygon, lots: [Polygon]) {
@@ -772,9 +687,4 @@ proof fn sound_edges_tile(edges: [Frozen<Edge>], parent: Polygon, lots: [Polygon
 proof fn layer_is_simple(edges: [Frozen<Edge>], parent: Polygon, lots: [Polygon], layer: Layer) {
   require are_edges_of(edges, parent, lots), every point: Point { is_sound_at(edges, point) }
   claim plane.is_simple(corners_in(layer, parent, lots))
-
-  prove every point: Point { plane.visits(corners_in(layer, parent, lots), point) <= 1 } by {
-    prove is_sound_at(edges, point)
-    prove counts_as(edges, layer, corners_in(layer, parent, lots), point)
-  }
 }
