@@ -7,4 +7,5 @@ limits src/main.stet
 
   // One file says which rows a statement can reach. Plain SQL can reach any.
   only src/access may use server/tables
+  only src/approvals may use src/access.lots_of  // so that no other route adds a lot
   only src/approvals may use db.unchecked  // for the key of the group that it locks

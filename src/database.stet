@@ -116,5 +116,25 @@ pub Migrations is db.Schema {
         create index parcel_by_area on parcel (area_key, id)
         """,
     ),
+
+    // An approval is proved right for the lots that were filed. These tie the saved rows to those.
+    db_rules.always(
+      "retired_just_if_approved",
+      "parcel",
+      """
+        (status = 'retired')
+          = exists (select 1 from filing where filing.parent_id = parcel.id and filing.status = 'approved')
+        """,
+    ),
+    db_rules.always(
+      "lots_are_those_filed",
+      "filing",
+      """
+        status <> 'approved' or (
+          select jsonb_agg(lot.boundary order by lot.lot_number) = filing.lots
+            and min(lot.lot_number) = 1 and max(lot.lot_number) = count(*)
+          from parcel lot where lot.parent_id = filing.parent_id)
+        """,
+    ),
   ]
 }
