@@ -1,5 +1,5 @@
 import keys { FakeKeys }
-import server/scenarios { TestClient, anonymous, as_user, kill, start }
+import server/scenarios { TestClient, anonymous, as_user, day, kill, start, wait }
 import ./office {
   new_clerk, new_surveyor, clerk_json, signed_in, password_of, surveyor_json, try_log_in,
   with_server,
@@ -59,6 +59,18 @@ test "logging out ends one sign-in, and a new password ends the rest" {
 
 // A surveyor is refused this route with 403, and a stranger with 401.
 fn is_signed_in(client: TestClient) -> Bool { client.get("/accounts").status() != 401 }
+
+test "a sign-in lasts 30 days, whether or not it's used" {
+  with_server(() => {
+    (busy, idle) = (new_surveyor(new_clerk("cleo"), "sam"), signed_in("sam"))
+    wait(29 * day)
+    expect is_signed_in(busy)
+    wait(day - 1m)
+    expect is_signed_in(busy) and is_signed_in(idle)
+    wait(2m)
+    expect not is_signed_in(busy) and not is_signed_in(idle) and is_signed_in(signed_in("sam"))
+  })
+}
 
 test "a clerk ends all of one surveyor's sign-ins, and a restart doesn't bring them back" {
   with_server(() => {

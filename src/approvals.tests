@@ -2,7 +2,7 @@ import keys { FakeKeys }
 import sql
 import tasks
 import server/db
-import server/scenarios
+import server/scenarios { start }
 import server/test_db
 import ./office {
   halves, new_clerk, new_filing, open_office, subdivide, try_approve, try_correct, try_file,
@@ -166,5 +166,25 @@ test "when a correction races an approval, only one of them happens" {
     expect statuses == [200, 409] or statuses == [422, 200]
     expect cleo.get("/parcels/{parent}").text_at("area")
       == if statuses[0] == 200 { "10000" } else { "10100" }
+  })
+}
+
+const with_strip: [Str] = ["0,0 1,0 1,100 0,100", "1,0 100,0 100,100 1,100"]
+
+test "a filing is judged by the minimum that's set at approval" {
+  with_server(() => {
+    (cleo, sam, parent) = open_office()
+    (sound_then, too_small_then) =
+      (try_file(sam, parent, thirds), try_file(sam, parent, with_strip))
+    expect sound_then.int_at("defects.size") == 0
+    expect too_small_then.text_at("defects.0.kind") == "sliver"
+
+    start(["MIN_LOT_AREA=3333.34"])
+    refused = try_approve(cleo, sound_then.int_at("id"))
+    expect refused.status() == 422 and refused.int_at("defects.size") == 3
+    expect refused.text_at("defects.0.minimum") == "166667/50"
+
+    start(["MIN_LOT_AREA=100"])
+    expect try_approve(cleo, too_small_then.int_at("id")).status() == 200
   })
 }
