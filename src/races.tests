@@ -1,0 +1,155 @@
+// Two requests that touch the same rows, with one begun at each stage of the other. The database is
+// made slow, so that their statements interleave in a different way for each head start.
+import keys { FakeKeys }
+import sql
+import tasks
+import server/scenarios { Reply, set_peer, wait }
+import server/test_db
+import ./office {
+  halves, new_clerk, new_filing, new_parcel, open_office, signed_in, try_approve, try_correct,
+  try_file, try_register, with_server,
+}
+
+with scenarios
+with Keys, KeyChecks = FakeKeys.with_keys([("DATABASE_URL", "".bytes)])
+
+const round_trip = 10ms
+
+// Each test expects both outcomes, which shows that this is long enough for either to win.
+const longest_lag = 14
+
+// The second starts this many round trips after the first, or before it if that's negative.
+fn race(lag: Int, first: concurrent fn() -> Reply, second: concurrent fn() -> Reply) -> List<Int> {
+  set_peer("sql", :slow(round_trip))
+  statuses = tasks.map_index(2, i => {
+    wait(round_trip * max(if i == 0 { -lag } else { lag }, 0))
+    if i == 0 { first().status() } else { second().status() }
+  })
+
+  set_peer("sql", :ok)
+  statuses
+}
+
+// Plays a round for each lag, and returns the outcomes that were seen.
+fn outcomes(round: fn(Int) -> List<Int>) -> List<List<Int>> {
+  var seen = Set<List<Int>>()
+  for lag in -longest_lag..=longest_lag { seen.add(round(lag)) }
+
+  seen.keys().sorted()
+}
+
+// Each round has land of its own, to the south of the office's first parcel.
+fn land(lag: Int, from: Int, to: Int) -> Text {
+  x = lag * 100
+  "{x},{-from} {x + 100},{-from} {x + 100},{-to} {x},{-to}"
+}
+
+fn count(query: Sql) -> Int { test_db.rows(query).size }
+
+test "a filing is rejected or approved, but never both" {
+  set_time_limit(120s)
+  with_server(() => {
+    (cleo, sam, _) = open_office()
+    carl = new_clerk("carl")
+    seen = outcomes(lag => {
+      parent = new_parcel(cleo, land(lag, 0, 100))
+      id = new_filing(sam, parent, [land(lag, 0, 50), land(lag, 50, 100)])
+      statuses = race(
+        lag,
+        () => try_approve(cleo, id),
+        () => carl.post("/filings/{id}/reject", `{"reason": "No fee."}`),
+      )
+
+      saved =
+        (sam.get("/filings/{id}").text_at("status"), sam.get("/parcels/{parent}").text_at("status"))
+      expect saved
+        == if statuses[0] == 200 { ("approved", "retired") } else { ("rejected", "active") }
+      statuses
+    })
+
+    expect seen == [[200, 409], [409, 200]]
+  })
+}
+
+test "lots are never registered for a boundary that has just been corrected" {
+  set_time_limit(120s)
+  with_server(() => {
+    (cleo, sam, _) = open_office()
+    carl = new_clerk("carl")
+    seen = outcomes(lag => {
+      parent = new_parcel(cleo, land(lag, 0, 100))
+      id = new_filing(sam, parent, [land(lag, 0, 50), land(lag, 50, 100)])
+      statuses =
+        race(lag, () => try_approve(cleo, id), () => try_correct(carl, parent, land(lag, 0, 150)))
+
+      parcel = sam.get("/parcels/{parent}")
+      expect (parcel.text_at("status"), parcel.text_at("area"))
+        == if statuses[0] == 200 { ("retired", "10000") } else { ("active", "15000") }
+      statuses
+    })
+
+    expect seen == [[200, 409], [422, 200]]
+  })
+}
+
+test "a correction and a registration never get the same land" {
+  set_time_limit(120s)
+  with_server(() => {
+    (cleo, carl) = (new_clerk("cleo"), new_clerk("carl"))
+    seen = outcomes(lag => {
+      id = new_parcel(cleo, land(lag, 0, 100))
+      before = count("select id from parcel")
+      statuses = race(
+        lag,
+        () => try_correct(cleo, id, land(lag, 0, 150)),
+        () => try_register(carl, land(lag, 120, 130)),
+      )
+
+      saved = (cleo.get("/parcels/{id}").text_at("area"), count("select id from parcel") - before)
+      expect saved == if statuses[0] == 200 { ("15000", 0) } else { ("10000", 1) }
+      statuses
+    })
+
+    expect seen == [[200, 409], [409, 201]]
+  })
+}
+
+test "no filing is saved after a clerk is told that its sign-in has ended" {
+  set_time_limit(120s)
+  with_server(() => {
+    (cleo, _, parent) = open_office()
+    sessions = "/accounts/{office.account_id("sam")}/sessions"
+    seen = outcomes(lag => {
+      (tablet, before) = (signed_in("sam"), count("select id from filing"))
+      statuses = race(
+        lag,
+        () => try_file(tablet, parent, halves),
+        () => {
+          ended = cleo.delete(sessions)
+          when_told = count("select id from filing")
+          wait(1s)
+          expect count("select id from filing") == when_told
+          ended
+        },
+      )
+
+      expect count("select id from filing") - before == Int(statuses[0] == 201)
+      statuses
+    })
+
+    expect seen == [[201, 204], [401, 204]]
+  })
+}
+
+test "a filing is refused if its sign-in ends while it's being uploaded" {
+  with_server(() => {
+    (cleo, sam, parent) = open_office()
+    sessions = "/accounts/{office.account_id("sam")}/sessions"
+    expect race(
+      100,
+      () => try_file(sam.with_slow_body(10s), parent, halves),
+      () => cleo.delete(sessions),
+    ) == [401, 204]
+    expect count("select id from filing") == 0
+  })
+}
