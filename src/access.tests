@@ -1,8 +1,13 @@
+import json
 import keys { FakeKeys }
 import server/access_test { Customer }
-import server/scenarios
+import server/scenarios { as_user, fill_in_path, served_routes }
 import server/test_db
-import ./office { new_clerk, new_filing, new_parcel, new_surveyor, signed_in, with_server }
+import server/two_worlds
+import ./office {
+  halves, new_clerk, new_filing, new_parcel, new_surveyor, open_office, password_of, signed_in,
+  try_correct, try_register, with_server,
+}
 
 with scenarios
 with Keys, KeyChecks = FakeKeys.with_keys([("DATABASE_URL", "".bytes)])
@@ -10,13 +15,16 @@ with Keys, KeyChecks = FakeKeys.with_keys([("DATABASE_URL", "".bytes)])
 // A surveyor with a rejected filing and a pending one, for a parcel that's apart from the other's.
 fn set_up_surveyor(name: Str) -> Customer {
   clerk = new_clerk("clerk-of-{name}")
-  surveyor = new_surveyor(clerk, name)
+  first = new_surveyor(clerk, name)
+  change =
+    json.object().put("old_password", password_of(name)).put("new_password", "only {name} knows")
+  surveyor = as_user(name).with_login(first.post("/password", change.finish()))
   boundary = if name == access_test.names[0] { "0,0 90,0 0,90" } else { "0,0 -90,0 0,-90" }
   parent = new_parcel(clerk, boundary)
   rejected = new_filing(surveyor, parent, [boundary, boundary])
   _ = clerk.post("/filings/{rejected}/reject", `{"reason": "No fee from ` + name + `."}`)
   _ = new_filing(surveyor, parent, [boundary])
-  _ = office.try_correct(clerk, parent, boundary)
+  _ = try_correct(clerk, parent, boundary)
   _ = clerk.get("/parcels?filter=area>1&sort=area&x=0&y=0")
 
   Customer {
@@ -26,6 +34,7 @@ fn set_up_surveyor(name: Str) -> Customer {
       "/accounts/*", "/clerks", "/surveyors", "/filings/:id/approve", "/filings/:id/reject",
       "/parcels", "/parcels/:id/boundary", "/parcels/:id/lineage",
     ],
+    refused: [(clerk, "POST /filings"), (clerk, "POST /clerks")],
     never_changes: [
       ([surveyor], "select * from parcel"),
       ([surveyor], "select * from filing where status <> 'pending'"),
@@ -39,12 +48,58 @@ test "no route lets a surveyor do a clerk's work, or reach another's filings" {
   access_test.run(
     with_server,
     set_up_surveyor,
-    // It would end the sign-in that's being tried. See accounts.tests.
-    [
-      :untested("POST /password"),
-      :shared("/parcels/:id"),
-      :shared_input("POST /filings", "parent_id"),
-    ],
+    [:shared("/parcels/:id"), :shared_input("POST /filings", "parent_id")],
     read_rows: test_db.rows,
   )
+}
+
+// That test can't compare the rows around a request that only works once, or send x and y together.
+test "a surveyor can't register, reject or search, and trying changes nothing" {
+  with_server(() => {
+    (cleo, sam, parent) = open_office()
+    (id, beside) = (new_filing(sam, parent, halves), "0,0 -1,0 0,-1")
+    (reject, why, search) = ("/filings/{id}/reject", `{"reason": "Withdrawn."}`, "/parcels?x=1&y=1")
+    before = (test_db.rows("select * from parcel"), test_db.rows("select * from filing"))
+    expect try_register(sam, beside).status() == 403 and sam.post(reject, why).status() == 403
+    expect sam.get(search).status() == 403
+    expect (test_db.rows("select * from parcel"), test_db.rows("select * from filing")) == before
+
+    expect try_register(cleo, beside).status() == 201 and cleo.post(reject, why).status() == 200
+    expect cleo.get(search).int_at("items.0.id") == parent
+  })
+}
+
+test "no route takes a sign-in that a clerk has ended" {
+  with_server(() => {
+    (cleo, sam, parent) = open_office()
+    id = new_filing(sam, parent, halves)
+    expect cleo.delete("/accounts/{office.account_id("sam")}/sessions").status() == 204
+
+    var still_open = List<Text>()
+    for (method, pattern) in served_routes() {
+      for path in fill_in_path(pattern, ["{id}"]) {
+        body = if method is "POST" | "PUT" { "\{}" } else { "" }
+        if sam.call(method, path, body).status() != 401 { still_open.push("{method} {pattern}") }
+      }
+    }
+
+    expect still_open.sorted() == ["GET /healthz", "POST /login"]
+  })
+}
+
+// Filings are numbered in one series, so a surveyor can tell that another has filed something.
+test "a surveyor can't tell which parcel another has filed for, or with what lots" {
+  set_time_limit(5m)
+  two_worlds.run(with_server, worlds => {
+    (cleo, sam, parent) = open_office()
+    (sue, other) = (new_surveyor(cleo, "sue"), new_parcel(cleo, "0,0 -90,0 0,-90"))
+    _ = worlds.secretly_either(
+      owner: sue,
+      outsiders: [sam],
+      () => office.try_file(sue, parent, halves),
+      () => office.try_file(sue, other, ["0,0 -90,0 0,-80"]),
+    )
+    _ = new_filing(sam, parent, halves)
+    worlds.also_get(["/filings?limit=1", "/filings?parent_id={parent}&limit=1"])
+  })
 }
