@@ -33,6 +33,7 @@
   the parent's other pending filings `superseded`, and a retired parcel takes no new ones.
 - The minimum that counts is the one that's set at approval.
 - A surveyor may have 1,000 pending filings.
+- Filings are numbered in one series, so a surveyor can tell how many others have made.
 - If boundaries cross so often that the report would be huge (around 10,000 crossings, or fewer
   where many lots pile up), the request gets 422 `too_tangled` with no list, and nothing is saved.
   A true tiling never does.

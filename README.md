@@ -81,19 +81,41 @@ boundary.
 
 ## What's proved, and what isn't
 These are proved of the function that decides an approval, whenever it approves:
+- No land is lost or given twice. Every point of the parent is in exactly one lot, and no other
+  point is in any.
+- No lot's boundary crosses, touches or retraces itself.
 - The lots' exact areas, by the shoelace formula, add up to the parent's, and none is under the
-  minimum. That includes the arithmetic on fractions.
-- The parent was active and the filing pending. Afterward one is retired and the other approved.
-- The lots to register are the ones that were filed, and keep the parent's owner.
-- The check for defects found none against the parent's boundary as that function was given it.
+  minimum. That includes the arithmetic on fractions, whether or not they're in lowest terms.
+- The parent was active and the filing pending. Afterward one is retired and the other approved, the
+  parent's other pending filings are superseded, and its decided ones are as they were.
+- The lots to register are the ones that were filed, numbered in order, and keep the parent's owner.
+
+It's also proved that a refusal changes nothing, and that a pending filing for an active parent is
+approved if the check finds no defects. "In a lot" means by the even-odd rule, for any point whose
+coordinates are fractions, and a point on the line between two lots goes with just one. That's
+defined in src/plane.stet. A search by location is proved to test a boundary by the same rule, but
+to keep any point that's on it.
+
+The proofs stop at that function's arguments and result. They don't cover reading a request, or
+loading and saving rows, and they say nothing of a call that panics.
+
+These are checked on every call, and a request that broke one would get 500 and save nothing:
+- That lots which were found not to tile have at least one defect to name.
+- That the check of a tiling has sorted its corners.
+
+The database checks these before each commit, whichever program writes to it:
+- A parcel is retired just if it has an approved filing, and just if it has lots. It never has two
+  approved filings.
+- Its saved lots have that filing's boundaries, in that filing's order.
+- Retired parcels, decided filings and lots' boundaries aren't updated.
 
 These are only tested:
-- That the check finds and outlines every gap, overlap, spill and self-crossing, and passes every
-  true tiling. It's compared with plain counting on random shapes.
-- That an approval is given the parent as it stands, and is saved whole or not at all, under races
-  and crashes.
-- Reading and printing fractions, signing in, roles, searches and lineage, and that original parcels
-  never overlap.
-
-The database checks on every write that a parcel has at most one approved filing, that it's retired
-just if it has lots, and that retired parcels, decided filings and lots' boundaries aren't updated.
+- That the check passes every true tiling, and that a report names and outlines every gap, overlap,
+  spill, sliver and self-crossing. Both are tried on random shapes, and regions are compared with
+  plain counting.
+- That an approval is given the parent and the minimum as they then stand, and that it and its
+  rivals' statuses are saved whole or not at all, under races and crashes.
+- That original parcels never overlap or cross themselves, even when two clerks act at once.
+- Roles, on every route, and that a surveyor learns nothing of another's filing but that it exists.
+- That a sign-in ends after 30 days or when a clerk ends it, even if a filing is under way.
+- Reading fractions and printing them in lowest terms, the rest of searching, and lineage.

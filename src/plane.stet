@@ -71,7 +71,8 @@ pub spec fn edges_under(corners: [Point], point: Point) -> Int {
 }
 
 // The even-odd rule: a point is inside if a ray from it meets the boundary an odd number of times.
-// A point on the boundary goes with the land to its north, so that two neighbors don't share it.
+// A point on the boundary goes with the land to its north, or to its west if the edge runs due
+// north. So two neighbors don't share it.
 pub spec fn covers(corners: [Point], point: Point) -> Bool { edges_under(corners, point) % 2 == 1 }
 
 // The boundary doesn't cross, touch or retrace itself.
