@@ -100,6 +100,14 @@ def most_lots():
     return ids[-1]
 
 
+def most_lots_abreast():
+    """A fan of 3,333 triangles, which one line from south to north can cut all at once."""
+    parent = register([(100, 0), (200, 0), (200 + 3333, 3333)])
+    fan = [[(100, 0), (200 + n, n), (201 + n, n + 1)] for n in range(3333)]
+    assert [d["kind"] for d in file(parent, fan[:-1])["defects"]] == ["gap", "areas_differ"]
+    assert len(approve(file(parent, fan))["lot_ids"]) == len(fan)
+
+
 def longest_fractions():
     """Ten bands of 1,000 corners, between wavy lines whose coordinates share no denominator."""
     def wavy(y):
@@ -150,6 +158,7 @@ try:
     call(clerk, "POST", "/surveyors", {"name": "sam", "password": PASSWORD, "license": "1"}, 201)
     surveyor = log_in("sam")
     lot = most_lots()
+    most_lots_abreast()
     longest_fractions()
     most_pending_filings()
 
