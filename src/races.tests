@@ -71,6 +71,26 @@ test "a filing is rejected or approved, but never both" {
   })
 }
 
+test "of two rival filings, one is approved and the other superseded" {
+  set_time_limit(120s)
+  with_server(() => {
+    (cleo, sam, _) = open_office()
+    carl = new_clerk("carl")
+    seen = outcomes(lag => {
+      parent = new_parcel(cleo, land(lag, 0, 100))
+      ids = [30, 60].map(cut => new_filing(sam, parent, [land(lag, 0, cut), land(lag, cut, 100)]))
+      statuses = race(lag, () => try_approve(cleo, ids[0]), () => try_approve(carl, ids[1]))
+
+      saved = ids.map(id => sam.get("/filings/{id}").text_at("status"))
+      expect saved
+        == if statuses[0] == 200 { ["approved", "superseded"] } else { ["superseded", "approved"] }
+      statuses
+    })
+
+    expect seen == [[200, 409], [409, 200]]
+  })
+}
+
 test "lots are never registered for a boundary that has just been corrected" {
   set_time_limit(120s)
   with_server(() => {
