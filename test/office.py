@@ -1,0 +1,123 @@
+# Helpers for the scripts that run the built server. PROGRAM is the server, PORT is free, and
+# DATABASE_URL is an empty database.
+import http.client
+import json
+import os
+import random
+import socket
+import subprocess
+import sys
+import time
+from fractions import Fraction
+
+PORT = int(os.environ["PORT"])
+PASSWORD = "a password for tests"
+SETTINGS = {"MIN_LOT_AREA": "1/1000", "REGISTRAR_NAME": "rita", "REGISTRAR_PASSWORD": PASSWORD}
+
+random.seed(1)
+if hasattr(sys, "set_int_max_str_digits"):
+    sys.set_int_max_str_digits(0)
+
+
+def start():
+    server = subprocess.Popen([os.environ["PROGRAM"]], env={**os.environ, **SETTINGS})
+    while server.poll() is None:
+        try:
+            socket.create_connection(("127.0.0.1", PORT)).close()
+            return server
+        except ConnectionRefusedError:
+            time.sleep(0.05)
+    raise AssertionError("the server didn't start")
+
+
+def call(token, method, path, body=None, status=200):
+    headers = {"Content-Type": "application/json", "Idempotency-Key": str(random.random())}
+    if token:
+        headers["Authorization"] = f"Bearer {token}"
+    began = time.time()
+    connection = http.client.HTTPConnection("127.0.0.1", PORT, timeout=90)
+    connection.request(method, path, body and json.dumps(body), headers)
+    response = connection.getresponse()
+    text = response.read()
+    connection.close()
+    if time.time() - began > 0.1:
+        print(f"{method} {path}: {time.time() - began:.1f} s, {len(text):,} bytes", flush=True)
+    assert response.status == status, (method, path, response.status, text[:300])
+    return json.loads(text)
+
+
+def log_in(name):
+    return call(None, "POST", "/login", {"name": name, "password": PASSWORD})["token"]
+
+
+def ring(corners):
+    return [{"x": str(x), "y": str(y)} for x, y in corners]
+
+
+def area(corners):
+    edges = zip(corners, corners[1:] + corners[:1])
+    return abs(sum(Fraction(x1 * y2 - x2 * y1) for (x1, y1), (x2, y2) in edges)) / 2
+
+
+def near(value):
+    """A fraction close to a value between -1 and 1, with a denominator of its own of 20 digits."""
+    denominator = random.randrange(10**19, 10**20)
+    return Fraction(round(value * denominator), denominator)
+
+
+def wavy(y):
+    """A line from west to east, whose coordinates share no denominator."""
+    return [(near(i / 501), near(y + random.random() / 100)) for i in range(500)]
+
+
+def band(south, north):
+    return south + north[::-1]
+
+
+def wavy_bands():
+    """A parent and ten lots that tile it, each of 1,000 corners. They are slow to check."""
+    lines = [wavy(n / 11) for n in range(11)]
+    for line in lines:
+        line[0], line[-1] = (0, line[0][1]), (1, line[-1][1])
+    return band(lines[0], lines[10]), [band(lines[n], lines[n + 1]) for n in range(10)]
+
+
+class Office:
+    """A running server, with a clerk and a surveyor signed in."""
+
+    def __enter__(self):
+        self.server = start()
+        try:
+            self.clerk = log_in("rita")
+            sam = {"name": "sam", "password": PASSWORD, "license": "1"}
+            call(self.clerk, "POST", "/surveyors", sam, 201)
+            self.surveyor = log_in("sam")
+        except BaseException:
+            self.server.kill()
+            raise
+        return self
+
+    def __exit__(self, *_):
+        self.server.kill()
+
+    def restart(self):
+        self.server.kill()
+        self.server.wait()
+        self.server = start()
+
+    def get(self, path):
+        return call(self.clerk, "GET", path)
+
+    def register(self, corners):
+        body = {"owner": "Ann", "boundary": ring(corners)}
+        return call(self.clerk, "POST", "/parcels", body, 201)["id"]
+
+    def correct(self, parcel, corners):
+        return call(self.clerk, "PUT", f"/parcels/{parcel}/boundary", {"boundary": ring(corners)})
+
+    def file(self, parent, lots, status=201):
+        body = {"parent_id": parent, "lots": [ring(lot) for lot in lots]}
+        return call(self.surveyor, "POST", "/filings", body, status)
+
+    def approve(self, filing, status=200):
+        return call(self.clerk, "POST", f"/filings/{filing['id']}/approve", status=status)
