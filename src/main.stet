@@ -18,6 +18,7 @@ import ./approvals
 import ./county
 import ./database
 import ./filings
+import ./limits
 import ./lineage
 import ./parcels
 import ./refusal
@@ -49,6 +50,7 @@ fn main() {
   // Transactions behave as if they ran one at a time, across all copies of the server. So what a
   // handler has checked is still true when it commits.
   var opened = db.open_from_settings(db.all_serializable())
+  opened.idle_transaction_timeout = limits.max_pause_in_transaction
   opened.migrate<database.Migrations>()
 
   with Db = opened {
