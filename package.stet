@@ -10,5 +10,6 @@ limits src/main.stet
   only src/approvals may use src/access.lots_of  // so that no other route adds a lot
   only src/approvals may use db.unchecked  // for the key of the group that it locks
 
-  // A read of any number of boundaries can outgrow a request's memory. These modules read none.
-  only src/approvals, src/lineage may use db.all, db.Tx.all
+  // A read of any number of boundaries can outgrow a request's memory. src/boundaries reads them
+  // in batches, and the other two read none.
+  only src/boundaries, src/approvals, src/lineage may use db.all, db.Tx.all

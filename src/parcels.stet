@@ -10,6 +10,7 @@ import server/row
 import server/row_ids { Id }
 import server/verbs { Verbs }
 import ./access { Clerk, Parcels }
+import ./boundaries { Bounded }
 import ./geometry { Polygon }
 import ./limits
 import ./overlay { TooTangled }
@@ -92,8 +93,6 @@ fn correct(clerk: Clerk, edit tx: Tx, id: Int, correction: Correction) -> Parcel
   Parcel { ..parcel, area: "{shape.area}" }
 }
 
-data Neighbor is Row { id: Int, boundary: json.AsText<Polygon> }
-
 // Refuses a boundary that crosses itself or takes in registered land. Lots tile their parents, so
 // the original parcels cover all of that, counting those that are retired.
 fn check_original(edit tx: Tx, clerk: Clerk, shape: Shape, replacing: Int? = none) {
@@ -107,23 +106,17 @@ fn check_original(edit tx: Tx, clerk: Clerk, shape: Shape, replacing: Int? = non
   // land to the register write this one row, and take turns.
   tx.must_change("update {access.county_map(clerk)} set edition = edition + 1")
 
-  originals = access.original_parcels(clerk)
-  nearby = tx.all<Int>("""
-    select id from {originals}
-    where extent && box(point({shape.west}::numeric, {shape.south}::numeric),
+  nearby: boundaries.Wanted = """
+    extent && box(point({shape.west}::numeric, {shape.south}::numeric),
       point({shape.east}::numeric, {shape.north}::numeric))
       and id is distinct from {replacing}
-    order by id
-    """)
-
-  // A road's extent can take in most of the county, which is too much to hold at once.
-  for ids in nearby.chunks(100) {
-    neighbors = tx.all<Neighbor>("select id, boundary from {originals} where id = any({ids})")
+    """
+  boundaries.each_batch(edit tx, access.original_parcels(clerk).read_only(), nearby, neighbors => {
     check_is_clear_of(shape.boundary.value, neighbors)
-  }
+  })
 }
 
-fn check_is_clear_of(boundary: Polygon, neighbors: [Neighbor]) {
+fn check_is_clear_of(boundary: Polygon, neighbors: [Bounded]) {
   laid = overlay_of([boundary] + neighbors.map(neighbor => copy neighbor.boundary.value))
 
   // Neighbors never overlap, so a region's second layer is a neighbor under the new boundary.

@@ -1,7 +1,6 @@
 // Clerks search parcels by owner, area, status and location.
 import error
 import filters
-import json
 import sql { Row }
 import server/db { Page, Tx }
 import server/db_query
@@ -9,6 +8,7 @@ import server/http
 import server/owned
 import server/verbs { Verbs }
 import ./access { Clerk, Parcels }
+import ./boundaries
 import ./fraction { Fraction }
 import ./geometry { Point, Polygon }
 import ./limits
@@ -73,14 +73,16 @@ fn searchable(rows: sql.Rows<Parcels>) -> db_query.Table {
 
 fn as_given(value: filters.Value) -> filters.Value { value }
 
-data Candidate is Row { id: Int, boundary: json.AsText<Polygon> }
-
 // The index finds the parcels whose extent has the point, and their exact boundaries decide.
 fn ids_at(edit tx: Tx, clerk: Clerk, point: Point) -> List<Int> {
   (x, y) = (shape.search_key(point.x), shape.search_key(point.y))
-  candidates = tx.all<Candidate>("""
-    select id, boundary from {access.all_parcels(clerk)}
-    where extent && box(point({x}::numeric, {y}::numeric))
-    """)
-  candidates.filter(each => geometry.contains(each.boundary.value, point)).map(each => each.id)
+  nearby: boundaries.Wanted = "extent && box(point({x}::numeric, {y}::numeric))"
+  var ids = List<Int>()
+  boundaries.each_batch(edit tx, access.all_parcels(clerk), nearby, batch => {
+    for parcel in batch {
+      if geometry.contains(parcel.boundary.value, point) { ids.push(parcel.id) }
+    }
+  })
+
+  ids
 }
