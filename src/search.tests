@@ -1,6 +1,6 @@
 import keys { FakeKeys }
 import server/scenarios { TestClient }
-import ./office { new_parcel, open_office, subdivide, with_server }
+import ./office { new_clerk, new_parcel, open_office, subdivide, with_server }
 
 with scenarios
 with Keys, KeyChecks = FakeKeys.with_keys([("DATABASE_URL", "".bytes)])
@@ -58,5 +58,13 @@ test "a search by location goes by exact boundaries, or by extent" {
     expect cleo.get("/parcels?x=1").status() == 400
       and cleo.get("/parcels?x=1&y=1/0").status() == 400
     expect matching(cleo, "east > 150 and west < 250 and north > 100") == [5]
+  })
+}
+
+test "a search by owner ignores the case of accented letters too" {
+  with_server(() => {
+    cleo = new_clerk("cleo")
+    id = new_parcel(cleo, office.square, owner: "JOSÉ MUÑOZ")
+    expect matching(cleo, `owner contains "Muñoz"`) == [id]
   })
 }
