@@ -1,4 +1,6 @@
+import json
 import keys { FakeKeys }
+import unicode
 import server/scenarios { TestClient }
 import ./office { new_clerk, new_parcel, open_office, subdivide, with_server }
 
@@ -66,5 +68,43 @@ test "a search by owner ignores the case of accented letters too" {
     cleo = new_clerk("cleo")
     id = new_parcel(cleo, office.square, owner: "JOSÉ MUÑOZ")
     expect matching(cleo, `owner contains "Muñoz"`) == [id]
+  })
+}
+
+// No two are the same name, or part of another. Some differ only by an accent, which counts.
+const owners: [Str] = [
+  "Ann Lee", "Peña", "Pena", "Élise Côté", "Großmann", "Łukasz Żak", "Nguyễn Đức", "Søren Ås",
+  "Işık", "Οδυσσέας", "Фёдор", "Արամ", "김민준",
+]
+
+// The ways that different keyboards and habits would write one name.
+fn spellings(name: Str) -> List<Text> {
+  cases: List<Text> = [name, unicode.upper(name), unicode.lower(name)]
+  cases + cases.map(spelling => unicode.nfd(spelling))
+}
+
+test "however an owner's name was typed, each way to type it finds their parcels and no others" {
+  with_server(() => {
+    cleo = new_clerk("cleo")
+    var owned = List<List<Int>>()
+    for x, owner in owners {
+      var ids = List<Int>()
+      for y, spelling in spellings(owner) {
+        ids.push(new_parcel(cleo, "{x},{y} {x + 1},{y} {x},{y + 1}", spelling))
+      }
+
+      owned.push(ids)
+    }
+
+    for at, owner in owners {
+      for spelling in spellings(owner) {
+        for comparison in ["contains", "starts_with", "like", "="] {
+          expect matching(cleo, "owner {comparison} {json.quote(spelling)}") == owned[at]
+        }
+      }
+    }
+
+    // Alone, this ends in the form of sigma that's for the end of a word.
+    expect matching(cleo, `owner contains "οδυς"`) == owned[9]
   })
 }
