@@ -5,8 +5,9 @@ subdivisions in exact fractions of a foot. The registry names every gap, overlap
 when a clerk approves a sound filing, it retires the parent and registers the lots.
 
 ## Running it
-`stet build` writes the server to tmp/main. It needs Postgres 14 or later at DATABASE_URL, and
-creates its own tables. To try it, kit/bin/with-database starts a development database.
+`stet build` writes the server to tmp/main. It needs Postgres 14 or later at DATABASE_URL, in UTF-8
+and built with ICU, as the usual packages are. It creates its own tables. To try it,
+kit/bin/with-database starts a development database.
 
     export MIN_LOT_AREA=1000   # the county minimum, in square feet
     export REGISTRAR_NAME=rita REGISTRAR_PASSWORD='a long first password'

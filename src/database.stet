@@ -136,5 +136,17 @@ pub Migrations is db.Schema {
           from parcel lot where lot.parent_id = filing.parent_id)
         """,
     ),
+
+    // Searches go by this key. The collation is named so that it doesn't depend on the database's
+    // locale. This step rewrites the table, so stop any older build first.
+    db.step(
+      "add_owner_key",
+      """
+        alter table parcel add owner_key text collate "C" not null
+          generated always as (normalize(upper(normalize(owner) collate "und-x-icu"))) stored;
+        create index parcel_by_owner_key on parcel (owner_key, id);
+        drop index parcel_by_owner
+        """,
+    ),
   ]
 }

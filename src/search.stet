@@ -2,6 +2,7 @@
 import error
 import filters
 import sql { Row }
+import unicode
 import server/db { Page, Tx }
 import server/db_query
 import server/http
@@ -58,7 +59,8 @@ fn searchable(rows: sql.Rows<Parcels>) -> db_query.Table {
       db_query.column("id", :int),
       db_query.column("parent_id", :int),
       db_query.column("lot_number", :int),
-      db_query.column("owner", :text),
+      db_query.column<Parcels>("owner", :text)
+        .compared_by(db_query.column("owner_key", :text), as_owner_key),
       db_query.column("status", :text),
       db_query.column<Parcels>("area", :text)
         .compared_by(db_query.column("area_key", :decimal), as_given),
@@ -69,6 +71,13 @@ fn searchable(rows: sql.Rows<Parcels>) -> db_query.Table {
     ],
     rule: filters.everything(),
   )
+}
+
+// This has to agree with the column `owner_key`. Both use capitals, since a small letter can depend
+// on its place in a word.
+fn as_owner_key(value: filters.Value) -> filters.Value {
+  :text(name) = value else return value
+  :text(unicode.nfc(unicode.upper(unicode.nfc(name))))
 }
 
 fn as_given(value: filters.Value) -> filters.Value { value }
