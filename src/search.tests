@@ -108,3 +108,12 @@ test "however an owner's name was typed, each way to type it finds their parcels
     expect matching(cleo, `owner contains "οδυς"`) == owned[9]
   })
 }
+
+test "a number with more than 12 places doesn't get a wrong answer" {
+  with_server(() => {
+    cleo = new_clerk("cleo")
+    _ = new_parcel(cleo, "0,0 10/3,0 10/3,1 0,1")
+    filter = "area < 3.33333333333334"
+    expect cleo.get("/parcels?filter={filter.percent_encode()}").status() == 400
+  })
+}
