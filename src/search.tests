@@ -1,8 +1,10 @@
+import big { Integer }
 import json
 import keys { FakeKeys }
 import unicode
 import server/scenarios { TestClient }
 import ./office { new_clerk, new_parcel, open_office, subdivide, with_server }
+import ./shapes { number }
 
 with scenarios
 with Keys, KeyChecks = FakeKeys.with_keys([("DATABASE_URL", "".bytes)])
@@ -115,5 +117,39 @@ test "a number with more than 12 places doesn't get a wrong answer" {
     _ = new_parcel(cleo, "0,0 10/3,0 10/3,1 0,1")
     filter = "area < 3.33333333333334"
     expect cleo.get("/parcels?filter={filter.percent_encode()}").status() == 400
+  })
+}
+
+type Places = Int where 1 <= it <= 19
+
+// Rounds a positive number down, and then adds `nudge` to its last place.
+fn decimal_near(n: Fraction, places: Places, nudge: Int) -> Text {
+  scaled = n.numerator.mul(Integer.from_int(10).pow(places)).div_rem_floor(n.denominator)
+  digits = "{(scaled else panic("it's positive")).quotient.add_int(nudge)}"
+  "{digits[..digits.size - places]}.{digits[digits.size - places..]}"
+}
+
+test "a search by a number of any length is exactly right, or else refused for its length" {
+  size = each("10/3", "3.1234567890123456", "3.5")
+  with_server(() => {
+    cleo = new_clerk("cleo")
+    _ = new_parcel(cleo, "0,0 {size},0 {size},1 0,1")
+    for places in [1, 11, 12, 13, 14, 16, 19] {
+      for nudge in -1..=1 {
+        near = decimal_near(number(size), places, nudge)
+        order = number(size).compare(number(near))
+        is_too_long = near.trim_chars("0").size > "3.".size + 12
+        for (filter, is_true) in [
+          ("area = {near}", order == 0),
+          ("{near} > area", order < 0),
+          ("id = 1 and not (east <= {near})", order > 0),
+          ("id = 2 or east in (1, {near})", order == 0),
+        ] {
+          reply = cleo.get("/parcels?filter={filter.percent_encode()}")
+          if is_too_long and reply.status() == 400 { continue }
+          expect reply.int_at("items.size") == Int(is_true)
+        }
+      }
+    }
   })
 }
