@@ -43,7 +43,8 @@
   judged as a sliver, and its filing's areas aren't compared.
 - A search compares and sorts owners without regard to case, in any alphabet, or to whether an accent
   was typed as one character or two. Accents and punctuation count, so "Pena" doesn't find Peña.
-- Areas that agree to 12 decimal places may sort as a tie.
+- Two areas or coordinates that agree to 12 decimal places may tie, in a sort or in a filter that
+  compares two fields.
 - A sign-in lasts 30 days. Ending a surveyor's sign-ins leaves their password and their pending
   filings as they are. If the tablet has the password saved, suspend the account.
 - Whoever adds an account chooses its first password, and could sign in as that person until they

@@ -76,9 +76,9 @@ filing has up to 10,000 corners. Checking the largest takes about two seconds.
 
 **A search** takes a `filter`, such as `owner contains "lee" and status = "active" and area >= 5000`,
 and a `sort`, such as `-area,id`. Their fields are `id`, `owner`, `status`, `area`, `parent_id`,
-`lot_number`, and the extent's `west`, `south`, `east` and `north`. Comparing with a number of up to
-12 decimal places is exact. `x` and `y` keep the parcels that have that point inside or on their
-boundary.
+`lot_number`, and the extent's `west`, `south`, `east` and `north`. Comparing with a number is exact,
+and one of more than 12 decimal places is refused. `x` and `y` keep the parcels that have that point
+inside or on their boundary.
 
 ## What's proved, and what isn't
 These are proved of the function that decides an approval, whenever it approves:

@@ -43,6 +43,12 @@ fn search(clerk: Clerk, edit tx: Tx, wanted: Search, paging: owned.Wanted<100>) 
     filters.parse(wanted.filter)
   }
 
+  if is_too_fine(filter) {
+    fail error.bad_request(
+      "A number in a filter may have up to {shape.exact_places} decimal places."
+    )
+  }
+
   var rows = access.all_parcels(clerk)
   if wanted.point() is some(point) {
     rows = rows.where("id = any({ids_at(edit tx, clerk, point)})")
@@ -50,6 +56,22 @@ fn search(clerk: Clerk, edit tx: Tx, wanted: Search, paging: owned.Wanted<100>) 
 
   query = db_query.build("parcels", filter, filters.parse_sort(wanted.sort), _ => searchable(rows))
   query.page_in<Parcel>(edit tx, paging.page())
+}
+
+// Whether it has a number that a search key could be on the wrong side of.
+fn is_too_fine(filter: filters.Filter) -> Bool {
+  match filter {
+    :all_of(parts) | :any_of(parts) | :none_of(parts) => parts.any(part => is_too_fine(part))
+    :exists(_, part) => is_too_fine(part)
+    :compare(left, _, right) =>
+      [left, right].any(side => side is :value(value) and has_too_many_places(value))
+    :one_of(_, values) => values.any(value => has_too_many_places(value))
+    :is_null(_) => false
+  }
+}
+
+fn has_too_many_places(value: filters.Value) -> Bool {
+  value is :decimal(number) and number.size().1 > shape.exact_places
 }
 
 fn searchable(rows: sql.Rows<Parcels>) -> db_query.Table {

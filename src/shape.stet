@@ -15,14 +15,16 @@ pub SearchKey is Shown, FromText {
   fn read(text: Str) -> SearchKey? { SearchKey { number: try decimal.Unbounded.read(text) } }
 }
 
+pub const exact_places = 12
+
 // Keeps 12 decimal places, rounding down, and adds a 5 if anything was lost. So the key is on the
 // same side as the fraction itself of any number with up to 12 places, and equals it only if the
 // fraction does. Keys are never in the opposite order to their fractions.
 pub fn search_key(n: Fraction) -> SearchKey {
-  division =
-    n.numerator.mul_int(10.pow(12)).div_rem_floor(n.denominator) else panic("it's positive")
+  division = n.numerator.mul_int(10.pow(exact_places)).div_rem_floor(n.denominator)
+    else panic("it's positive")
   key = division.quotient.mul_int(10).add_int(if division.remainder.is_zero() { 0 } else { 5 })
-  SearchKey.read("{key}e-13") else panic("that's a number")
+  SearchKey.read("{key}e-{exact_places + 1}") else panic("that's a number")
 }
 
 // Only `Shape.of` makes one, so that the other columns agree with the boundary.
