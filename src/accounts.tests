@@ -43,6 +43,13 @@ test "no two surveyors share a name or a license" {
   })
 }
 
+test "a surveyor needs a license that isn't blank" {
+  with_server(() => {
+    added = new_clerk("cleo").post("/surveyors", surveyor_json("sam", each("", " ", "\t\n")))
+    expect added.status() == 400 and added.text_at("field") == "license"
+  })
+}
+
 test "logging out ends one sign-in, and a new password ends the rest" {
   with_server(() => {
     (first, second, third) = (new_clerk("cleo"), signed_in("cleo"), signed_in("cleo"))
