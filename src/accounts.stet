@@ -65,7 +65,8 @@ fn change_password(caller: SignedIn<Text>, request: Request, change: PasswordCha
   )
 }
 
-type License = Text where 1 <= it.char_count() <= 100
+type License = Text
+  where not it.is_blank() and it.char_count() <= 100, "must have 1 to 100 characters"
 
 data NewSurveyor is Json { name: Text, password: Text, license: License }
 data NewClerk is Json { name: Text, password: Text }
