@@ -1,6 +1,26 @@
 # Notes
 
 ## Open questions
+- **Should a clerk be able to reset a surveyor's password?** Here nobody can. A thief whose tablet
+  has the password saved can change it, and then signs in again after a clerk has ended the sign-ins.
+  Suspending the account stops that, but the real surveyor can never get it back, and a new account
+  is refused their license. A forgotten password ends the same way.
+- **Should filings from a stolen tablet or a suspended surveyor be held back?** Here they stay in
+  the queue, unmarked, and can be approved, which can't be undone.
+- **Are 20 digits enough for a coordinate?** The spec sets no limit. On a grid with eight-digit
+  coordinates in hundredths of a foot, the exact point where a cut meets a mile-long slanted side
+  can need 21. A report prints that point, but a filing can't use it, so the surveyor has to pick
+  another on that side. More digits would make the largest filings slower to check.
+- **Must a hopelessly tangled filing still get its list of defects?** The spec says that every one
+  is named. Here a lot of 300 corners in a scrambled order gets only `too_tangled`. It could get the
+  first few instead.
+- **May land between original parcels belong to nobody?** Here it may, with no warning, when a clerk
+  registers a parcel or corrects one inward. Only overlaps are refused.
+- **May one person both file and approve?** Here a clerk can, by adding a surveyor and choosing its
+  password. Nothing checks a license against the licensing board's.
+- **How is a mistake in an owner's name mended?** Here it can't be, and the parcel can't be removed.
+- **When are two licenses the same?** Here only if they're written the same, so "LS-1" and "ls-1"
+  can be two surveyors'.
 - **How does a parent's geometry change between submission and approval?** The spec doesn't say.
   Here a clerk may correct the boundary of an original parcel until it's retired. A lot that came
   from a subdivision can't be corrected, since that would open a gap beside it.
@@ -45,8 +65,13 @@
   was typed as one character or two. Accents and punctuation count, so "Pena" doesn't find Peña.
 - Two areas or coordinates that agree to 12 decimal places may tie, in a sort or in a filter that
   compares two fields.
-- A sign-in lasts 30 days. Ending a surveyor's sign-ins leaves their password and their pending
-  filings as they are. If the tablet has the password saved, suspend the account.
+- An unknown query parameter is ignored, so `/parcels?owner=Lee` lists every parcel. A filter on a
+  status that doesn't exist, such as "Active", finds none.
+- An `Idempotency-Key` is remembered for a day. If a filing's report was over 1 MiB, a repeat gets
+  409 `already_done` in place of it, and the filing is in `GET /filings`.
+- A sign-in lasts 30 days. An account has up to 20, and another ends the one used least recently.
+- Ending a surveyor's sign-ins leaves their password and their pending filings as they are. If the
+  tablet has the password saved, suspend the account.
 - Whoever adds an account chooses its first password, and could sign in as that person until they
-  change it. There's no reset for a forgotten one.
+  change it.
 - Clerks can't file. A clerk can't end another clerk's sign-ins, but a registrar can.

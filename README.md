@@ -94,10 +94,12 @@ These are proved of the function that decides an approval, whenever it approves:
 It's also proved that a refusal changes nothing, and that a pending filing for an active parent is
 approved if the check finds no defects. "In a lot" means by the even-odd rule, for any point whose
 coordinates are fractions, and a point on the line between two lots goes with just one. That's
-defined in src/plane.stet. A search by location is proved to test a boundary by the same rule, but
-to keep any point that's on it.
+defined in src/plane.stet.
 
-The proofs stop at that function's arguments and result. They don't cover reading a request, or
+Of a search by location, just one part is proved: the test of whether a point is inside or on one
+boundary. Finding the boundaries to test is only tested.
+
+The proofs stop at those functions' arguments and results. They don't cover reading a request, or
 loading and saving rows, and they say nothing of a call that panics.
 
 These are checked on every call, and a request that broke one would get 500 and save nothing:
@@ -110,6 +112,8 @@ The database checks these before each commit, whichever program writes to it:
 - Its saved lots have that filing's boundaries, in that filing's order.
 - Retired parcels, decided filings and lots' boundaries aren't updated.
 
+It doesn't check geometry, or stop another program from deleting a parcel with all of its history.
+
 These are only tested:
 - That the check passes every true tiling, and that a report names and outlines every gap, overlap,
   spill, sliver and self-crossing. Both are tried on random shapes, and regions are compared with
@@ -120,3 +124,5 @@ These are only tested:
 - Roles, on every route, and that a surveyor learns nothing of another's filing but that it exists.
 - That a sign-in ends after 30 days or when a clerk ends it, even if a filing is under way.
 - Reading fractions and printing them in lowest terms, the rest of searching, and lineage.
+- That the largest requests succeed, even if the server stalls for a few seconds, and that a search
+  by location does where 1,500 of the largest parcels are near the point.
