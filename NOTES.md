@@ -14,27 +14,13 @@
 - **Must a hopelessly tangled filing still get its list of defects?** The spec says that every one
   is named. Here a lot of 300 corners in a scrambled order gets only `too_tangled`. It could get the
   first few instead.
-- **May land between original parcels belong to nobody?** Here it may, with no warning, when a clerk
-  registers a parcel or corrects one inward. Only overlaps are refused.
-- **May one person both file and approve?** Here a clerk can, by adding a surveyor and choosing its
-  password. Nothing checks a license against the licensing board's.
-- **How is a mistake in an owner's name mended?** Here it can't be, and the parcel can't be removed.
 - **When are two licenses the same?** Here only if they're written the same, so "LS-1" and "ls-1"
   can be two surveyors'.
-- **How does a parent's geometry change between submission and approval?** The spec doesn't say.
-  Here a clerk may correct the boundary of an original parcel until it's retired. A lot that came
-  from a subdivision can't be corrected, since that would open a gap beside it.
-- **Is a faulty filing turned away when it's submitted?** Here it isn't, because only the geometry
-  at approval counts. The surveyor is told its defects at once, and it waits for a clerk.
-- **Must the lots lie inside the parent?** The spec's list of conditions would let a lot spill over
-  a neighbor and leave a gap of the same size. "Tile the parent" wouldn't, so that's refused.
-- **May a boundary touch itself without crossing?** Here it may not, so no parcel has a hole.
-- **What is the county minimum?** The spec gives no figure, so it's a setting with no default.
 
 ## Rules that must always hold
 1. No land is lost or given twice: an approved subdivision's lots cover the parent exactly, with no
    gap, no overlap and nothing outside it, and their exact areas add up to the parent's.
-2. No lot is registered that's under the county minimum, or whose boundary crosses itself.
+2. No lot is registered that's under the county minimum, or whose boundary crosses or touches itself.
 3. A parcel is subdivided only once. It's retired and its lots are registered together, or not at
    all.
 4. A filing is judged against the parent as it stands at approval.
@@ -46,12 +32,17 @@
 ## Other rules
 - An original parcel can't take in registered land. A refusal names parcels that are in the way,
   though perhaps not all. The county minimum doesn't apply to it.
-- A correction may give up land, and keeps the former boundary in the table `correction`.
-- Lots keep their parent's owner. Nothing changes an owner.
+- Land between original parcels may be unregistered, and a clerk gets no warning of it.
+- Only an original parcel is corrected, and only until it's retired. A correction may give up land,
+  and keeps the former boundary in the table `correction`.
+- No boundary may touch itself, so no parcel has a hole.
+- Lots keep their parent's owner. Nothing changes an owner, even to mend a mistake in the name.
 - A filing may have a single lot.
+- Lots lie inside the parent. One that spills over is refused, even if the areas add up.
+- A faulty filing is kept. Its surveyor is told the defects at once, and it waits for a clerk.
 - A filing that's refused at approval stays pending until a clerk rejects it. Approving one marks
   the parent's other pending filings `superseded`, and a retired parcel takes no new ones.
-- The minimum that counts is the one that's set at approval.
+- The county minimum is a required setting. The one that counts is the one that's set at approval.
 - A surveyor may have 1,000 pending filings.
 - Filings are numbered in one series, so a surveyor can tell how many others have made.
 - If boundaries cross so often that the report would be huge (around 10,000 crossings, or fewer
@@ -72,6 +63,8 @@
 - A sign-in lasts 30 days. An account has up to 20, and another ends the one used least recently.
 - Ending a surveyor's sign-ins leaves their password and their pending filings as they are. If the
   tablet has the password saved, suspend the account.
+- The office vouches for the surveyors that it adds. Nothing checks a license with the licensing
+  board, or that a surveyor and a clerk are different people.
 - Whoever adds an account chooses its first password, and could sign in as that person until they
   change it.
 - Clerks can't file. A clerk can't end another clerk's sign-ins, but a registrar can.
