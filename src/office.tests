@@ -99,3 +99,27 @@ pub fn try_correct(clerk: TestClient, id: Int, boundary: Str) -> Reply {
     json.object().put("boundary", shapes.points(boundary)).finish(),
   )
 }
+
+pub fn try_confirm(surveyor: TestClient, filing_id: Int) -> Reply {
+  surveyor.post("/filings/{filing_id}/confirm", "")
+}
+
+pub fn try_change_password(client: TestClient, from: Str, to: Str) -> Reply {
+  client.post("/password", json.object().put("old_password", from).put("new_password", to).finish())
+}
+
+// The ways in which the office can cut a surveyor off.
+pub type CutOff = end_sign_ins | suspend
+
+pub fn try_cut_off(registrar: TestClient, account_id: Str, way: CutOff) -> Reply {
+  match way {
+    :end_sign_ins => registrar.delete("/accounts/{account_id}/sessions")
+    :suspend => registrar.put("/accounts/{account_id}/suspension", "")
+  }
+}
+
+// Lifts any suspension, and signs in again.
+pub fn let_back(clerk: TestClient, account_id: Str, name: Str) -> TestClient {
+  expect clerk.delete("/accounts/{account_id}/suspension").status() == 204
+  signed_in(name)
+}

@@ -6,8 +6,8 @@ import tasks
 import server/scenarios { Reply, set_peer, wait }
 import server/test_db
 import ./office {
-  halves, new_clerk, new_filing, new_parcel, open_office, signed_in, try_approve, try_correct,
-  try_file, try_register, with_server,
+  CutOff, halves, let_back, new_clerk, new_filing, new_parcel, open_office, signed_in, try_approve,
+  try_confirm, try_correct, try_cut_off, try_file, try_register, with_server,
 }
 
 with scenarios
@@ -171,5 +171,77 @@ test "a filing is refused if its sign-in ends while it's being uploaded" {
       () => cleo.delete(sessions),
     ) == [401, 204]
     expect count("select id from filing") == 0
+  })
+}
+
+test "a filing that races its surveyor's cut-off is held, if it's saved at all" {
+  set_time_limit(120s)
+  way = each(CutOff.all)
+  with_server(() => {
+    (cleo, _, parent) = open_office()
+    (rita, account) = (signed_in("rita"), office.account_id("sam"))
+    seen = outcomes(lag => {
+      tablet = let_back(cleo, account, "sam")
+      statuses =
+        race(lag, () => try_file(tablet, parent, halves), () => try_cut_off(rita, account, way))
+
+      newest = test_db.rows("select id from filing order by id desc").first() else return statuses
+      expect cleo.post("/filings/{newest[0] else ""}/approve", "").text_at("code") == "held"
+      statuses
+    })
+
+    expect seen == [[201, 204], [401, 204]]
+  })
+}
+
+test "a confirmation that races its surveyor's cut-off releases nothing" {
+  set_time_limit(120s)
+  (way, was_held) = (each(CutOff.all), each(true, false))
+  with_server(() => {
+    (cleo, sam, parent) = open_office()
+    (rita, account) = (signed_in("rita"), office.account_id("sam"))
+    id = new_filing(sam, parent, halves)
+    expect try_cut_off(rita, account, way).status() == 204
+    seen = outcomes(lag => {
+      tablet = let_back(cleo, account, "sam")
+      if not was_held { expect try_confirm(tablet, id).status() == 204 }
+      statuses = race(lag, () => try_confirm(tablet, id), () => try_cut_off(rita, account, way))
+      expect try_approve(cleo, id).text_at("code") == "held"
+      statuses
+    })
+
+    expect seen == [[204, 204], [401, 204]]
+  })
+}
+
+test "no filing is approved after a clerk is told that its surveyor is cut off" {
+  set_time_limit(120s)
+  way = each(CutOff.all)
+  with_server(() => {
+    (cleo, _, _) = open_office()
+    (rita, account) = (signed_in("rita"), office.account_id("sam"))
+    approved: Sql = "select id from filing where status = 'approved'"
+    seen = outcomes(lag => {
+      parent = new_parcel(cleo, land(lag, 0, 100))
+      id = new_filing(let_back(cleo, account, "sam"), parent, [land(lag, 0, 100)])
+      statuses = race(
+        lag,
+        () => try_approve(cleo, id),
+        () => {
+          told = try_cut_off(rita, account, way)
+          when_told = count(approved)
+          wait(1s)
+          expect count(approved) == when_told
+          told
+        },
+      )
+
+      saved = cleo.get("/filings/{id}")
+      expect (saved.text_at("status"), saved.json_at("is_held"))
+        == if statuses[0] == 200 { ("approved", "false") } else { ("pending", "true") }
+      statuses
+    })
+
+    expect seen == [[200, 204], [409, 204]]
   })
 }
