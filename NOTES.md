@@ -5,8 +5,10 @@
   has the password saved can change it, and then signs in again after a clerk has ended the sign-ins.
   Suspending the account stops that, but the real surveyor can never get it back, and a new account
   is refused their license. A forgotten password ends the same way.
-- **Should filings from a stolen tablet or a suspended surveyor be held back?** Here they stay in
-  the queue, unmarked, and can be approved, which can't be undone.
+- **Should the upgrade to held filings also hold those of surveyors who were cut off earlier, and
+  aren't suspended now?** Here it doesn't, so rule 8 starts with the upgrade for them. Older builds
+  didn't record when sign-ins were ended, or tell that from a change of one's own password. README.md
+  has the office end those sign-ins once more.
 - **Are 20 digits enough for a coordinate?** The spec sets no limit. On a grid with eight-digit
   coordinates in hundredths of a foot, the exact point where a cut meets a mile-long slanted side
   can need 21. A report prints that point, but a filing can't use it, so the surveyor has to pick
@@ -28,6 +30,9 @@
 6. Only a surveyor files, and only a clerk approves.
 7. Once a clerk has ended a surveyor's sign-ins, none of that surveyor's tablets works until it
    signs in again.
+8. A filing made before its surveyor was last cut off is never approved unless that surveyor has
+   confirmed it since, even when requests race. Ending their sign-ins and suspending them each cut
+   them off.
 
 ## Other rules
 - An original parcel can't take in registered land. A refusal names parcels that are in the way,
@@ -43,7 +48,7 @@
 - A filing that's refused at approval stays pending until a clerk rejects it. Approving one marks
   the parent's other pending filings `superseded`, and a retired parcel takes no new ones.
 - The county minimum is a required setting. The one that counts is the one that's set at approval.
-- A surveyor may have 1,000 pending filings.
+- A surveyor may have 1,000 pending filings, counting those that are held.
 - Filings are numbered in one series, so a surveyor can tell how many others have made.
 - If boundaries cross so often that the report would be huge (around 10,000 crossings, or fewer
   where many lots pile up), the request gets 422 `too_tangled` with no list, and nothing is saved.
@@ -58,11 +63,12 @@
   compares two fields.
 - An unknown query parameter is ignored, so `/parcels?owner=Lee` lists every parcel. A filter on a
   status that doesn't exist, such as "Active", finds none.
-- An `Idempotency-Key` is remembered for a day. If a filing's report was over 1 MiB, a repeat gets
-  409 `already_done` in place of it, and the filing is in `GET /filings`.
+- An `Idempotency-Key` is remembered for a day. A repeat gets the first reply, even if the filing
+  has since been held or decided, and releases nothing. If a filing's report was over 1 MiB, a repeat
+  gets 409 `already_done` in place of it, and the filing is in `GET /filings`.
 - A sign-in lasts 30 days. An account has up to 20, and another ends the one used least recently.
-- Ending a surveyor's sign-ins leaves their password and their pending filings as they are. If the
-  tablet has the password saved, suspend the account.
+- Ending a surveyor's sign-ins leaves their password as it is. A thief who has that can sign in
+  again, and confirm filings.
 - The office vouches for the surveyors that it adds. Nothing checks a license with the licensing
   board, or that a surveyor and a clerk are different people.
 - Whoever adds an account chooses its first password, and could sign in as that person until they

@@ -34,6 +34,10 @@ It listens on HOST and PORT, or 127.0.0.1:8080. In another shell:
     call $rita /filings/2/approve
     curl -s '127.0.0.1:8080/parcels?x=50&y=10&sort=area' -H "Authorization: Bearer $rita"
 
+**To upgrade** from a build without held filings, stop that build first. It won't start again. The
+upgrade holds the pending filings of surveyors who are suspended. If anyone else's tablet was stolen
+before then, end their sign-ins once more, which holds theirs.
+
 ## Routes
 A registrar is a clerk who can also add and suspend clerks. The first comes from the settings.
 
@@ -56,9 +60,15 @@ A registrar is a clerk who can also add and suspend clerks. The first comes from
 | `GET /filings/:id`, `GET /filings/:id/defects` | signed in | Its lots, or its defects as of now |
 | `POST /filings/:id/approve` | clerk | Gives the new `lot_ids`, or 422 with the `defects` |
 | `POST /filings/:id/reject` | clerk | Takes a `reason` |
+| `POST /filings/:id/confirm` | its surveyor | Releases a held filing, or gives 409 `decided` |
 
 A surveyor sees only their own filings. A list has up to 100 `items`, and its `next` goes in
 `?after=`. A tablet that repeats a filing with the same `Idempotency-Key` header files it once.
+
+**Held filings** have `is_held` true. Ending a surveyor's sign-ins or suspending them holds all their
+pending filings. Signing out or changing one's own password holds nothing. A held filing is still
+`pending`, and can be rejected or superseded, but approving it gets 409 `held`, whatever its defects.
+Only its surveyor's confirmation releases it, and lifting a suspension doesn't.
 
 **Coordinates** are text, such as `"12"`, `"12.75"` or `"-51/4"`, with up to 20 digits a number. A
 boundary has 3 to 1,000 corners in either direction, and doesn't repeat the first at the end. A
@@ -87,14 +97,15 @@ These are proved of the function that decides an approval, whenever it approves:
 - No lot's boundary crosses, touches or retraces itself.
 - The lots' exact areas, by the shoelace formula, add up to the parent's, and none is under the
   minimum. That includes the arithmetic on fractions, whether or not they're in lowest terms.
-- The parent was active and the filing pending. Afterward one is retired and the other approved, the
-  parent's other pending filings are superseded, and its decided ones are as they were.
+- The parent was active, and the filing was pending and not held. Afterward one is retired and the
+  other approved, the parent's other pending filings are superseded, and its decided ones are as
+  they were.
 - The lots to register are the ones that were filed, numbered in order, and keep the parent's owner.
 
 It's also proved that a refusal changes nothing, and that a pending filing for an active parent is
-approved if the check finds no defects. "In a lot" means by the even-odd rule, for any point whose
-coordinates are fractions, and a point on the line between two lots goes with just one. That's
-defined in src/plane.stet.
+approved if it isn't held and the check finds no defects. "In a lot" means by the even-odd rule, for
+any point whose coordinates are fractions, and a point on the line between two lots goes with just
+one. That's defined in src/plane.stet.
 
 Of a search by location, just one part is proved: the test of whether a point is inside or on one
 boundary. Finding the boundaries to test is only tested.
@@ -111,6 +122,7 @@ The database checks these before each commit, whichever program writes to it:
   approved filings.
 - Its saved lots have that filing's boundaries, in that filing's order.
 - Retired parcels, decided filings and lots' boundaries aren't updated.
+- A held filing isn't approved, and a decided one isn't held.
 
 It doesn't check geometry, or stop another program from deleting a parcel with all of its history.
 
@@ -123,6 +135,8 @@ These are only tested:
 - That original parcels never overlap or cross themselves, even when two clerks act at once.
 - Roles, on every route, and that a surveyor learns nothing of another's filing but that it exists.
 - That a sign-in ends after 30 days or when a clerk ends it, even if a filing is under way.
+- That cutting a surveyor off holds just their pending filings, and that only their confirmation
+  releases one, even when it races a filing, a confirmation or an approval.
 - Reading fractions and printing them in lowest terms, the rest of searching, and lineage.
 - That the largest requests succeed, even if the server stalls for a few seconds, and that a search
   by location does where 1,500 of the largest parcels are near the point.

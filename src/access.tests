@@ -6,7 +6,7 @@ import server/test_db
 import server/two_worlds
 import ./office {
   halves, new_clerk, new_filing, new_parcel, new_surveyor, open_office, password_of, signed_in,
-  try_correct, try_register, with_server,
+  try_confirm, try_correct, try_register, with_server,
 }
 
 with scenarios
@@ -23,7 +23,7 @@ fn set_up_surveyor(name: Str) -> Customer {
   parent = new_parcel(clerk, boundary)
   rejected = new_filing(surveyor, parent, [boundary, boundary])
   _ = clerk.post("/filings/{rejected}/reject", `{"reason": "No fee from ` + name + `."}`)
-  _ = new_filing(surveyor, parent, [boundary])
+  _ = try_confirm(surveyor, new_filing(surveyor, parent, [boundary]))
   _ = try_correct(clerk, parent, boundary)
   _ = clerk.get("/parcels?filter=area>1&sort=area&x=0&y=0")
 
@@ -34,7 +34,11 @@ fn set_up_surveyor(name: Str) -> Customer {
       "/accounts/*", "/clerks", "/surveyors", "/filings/:id/approve", "/filings/:id/reject",
       "/parcels", "/parcels/:id/boundary", "/parcels/:id/lineage",
     ],
-    refused: [(clerk, "POST /filings"), (clerk, "POST /clerks")],
+    refused: [
+      (clerk, "POST /filings"),
+      (clerk, "POST /filings/:id/confirm"),
+      (clerk, "POST /clerks"),
+    ],
     never_changes: [
       ([surveyor], "select * from parcel"),
       ([surveyor], "select * from filing where status <> 'pending'"),

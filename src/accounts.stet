@@ -11,6 +11,7 @@ import server/owned
 import server/verbs { Verbs }
 import ./access { Clerk, Registrar, Role }
 import ./database
+import ./filings
 
 pub fn add_routes(edit router: http.Router<Text>) {
   router.with(members.slow, group => {
@@ -125,11 +126,13 @@ fn list_accounts(_: Clerk, paging: AccountPaging) -> Page<Account> {
 // registrar on a clerk too.
 fn end_sign_ins(clerk: Clerk, edit tx: Tx, id: Str) {
   members.end_sessions(edit tx, id, members.as_staff(clerk), database.accounts)
+  filings.hold_pending(clerk, edit tx, id)
 }
 
 // This is for a license that has lapsed, or a stolen tablet that has the password saved on it.
 fn suspend(clerk: Clerk, edit tx: Tx, id: Str) {
   members.disable(edit tx, id, members.as_staff(clerk), database.accounts)
+  filings.hold_pending(clerk, edit tx, id)
 }
 
 fn reinstate(clerk: Clerk, edit tx: Tx, id: Str) {

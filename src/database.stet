@@ -148,5 +148,22 @@ pub Migrations is db.Schema {
         drop index parcel_by_owner
         """,
     ),
+
+    // An older build would cut a surveyor off and hold nothing, so it mustn't start.
+    db.step(
+      "add_filing_hold",
+      """
+        alter table filing
+          add is_held boolean not null default false,
+          add constraint only_pending_is_held check (status = 'pending' or not is_held);
+        update filing set is_held = true
+        where status = 'pending' and surveyor_id in (select id from st_member where disabled)
+        """,
+    ).block_rollback(),
+    db_rules.on_update(
+      "held_is_not_approved",
+      "filing",
+      "not old.is_held or new.status <> 'approved'",
+    ),
   ]
 }

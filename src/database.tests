@@ -1,5 +1,6 @@
 // No route can break these rules, so the tests send statements of their own, as another program
 // could.
+import error
 import keys { FakeKeys }
 import server/db { Tx }
 import server/scenarios
@@ -36,6 +37,24 @@ test "a parcel is retired only with the lots of an approved filing" {
         tx => tx.execute("update filing set status = 'approved' where id = 1")
       ) fails _
       expect db.transaction(tx => divide_by_hand(edit tx, filed)) succeeds
+    }
+  })
+}
+
+test "a held filing can't be approved, and a decided one can't be held" {
+  with_server(() => {
+    (cleo, sam, parent) = open_office()
+    _ = new_filing(sam, parent, halves)
+    expect office.try_cut_off(cleo, office.account_id("sam"), :end_sign_ins).status() == 204
+    with db.Pool = db.new_pool(), db.Db = test_db.of_scene() {
+      expect db.transaction(
+        tx => tx.execute("update filing set status = 'rejected'")
+      ) fails error.Error { cause: :constraint("only_pending_is_held"), .. }
+
+      expect breaks("held_is_not_approved", tx => {
+        tx.execute("update filing set status = 'approved', is_held = false")
+        divide_by_hand(edit tx, none)
+      })
     }
   })
 }

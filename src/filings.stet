@@ -27,6 +27,7 @@ pub fn add_routes(edit router: http.Router<Text>) {
 
   router.read("GET /filings", list)
   router.change("POST /filings/:id/reject", reject)
+  router.change("POST /filings/:id/confirm", confirm)
 }
 
 // A filing is superseded when another for the same parent is approved.
@@ -40,7 +41,7 @@ pub type Lots = List<Polygon>
 data NewFiling is Json { parent_id: Int, lots: Lots }
 data Submission { filing: NewFiling, defects: List<Defect> }
 
-data Receipt is Json { id: Id<Filings>, status: Status, defects: List<Defect> }
+data Receipt is Json { id: Id<Filings>, status: Status, is_held: Bool, defects: List<Defect> }
 Receipt is row_ids.Searchable { skip defects }
 
 // The defects are only advice, so they're found before the transaction. Approval looks again.
@@ -76,7 +77,7 @@ fn submit(surveyor: Surveyor, edit tx: Tx, submission: Submission) -> Created<Re
     insert into {own} (parent_id, surveyor_id, lots)
     values ({parent_id}, {surveyor.caller.id}, {json.AsText(lots)}) returning id
     """))
-  Created(Receipt { id, status: :pending, defects: submission.defects })
+  Created(Receipt { id, status: :pending, is_held: false, defects: submission.defects })
 }
 
 // The last three fields are null while it's pending, and only a rejection has a reason.
@@ -86,6 +87,7 @@ pub data Filing {
   surveyor_id: Text,
   filed_at: Moment,
   status: Status,
+  is_held: Bool,
   decided_by: Text?,
   decided_at: Moment?,
   reason: Text?,
@@ -136,8 +138,26 @@ fn reject(clerk: Clerk, edit tx: Tx, id: Int, rejection: Rejection) -> Filing {
   if error.found(tx.find<Filing>(filings, id)).status is not :pending { fail refusal.decided() }
   row.required(tx.execute_one<Filing>("""
     update {filings}
-    set status = 'rejected', decided_by = {clerk.id}, decided_at = now(), reason = {rejection.reason}
+    set status = 'rejected', is_held = false,
+      decided_by = {clerk.id}, decided_at = now(), reason = {rejection.reason}
     where id = {id}
-    returning id, parent_id, surveyor_id, filed_at, status, decided_by, decided_at, reason
+    returning id, parent_id, surveyor_id, filed_at, status, is_held, decided_by, decided_at, reason
     """))
+}
+
+// Call this in the change that cuts a surveyor off, since a thief may have made any of these.
+pub fn hold_pending(clerk: Clerk, edit tx: Tx, surveyor_id: Str) {
+  tx.execute("""
+    update {access.all_filings(clerk)} set is_held = true
+    where surveyor_id = {surveyor_id} and status = 'pending'
+    """)
+}
+
+fn confirm(surveyor: Surveyor, edit tx: Tx, id: Int) {
+  own = access.own_filings(surveyor)
+  filing = error.found(tx.find<Filing>(own, id))
+  if filing.status is not :pending { fail refusal.decided() }
+  if filing.is_held {
+    tx.must_change("update {own} set is_held = false where id = {id}")
+  }
 }

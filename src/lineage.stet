@@ -31,7 +31,7 @@ fn trace_back(clerk: Clerk, edit tx: Tx, id: Int) -> Lineage {
   if chain.is_empty() { fail error.not_found() }
 
   approved = tx.all<Filing>("""
-    select id, parent_id, surveyor_id, filed_at, status, decided_by, decided_at, reason
+    select id, parent_id, surveyor_id, filed_at, status, is_held, decided_by, decided_at, reason
     from {access.all_filings(clerk)}
     where status = 'approved' and parent_id = any({chain.filter_map(parcel => parcel.parent_id)})
     """)

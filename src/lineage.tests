@@ -18,6 +18,7 @@ test "a lot is traced back to the original parcel, through the filings that were
     expect [0, 1].map(at => lineage.int_at("chain.{at}.made_by.id")) == [rival + 2, rival + 1]
     expect lineage.text_at("chain.0.made_by.surveyor_id") == office.account_id("sam")
     expect lineage.text_at("chain.0.made_by.decided_by") == office.account_id("cleo")
+    expect lineage.json_at("chain.0.made_by.is_held") == "false"
 
     expect cleo.get("/parcels/{original}/lineage").int_at("chain.size") == 1
     expect cleo.get("/parcels/99/lineage").status() == 404

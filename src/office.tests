@@ -1,6 +1,7 @@
 // Helpers for tests that run the real server beside an empty database, on a simulated network and
 // clock.
 import json
+import sql
 import server/db { Schema }
 import server/scenarios { Reply, TestClient, anonymous, as_user }
 import server/test_db
@@ -8,9 +9,21 @@ import ./database
 import ./main
 import ./shapes
 
+fn given() -> List<Text> {
+  ["MIN_LOT_AREA=1000", "REGISTRAR_NAME=rita", "REGISTRAR_PASSWORD={password_of("rita")}"]
+}
+
 pub fn with_server(scene: fn()) {
-  given = ["MIN_LOT_AREA=1000", "REGISTRAR_NAME=rita", "REGISTRAR_PASSWORD={password_of("rita")}"]
-  test_db.run(main.main, database.Migrations.steps, settings: given, scene)
+  test_db.run(main.main, database.Migrations.steps, settings: given(), scene)
+}
+
+// The migrations up to and including add_owner_key.
+const older_steps = 19
+
+// Starts the server on rows that were saved by a build that had only those.
+pub fn with_upgraded_server(inserts: [Sql], scene: fn()) {
+  steps = database.Migrations.steps[..older_steps]
+  test_db.run(main.main, steps, settings: given(), inserts: inserts, scene)
 }
 
 pub fn password_of(name: Str) -> Text { "the password of {name}" }

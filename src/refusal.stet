@@ -25,6 +25,10 @@ pub fn too_tangled() -> error.Error {
   error.new(422, "The boundaries cross too often to list what's wrong.", code: "too_tangled")
 }
 
+pub fn held() -> error.Error {
+  error.conflict("That filing is held until its surveyor confirms it.", code: "held")
+}
+
 pub fn decided() -> error.Error {
   error.conflict("That filing no longer awaits approval.", code: "decided")
 }

@@ -1,7 +1,13 @@
 // What the office does when a surveyor's tablet is stolen.
+import arrays
 import keys { FakeKeys }
-import server/scenarios
-import ./office { account_id, halves, new_filing, open_office, try_approve, with_server }
+import sql
+import server/scenarios { TestClient, as_user }
+import ./office {
+  account_id, halves, let_back, new_filing, new_parcel, new_surveyor, open_office, password_of,
+  signed_in, try_approve, try_change_password, try_confirm, try_cut_off, try_file, with_server,
+  with_upgraded_server,
+}
 
 with scenarios
 with Keys, KeyChecks = FakeKeys.with_keys([("DATABASE_URL", "".bytes)])
@@ -16,5 +22,94 @@ test "a thief's filing isn't approved once the surveyor is cut off" {
     refused = try_approve(cleo, id)
     expect refused.status() == 409 and refused.text_at("code") == "held"
     expect cleo.get("/parcels/{parent}").text_at("status") == "active"
+  })
+}
+
+// Each filing's status, and whether it's held.
+fn listed(client: TestClient, query: Str = "") -> List<Text> {
+  page = client.get("/filings{query}")
+  List.filled_by(page.int_at("items.size"), at => {
+    "{page.text_at("items.{at}.status")} {page.json_at("items.{at}.is_held")}"
+  })
+}
+
+fn is_held(client: TestClient, id: Int) -> Bool {
+  client.get("/filings/{id}").json_at("is_held") == "true"
+}
+
+test "a surveyor's filings are held until they confirm them" {
+  with_server(() => {
+    (cleo, stolen, p) = open_office()
+    (una, account) = (new_surveyor(cleo, "una"), account_id("sam"))
+    q = new_parcel(cleo, "100,0 200,0 200,100 100,100")
+    (west, east) = ("100,0 150,0 150,100 100,100", "150,0 200,0 200,100 150,100")
+    receipts = [
+      try_file(stolen, p, halves),
+      try_file(stolen, q, [west]),
+      try_file(una, q, [west, east]),
+    ]
+    expect receipts.all(receipt => receipt.json_at("is_held") == "false")
+    [a, b, c] = arrays.map(receipts, receipt => receipt.int_at("id"))
+
+    // Ending Sam's sign-ins holds his, sound or not.
+    expect try_cut_off(cleo, account, :end_sign_ins).status() == 204
+    expect listed(cleo, "?status=pending") == ["pending true", "pending true", "pending false"]
+    for id in [a, b] {
+      refused = try_approve(cleo, id)
+      expect refused.status() == 409 and refused.text_at("code") == "held"
+    }
+
+    expect cleo.get("/parcels/{p}").text_at("status") == "active"
+    expect try_approve(cleo, c).status() == 200
+    expect listed(cleo) == ["pending true", "superseded false", "approved false"]
+
+    // Only Sam releases one.
+    expect [cleo, una, stolen].map(client => try_confirm(client, a).status()) == [403, 404, 401]
+    sam = signed_in("sam")
+    expect is_held(sam, a)
+    expect try_confirm(sam, a).status() == 204 and try_confirm(sam, a).status() == 204
+    decided = try_confirm(sam, b)
+    expect decided.status() == 409 and decided.text_at("code") == "decided"
+
+    // A password of his own choosing holds nothing, and a suspension does even once it's lifted.
+    expect try_change_password(sam, password_of("sam"), "known only to sam").status() == 200
+    expect not is_held(cleo, a)
+    expect try_cut_off(cleo, account, :suspend).status() == 204
+    expect cleo.delete("/accounts/{account}/suspension").status() == 204
+    expect try_approve(cleo, a).text_at("code") == "held"
+  })
+}
+
+test "a held filing can be rejected, and is then no longer held" {
+  with_server(() => {
+    (cleo, stolen, parent) = open_office()
+    id = new_filing(stolen, parent, halves)
+    expect try_cut_off(cleo, account_id("sam"), :suspend).status() == 204
+    rejected = cleo.post("/filings/{id}/reject", `{"reason": "Filed by a thief."}`)
+    expect rejected.text_at("status") == "rejected" and rejected.json_at("is_held") == "false"
+  })
+}
+
+// Sam is suspended, and Una isn't. Each has a pending filing and a rejected one.
+const before_holds: [Sql] = [
+  """
+    insert into st_member (id, name, login_name, stamp, disabled)
+    values ('sam', 'sam', 'sam', '-', true), ('una', 'una', 'una', '-', false)
+    """,
+  "insert into surveyor values ('sam', 'LS-1'), ('una', 'LS-2')",
+  """
+    insert into parcel (owner, boundary, area, area_key, west, south, east, north)
+    values ('Ann Lee', '[]', '0', 0, 0, 0, 0, 0)
+    """,
+  """
+    insert into filing (parent_id, surveyor_id, lots, status)
+    select 1, id, '[]', status from surveyor, unnest(array['pending', 'rejected']) status order by 2, 4
+    """,
+]
+
+test "an upgrade holds the pending filings of surveyors who are already suspended" {
+  with_upgraded_server(before_holds, () => {
+    expect listed(signed_in("rita"))
+      == ["pending true", "rejected false", "pending false", "rejected false"]
   })
 }

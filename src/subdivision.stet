@@ -14,7 +14,13 @@ import ./shape { Shape }
 import ./tiling { LotNumber }
 
 pub data Parent is Row { owner: Text, status: parcels.Status, boundary: json.AsText<Polygon> }
-pub data Decision is Row { status: filings.Status, decided_by: Text?, decided_at: Moment? }
+
+pub data Decision is Row {
+  status: filings.Status,
+  is_held: Bool,
+  decided_by: Text?,
+  decided_at: Moment?,
+}
 
 // A parcel, and how each filing for it stands, by the filing's id.
 pub data Docket { parent: Parent? = none, decisions: Map<Int, Decision> = Map() }
@@ -43,10 +49,14 @@ pub fn Docket.approve(edit self, approval: Approval, min_lot_area: Fraction) -> 
       and @decisions.get(approval.filing_id)?.status == :approved
   }
 
-  // Such a filing is approved whenever it has no defects.
+  // A held filing is never approved.
+  claim if (old @decisions).get(approval.filing_id)?.is_held == true { fails }
+
+  // Any other pending filing for an active parcel is approved whenever it has no defects.
   claim if (old @parent) is some(was)
       and was.status is :active
-      and (old @decisions).get(approval.filing_id)?.status == :pending {
+      and (old @decisions).get(approval.filing_id)?.status == :pending
+      and (old @decisions).get(approval.filing_id)?.is_held == false {
     if tiling.defects(was.boundary.value, approval.lots, min_lot_area) returns defects {
       succeeds == defects.is_empty()
     }
@@ -58,6 +68,7 @@ pub fn Docket.approve(edit self, approval: Approval, min_lot_area: Fraction) -> 
       match (old @decisions).get(id) {
         some(was) if was.status is :pending => @decisions.get(id) == Decision {
           status: if id == approval.filing_id { :approved } else { :superseded },
+          is_held: false,
           decided_by: approval.clerk_id,
           decided_at: approval.at,
         }
@@ -102,6 +113,7 @@ pub fn Docket.approve(edit self, approval: Approval, min_lot_area: Fraction) -> 
   edit parent = @parent else fail error.not_found()
   filed = @decisions.get(approval.filing_id) else fail error.not_found()
   if filed.status is not :pending { fail refusal.decided() }
+  if filed.is_held { fail refusal.held() }
   if parent.status is :retired { fail refusal.retired() }
   check_tiling(parent.boundary.value, approval.lots, min_lot_area)
 
@@ -109,7 +121,12 @@ pub fn Docket.approve(edit self, approval: Approval, min_lot_area: Fraction) -> 
   for id, edit decision in @decisions {
     if decision.status is not :pending { continue }
     status: filings.Status = if id == approval.filing_id { :approved } else { :superseded }
-    decision = Decision { status, decided_by: approval.clerk_id, decided_at: approval.at }
+    decision = Decision {
+      status,
+      is_held: false,
+      decided_by: approval.clerk_id,
+      decided_at: approval.at,
+    }
   }
 
   List.filled_by(approval.lots.size, at => Lot {

@@ -1,7 +1,7 @@
 import ./shapes { number, polygon }
 
 fn with_status(status: filings.Status) -> Decision {
-  Decision { status, decided_by: none, decided_at: none }
+  Decision { status, is_held: false, decided_by: none, decided_at: none }
 }
 
 // Filings 1 and 2 are pending, and 3 was rejected.

@@ -30,7 +30,7 @@ def start():
     raise AssertionError("the server didn't start")
 
 
-def call(token, method, path, body=None, status=200):
+def send(token, method, path, body=None):
     headers = {"Content-Type": "application/json", "Idempotency-Key": str(random.random())}
     if token:
         headers["Authorization"] = f"Bearer {token}"
@@ -42,8 +42,13 @@ def call(token, method, path, body=None, status=200):
     connection.close()
     if time.time() - began > 0.1:
         print(f"{method} {path}: {time.time() - began:.1f} s, {len(text):,} bytes", flush=True)
-    assert response.status == status, (method, path, response.status, text[:300])
-    return json.loads(text)
+    return response.status, json.loads(text) if text else None
+
+
+def call(token, method, path, body=None, status=200):
+    got, reply = send(token, method, path, body)
+    assert got == status, (method, path, got, str(reply)[:300])
+    return reply
 
 
 def log_in(name):
