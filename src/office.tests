@@ -121,6 +121,10 @@ pub fn try_change_password(client: TestClient, from: Str, to: Str) -> Reply {
   client.post("/password", json.object().put("old_password", from).put("new_password", to).finish())
 }
 
+pub fn try_reset(registrar: TestClient, account_id: Str, to: Str) -> Reply {
+  registrar.put("/accounts/{account_id}/password", json.object().put("new_password", to).finish())
+}
+
 // The ways in which the office can cut a surveyor off.
 pub type CutOff = end_sign_ins | suspend
 

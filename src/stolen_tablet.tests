@@ -5,8 +5,8 @@ import sql
 import server/scenarios { TestClient, as_user }
 import ./office {
   account_id, halves, let_back, new_filing, new_parcel, new_surveyor, open_office, password_of,
-  signed_in, try_approve, try_change_password, try_confirm, try_cut_off, try_file, with_server,
-  with_upgraded_server,
+  signed_in, try_approve, try_change_password, try_confirm, try_cut_off, try_file, try_log_in,
+  try_reset, with_server, with_upgraded_server,
 }
 
 with scenarios
@@ -87,6 +87,37 @@ test "a held filing can be rejected, and is then no longer held" {
     expect try_cut_off(cleo, account_id("sam"), :suspend).status() == 204
     rejected = cleo.post("/filings/{id}/reject", `{"reason": "Filed by a thief."}`)
     expect rejected.text_at("status") == "rejected" and rejected.json_at("is_held") == "false"
+  })
+}
+
+test "a surveyor gets their account back from a thief who changed the password" {
+  with_server(() => {
+    (cleo, sam, parent) = open_office()
+    (rita, una, account) = (signed_in("rita"), new_surveyor(cleo, "una"), account_id("sam"))
+    id = new_filing(sam, parent, halves)
+    expect try_cut_off(cleo, account, :end_sign_ins).status() == 204
+
+    (stolen, thiefs, sams) = (signed_in("sam"), "known only to a thief", "back with sam at last")
+    expect try_confirm(stolen, id).status() == 204
+    thief = as_user("thief").with_login(try_change_password(stolen, password_of("sam"), thiefs))
+
+    // A refused reset changes nothing.
+    expect try_reset(cleo, account, sams).status() == 403
+    expect try_reset(una, account, sams).status() == 403
+    too_short = try_reset(rita, account, "x")
+    expect too_short.status() == 400 and too_short.text_at("code") == "bad_password"
+    expect not is_held(thief, id) and try_log_in("sam", thiefs).status() == 200
+
+    expect try_reset(rita, account, sams).status() == 204
+    expect thief.get("/filings").status() == 401 and try_log_in("sam", thiefs).status() == 401
+    expect is_held(cleo, id)
+
+    expect try_confirm(as_user("sam").with_login(try_log_in("sam", sams)), id).status() == 204
+    approved = try_approve(cleo, id)
+    expect approved.int_at("lot_ids.size") == 2
+    for at in 0..2 {
+      expect cleo.get("/parcels/{approved.int_at("lot_ids.{at}")}").text_at("area") == "5000"
+    }
   })
 }
 
