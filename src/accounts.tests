@@ -1,7 +1,7 @@
 import keys { FakeKeys }
 import server/scenarios { TestClient, anonymous, as_user, day, kill, start, wait }
 import ./office {
-  new_clerk, new_surveyor, clerk_json, signed_in, password_of, surveyor_json, try_log_in,
+  new_clerk, new_surveyor, clerk_json, signed_in, password_of, surveyor_json, try_log_in, try_reset,
   with_server,
 }
 
@@ -118,5 +118,36 @@ test "only a registrar can shut a clerk out" {
     expect cleo.put("{account}/suspension", "").status() == 403 and is_signed_in(carl)
     expect signed_in("rita").put("{account}/suspension", "").status() == 204
     expect not is_signed_in(carl)
+  })
+}
+
+test "only a registrar resets a password, and only a surveyor's or an ordinary clerk's" {
+  (by, whose) = (each("rita", "cleo", "sam"), each("rita", "cleo", "carl", "sam", "una"))
+  with_server(() => {
+    cleo = new_clerk("cleo")
+    _ = (new_clerk("carl"), new_surveyor(cleo, "sam"), new_surveyor(cleo, "una"))
+    (earlier, is_allowed) = (signed_in(whose), by == "rita" and whose != "rita")
+    expect try_reset(signed_in(by), office.account_id(whose), "a new password").status()
+      == if is_allowed { 204 } else { 403 }
+
+    expect is_signed_in(earlier) != is_allowed
+    expect [try_log_in(whose, password_of(whose)), try_log_in(whose, "a new password")].map(
+      reply => reply.status()
+    ) == if is_allowed { [401, 200] } else { [200, 401] }
+  })
+}
+
+test "a reset needs an account that exists, and leaves a suspension as it is" {
+  with_server(() => {
+    (rita, cleo) = (signed_in("rita"), new_clerk("cleo"))
+    expect try_reset(rita, "nobody", "a new password").status() == 404
+
+    _ = new_surveyor(cleo, "sam")
+    account = office.account_id("sam")
+    expect cleo.put("/accounts/{account}/suspension", "").status() == 204
+    expect try_reset(rita, account, "a new password").status() == 204
+    expect try_log_in("sam", "a new password").status() == 403
+    expect cleo.delete("/accounts/{account}/suspension").status() == 204
+    expect try_log_in("sam", "a new password").status() == 200
   })
 }

@@ -37,7 +37,7 @@ fn Model.file(edit self, by: Int, is_sound: Bool) {
 
 fn Model.cut_off(edit self, who: Int, way: CutOff) {
   edit surveyor = @surveyors[who]
-  expect try_cut_off(@rita, surveyor.id, way).status() == 204
+  expect try_cut_off(@rita, surveyor.id, way, surveyor.name).status() == 204
   surveyor.cut_off_at = @now
   surveyor.tablet = let_back(@rita, surveyor.id, surveyor.name)
 }

@@ -126,12 +126,14 @@ pub fn try_reset(registrar: TestClient, account_id: Str, to: Str) -> Reply {
 }
 
 // The ways in which the office can cut a surveyor off.
-pub type CutOff = end_sign_ins | suspend
+pub type CutOff = end_sign_ins | suspend | reset
 
-pub fn try_cut_off(registrar: TestClient, account_id: Str, way: CutOff) -> Reply {
+// A reset is to the password that the surveyor began with, so that `signed_in` still works.
+pub fn try_cut_off(clerk: TestClient, account_id: Str, way: CutOff, name: Str = "sam") -> Reply {
   match way {
-    :end_sign_ins => registrar.delete("/accounts/{account_id}/sessions")
-    :suspend => registrar.put("/accounts/{account_id}/suspension", "")
+    :end_sign_ins => clerk.delete("/accounts/{account_id}/sessions")
+    :suspend => clerk.put("/accounts/{account_id}/suspension", "")
+    :reset => try_reset(clerk, account_id, password_of(name))
   }
 }
 

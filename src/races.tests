@@ -3,7 +3,7 @@
 import keys { FakeKeys }
 import sql
 import tasks
-import server/scenarios { Reply, set_peer, wait }
+import server/scenarios { Reply, as_user, set_peer, wait }
 import server/test_db
 import ./office {
   CutOff, halves, let_back, new_clerk, new_filing, new_parcel, open_office, signed_in, try_approve,
@@ -19,15 +19,23 @@ const round_trip = 10ms
 const longest_lag = 14
 
 // The second starts this many round trips after the first, or before it if that's negative.
-fn race(lag: Int, first: concurrent fn() -> Reply, second: concurrent fn() -> Reply) -> List<Int> {
+fn racing_replies(
+  lag: Int,
+  first: concurrent fn() -> Reply,
+  second: concurrent fn() -> Reply,
+) -> List<Reply> {
   set_peer("sql", :slow(round_trip))
-  statuses = tasks.map_index(2, i => {
+  replies = tasks.map_index(2, i => {
     wait(round_trip * max(if i == 0 { -lag } else { lag }, 0))
-    if i == 0 { first().status() } else { second().status() }
+    if i == 0 { first() } else { second() }
   })
 
   set_peer("sql", :ok)
-  statuses
+  replies
+}
+
+fn race(lag: Int, first: concurrent fn() -> Reply, second: concurrent fn() -> Reply) -> List<Int> {
+  racing_replies(lag, first, second).map(reply => reply.status())
 }
 
 // Plays a round for each lag, and returns the outcomes that were seen.
@@ -243,5 +251,39 @@ test "no filing is approved after a clerk is told that its surveyor is cut off" 
     })
 
     expect seen == [[200, 204], [409, 204]]
+  })
+}
+
+test "a thief who races a reset, by signing in or changing the password, is left with nothing" {
+  set_time_limit(120s)
+  changes_password = each(false, true)
+  with_server(() => {
+    _ = open_office()
+    (rita, account) = (signed_in("rita"), office.account_id("sam"))
+    (stolen, thiefs, sams) = (office.password_of("sam"), "known to a thief", "known only to sam")
+    seen = outcomes(lag => {
+      expect office.try_reset(rita, account, stolen).status() == 204
+      tablet = signed_in("sam")
+      replies = racing_replies(
+        lag,
+        () => if changes_password {
+          office.try_change_password(tablet, stolen, thiefs)
+        } else {
+          office.try_log_in("sam", stolen)
+        },
+        () => office.try_reset(rita, account, sams),
+      )
+
+      expect tablet.get("/filings").status() == 401
+      if replies[0].status() == 200 {
+        expect as_user("thief").with_login(replies[0]).get("/filings").status() == 401
+      }
+
+      expect [stolen[..], thiefs, sams].map(password => office.try_log_in("sam", password).status())
+        == [401, 401, 200]
+      replies.map(reply => reply.status())
+    })
+
+    expect seen == [[200, 204], [401, 204]]
   })
 }
