@@ -1,10 +1,8 @@
 # Notes
 
 ## Open questions
-- **Should a clerk be able to reset a surveyor's password?** Here nobody can. A thief whose tablet
-  has the password saved can change it, and then signs in again after a clerk has ended the sign-ins.
-  Suspending the account stops that, but the real surveyor can never get it back, and a new account
-  is refused their license. A forgotten password ends the same way.
+- **How does a registrar get a stolen or forgotten password back?** Here they can't. Nobody may reset
+  a registrar's password or suspend them. The settings can only add another registrar.
 - **Should the upgrade to held filings also hold those of surveyors who were cut off earlier, and
   aren't suspended now?** Here it doesn't, so rule 8 starts with the upgrade for them. Older builds
   didn't record when sign-ins were ended, or tell that from a change of one's own password. README.md
@@ -31,8 +29,9 @@
 7. Once a clerk has ended a surveyor's sign-ins, none of that surveyor's tablets works until it
    signs in again.
 8. A filing made before its surveyor was last cut off is never approved unless that surveyor has
-   confirmed it since, even when requests race. Ending their sign-ins and suspending them each cut
-   them off.
+   confirmed it since, even when requests race. Ending their sign-ins, suspending them and resetting
+   their password each cut them off.
+9. After a reset, neither the old password nor any earlier sign-in works.
 
 ## Other rules
 - An original parcel can't take in registered land. A refusal names parcels that are in the way,
@@ -71,6 +70,7 @@
   again, and confirm filings.
 - The office vouches for the surveyors that it adds. Nothing checks a license with the licensing
   board, or that a surveyor and a clerk are different people.
-- Whoever adds an account chooses its first password, and could sign in as that person until they
-  change it.
+- Whoever adds an account or resets its password chooses that password, and could sign in as that
+  person until they change it.
+- A reset may be to the password that the account already has, which then goes on working.
 - Clerks can't file. A clerk can't end another clerk's sign-ins, but a registrar can.

@@ -39,7 +39,8 @@ upgrade holds the pending filings of surveyors who are suspended. If anyone else
 before then, end their sign-ins once more, which holds theirs.
 
 ## Routes
-A registrar is a clerk who can also add and suspend clerks. The first comes from the settings.
+A registrar is a clerk who can also add and suspend clerks, and reset passwords. The first comes
+from the settings.
 
 | Route | Who | What it does |
 |-|-|-|
@@ -50,6 +51,7 @@ A registrar is a clerk who can also add and suspend clerks. The first comes from
 | `GET /surveyors`, `GET /accounts` | clerk | Lists licenses, or all accounts |
 | `DELETE /accounts/:id/sessions` | clerk | Ends all of a surveyor's sign-ins |
 | `PUT` or `DELETE /accounts/:id/suspension` | clerk | Keeps them out, or lets them back |
+| `PUT /accounts/:id/password` | registrar | Sets a surveyor's or an ordinary clerk's `new_password`, and ends their sign-ins |
 | `POST /parcels` | clerk | Registers an original parcel, with an `owner` and a `boundary` |
 | `PUT /parcels/:id/boundary` | clerk | Corrects an original parcel's `boundary` |
 | `GET /parcels/:id` | signed in | A parcel, with its boundary and exact area |
@@ -65,10 +67,11 @@ A registrar is a clerk who can also add and suspend clerks. The first comes from
 A surveyor sees only their own filings. A list has up to 100 `items`, and its `next` goes in
 `?after=`. A tablet that repeats a filing with the same `Idempotency-Key` header files it once.
 
-**Held filings** have `is_held` true. Ending a surveyor's sign-ins or suspending them holds all their
-pending filings. Signing out or changing one's own password holds nothing. A held filing is still
-`pending`, and can be rejected or superseded, but approving it gets 409 `held`, whatever its defects.
-Only its surveyor's confirmation releases it, and lifting a suspension doesn't.
+**Held filings** have `is_held` true. Ending a surveyor's sign-ins, suspending them or resetting
+their password cuts them off, and holds all their pending filings. Signing out or changing one's own
+password holds nothing. A held filing is still `pending`, and can be rejected or superseded, but
+approving it gets 409 `held`, whatever its defects. Only its surveyor's confirmation releases it,
+and lifting a suspension doesn't.
 
 **Coordinates** are text, such as `"12"`, `"12.75"` or `"-51/4"`, with up to 20 digits a number. A
 boundary has 3 to 1,000 corners in either direction, and doesn't repeat the first at the end. A
@@ -89,6 +92,22 @@ and a `sort`, such as `-area,id`. Their fields are `id`, `owner`, `status`, `are
 `lot_number`, and the extent's `west`, `south`, `east` and `north`. Comparing with a number is exact,
 and one of more than 12 decimal places is refused. `x` and `y` keep the parcels that have that point
 inside or on their boundary.
+
+## If a tablet is stolen
+Take it that the thief has the password too. `GET /surveyors` gives the surveyor's id.
+
+1. **A clerk suspends the surveyor at once,** by `PUT /accounts/:id/suspension`. That ends their
+   sign-ins and holds their pending filings. Only ending the sign-ins isn't enough, since a thief
+   with the password could sign in again and confirm filings.
+2. **A registrar resets the password,** by `PUT /accounts/:id/password`. Choose one that the account
+   has never had, and tell the surveyor in person, or in some way that the tablet can't receive.
+3. **A clerk lifts the suspension,** by `DELETE /accounts/:id/suspension`, but only after the reset.
+4. **The surveyor signs in** on another device, and chooses their own password by `POST /password`.
+5. **The surveyor goes through `GET /filings?status=pending`,** and looks at each one's lots. They
+   confirm those that they made themselves, by `POST /filings/:id/confirm`.
+6. **A clerk rejects the rest,** which `GET /filings?status=pending&surveyor_id=…` shows as held.
+7. **They both check `GET /filings?status=approved&surveyor_id=…`** for any that were filed since
+   the theft. An approval can't be undone here, so the office has to take those up by other means.
 
 ## What's proved, and what isn't
 These are proved of the function that decides an approval, whenever it approves:
@@ -137,6 +156,8 @@ These are only tested:
 - That a sign-in ends after 30 days or when a clerk ends it, even if a filing is under way.
 - That cutting a surveyor off holds just their pending filings, and that only their confirmation
   releases one, even when it races a filing, a confirmation or an approval.
+- That after a reset neither the old password nor an earlier sign-in works, even if a thief is
+  signing in or changing the password just then.
 - Reading fractions and printing them in lowest terms, the rest of searching, and lineage.
 - That the largest requests succeed, even if the server stalls for a few seconds, and that a search
   by location does where 1,500 of the largest parcels are near the point.

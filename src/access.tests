@@ -38,6 +38,7 @@ fn set_up_surveyor(name: Str) -> Customer {
       (clerk, "POST /filings"),
       (clerk, "POST /filings/:id/confirm"),
       (clerk, "POST /clerks"),
+      (clerk, "PUT /accounts/:id/password"),
     ],
     never_changes: [
       ([surveyor], "select * from parcel"),

@@ -19,6 +19,7 @@ pub fn add_routes(edit router: http.Router<Text>) {
     group.write("POST /password", change_password)
     group.change_after("POST /surveyors", prepare_surveyor, add_surveyor)
     group.change_after("POST /clerks", prepare_clerk, add_clerk)
+    group.change_after("PUT /accounts/:id/password", prepare_reset, reset_password)
   })
 
   router.write("POST /logout", log_out)
@@ -122,7 +123,7 @@ fn list_accounts(_: Clerk, paging: AccountPaging) -> Page<Account> {
   Page { items: found.items.map(member => Account.of(member)), next: found.next }
 }
 
-// `as_staff` only covers lower roles. So in these three, a clerk can act on a surveyor, and a
+// `as_staff` only covers lower roles. So from here on, a clerk can act on a surveyor, and a
 // registrar on a clerk too.
 fn end_sign_ins(clerk: Clerk, edit tx: Tx, id: Str) {
   members.end_sessions(edit tx, id, members.as_staff(clerk), database.accounts)
@@ -137,4 +138,22 @@ fn suspend(clerk: Clerk, edit tx: Tx, id: Str) {
 
 fn reinstate(clerk: Clerk, edit tx: Tx, id: Str) {
   members.enable(edit tx, id, members.as_staff(clerk), database.accounts)
+}
+
+data PasswordReset is Json { new_password: Text }
+
+fn prepare_reset(
+  _: Registrar,
+  take _key: CallKey,
+  id: Str,
+  reset: PasswordReset,
+) -> (Text, members.PasswordHash) {
+  (id, members.hash_password(reset.new_password, database.accounts))
+}
+
+// All of the account's sign-ins end, and any suspension stays.
+fn reset_password(registrar: Registrar, edit tx: Tx, prepared: (Text, members.PasswordHash)) {
+  (id, hash) = prepared
+  members.set_password(edit tx, id, hash, members.as_staff(registrar.clerk), database.accounts)
+  filings.hold_pending(registrar.clerk, edit tx, id)
 }

@@ -284,6 +284,13 @@ test "a thief who races a reset, by signing in or changing the password, is left
       replies.map(reply => reply.status())
     })
 
-    expect seen == [[200, 204], [401, 204]]
+    // A change gets 403 if the reset comes after its sign-in is checked, but before its password
+    // is.
+    expect seen
+      == if changes_password {
+        [[200, 204], [401, 204], [403, 204]]
+      } else {
+        [[200, 204], [401, 204]]
+      }
   })
 }
