@@ -89,3 +89,30 @@ test "a clerk rejects a filing once, and its surveyor sees why" {
     expect cleo.get("/filings?status=pending").int_at("items.size") == 0
   })
 }
+
+test "the point where a report says that a cut meets the parent's side can be filed" {
+  with_server(() => {
+    (cleo, una, _) = open_office()
+    (d, e, f) = ("3105002.43,13840006.06", "3110205.57,13840901.33", "3107003.78,13845009.37")
+    g = "3107606.18,13840000"
+    m = "6889383200848432767/2216980339150,122735976604985841911/8867921356600"
+    (parent, exact) = (office.new_parcel(cleo, "{d} {e} {f}"), json.encode(shapes.point(m)))
+
+    spilling = try_file(una, parent, ["{d} {g} {f}", "{g} {e} {f}"])
+    expect spilling.int_at("defects.size") == 3
+      and spilling.text_at("defects.2.kind") == "areas_differ"
+    for at in 0..2 {
+      expect spilling.text_at("defects.{at}.kind") == "outside_parent"
+      expect spilling.json_at("defects.{at}.boundary").contains(exact)
+    }
+
+    filed = try_file(una, parent, ["{d} {m} {f}", "{m} {e} {f}"])
+    expect filed.status() == 201 and filed.int_at("defects.size") == 0
+    approved = office.try_approve(cleo, filed.int_at("id"))
+    for at in 0..2 {
+      expect una.get("/parcels/{approved.int_at("lot_ids.{at}")}")
+        .json_at("boundary")
+        .contains(exact)
+    }
+  })
+}

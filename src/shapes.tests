@@ -2,7 +2,8 @@
 import ./fraction { Fraction }
 import ./geometry { Point, Polygon }
 
-pub fn number(text: Str) -> Fraction { Fraction.read(text) else panic("not a fraction") }
+// It may be longer than the server accepts.
+pub fn number(text: Str) -> Fraction { Fraction.read_saved(text) else panic("not a fraction") }
 
 pub fn point(text: Str) -> Point {
   (x, y) = text.cut(',')
