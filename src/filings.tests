@@ -1,5 +1,5 @@
 import keys { FakeKeys }
-import server/scenarios { anonymous }
+import server/scenarios { Reply, TestClient, anonymous }
 import server/test_db
 import ./office { halves, new_filing, new_surveyor, open_office, try_file, with_server }
 import ./shapes { points }
@@ -114,5 +114,33 @@ test "the point where a report says that a cut meets the parent's side can be fi
         .json_at("boundary")
         .contains(exact)
     }
+  })
+}
+
+// Each route that takes a coordinate, with this one as an x. The last is a search.
+fn replies_to(x: Str, clerk: TestClient, surveyor: TestClient, parent: Int) -> List<Reply> {
+  boundary = `[{"x":"0","y":"0"},{"x":"` + x + `","y":"0"},{"x":"0","y":"Y"}]`
+  (north, south) = (boundary.replace("Y", "2"), boundary.replace("Y", "-2"))
+  [
+    clerk.put("/parcels/{parent}/boundary", `{"boundary":` + north + "}"),
+    clerk.post("/parcels", `{"owner":"Ann Lee","boundary":` + south + "}"),
+    surveyor.post("/filings", "\{\"parent_id\":{parent},\"lots\":[{north}]\}"),
+    clerk.get("/parcels?x={x}&y=0"),
+  ]
+}
+
+test "every route takes 40 digits a number, and no more" {
+  with_server(() => {
+    (cleo, sam, parent) = open_office()
+    n = "1" + "0".repeat(39)
+    for x in ["{n}0/{n}", "{n}/{n}0", "{n}0", "{n}.0"] {
+      expect replies_to(x, cleo, sam, parent).map(reply => reply.status()) == [400, 400, 400, 400]
+    }
+
+    replies = replies_to("{n}/{n}", cleo, sam, parent)
+    expect replies.map(reply => reply.status()) == [200, 201, 201, 200]
+    expect replies[0].text_at("area") == "1" and replies[1].text_at("area") == "1"
+    expect sam.get("/filings/{replies[2].int_at("id")}").text_at("lots.0.1.x") == "1"
+    expect replies[3].int_at("items.size") == 2
   })
 }

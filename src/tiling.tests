@@ -1,3 +1,4 @@
+import random { Rng }
 import ./shapes { number, point, points, polygon }
 
 const square: Str = "0,0 6,0 6,6 0,6"
@@ -95,4 +96,39 @@ test "a defect's JSON has its kind and its coordinates" {
   corners = `[{"x":"0","y":"0"},{"x":"1/3","y":"0"},{"x":"0","y":"1"}]`
   expect json.encode(Defect.overlap(covered([1, 2], "0,0 1/3,0 0,1")))
     == `{"kind":"overlap","lots":[1,2],"boundary":` + corners + `,"holes":[]}`
+}
+
+// A point in hundredths of a foot, within 1,000 feet of this one, on a grid of real size.
+fn surveyed_near(edit rng: Rng, east: Int, north: Int) -> Text {
+  x = (3_105_000 + east) * 100 + rng.below(100_000)
+  y = (13_840_000 + north) * 100 + rng.below(100_000)
+  "{x}/100,{y}/100"
+}
+
+// Cuts the triangle from its apex toward a point beyond its base, and returns where the report says
+// that the cut meets the base. Lots that meet there have to pass.
+fn where_cut_meets(apex: Str, left: Str, right: Str, beyond: Str) -> Text {
+  parent = "{left} {right} {apex}"
+  [:outside_parent(spill), ..] = defects_of(
+    ["{left} {beyond} {apex}", "{beyond} {right} {apex}"],
+    parent,
+  ) else panic("the lots spill over the base")
+
+  given = points("{left} {right} {beyond}")
+  met = spill.outline.value.boundary.first_where(corner => not given.has(corner))
+    else panic("it has a new corner")
+  expect json.decode<Point>(json.encode(met)) == met
+
+  text = "{met.x},{met.y}"
+  expect defects_of(["{left} {text} {apex}", "{text} {right} {apex}"], parent).is_empty()
+  text
+}
+
+test "on a real grid, a reported point can be filed, even when a lot is divided again" (seed: u64) {
+  var rng = random.new(seed)
+  (d, e) = (surveyed_near(edit rng, 0, 0), surveyed_near(edit rng, 9_000, 0))
+  f = surveyed_near(edit rng, 4_500, 9_000)
+  m = where_cut_meets(f, d, e, beyond: surveyed_near(edit rng, 4_500, -2_000))
+  _ = where_cut_meets(d, m, f, beyond: surveyed_near(edit rng, 7_000, 5_000))
+  _ = where_cut_meets(m, d, f, beyond: surveyed_near(edit rng, 0, 5_000))
 }
