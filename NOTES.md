@@ -7,10 +7,6 @@
   aren't suspended now?** Here it doesn't, so rule 8 starts with the upgrade for them. Older builds
   didn't record when sign-ins were ended, or tell that from a change of one's own password. README.md
   has the office end those sign-ins once more.
-- **Are 20 digits enough for a coordinate?** The spec sets no limit. On a grid with eight-digit
-  coordinates in hundredths of a foot, the exact point where a cut meets a mile-long slanted side
-  can need 21. A report prints that point, but a filing can't use it, so the surveyor has to pick
-  another on that side. More digits would make the largest filings slower to check.
 - **Must a hopelessly tangled filing still get its list of defects?** The spec says that every one
   is named. Here a lot of 300 corners in a scrambled order gets only `too_tangled`. It could get the
   first few instead.

@@ -73,9 +73,13 @@ password holds nothing. A held filing is still `pending`, and can be rejected or
 approving it gets 409 `held`, whatever its defects. Only its surveyor's confirmation releases it,
 and lifting a suspension doesn't.
 
-**Coordinates** are text, such as `"12"`, `"12.75"` or `"-51/4"`, with up to 20 digits a number. A
+**Coordinates** are text, such as `"12"`, `"12.75"` or `"-51/4"`, with up to 40 digits a number. A
 boundary has 3 to 1,000 corners in either direction, and doesn't repeat the first at the end. A
-filing has up to 10,000 corners. Checking the largest takes about two seconds.
+filing has up to 10,000 corners. Checking the largest takes two to five seconds. One with tens of
+thousands of defects can take ten, and over 1 GB of memory.
+
+A report is exact, so it can still name a point of over 40 digits, as where lots have been divided
+many times. A filing can't use that point, so the surveyor has to choose a shorter one on that side.
 
 **Defects** each have a `kind`. Lots are numbered from 1.
 

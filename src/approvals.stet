@@ -13,7 +13,7 @@ import ./limits
 import ./subdivision { Approval, Docket }
 
 pub fn add_routes(edit router: http.Router<Text>) {
-  router.with(limits.for_geometry, group => group.change("POST /filings/:id/approve", approve))
+  router.with(limits.for_reports, group => group.change("POST /filings/:id/approve", approve))
 }
 
 // A row can be in only one group, and each lot is the parent in a group of its own. So the lots are

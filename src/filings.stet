@@ -19,7 +19,7 @@ import ./refusal
 import ./tiling { Defect }
 
 pub fn add_routes(edit router: http.Router<Text>) {
-  router.with(limits.for_geometry, group => {
+  router.with(limits.for_reports, group => {
     group.change_after("POST /filings", check_submission, submit)
     group.read("GET /filings/:id", show)
     group.read("GET /filings/:id/defects", report)

@@ -4,7 +4,7 @@ import system
 import ./ratio { Ratio }
 
 // The most digits on either side of the slash, in a fraction from outside.
-pub const max_digits = 20
+pub const max_digits = 40
 
 // It's kept in lowest terms. That relies on `gcd`, which isn't proved, so decide by `compare`, and
 // not by `==`.
@@ -84,7 +84,7 @@ pub Fraction is Shown {
 }
 
 pub Fraction is FromText {
-  misfit = "must be text such as \"12\", \"12.75\" or \"-51/4\", with up to 20 digits a number"
+  misfit = "must be text such as \"12\", \"12.75\" or \"-51/4\", with up to 40 digits a number"
   fn read(text: Str) -> Fraction? { parse(text, max_digits) }
 
   // An area has far more digits than the coordinates that it came from.

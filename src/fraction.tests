@@ -15,8 +15,8 @@ test "other text isn't a fraction" {
   expect Fraction.read(text) is none
 }
 
-test "a fraction from outside has up to 20 digits a number, and a saved one any number" {
-  (longest, too_long) = ("7".repeat(20), "7".repeat(21))
+test "a fraction from outside has up to 40 digits a number, and a saved one any number" {
+  (longest, too_long) = ("7".repeat(40), "7".repeat(41))
   expect Fraction.read("-{longest}/{longest}") == of(-1, 1)
   text = each("{too_long}/1", "1/{too_long}", "1.{longest}")
   expect Fraction.read(text) is none and Fraction.read_saved(text) is not none

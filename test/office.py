@@ -65,8 +65,8 @@ def area(corners):
 
 
 def near(value):
-    """A fraction close to a value between -1 and 1, with a denominator of its own of 20 digits."""
-    denominator = random.randrange(10**19, 10**20)
+    """A fraction close to a value between -1 and 1, with a denominator of its own of 40 digits."""
+    denominator = random.randrange(10**39, 10**40)
     return Fraction(round(value * denominator), denominator)
 
 

@@ -1,0 +1,26 @@
+#!/usr/bin/env python3
+# Lots that cross 25,600 times, at points of hundreds of digits, and aren't quite too tangled. Each
+# route that lists defects has to find room for them all.
+import random
+
+from office import Office, near
+
+
+def spike(n):
+    corners = [(n, 0), (n + 2, 0), (n + 1, 0.9)]
+    return [(near(x / 400), near(y + random.random() / 1000)) for x, y in corners]
+
+
+spikes = [spike(n) for n in range(4, 324, 4)]
+across = [[(y, x) for x, y in lot] for lot in spikes]
+covers = [[(-n, -n), (n, -n), (n, n), (-n, n)] for n in [1, 2]]
+
+# A filing with more edges is allowed more crossings.
+far_off = [[(n, 9), (n + 1, 9), (n, 10)] for n in range(3160)]
+
+with Office() as office:
+    parent = office.register([(5, 5), (6, 5), (5, 6)])
+    filing = office.file(parent, spikes + across + covers + far_off)
+    assert len(filing["defects"]) > 50_000
+    assert office.get(f"/filings/{filing['id']}/defects")["defects"] == filing["defects"]
+    assert office.approve(filing, 422)["defects"] == filing["defects"]
