@@ -1,6 +1,7 @@
 import keys { FakeKeys }
 import server/scenarios { Reply, TestClient, anonymous }
 import server/test_db
+import ./geometry { Line, Point }
 import ./office { halves, new_filing, new_surveyor, open_office, try_file, with_server }
 import ./shapes { points }
 
@@ -142,5 +143,46 @@ test "every route takes 40 digits a number, and no more" {
     expect replies[0].text_at("area") == "1" and replies[1].text_at("area") == "1"
     expect sam.get("/filings/{replies[2].int_at("id")}").text_at("lots.0.1.x") == "1"
     expect replies[3].int_at("items.size") == 2
+  })
+}
+
+// How many sides pass through the point, partway along. `order` has each corner's x on a parabola.
+fn sides_through(order: [Int], at: Point) -> Int {
+  var sides = 0
+  for i, a in order {
+    b = order[(i + 1) % order.size]
+    (from, to) = (on_parabola(min(a, b)), on_parabola(max(a, b)))
+    if from.is_before(at) and at.is_before(to) and Line.through(from, to).side_of(at) is :on {
+      sides += 1
+    }
+  }
+
+  sides
+}
+
+fn on_parabola(k: Int) -> Point { shapes.point("{k},{1000 + k * k}") }
+
+test "a filing that's too tangled to keep still says which lot is scrambled" {
+  set_time_limit(120s)
+  with_server(() => {
+    (cleo, sam, _) = open_office()
+    parent = office.new_parcel(cleo, "0,1000 100000,1000 100000,101000 0,101000")
+    order = List.filled_by(301, i => 150 * i % 301)
+    scrambled = order.map(k => "{k},{1000 + k * k}").join(" ")
+    refused = try_file(sam, parent, ["500,1000 600,1000 600,1100 500,1100", scrambled])
+    expect refused.status() == 422 and refused.text_at("code") == "too_tangled"
+    expect refused.int_at("defects.size") > 0
+    for n in 0..refused.int_at("defects.size") {
+      expect refused.text_at("defects.{n}.kind") == "self_crossing"
+      expect refused.int_at("defects.{n}.lot") == 2
+      at = json.decode<Point>(refused.json_at("defects.{n}.at"))
+      expect sides_through(order, at) >= 2
+    }
+
+    pile = List.filled_by(3333, n => "10,1000 59,{1000 + n} 59,{10999 - n}")
+    piled = try_file(sam, parent, pile.map(lot => lot[..]))
+    expect piled.status() == 422 and piled.text_at("code") == "too_tangled"
+    expect piled.json_at("defects") == "[]"
+    expect cleo.get("/filings").int_at("items.size") == 0
   })
 }
