@@ -1,8 +1,12 @@
 // Compares the tiling check with plain methods that share none of its geometry.
 import big { Integer }
+import json
+import keys { FakeKeys }
 import random { Rng }
+import server/scenarios { Reply }
 import ./fraction { Fraction }
 import ./geometry { Point, Polygon }
+import ./office
 import ./outline { Outline }
 import ./overlay
 import ./tiling { Defect }
@@ -240,4 +244,58 @@ test "a ragged tiling passes, and moving one corner is reported as counting says
   at = rng.below(lot.size)
   lot[at] = ((lot[at].0 + rng.below(3) - 1).clamp(0, 5), (lot[at].1 + rng.below(3) - 1).clamp(0, 5))
   if steps_of(lot).all(((from, to)) => from != to) { expect_plain_count(parent, moved) }
+}
+
+fn text_of(ring: [Spot]) -> Text { ring.map(((x, y)) => "{x},{y}").join(" ") }
+
+// It crosses its mirror image tens of thousands of times, and doesn't cross itself.
+fn comb() -> List<Spot> {
+  var ring: List<Spot> = [(0, 0)]
+  for n in 0..100 { ring.append([(2 * n + 1, 400), (2 * n + 2, 1)]) }
+
+  ring
+}
+
+fn defects_in(reply: Reply) -> List<Text> {
+  List.filled_by(reply.int_at("defects.size"), at => reply.json_at("defects.{at}"))
+}
+
+type Seed = u8 where it < 6
+
+test "however tangled a filing is, every route names just the lots that meet themselves" (
+  seed: Seed,
+) with scenarios, Keys, KeyChecks = FakeKeys.with_keys([("DATABASE_URL", "".bytes)]) {
+  set_time_limit(120s)
+  var rng = random.new(seed), rings = List<List<Spot>>()
+  for n in 0..60 {
+    rings.push(random_ring(edit rng).map(((x, y)) => (x + 10 * n, y - 10)))
+  }
+
+  rings.insert(rng.below(rings.size), comb())
+  lots = rings.map(ring => text_of(ring))
+  office.with_server(() => {
+    (cleo, sam, parent) = office.open_office()
+    expect office.try_correct(cleo, parent, "-9,0 -8,0 -8,1").status() == 200
+    in_full = office.try_file(sam, parent, lots.map(lot => lot[..]))
+    (id, all_defects) = (in_full.int_at("id"), defects_in(in_full))
+
+    // The same lots are too tangled once the parent is the comb's mirror image.
+    expect office.try_correct(cleo, parent, text_of(comb().map(((x, y)) => (y, x)))).status() == 200
+    for refused in [
+      office.try_file(sam, parent, lots.map(lot => lot[..])),
+      sam.get("/filings/{id}/defects"),
+      office.try_approve(cleo, id),
+    ] {
+      expect refused.status() == 422 and refused.text_at("code") == "too_tangled"
+      var named = Set<Int>()
+      for defect in defects_in(refused) {
+        expect all_defects.has(defect) and json.parse(defect).at("kind").text() == "self_crossing"
+        named.add(json.parse(defect).at("lot").int())
+      }
+
+      for at, ring in rings { expect named.has(at + 1) == not is_simple(ring) }
+    }
+
+    expect cleo.get("/filings").int_at("items.size") == 1
+  })
 }
