@@ -7,9 +7,6 @@
   aren't suspended now?** Here it doesn't, so rule 8 starts with the upgrade for them. Older builds
   didn't record when sign-ins were ended, or tell that from a change of one's own password. README.md
   has the office end those sign-ins once more.
-- **Must a hopelessly tangled filing still get its list of defects?** The spec says that every one
-  is named. Here a lot of 300 corners in a scrambled order gets only `too_tangled`. It could get the
-  first few instead.
 - **When are two licenses the same?** Here only if they're written the same, so "LS-1" and "ls-1"
   can be two surveyors'.
 
@@ -20,7 +17,8 @@
 3. A parcel is subdivided only once. It's retired and its lots are registered together, or not at
    all.
 4. A filing is judged against the parent as it stands at approval.
-5. A faulty filing's report names every gap, overlap and sliver, with exact coordinates.
+5. A faulty filing's report names every gap, overlap and sliver, with exact coordinates. If it's too
+   tangled for that, the refusal names each lot that crosses or touches itself.
 6. Only a surveyor files, and only a clerk approves.
 7. Once a clerk has ended a surveyor's sign-ins, none of that surveyor's tablets works until it
    signs in again.
@@ -45,9 +43,8 @@
 - The county minimum is a required setting. The one that counts is the one that's set at approval.
 - A surveyor may have 1,000 pending filings, counting those that are held.
 - Filings are numbered in one series, so a surveyor can tell how many others have made.
-- If boundaries cross so often that the report would be huge (around 10,000 crossings, or fewer
-  where many lots pile up), the request gets 422 `too_tangled` with no list, and nothing is saved.
-  A true tiling never does.
+- Registering or correcting a parcel gets 422 `too_tangled` too, if boundaries cross that often, but
+  with no `defects`.
 - An overlap is reported in pieces, one for each set of lots that covers it, and split at the
   parent's boundary.
 - A lot that crosses itself is taken to cover what it surrounds an odd number of times. It isn't

@@ -91,6 +91,11 @@ many times. A filing can't use that point, so the surveyor has to choose a short
 | `self_crossing` | The `lot`, and the point `at` which it crosses or touches itself |
 | `areas_differ` | The `parent_area` and the `lots_area` |
 
+**A report has a limit.** If boundaries cross around 10,000 times, or fewer where many lots pile up,
+the filing gets 422 `too_tangled`, and nothing is saved. A filing with many corners is allowed more,
+and a true tiling never gets that. The reply's `defects` then has one `self_crossing` for each lot
+that crosses or touches itself, and nothing else. It's empty if no lot does.
+
 **A search** takes a `filter`, such as `owner contains "lee" and status = "active" and area >= 5000`,
 and a `sort`, such as `-area,id`. Their fields are `id`, `owner`, `status`, `area`, `parent_id`,
 `lot_number`, and the extent's `west`, `south`, `east` and `north`. Comparing with a number is exact,
@@ -153,6 +158,7 @@ These are only tested:
 - That the check passes every true tiling, and that a report names and outlines every gap, overlap,
   spill, sliver and self-crossing. Both are tried on random shapes, and regions are compared with
   plain counting.
+- That a filing that's too tangled is told of just the lots that cross or touch themselves.
 - That an approval is given the parent and the minimum as they then stand, and that it and its
   rivals' statuses are saved whole or not at all, under races and crashes.
 - That original parcels never overlap or cross themselves, even when two clerks act at once.

@@ -13,10 +13,9 @@ import ./access { Clerk, Filings, Surveyor, User }
 import ./county
 import ./geometry { Polygon }
 import ./limits
-import ./overlay { TooTangled }
 import ./parcels
 import ./refusal
-import ./tiling { Defect }
+import ./tiling { Defect, Tangle }
 
 pub fn add_routes(edit router: http.Router<Text>) {
   router.with(limits.for_reports, group => {
@@ -57,8 +56,8 @@ fn check_submission(
 
 fn find_defects(request: Request, parent: Polygon, lots: Lots) -> List<Defect> {
   minimum = county.min_lot_area()
-  request.compute(() => tiling.defects(parent, lots, minimum) catch TooTangled(_) {
-    fail refusal.too_tangled()
+  request.compute(() => tiling.defects(parent, lots, minimum) catch Tangle(tangle) {
+    fail refusal.tangled_filing(tangle)
   })
 }
 

@@ -64,13 +64,7 @@ type Sweep {
 }
 
 pub fn of(polygons: [Polygon]) -> Overlay {
-  var sweep = Sweep {}
-  for layer, polygon in polygons {
-    for at, corner in polygon {
-      sweep.add_edge(layer, corner, polygon[(at + 1) % polygon.size])
-    }
-  }
-
+  var sweep = Sweep(polygons)
   while sweep.next_stop() is some((point, starting)) {
     sweep.visit(point, starting)
     if sweep.steps > steps_per_edge * sweep.edges.size + spare_steps { fail TooTangled {} }
@@ -78,6 +72,28 @@ pub fn of(polygons: [Polygon]) -> Overlay {
 
   regions = sweep.regions()
   Overlay { points: take sweep.points, regions, self_crossings: take sweep.self_crossings }
+}
+
+// The first point at which the boundary crosses or touches itself. The sweep ends there, so no
+// boundary is too tangled for this.
+pub fn first_self_crossing(polygon: Polygon) -> Point? {
+  var sweep = Sweep([polygon])
+  loop {
+    (point, starting) = try sweep.next_stop()
+    sweep.visit(point, starting)
+    if not sweep.self_crossings.is_empty() { return point }
+  }
+}
+
+fn Sweep.new(polygons: [Polygon]) -> Sweep {
+  var sweep = Sweep {}
+  for layer, polygon in polygons {
+    for at, corner in polygon {
+      sweep.add_edge(layer, corner, polygon[(at + 1) % polygon.size])
+    }
+  }
+
+  sweep
 }
 
 fn Sweep.add_edge(edit self, layer: Layer, a: Point, b: Point) {

@@ -2,6 +2,7 @@
 import error
 import json { Json }
 import server/http
+import ./tiling { Tangle }
 
 pub fn with_details<T: Json>(take e: error.Error, member: Str, details: T) -> error.Error {
   error.with_attachment(e, member, json.encode(details).into_bytes())
@@ -23,6 +24,10 @@ pub fn retired() -> error.Error {
 
 pub fn too_tangled() -> error.Error {
   error.new(422, "The boundaries cross too often to list what's wrong.", code: "too_tangled")
+}
+
+pub fn tangled_filing(tangle: Tangle) -> error.Error {
+  with_details(too_tangled(), "defects", tangle.defects)
 }
 
 pub fn held() -> error.Error {

@@ -6,12 +6,11 @@ import sql { Row }
 import ./filings
 import ./fraction { Fraction }
 import ./geometry { Polygon }
-import ./overlay { TooTangled }
 import ./parcels
 import ./plane
 import ./refusal
 import ./shape { Shape }
-import ./tiling { LotNumber }
+import ./tiling { LotNumber, Tangle }
 
 pub data Parent is Row { owner: Text, status: parcels.Status, boundary: json.AsText<Polygon> }
 
@@ -138,7 +137,10 @@ pub fn Docket.approve(edit self, approval: Approval, min_lot_area: Fraction) -> 
 }
 
 fn check_tiling(parent: Polygon, lots: [Polygon], minimum: Fraction) {
-  defects = tiling.defects(parent, lots, minimum) catch TooTangled(_) { fail refusal.too_tangled() }
+  defects = tiling.defects(parent, lots, minimum) catch Tangle(tangle) {
+    fail refusal.tangled_filing(tangle)
+  }
+
   if defects.is_empty() { return }
   e = error.new(422, "The lots don't properly tile the parent as it now stands.", code: "defects")
   fail refusal.with_details(e, "defects", defects)

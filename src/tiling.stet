@@ -4,7 +4,7 @@ import json { Json }
 import ./fraction { Fraction }
 import ./geometry { Point, Polygon }
 import ./outline { Outline }
-import ./overlay
+import ./overlay { TooTangled }
 import ./plane
 import ./ratio { Ratio }
 import ./seams
@@ -26,6 +26,9 @@ pub data SelfCrossing { lot: LotNumber, at: Point }
 pub data Covered { lots: List<LotNumber>, outline: Flat<Outline> }
 pub data Sliver { lot: LotNumber, area: Fraction, minimum: Fraction, boundary: Polygon }
 pub data Areas { parent_area: Fraction, lots_area: Fraction }
+
+// There are too many defects to list. This has one self-crossing for each lot that has any.
+pub data Tangle { defects: List<Defect> }
 
 // The parent is laid down first, so each lot's layer is its number.
 const parent_layer = 0
@@ -62,7 +65,10 @@ pub fn defects(parent: Polygon, lots: [Polygon], minimum: Fraction) -> List<Defe
 
   if seams.is_tiling(parent, lots) { return area_defects(parent, lots, minimum, Set()) }
 
-  laid = overlay.of([parent] + lots)
+  laid = overlay.of([parent] + lots) catch TooTangled(_) {
+    fail Tangle { defects: first_self_crossings(lots) }
+  }
+
   var found = List<Defect>()
   for crossing in laid.self_crossings {
     found.push(:self_crossing(SelfCrossing { lot: crossing.layer, at: crossing.at }))
@@ -74,6 +80,16 @@ pub fn defects(parent: Polygon, lots: [Polygon], minimum: Fraction) -> List<Defe
 
   crossed = Set.of(laid.self_crossings.map(crossing => crossing.layer))
   found + area_defects(parent, lots, minimum, crossed)
+}
+
+fn first_self_crossings(lots: [Polygon]) -> List<Defect> {
+  var found = List<Defect>()
+  for index, lot in lots {
+    at = overlay.first_self_crossing(lot) else continue
+    found.push(:self_crossing(SelfCrossing { lot: index + 1, at }))
+  }
+
+  found
 }
 
 fn region_defects(region: overlay.Region, points: [Point]) -> List<Defect> {

@@ -7,6 +7,13 @@ from fractions import Fraction
 from office import Office, area, band, call, near, ring, wavy, wavy_bands
 
 
+def crossed_lots(parent, lots):
+    """The lots that are named when a filing is too tangled."""
+    refused = office.file(parent, lots, 422)
+    assert refused["code"] == "too_tangled"
+    return [defect["lot"] for defect in refused["defects"]]
+
+
 def most_lots():
     """3,332 triangles, of 9,996 corners in all."""
     parent = office.register([(10, 0), (59, 0), (59, 34), (10, 34)])
@@ -20,7 +27,9 @@ def most_lots():
 
     # Thousands of lots lie on top of each other, all from one corner.
     pile = [[(10, 0), (59, n), (59, 9999 - n)] for n in range(3333)]
-    assert office.file(parent, pile, 422)["code"] == "too_tangled"
+    assert crossed_lots(parent, pile) == []
+    bow_ties = [[(10, 0), (59, 9999 - n), (59, n), (10, 1)] for n in range(2500)]
+    assert crossed_lots(parent, bow_ties) == list(range(1, 2501))
 
     ids = office.approve(office.file(parent, lots))["lot_ids"]
     assert len(set(ids)) == len(lots)
@@ -52,8 +61,8 @@ def longest_fractions():
     assert office.approve(filing, 422)["defects"] == filing["defects"]
 
     scribble = [(near(random.random()), near(random.random())) for _ in range(1000)]
-    assert office.file(parent, [scribble] * 10, 422)["code"] == "too_tangled"
-    assert office.file(parent, [scribble] + lots[1:], 422)["code"] == "too_tangled"
+    assert crossed_lots(parent, [scribble] * 10) == list(range(1, 11))
+    assert crossed_lots(parent, [scribble] + lots[1:]) == [1]
 
     filing = office.file(parent, lots)
     assert filing["defects"] == []
