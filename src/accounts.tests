@@ -43,6 +43,23 @@ test "no two surveyors share a name or a license" {
   })
 }
 
+test "a suspended surveyor's license can't be used again in another spelling" {
+  with_server(() => {
+    cleo = new_clerk("cleo")
+    sam = cleo.post("/surveyors", surveyor_json("sam", "LS-1")).text_at("id")
+    expect cleo.put("/accounts/{sam}/suspension", "").status() == 204
+    for license in ["LS-1", "ls-1", " LS-1 ", " ls-1 "] {
+      expect cleo.post("/surveyors", surveyor_json("sue", license)).status() == 409
+      expect try_log_in("sue", password_of("sue")).status() == 401
+    }
+
+    expect cleo.post("/surveyors", surveyor_json("sue", "LS-01")).status() == 201
+    expect cleo.post("/surveyors", surveyor_json("una", "ls-2")).status() == 201
+    listed = cleo.get("/surveyors")
+    expect [0, 1, 2].map(at => listed.text_at("items.{at}.license")) == ["LS-1", "LS-01", "ls-2"]
+  })
+}
+
 test "a surveyor needs a license that isn't blank" {
   with_server(() => {
     added = new_clerk("cleo").post("/surveyors", surveyor_json("sam", each("", " ", "\t\n")))
