@@ -1,4 +1,5 @@
 import keys { FakeKeys }
+import unicode
 import server/scenarios { TestClient, anonymous, as_user, day, kill, start, wait }
 import ./office {
   new_clerk, new_surveyor, clerk_json, signed_in, password_of, surveyor_json, try_log_in, try_reset,
@@ -57,6 +58,28 @@ test "a suspended surveyor's license can't be used again in another spelling" {
     expect cleo.post("/surveyors", surveyor_json("una", "ls-2")).status() == 201
     listed = cleo.get("/surveyors")
     expect [0, 1, 2].map(at => listed.text_at("items.{at}.license")) == ["LS-1", "LS-01", "ls-2"]
+  })
+}
+
+// No two of these are the same license.
+const licenses: [Str] = [
+  "Ls-1", "Ls -1", "Ls1", "Ls-1.", "Peña 7", "Pena 7", "Οδός-3", "Straße 9", "Лс-4",
+]
+
+test "licenses are the same just if they differ in case, or in spaces at either end" {
+  (before, after) = each(("", ""), (" ", ""), ("", "  "), ("\t", "\n"), ("\u{a0}", "\u{3000}"))
+  with_server(() => {
+    cleo = new_clerk("cleo")
+    for at, license in licenses {
+      typed = "{before}{license}{after}"
+      expect cleo.post("/surveyors", surveyor_json("first{at}", typed)).status() == 201
+      expect cleo.get("/surveyors").text_at("items.{at}.license") == typed
+      for again in [license[..], unicode.upper(license), unicode.lower(license), " {license} "] {
+        expect cleo.post("/surveyors", surveyor_json("second{at}", again)).status() == 409
+      }
+    }
+
+    expect cleo.get("/accounts").int_at("items.size") == 2 + licenses.size
   })
 }
 

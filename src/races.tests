@@ -294,3 +294,19 @@ test "a thief who races a reset, by signing in or changing the password, is left
       }
   })
 }
+
+test "when two clerks add one license in two spellings, only one succeeds" {
+  set_time_limit(120s)
+  with_server(() => {
+    (cleo, carl) = (new_clerk("cleo"), new_clerk("carl"))
+    seen = outcomes(
+      lag => race(
+        lag,
+        () => cleo.post("/surveyors", office.surveyor_json("sam{lag}", "LS {lag}")),
+        () => carl.post("/surveyors", office.surveyor_json("sue{lag}", " ls {lag}")),
+      )
+    )
+
+    expect seen == [[201, 409], [409, 201]]
+  })
+}
