@@ -7,8 +7,6 @@
   aren't suspended now?** Here it doesn't, so rule 8 starts with the upgrade for them. Older builds
   didn't record when sign-ins were ended, or tell that from a change of one's own password. README.md
   has the office end those sign-ins once more.
-- **When are two licenses the same?** Here only if they're written the same, so "LS-1" and "ls-1"
-  can be two surveyors'.
 
 ## Rules that must always hold
 1. No land is lost or given twice: an approved subdivision's lots cover the parent exactly, with no
@@ -61,6 +59,11 @@
 - A sign-in lasts 30 days. An account has up to 20, and another ends the one used least recently.
 - Ending a surveyor's sign-ins leaves their password as it is. A thief who has that can sign in
   again, and confirm filings.
+- A license has one account, even if that's suspended. Two licenses are the same if they differ only
+  in case, in any alphabet, in whether an accent was typed as one character or two, or in white space
+  at either end. Each is shown as it was typed.
+- Accounts that already shared a license keep working. All but one are marked `is_duplicate` in the
+  table `surveyor`, and suspending one doesn't suspend the others.
 - The office vouches for the surveyors that it adds. Nothing checks a license with the licensing
   board, or that a surveyor and a clerk are different people.
 - Whoever adds an account or resets its password chooses that password, and could sign in as that

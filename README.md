@@ -47,7 +47,7 @@ from the settings.
 | `POST /login` | anyone | Takes `name` and `password`, and gives a bearer `token` |
 | `POST /logout`, `POST /password` | signed in | The second takes `old_password` and `new_password` |
 | `POST /clerks` | registrar | Takes `name` and `password` |
-| `POST /surveyors` | clerk | Takes those and a `license` |
+| `POST /surveyors` | clerk | Takes those and a `license` that no account has, whatever its case or outer spaces |
 | `GET /surveyors`, `GET /accounts` | clerk | Lists licenses, or all accounts |
 | `DELETE /accounts/:id/sessions` | clerk | Ends all of a surveyor's sign-ins |
 | `PUT` or `DELETE /accounts/:id/suspension` | clerk | Keeps them out, or lets them back |
@@ -168,6 +168,7 @@ These are only tested:
   releases one, even when it races a filing, a confirmation or an approval.
 - That after a reset neither the old password nor an earlier sign-in works, even if a thief is
   signing in or changing the password just then.
+- That a license gets no second account, even when two clerks act at once.
 - Reading fractions and printing them in lowest terms, the rest of searching, and lineage.
 - That the largest requests succeed, even if the server stalls for a few seconds, and that a search
   by location does where 1,500 of the largest parcels are near the point.

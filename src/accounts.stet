@@ -89,7 +89,7 @@ fn add_surveyor(clerk: Clerk, edit tx: Tx, prepared: (Credentials, License)) -> 
   member = members.add_account(edit tx, credentials.name, credentials.hash, database.accounts)
   added = tx.execute_and_count("""
     insert into {access.surveyors(clerk)} (id, license) values ({member.id}, {license})
-    on conflict (license) do nothing
+    on conflict (license_key) where not is_duplicate do nothing
     """)
   if added == 0 { fail error.conflict("Another surveyor has that license.") }
   account_reply(201, member.to_member())

@@ -165,5 +165,21 @@ pub Migrations is db.Schema {
       "filing",
       "not old.is_held or new.status <> 'approved'",
     ),
+
+    // Licenses are compared by this key. Accounts that already shared one go on working, so all but
+    // one of those are marked as duplicates. This step rewrites the table, as add_owner_key does.
+    db.step(
+      "add_license_key",
+      """
+        alter table surveyor
+          add is_duplicate boolean not null default false,
+          add license_key text collate "C" not null generated always as (normalize(upper(lower(
+            regexp_replace(normalize(license) collate "und-x-icu", '^[[:space:]]+|[[:space:]]+$', '', 'g')
+          )))) stored;
+        update surveyor set is_duplicate = true
+        where id not in (select min(id) from surveyor group by license_key);
+        create unique index one_account_per_license on surveyor (license_key) where not is_duplicate
+        """,
+    ),
   ]
 }
