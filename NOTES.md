@@ -7,11 +7,15 @@
   aren't suspended now?** Here it doesn't, so rule 8 starts with the upgrade for them. Older builds
   didn't record when sign-ins were ended, or tell that from a change of one's own password. README.md
   has the office end those sign-ins once more.
+- **Should a reset to the password that the account already has be refused?** Here it isn't, since
+  the usual rules allow it. The sign-ins end, but that password works, as the new one. README.md has
+  the registrar choose one that the account has never had.
 
 ## Rules that must always hold
 1. No land is lost or given twice: an approved subdivision's lots cover the parent exactly, with no
    gap, no overlap and nothing outside it, and their exact areas add up to the parent's.
-2. No lot is registered that's under the county minimum, or whose boundary crosses or touches itself.
+2. No lot is registered that's under the county minimum, or whose boundary crosses or touches
+   itself.
 3. A parcel is subdivided only once. It's retired and its lots are registered together, or not at
    all.
 4. A filing is judged against the parent as it stands at approval.
@@ -41,8 +45,8 @@
 - The county minimum is a required setting. The one that counts is the one that's set at approval.
 - A surveyor may have 1,000 pending filings, counting those that are held.
 - Filings are numbered in one series, so a surveyor can tell how many others have made.
-- Registering or correcting a parcel gets 422 `too_tangled` too, if boundaries cross that often, but
-  with no `defects`.
+- Registering or correcting a parcel gets 422 `too_tangled` at the same limit as a filing, but with
+  no `defects`.
 - An overlap is reported in pieces, one for each set of lots that covers it, and split at the
   parent's boundary.
 - A lot that crosses itself is taken to cover what it surrounds an odd number of times. It isn't
@@ -68,5 +72,4 @@
   board, or that a surveyor and a clerk are different people.
 - Whoever adds an account or resets its password chooses that password, and could sign in as that
   person until they change it.
-- A reset may be to the password that the account already has, which then goes on working.
 - Clerks can't file. A clerk can't end another clerk's sign-ins, but a registrar can.

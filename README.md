@@ -165,7 +165,7 @@ These are only tested:
 - Roles, on every route, and that a surveyor learns nothing of another's filing but that it exists.
 - That a sign-in ends after 30 days or when a clerk ends it, even if a filing is under way.
 - That cutting a surveyor off holds just their pending filings, and that only their confirmation
-  releases one, even when it races a filing, a confirmation or an approval.
+  releases one, even when a cut-off races a filing, a confirmation or an approval.
 - That after a reset neither the old password nor an earlier sign-in works, even if a thief is
   signing in or changing the password just then.
 - That a license gets no second account, even when two clerks act at once.

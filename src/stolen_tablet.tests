@@ -1,5 +1,4 @@
 // What the office does when a surveyor's tablet is stolen.
-import arrays
 import keys { FakeKeys }
 import sql
 import server/scenarios { TestClient, as_user }
@@ -49,7 +48,7 @@ test "a surveyor's filings are held until they confirm them" {
       try_file(una, q, [west, east]),
     ]
     expect receipts.all(receipt => receipt.json_at("is_held") == "false")
-    [a, b, c] = arrays.map(receipts, receipt => receipt.int_at("id"))
+    [a, b, c] = receipts.map(receipt => receipt.int_at("id")) else panic("there are three")
 
     // Ending Sam's sign-ins holds his, sound or not.
     expect try_cut_off(cleo, account, :end_sign_ins).status() == 204
