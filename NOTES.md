@@ -1,24 +1,20 @@
 # Notes
 
 ## Open questions
-- **How does a registrar get a stolen or forgotten password back?** Here they can't. Nobody may reset
-  a registrar's password or suspend them. The settings can only add another registrar.
-- **Should the upgrade to held filings also hold those of surveyors who were cut off earlier, and
-  aren't suspended now?** Here it doesn't, so rule 8 starts with the upgrade for them. Older builds
-  didn't record when sign-ins were ended, or tell that from a change of one's own password. README.md
-  has the office end those sign-ins once more.
-- **Should a reset to the password that the account already has be refused?** Here it isn't, since
-  the usual rules allow it. The sign-ins end, but that password works, as the new one. README.md has
-  the registrar choose one that the account has never had.
+- **Should a correction be able to move land between owners?** Here it still can, in two steps, since
+  the ticket on replats doesn't name corrections. A clerk can correct one original parcel to give up
+  land, and then correct or register another to take it in, with no deed. Rule 10 takes that for
+  mending the record, and not for land that passes.
 
 ## Rules that must always hold
-1. No land is lost or given twice: an approved subdivision's lots cover the parent exactly, with no
-   gap, no overlap and nothing outside it, and their exact areas add up to the parent's.
+1. No land is lost or given twice: an approved filing's lots cover its parents exactly, with no gap,
+   no overlap and nothing outside them, and their exact areas add up to the parents'. An ordinary
+   filing has one parent, and a replat has several.
 2. No lot is registered that's under the county minimum, or whose boundary crosses or touches
    itself.
-3. A parcel is subdivided only once. It's retired and its lots are registered together, or not at
-   all.
-4. A filing is judged against the parent as it stands at approval.
+3. No parcel is the parent of two approved filings, even when requests race. All of a filing's
+   parents are retired and its lots are registered together, or not at all.
+4. A filing is judged against its parents as they stand at approval.
 5. A faulty filing's report names every gap, overlap and sliver, with exact coordinates. If it's too
    tangled for that, the refusal names each lot that crosses or touches itself.
 6. Only a surveyor files, and only a clerk approves.
@@ -26,8 +22,12 @@
    signs in again.
 8. A filing made before its surveyor was last cut off is never approved unless that surveyor has
    confirmed it since, even when requests race. Ending their sign-ins, suspending them and resetting
-   their password each cut them off.
-9. After a reset, neither the old password nor any earlier sign-in works.
+   their password each cut them off. Of the cut-offs from before filings could be held, only the
+   suspensions that were in force at that upgrade count.
+9. After a reset, no earlier sign-in works, and nor does the old password. But a reset may repeat the
+   old password, which then works as the new one.
+10. Land passes to another owner only by an approval with a deed, and that approval's `transfers`
+    gives exactly the land that passed.
 
 ## Other rules
 - An original parcel can't take in registered land. A refusal names parcels that are in the way,
@@ -36,21 +36,26 @@
 - Only an original parcel is corrected, and only until it's retired. A correction may give up land,
   and keeps the former boundary in the table `correction`.
 - No boundary may touch itself, so no parcel has a hole.
-- Lots keep their parent's owner. Nothing changes an owner, even to mend a mistake in the name.
+- A lot takes the owner of its parent, or in a replat that of its `owner_from`, spelled as it is
+  there. Nothing changes a parcel's owner, even to mend a mistake in the name.
+- A replat may leave one of its parents' owners with no lot.
+- In a filing or an approval, a field that's null counts as left out. An approval's body may be empty,
+  but any other has to be a JSON object with at most a `deed`.
+- A deed is kept as it was typed. Nothing checks that it exists, or that it's used only once.
 - A filing may have a single lot.
-- Lots lie inside the parent. One that spills over is refused, even if the areas add up.
+- Lots lie inside the parents. One that spills over is refused, even if the areas add up.
 - A faulty filing is kept. Its surveyor is told the defects at once, and it waits for a clerk.
 - A filing that's refused at approval stays pending until a clerk rejects it. Approving one marks
-  the parent's other pending filings `superseded`, and a retired parcel takes no new ones.
+  its parents' other pending filings `superseded`, and a retired parcel takes no new ones.
 - The county minimum is a required setting. The one that counts is the one that's set at approval.
 - A surveyor may have 1,000 pending filings, counting those that are held.
 - Filings are numbered in one series, so a surveyor can tell how many others have made.
 - Registering or correcting a parcel gets 422 `too_tangled` at the same limit as a filing, but with
   no `defects`.
 - An overlap is reported in pieces, one for each set of lots that covers it, and split at the
-  parent's boundary.
+  edge of the parents' land.
 - A lot that crosses itself is taken to cover what it surrounds an odd number of times. It isn't
-  judged as a sliver, and its filing's areas aren't compared.
+  judged as a sliver, and its filing's areas aren't compared. In a replat it can have `wrong_parent`.
 - A search compares and sorts owners without regard to case, in any alphabet, or to whether an accent
   was typed as one character or two. Accents and punctuation count, so "Pena" doesn't find Peña.
 - Two areas or coordinates that agree to 12 decimal places may tie, in a sort or in a filter that
@@ -73,3 +78,4 @@
 - Whoever adds an account or resets its password chooses that password, and could sign in as that
   person until they change it.
 - Clerks can't file. A clerk can't end another clerk's sign-ins, but a registrar can.
+- Nobody may reset a registrar's password or suspend them. The settings can only add another registrar.
