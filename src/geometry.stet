@@ -94,9 +94,14 @@ pub fn Line.crossing(self, other: Line) -> Point? {
 pub const max_corners = 1_000
 
 // The corners of a boundary, in either direction. The last is joined to the first. It may cross
-// itself, as a surveyor's mistake can.
-pub type Polygon = List<Point>
-  where 3 <= it.size <= max_corners and not repeats_a_corner(it),
+// itself, as a surveyor's mistake can. A request only has Polygons, so the message is theirs.
+pub type Ring = List<Point>
+  where 3 <= it.size and not repeats_a_corner(it),
+    "must have 3 to 1000 corners, each unlike the next, and the last unlike the first"
+
+// A ring that can be filed or registered. The land that two of these share can have more corners.
+pub type Polygon = Ring
+  where it.size <= max_corners,
     "must have 3 to 1000 corners, each unlike the next, and the last unlike the first"
 
 fn repeats_a_corner(corners: [Point]) -> Bool {
@@ -126,7 +131,7 @@ spec fn shoelace_term(a: Point, b: Point) -> Ratio {
 }
 
 // In square feet. It means nothing if the boundary crosses itself.
-pub fn area(polygon: Polygon) -> Fraction {
+pub fn area(polygon: Ring) -> Fraction {
   claim result.value().is_same_as(shoelace(polygon))
 
   var total = Fraction.whole(0)

@@ -1,7 +1,7 @@
 // Schoolbook geometry on exact coordinates. Claims use it to say what's true of the land.
 part proofs/plane
 
-import ./geometry { Point, Polygon }
+import ./geometry { Point, Ring }
 import ./ratio { Ratio }
 import ./scaled { Scaled }
 
@@ -81,7 +81,7 @@ pub spec fn is_simple(corners: [Point]) -> Bool {
 }
 
 // Each point of the parent is in exactly one lot, and no other point is in any.
-pub spec fn tile(lots: [Polygon], parent: Polygon) -> Bool {
+pub spec fn tile(lots: [Ring], parent: Ring) -> Bool {
   every point: Point {
     lots.count(lot => covers(lot, point)) == Int(covers(parent, point))
   }

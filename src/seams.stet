@@ -6,7 +6,7 @@
 // the edges which its line cuts always come in such pairs, and never change places.
 part proofs/seams
 
-import ./geometry { Line, Point, Polygon }
+import ./geometry { Line, Point, Ring }
 import ./plane { Segment, coincide, covers, precedes }
 
 // A lot's number, or `outside` for the parent's boundary.
@@ -22,7 +22,7 @@ type Edge { layer: Layer, start: Point, end: Point, line: Line, runs_east: Bool,
 // The edges that the sweep's line cuts, from south to north.
 type Cut = List<Frozen<Edge>>
 
-pub fn is_tiling(parent: Polygon, lots: [Polygon]) -> Bool {
+pub fn is_tiling(parent: Ring, lots: [Ring]) -> Bool {
   claim if result { plane.tile(lots, parent) }
   claim if result {
     plane.is_simple(parent) and every lot in lots { plane.is_simple(lot) }
@@ -34,7 +34,7 @@ pub fn is_tiling(parent: Polygon, lots: [Polygon]) -> Bool {
   true
 }
 
-fn all_edges(parent: Polygon, lots: [Polygon]) -> List<Frozen<Edge>> {
+fn all_edges(parent: Ring, lots: [Ring]) -> List<Frozen<Edge>> {
   claim are_edges_of(result, parent, lots) and are_in_order(result)
 
   var edges = edges_of(outside, parent)
@@ -67,7 +67,7 @@ fn check_order(edges: [Frozen<Edge>]) {
   }
 }
 
-fn edges_of(layer: Layer, polygon: Polygon) -> List<Frozen<Edge>> {
+fn edges_of(layer: Layer, polygon: Ring) -> List<Frozen<Edge>> {
   claim trace_out(result, layer, polygon)
 
   has_land_on_left = runs_counterclockwise(polygon) != (layer == outside)
@@ -87,7 +87,7 @@ fn Edge.new(layer: Layer, from: Point, to: Point, has_land_on_left: Bool) -> Edg
 }
 
 // The first corner from the west sticks out, so the whole boundary goes the way that it turns.
-fn runs_counterclockwise(polygon: Polygon) -> Bool {
+fn runs_counterclockwise(polygon: Ring) -> Bool {
   var first = 0
   for at, corner in polygon {
     if corner.is_before(polygon[first]) { first = at }

@@ -554,13 +554,13 @@ proof fn all_is_swept(edges: [Frozen<Edge>], stops: [Point], started: Int, cut: 
 
 // ## From edges back to polygons
 
-spec fn trace_out(edges: [Frozen<Edge>], layer: Layer, polygon: Polygon) -> Bool {
+spec fn trace_out(edges: [Frozen<Edge>], layer: Layer, polygon: Ring) -> Bool {
   edges.size == polygon.size and every i, edge in edges {
     edge.layer == layer and edge.segment() == plane.edges(polygon)[i]
   }
 }
 
-spec fn corners_in(layer: Layer, parent: Polygon, lots: [Polygon]) -> [Point] {
+spec fn corners_in(layer: Layer, parent: Ring, lots: [Ring]) -> [Point] {
   if layer == outside { parent } else if 1 <= layer <= lots.size { lots[layer - 1] } else { [] }
 }
 
@@ -569,7 +569,7 @@ spec fn counts_as(edges: [Frozen<Edge>], layer: Layer, corners: [Point], point: 
     and under_by(edges, layer, point) == plane.edges_under(corners, point)
 }
 
-spec fn are_edges_of(edges: [Frozen<Edge>], parent: Polygon, lots: [Polygon]) -> Bool {
+spec fn are_edges_of(edges: [Frozen<Edge>], parent: Ring, lots: [Ring]) -> Bool {
   opaque
 
   every point: Point {
@@ -579,13 +579,7 @@ spec fn are_edges_of(edges: [Frozen<Edge>], parent: Polygon, lots: [Polygon]) ->
   }
 }
 
-proof fn one_layer(
-  edges: [Frozen<Edge>],
-  own: Layer,
-  polygon: Polygon,
-  layer: Layer,
-  point: Point,
-) {
+proof fn one_layer(edges: [Frozen<Edge>], own: Layer, polygon: Ring, layer: Layer, point: Point) {
   require trace_out(edges, own, polygon)
   claim if layer == own {
     counts_as(edges, layer, polygon, point)
@@ -601,7 +595,7 @@ proof fn one_layer(
   prove every edge in edges { edge.treads_on(point) == edge.segment().treads_on(point) }
 }
 
-proof fn first_layer(edges: [Frozen<Edge>], parent: Polygon) {
+proof fn first_layer(edges: [Frozen<Edge>], parent: Ring) {
   require trace_out(edges, outside, parent)
   claim are_edges_of(edges, parent, [])
 
@@ -617,8 +611,8 @@ proof fn first_layer(edges: [Frozen<Edge>], parent: Polygon) {
 proof fn next_layer(
   edges: [Frozen<Edge>],
   more: [Frozen<Edge>],
-  parent: Polygon,
-  lots: [Polygon],
+  parent: Ring,
+  lots: [Ring],
   at: Size,
 ) {
   require at < lots.size, are_edges_of(edges, parent, lots[..at]), trace_out(more, at + 1, lots[at])
@@ -633,15 +627,15 @@ proof fn next_layer(
   }
 }
 
-proof fn order_is_ignored(a: [Frozen<Edge>], b: [Frozen<Edge>], parent: Polygon, lots: [Polygon]) {
+proof fn order_is_ignored(a: [Frozen<Edge>], b: [Frozen<Edge>], parent: Ring, lots: [Ring]) {
   require are_edges_of(a, parent, lots), is_permutation(b, a)
   claim are_edges_of(b, parent, lots)
 }
 
 proof fn point_is_tiled(
   edges: [Frozen<Edge>],
-  parent: Polygon,
-  lots: [Polygon],
+  parent: Ring,
+  lots: [Ring],
   point: Point,
   holder: Layer,
 ) {
@@ -654,7 +648,7 @@ proof fn point_is_tiled(
   prove counts_as(edges, holder, corners_in(holder, parent, lots), point)
 }
 
-proof fn sound_edges_tile(edges: [Frozen<Edge>], parent: Polygon, lots: [Polygon]) {
+proof fn sound_edges_tile(edges: [Frozen<Edge>], parent: Ring, lots: [Ring]) {
   require are_edges_of(edges, parent, lots),
     every point: Point { is_sound_at(edges, point) },
     lots.size <= 1 << 56
@@ -684,7 +678,7 @@ proof fn sound_edges_tile(edges: [Frozen<Edge>], parent: Polygon, lots: [Polygon
   }
 }
 
-proof fn layer_is_simple(edges: [Frozen<Edge>], parent: Polygon, lots: [Polygon], layer: Layer) {
+proof fn layer_is_simple(edges: [Frozen<Edge>], parent: Ring, lots: [Ring], layer: Layer) {
   require are_edges_of(edges, parent, lots), every point: Point { is_sound_at(edges, point) }
   claim plane.is_simple(corners_in(layer, parent, lots))
 }
