@@ -63,15 +63,30 @@ type Sweep {
   steps: Int = 0,
 }
 
-pub fn of(polygons: [Polygon]) -> Overlay {
+pub fn of(polygons: [Polygon]) -> Overlay { swept(polygons).into_overlay() }
+
+// Like `of`, but the first `count` polygons are all layer 0, so the lines between them divide
+// nothing, and the rest are numbered from 1. Also returns the regions that `of` would.
+pub fn merging(polygons: [Polygon], count: Int) -> (Overlay, List<Region>) {
+  var sweep = swept(polygons)
+  apart = sweep.regions()
+  sweep.merge_layers(count)
+  (sweep.into_overlay(), apart)
+}
+
+fn swept(polygons: [Polygon]) -> Sweep {
   var sweep = Sweep(polygons)
   while sweep.next_stop() is some((point, starting)) {
     sweep.visit(point, starting)
     if sweep.steps > steps_per_edge * sweep.edges.size + spare_steps { fail TooTangled {} }
   }
 
-  regions = sweep.regions()
-  Overlay { points: take sweep.points, regions, self_crossings: take sweep.self_crossings }
+  sweep
+}
+
+fn Sweep.into_overlay(take self) -> Overlay {
+  regions = @regions()
+  Overlay { points: take @points, regions, self_crossings: take @self_crossings }
 }
 
 // The first point at which the boundary crosses or touches itself. The sweep ends there, so no
@@ -167,10 +182,14 @@ fn Sweep.note_self_crossings(edit self, point: Point, edges: [Int]) {
 
 fn Sweep.finish_strand(edit self, at: Int) {
   (face_below, face_above) = (@face_below(at), @strands[at].face_above)
+  @add_divide(Divide { from: @strands[at].since, to: @points.size - 1, face_below, face_above })
+}
 
-  // A boundary that doubles back on itself divides nothing.
-  if @faces[face_below].layers == @faces[face_above].layers { return @join(face_below, face_above) }
-  @divides.push(Divide { from: @strands[at].since, to: @points.size - 1, face_below, face_above })
+// A boundary that doubles back on itself divides nothing, and nor does one between merged layers.
+fn Sweep.add_divide(edit self, divide: Divide) {
+  (below, above) = (divide.face_below, divide.face_above)
+  if @faces[below].layers == @faces[above].layers { return @join(below, above) }
+  @divides.push(divide)
 }
 
 // Sorts edges that leave one point from south to north, and groups those that go the same way.
@@ -222,6 +241,22 @@ fn Sweep.root(edit self, face: Int) -> Int {
 fn Sweep.join(edit self, a: Int, b: Int) {
   (root_a, root_b) = (@root(a), @root(b))
   @faces[root_b].joined_to = root_a
+}
+
+fn Sweep.merge_layers(edit self, count: Int) {
+  for edit crossing in @self_crossings { crossing.layer = merged_layer(crossing.layer, count) }
+
+  for edit face in @faces {
+    for edit layer in face.layers { layer = merged_layer(layer, count) }
+
+    face.layers.dedup()
+  }
+
+  for divide in replace(edit @divides, []) { @add_divide(divide) }
+}
+
+fn merged_layer(layer: Layer, count: Int) -> Layer {
+  if layer < count { 0 } else { layer - count + 1 }
 }
 
 fn Sweep.regions(edit self) -> List<Region> {

@@ -26,6 +26,10 @@ pub fn too_tangled() -> error.Error {
   error.new(422, "The boundaries cross too often to list what's wrong.", code: "too_tangled")
 }
 
+pub fn too_large() -> error.Error {
+  error.new(422, "The parents have over 10000 corners in all.", code: "too_large")
+}
+
 pub fn tangled_filing(tangle: Tangle) -> error.Error {
   with_details(too_tangled(), "defects", tangle.defects)
 }

@@ -95,7 +95,7 @@ pub fn Docket.approve(edit self, approval: Approval, min_lot_area: Fraction) -> 
 
   // So no owner gains or loses any area, and nobody is left with a sliver.
   claim if succeeds and @parent is some(parent) {
-    tiling.areas_add_up(parent.boundary.value, approval.lots)
+    tiling.areas_add_up([parent.boundary.value], approval.lots)
   }
 
   claim if succeeds {

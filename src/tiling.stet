@@ -2,9 +2,9 @@
 import format { Flat }
 import json { Json }
 import ./fraction { Fraction }
-import ./geometry { Point, Polygon }
+import ./geometry { Point, Polygon, Ring }
 import ./outline { Outline }
-import ./overlay { TooTangled }
+import ./overlay { Overlay, TooTangled }
 import ./plane
 import ./ratio { Ratio }
 import ./seams
@@ -19,6 +19,7 @@ pub type Defect =
   | outside_parent(Covered)
   | sliver(Sliver)
   | areas_differ(Areas)
+  | wrong_parent(WrongParent)
 
 pub Defect is Json { tag = :member("kind") }
 
@@ -26,6 +27,7 @@ pub data SelfCrossing { lot: LotNumber, at: Point }
 pub data Covered { lots: List<LotNumber>, outline: Flat<Outline> }
 pub data Sliver { lot: LotNumber, area: Fraction, minimum: Fraction, boundary: Polygon }
 pub data Areas { parent_area: Fraction, lots_area: Fraction }
+pub data WrongParent { lot: LotNumber, parent_id: Int }
 
 // There are too many defects to list. This has one self-crossing for each lot that has any.
 pub data Tangle { defects: List<Defect> }
@@ -33,13 +35,13 @@ pub data Tangle { defects: List<Defect> }
 // The parent is laid down first, so each lot's layer is its number.
 const parent_layer = 0
 
-spec fn area_of_first(lots: [Polygon], count: Int) -> Ratio {
-  if count <= 0 or count > lots.size { return Ratio { top: 0, bottom: 1 } }
-  area_of_first(lots, count - 1).plus(geometry.shoelace(lots[count - 1]))
+pub spec fn area_of_first(rings: [Ring], count: Int) -> Ratio {
+  if count <= 0 or count > rings.size { return Ratio { top: 0, bottom: 1 } }
+  area_of_first(rings, count - 1).plus(geometry.shoelace(rings[count - 1]))
 }
 
-pub spec fn areas_add_up(parent: Polygon, lots: [Polygon]) -> Bool {
-  area_of_first(lots, lots.size).is_same_as(geometry.shoelace(parent))
+pub spec fn areas_add_up(parents: [Polygon], lots: [Polygon]) -> Bool {
+  area_of_first(lots, lots.size).is_same_as(area_of_first(parents, parents.size))
 }
 
 pub spec fn is_sliver(lot: Polygon, minimum: Fraction) -> Bool {
@@ -49,7 +51,7 @@ pub spec fn is_sliver(lot: Polygon, minimum: Fraction) -> Bool {
 // The lots may be registered if this is empty. The parent's own boundary mustn't cross itself.
 pub fn defects(parent: Polygon, lots: [Polygon], minimum: Fraction) -> List<Defect> {
   claim if succeeds and result.is_empty() {
-    areas_add_up(parent, lots) and every lot in lots { not is_sliver(lot, minimum) }
+    areas_add_up([parent], lots) and every lot in lots { not is_sliver(lot, minimum) }
   }
 
   claim if succeeds and result.is_empty() {
@@ -60,15 +62,19 @@ pub fn defects(parent: Polygon, lots: [Polygon], minimum: Fraction) -> List<Defe
   claim if seams.is_tiling(parent, lots) returns true {
     succeeds
       and result.is_empty()
-        == (areas_add_up(parent, lots) and every lot in lots { not is_sliver(lot, minimum) })
+        == (areas_add_up([parent], lots) and every lot in lots { not is_sliver(lot, minimum) })
   }
 
-  if seams.is_tiling(parent, lots) { return area_defects(parent, lots, minimum, Set()) }
+  if seams.is_tiling(parent, lots) { return area_defects([parent], lots, minimum, Set()) }
 
-  laid = overlay.of([parent] + lots) catch TooTangled(_) {
-    fail Tangle { defects: first_self_crossings(lots) }
-  }
+  laid = overlay.of([parent] + lots) catch TooTangled(_) { fail tangle_of(lots) }
+  found = land_defects(laid)
+  if found.is_empty() { panic("lots that don't tile their parent have a defect") }
 
+  found + area_defects([parent], lots, minimum, crossed_lots(laid))
+}
+
+pub fn land_defects(laid: Overlay) -> List<Defect> {
   var found = List<Defect>()
   for crossing in laid.self_crossings {
     found.push(:self_crossing(SelfCrossing { lot: crossing.layer, at: crossing.at }))
@@ -76,20 +82,21 @@ pub fn defects(parent: Polygon, lots: [Polygon], minimum: Fraction) -> List<Defe
 
   for region in laid.regions { found.append(region_defects(region, laid.points)) }
 
-  if found.is_empty() { panic("lots that don't tile their parent have a defect") }
-
-  crossed = Set.of(laid.self_crossings.map(crossing => crossing.layer))
-  found + area_defects(parent, lots, minimum, crossed)
+  found
 }
 
-fn first_self_crossings(lots: [Polygon]) -> List<Defect> {
+pub fn crossed_lots(laid: Overlay) -> Set<LotNumber> {
+  Set.of(laid.self_crossings.map(crossing => crossing.layer))
+}
+
+pub fn tangle_of(lots: [Polygon]) -> Tangle {
   var found = List<Defect>()
   for index, lot in lots {
     at = overlay.first_self_crossing(lot) else continue
     found.push(:self_crossing(SelfCrossing { lot: index + 1, at }))
   }
 
-  found
+  Tangle { defects: found }
 }
 
 fn region_defects(region: overlay.Region, points: [Point]) -> List<Defect> {
@@ -108,15 +115,15 @@ fn region_defects(region: overlay.Region, points: [Point]) -> List<Defect> {
 }
 
 // A lot in `crossed` crosses itself. So it has no area to judge, and nor do the lots together.
-fn area_defects(
-  parent: Polygon,
+pub fn area_defects(
+  parents: [Polygon],
   lots: [Polygon],
   minimum: Fraction,
   crossed: Set<LotNumber>,
 ) -> List<Defect> {
   claim if crossed.is_empty() {
     result.is_empty()
-      == (areas_add_up(parent, lots) and every lot in lots { not is_sliver(lot, minimum) })
+      == (areas_add_up(parents, lots) and every lot in lots { not is_sliver(lot, minimum) })
   }
 
   var found = List<Defect>(), lots_area = Fraction.whole(0)
@@ -141,16 +148,32 @@ fn area_defects(
     }
   }
 
-  parent_area = geometry.area(parent)
+  parent_area = total_area(parents)
   proof ratio.same_order(
     lots_area.value(),
     parent_area.value(),
     area_of_first(lots, lots.size),
-    geometry.shoelace(parent),
+    area_of_first(parents, parents.size),
   )
   if lots_area.compare(parent_area) != 0 and crossed.is_empty() {
     found.push(:areas_differ(Areas { parent_area, lots_area }))
   }
 
   found
+}
+
+pub fn total_area(rings: [Ring]) -> Fraction {
+  claim result.value().is_same_as(area_of_first(rings, rings.size))
+
+  var total = Fraction.whole(0)
+  for at, ring in rings {
+    invariant total.value().is_same_as(area_of_first(rings, at))
+
+    area = geometry.area(ring)
+    spec before = total.value()
+    total = total.add(area)
+    proof ratio.same_sums(before, area.value(), area_of_first(rings, at), geometry.shoelace(ring))
+  }
+
+  total
 }

@@ -1,0 +1,87 @@
+import error
+import format { Flat }
+import ./outline { Outline }
+import ./shapes { number, point, points, polygon }
+import ./tiling { Areas, Covered, SelfCrossing }
+
+// The parents' ids are 1, 2 and so on.
+fn examined(parents: [Str], lots: [Str], owner_from: [Int]) -> Findings {
+  named = List.filled_by(parents.size, at => {
+    Parent { id: at + 1, boundary: json.AsText(polygon(parents[at])) }
+  })
+
+  examine(named, Plat { lots: lots.map(lot => polygon(lot)), owner_from }, number("1"))
+}
+
+fn areas(parents: Str, lots: Str) -> Defect {
+  :areas_differ(Areas { parent_area: number(parents), lots_area: number(lots) })
+}
+
+fn covered(lots: [Int], boundary: Str) -> Covered {
+  Covered { lots, outline: Flat(Outline { boundary: points(boundary) }) }
+}
+
+fn wrong_parent(lot: Int, parent_id: Int) -> Defect {
+  :wrong_parent(WrongParent { lot, parent_id })
+}
+
+const west: Str = "0,0 6,0 6,6 0,6"
+const east: Str = "6,0 12,0 12,6 6,6"
+const both: Str = "0,0 12,0 12,6 0,6"
+
+test "a lot's parents are those that it shares land with, and not those that it touches" {
+  expect examined([west, east], [both], [2]) == Findings { defects: [], parent_ids: [[1, 2]] }
+  expect examined([west, east], ["0,0 6,0 6,6", "0,0 6,6 0,6", east], [1, 1, 2])
+    == Findings { defects: [], parent_ids: [[1], [1], [2]] }
+}
+
+test "parents may be apart, or meet at a point" {
+  other = each("7,0 9,0 9,6", "6,6 9,6 9,9", "6,3 9,0 9,6")
+  expect examined([west, other], [other, west], [2, 1])
+    == Findings { defects: [], parent_ids: [[2], [1]] }
+}
+
+test "the line between parents doesn't split a gap or an overlap" {
+  expect examined([west, east], ["0,0 12,0 12,2 0,2", "0,3 12,3 12,6 0,6"], [1, 2]).defects
+    == [:gap(Outline { boundary: points("0,2 12,2 12,3 0,3") }), areas("72", "60")]
+  expect examined([west, east], [both, "0,3 12,3 12,6 0,6"], [1, 2]).defects
+    == [:overlap(covered([1, 2], "0,3 12,3 12,6 0,6")), areas("72", "108")]
+}
+
+test "land that the parents surround is outside them" {
+  around = ["0,0 6,0 6,2 4,2 4,4 6,4 6,6 0,6", "6,0 12,0 12,6 6,6 6,4 8,4 8,2 6,2"]
+  expect examined(around, [both], [1]).defects
+    == [:outside_parent(covered([1], "4,2 8,2 8,4 4,4")), areas("64", "72")]
+  expect examined(around, around, [1, 2]).defects.is_empty()
+}
+
+test "a lot has to share land with the parent that its owner is from, however little" {
+  expect examined([west, east], [west, east], [2, 2]).defects == [wrong_parent(1, 2)]
+
+  tip = "6.000000000000000000000000000000000000001,3"
+  lots = ["0,0 6,0 {tip} 6,6 0,6", "6,0 12,0 12,6 6,6 {tip}"]
+  expect examined([west, east], lots, [2, 2]).defects.is_empty()
+}
+
+test "a wrong parent is named beside any other defects" {
+  expect examined([west, east], ["0,0 6,6 6,0 0,6"], [2]).defects
+      .filter(defect => defect is not :gap(_))
+    == [:self_crossing(SelfCrossing { lot: 1, at: point("3,3") }), wrong_parent(1, 2)]
+  expect examined([west, east], [both, "20,0 21,0 21,1"], [1, 1]).defects
+    is [:outside_parent(_), :sliver(_), :areas_differ(_), :wrong_parent(_)]
+}
+
+test "an ordinary filing never has a wrong parent" {
+  expect examined([west], [east], [1]).defects is [:gap(_), :outside_parent(_)]
+}
+
+// It has 1,000 corners.
+fn strip(y: Int) -> Text {
+  List.filled_by(998, x => "{x},{y}").join(" ") + " 997,{y + 1} 0,{y + 1}"
+}
+
+test "the parents may have 10,000 corners, and no more" {
+  (strips, block) = (List.filled_by(10, y => strip(y)), "0,0 997,0 997,10 0,10")
+  expect examined(strips, [block], [1]).defects.is_empty()
+  expect examined(strips + ["0,-1 1,-1 0,-2"], [block], [1]) fails error.Error { status: 422, .. }
+}
