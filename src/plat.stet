@@ -1,5 +1,5 @@
 // Checks a filing's lots against its parents. A replat has several, and any other filing has one.
-import json
+import json { Json }
 import sql { Row }
 import ./fraction { Fraction }
 import ./geometry { Polygon }
@@ -7,16 +7,24 @@ import ./limits
 import ./overlay { Region, TooTangled }
 import ./refusal
 import ./shares { Share }
-import ./tiling { Defect, Tangle, WrongParent }
+import ./tiling { Defect, LotNumber, Tangle, WrongParent }
 
-pub data Parent is Row { id: Int, boundary: json.AsText<Polygon> }
+// Two owners are the same if their keys are, as in a search.
+pub data Parent is Row { id: Int, owner: Text, owner_key: Text, boundary: json.AsText<Polygon> }
 
 // `owner_from` has a parent's id for each lot.
 pub data Plat { lots: List<Polygon>, owner_from: List<Int> }
 
-// The lots may be registered if there are no defects. `parent_ids` then has, for each lot, the
-// parents that it shares land with.
-pub data Findings { defects: List<Defect>, parent_ids: List<List<Int>> = [] }
+// All the land that one lot takes from one parent of another owner.
+pub data Transfer is Json { lot: LotNumber, parent_id: Int, from: Text, to: Text, area: Fraction }
+
+// The lots may be registered if there are no defects. Only then are there transfers, and
+// `parent_ids` has, for each lot, the parents that it shares land with.
+pub data Findings {
+  defects: List<Defect>,
+  transfers: List<Transfer> = [],
+  parent_ids: List<List<Int>> = [],
+}
 
 // The parents are in order of id, and don't overlap.
 pub fn examine(parents: [Parent], plat: Plat, minimum: Fraction) -> Findings {
@@ -46,7 +54,19 @@ fn examine_replat(parents: [Parent], plat: Plat, minimum: Fraction) -> Findings 
 
   found = shares.of(regions, laid.points, land.size)
   if not shares.fit(found, land, lots) { panic("lots with no defects tile their parents") }
-  Findings { defects, parent_ids: List.filled_by(lots.size, lot => ids_under(lot, parents, found)) }
+
+  var findings = Findings { defects }
+  for lot, owner_from in plat.owner_from {
+    own = found.filter(share => share.lot == lot)
+    findings.transfers.append(transfers_to(lot + 1, named(parents, owner_from), parents, own))
+    findings.parent_ids.push(ids_under(parents, own))
+  }
+
+  findings
+}
+
+pub fn named(parents: [Parent], id: Int) -> read Parent {
+  parents.first_where(parent => parent.id == id) else panic("an owner is from one of the parents")
 }
 
 pub fn boundaries_of(parents: [Parent]) -> List<Polygon> {
@@ -74,7 +94,20 @@ fn wrong_parents(parents: [Parent], plat: Plat, regions: [Region]) -> List<Defec
   found
 }
 
-fn ids_under(lot: Int, parents: [Parent], found: [Share]) -> List<Int> {
-  ids = found.filter(share => share.lot == lot).map(share => parents[share.parent].id)
-  Set.of(ids).keys().sorted()
+// `own` has the lot's shares.
+fn transfers_to(lot: LotNumber, taker: Parent, parents: [Parent], own: [Share]) -> List<Transfer> {
+  var found = List<Transfer>()
+  for at, giver in parents {
+    if giver.owner_key == taker.owner_key { continue }
+    land = own.filter(share => share.parent == at).map(share => copy share.boundary)
+    if land.is_empty() { continue }
+    area = tiling.total_area(land)
+    found.push(Transfer { lot, parent_id: giver.id, from: giver.owner, to: taker.owner, area })
+  }
+
+  found
+}
+
+fn ids_under(parents: [Parent], own: [Share]) -> List<Int> {
+  Set.of(own.map(share => parents[share.parent].id)).keys().sorted()
 }

@@ -5,12 +5,13 @@ import ./shapes { number, point, points, polygon }
 import ./tiling { Areas, Covered, SelfCrossing }
 
 // The parents' ids are 1, 2 and so on.
-fn examined(parents: [Str], lots: [Str], owner_from: [Int]) -> Findings {
-  named = List.filled_by(parents.size, at => {
-    Parent { id: at + 1, boundary: json.AsText(polygon(parents[at])) }
+fn examined(parents: [Str], lots: [Str], owner_from: [Int], owners: [Str] = []) -> Findings {
+  numbered = List.filled_by(parents.size, at => {
+    (owner, boundary) = (owners.get(at) else "Ann", json.AsText(polygon(parents[at])))
+    Parent { id: at + 1, owner, owner_key: owner.upper_ascii(), boundary }
   })
 
-  examine(named, Plat { lots: lots.map(lot => polygon(lot)), owner_from }, number("1"))
+  examine(numbered, Plat { lots: lots.map(lot => polygon(lot)), owner_from }, number("1"))
 }
 
 fn areas(parents: Str, lots: Str) -> Defect {
@@ -84,4 +85,35 @@ test "the parents may have 10,000 corners, and no more" {
   (strips, block) = (List.filled_by(10, y => strip(y)), "0,0 997,0 997,10 0,10")
   expect examined(strips, [block], [1]).defects.is_empty()
   expect examined(strips + ["0,-1 1,-1 0,-2"], [block], [1]) fails error.Error { status: 422, .. }
+}
+
+fn transfer(lot: Int, parent_id: Int, from: Str, to: Str, area: Str) -> Transfer {
+  Transfer { lot, parent_id, from, to, area: number(area) }
+}
+
+test "land that changes owners is listed by lot and then parent, with its exact area" {
+  lots = ["5,0 12,0 12,6 9,6", "0,0 5,0 9,6 0,6"]
+  expect examined([west, east], lots, [2, 1], ["Ann", "Bo"]).transfers
+    == [transfer(1, 1, "Ann", "Bo", "3/4"), transfer(2, 2, "Bo", "Ann", "27/4")]
+  expect examined([west, east], lots, [2, 1], ["Ann", "ANN"]).transfers.is_empty()
+  expect examined([west, east], [west, east], [1, 2], ["Ann", "Bo"]).transfers.is_empty()
+}
+
+test "pieces that one lot takes from one parent are one transfer, however small" {
+  x = "6.000000000000000000000000000000000000001"
+  line = "6,0 {x},1 6,2 6,4 {x},5 6,6"
+  expect examined(
+    [west, east],
+    ["0,0 {line} 0,6", "12,0 {line} 12,6"],
+    [1, 2],
+    ["Ann", "Bo"],
+  ).transfers == [transfer(1, 2, "Bo", "Ann", "0.000000000000000000000000000000000000002")]
+}
+
+test "there are no transfers while there's a defect of any kind" {
+  owners = ["Ann", "Bo"]
+  (gap, sliver) = (["0,0 11,0 11,6 0,6"], ["1,0 12,0 12,6 0,6 0,1", "0,0 1,0 0,1"])
+  expect examined([west, east], gap, [1], owners).transfers.is_empty()
+  expect examined([west, east], sliver, [1, 1], owners).transfers.is_empty()
+  expect examined([west, east], [west, east], [2, 1], owners).transfers.is_empty()
 }

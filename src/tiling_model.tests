@@ -9,6 +9,7 @@ import ./geometry { Point, Polygon }
 import ./office
 import ./outline { Outline }
 import ./overlay
+import ./plat { Findings, Parent, Plat }
 import ./tiling { Defect }
 
 type Spot = (Int, Int)
@@ -87,21 +88,26 @@ fn reported_at(found: [Defect], x: F64, y: F64) -> List<Text> {
   })
 }
 
-fn expected_at(parent: Polygon, lots: [Polygon], x: F64, y: F64) -> List<Text> {
+fn expected_at(parents: [Polygon], lots: [Polygon], x: F64, y: F64) -> List<Text> {
   var numbers = List<Int>(), expected = List<Text>()
   for at, lot in lots {
     if surrounds(lot, x, y) { numbers.push(at + 1) }
   }
 
-  if surrounds(parent, x, y) and numbers.is_empty() { expected.push("gap") }
+  is_in_parent = parents.any(parent => surrounds(parent, x, y))
+  if is_in_parent and numbers.is_empty() { expected.push("gap") }
   if numbers.size > 1 { expected.push("overlap {numbers}") }
-  if not surrounds(parent, x, y) and numbers.size > 0 { expected.push("outside {numbers}") }
+  if not is_in_parent and numbers.size > 0 { expected.push("outside {numbers}") }
   expected
 }
 
 fn expect_plain_count(parent_ring: [Spot], rings: [List<Spot>]) {
   (parent, lots) = (polygon_of(parent_ring), rings.map(ring => polygon_of(ring)))
-  found = tiling.defects(parent, lots, Fraction.whole(1))
+  expect_counted(tiling.defects(parent, lots, Fraction.whole(1)), [parent], rings)
+}
+
+fn expect_counted(found: [Defect], parents: [Polygon], rings: [List<Spot>]) {
+  lots = rings.map(ring => polygon_of(ring))
   for at, ring in rings {
     expect found.any(defect => defect is :self_crossing(place) and place.lot == at + 1)
       == not is_simple(ring)
@@ -111,7 +117,7 @@ fn expect_plain_count(parent_ring: [Spot], rings: [List<Spot>]) {
   for i in 0..15 {
     for j in 0..15 {
       (x, y) = (F64(i) / 3.0 + 0.013, F64(j) / 3.0 + 0.001)
-      expect reported_at(found, x, y) == expected_at(parent, lots, x, y)
+      expect reported_at(found, x, y) == expected_at(parents, lots, x, y)
     }
   }
 }
@@ -200,19 +206,37 @@ fn redrawn(edit rng: Rng, take ring: List<Spot>) -> List<Spot> {
   ring
 }
 
+fn grid_cells() -> List<Spot> { List.filled_by(25, n => (n / 5, n % 5)) }
+
+// Cuts each cell along one diagonal or the other.
+fn halved(edit rng: Rng, cells: [Spot]) -> List<List<Spot>> {
+  var triangles = List<List<Spot>>()
+  for (x, y) in cells {
+    [a, b, c, d] = [(x, y), (x + 1, y), (x + 1, y + 1), (x, y + 1)]
+    triangles.append(
+      if rng.below(2) == 0 { [[a, b, c], [a, c, d]] } else { [[a, b, d], [b, c, d]] }
+    )
+  }
+
+  triangles
+}
+
+// Merges some of the rings, but leaves at least `fewest`.
+fn clumped(edit rng: Rng, take rings: List<List<Spot>>, fewest: Int = 1) -> List<List<Spot>> {
+  for _ in 0..rng.below(400) {
+    (a, b) = (rng.below(rings.size), rng.below(rings.size))
+    if a == b or rings.size == fewest { continue }
+    rings[a] = merged(rings[a], rings[b]) else continue
+    _ = rings.swap_remove(b)
+  }
+
+  rings.map(ring => redrawn(edit rng, ring))
+}
+
 // Grows a parent from the triangles of a grid, and merges those into lots. So both have notches and
 // arms, and lots wrap around each other and meet partway along edges.
 fn ragged_tiling(edit rng: Rng) -> (List<Spot>, List<List<Spot>>) {
-  var triangles = List<List<Spot>>()
-  for x in 0..5 {
-    for y in 0..5 {
-      [a, b, c, d] = [(x, y), (x + 1, y), (x + 1, y + 1), (x, y + 1)]
-      triangles.append(
-        if rng.below(2) == 0 { [[a, b, c], [a, c, d]] } else { [[a, b, d], [b, c, d]] }
-      )
-    }
-  }
-
+  var triangles = halved(edit rng, grid_cells())
   var parent = triangles.swap_remove(rng.below(triangles.size))
   var lots: List<List<Spot>> = [copy parent]
   for _ in 0..rng.below(300) {
@@ -222,14 +246,7 @@ fn ragged_tiling(edit rng: Rng) -> (List<Spot>, List<List<Spot>>) {
     lots.push(triangles.swap_remove(at))
   }
 
-  for _ in 0..rng.below(400) {
-    (a, b) = (rng.below(lots.size), rng.below(lots.size))
-    if a == b { continue }
-    lots[a] = merged(lots[a], lots[b]) else continue
-    _ = lots.swap_remove(b)
-  }
-
-  (redrawn(edit rng, parent), lots.map(lot => redrawn(edit rng, lot)))
+  (redrawn(edit rng, parent), clumped(edit rng, lots))
 }
 
 test "a ragged tiling passes, and moving one corner is reported as counting says" (seed: u64) {
@@ -244,6 +261,109 @@ test "a ragged tiling passes, and moving one corner is reported as counting says
   at = rng.below(lot.size)
   lot[at] = ((lot[at].0 + rng.below(3) - 1).clamp(0, 5), (lot[at].1 + rng.below(3) - 1).clamp(0, 5))
   if steps_of(lot).all(((from, to)) => from != to) { expect_plain_count(parent, moved) }
+}
+
+// Some cells of the grid. They may be in several parts, surround others or meet at a corner.
+fn scattered_cells(edit rng: Rng) -> List<Spot> {
+  var cells = grid_cells()
+  rng.shuffle(edit cells)
+  cells.truncate(25 - rng.below(20))
+  cells
+}
+
+// Their ids are 10, 20 and so on.
+fn random_parents(edit rng: Rng, cells: [Spot]) -> List<Parent> {
+  rings = clumped(edit rng, halved(edit rng, cells), fewest: 2)
+  List.filled_by(rings.size, at => {
+    (owner, boundary) = (["Ann", "ANN", "Bo", "Cy"][rng.below(4)], polygon_of(rings[at]))
+    Parent {
+      id: 10 * (at + 1),
+      owner,
+      owner_key: owner.upper_ascii(),
+      boundary: json.AsText(boundary),
+    }
+  })
+}
+
+// The diagonals cut each cell in four, and no boundary runs through one of those quarters.
+fn quarters_in_both(a: Polygon, b: Polygon) -> Int {
+  grid_cells()
+    .sum(((x, y)) => [(0.5, 0.2), (0.8, 0.5), (0.5, 0.8), (0.2, 0.5)].count(((dx, dy)) => {
+      surrounds(a, F64(x) + dx, F64(y) + dy) and surrounds(b, F64(x) + dx, F64(y) + dy)
+    }))
+}
+
+fn examined(parents: [Parent], lots: [Polygon], owner_from: [Int]) -> Findings {
+  plat.examine(
+    parents,
+    Plat { lots, owner_from },
+    Fraction(Integer.from_int(1), Integer.from_int(2)),
+  )
+}
+
+test "a ragged replat passes, and transfers the land that counting says" (seed: u64) {
+  set_time_limit(120s)
+  var rng = random.new(seed), expected = Findings { defects: [] }, owner_from = List<Int>()
+  cells = scattered_cells(edit rng)
+  parents = random_parents(edit rng, cells)
+  lots = clumped(edit rng, halved(edit rng, cells)).map(ring => polygon_of(ring))
+  for at, lot in lots {
+    under = parents.filter(parent => quarters_in_both(lot, parent.boundary.value) > 0)
+    taker = under[rng.below(under.size)]
+    owner_from.push(taker.id)
+    expected.parent_ids.push(under.map(parent => parent.id))
+    for giver in under.filter(parent => not parent.owner.equals_no_case_ascii(taker.owner)) {
+      quarters = Integer.from_int(quarters_in_both(lot, giver.boundary.value))
+      expected.transfers.push(plat.Transfer {
+        lot: at + 1,
+        parent_id: giver.id,
+        from: giver.owner,
+        to: taker.owner,
+        area: Fraction(quarters, Integer.from_int(4)),
+      })
+    }
+  }
+
+  expect examined(parents, lots, owner_from) == expected
+}
+
+fn regions_in(found: [Defect]) -> List<Text> {
+  found
+    .filter(defect => defect is :gap(_) | :overlap(_) | :outside_parent(_))
+    .map(defect => json.encode(defect))
+    .sorted()
+}
+
+test "a faulty replat is reported as counting says" (seed: u64) {
+  set_time_limit(120s)
+  var rng = random.new(seed)
+  parents = random_parents(edit rng, scattered_cells(edit rng))
+  var rings = clumped(edit rng, halved(edit rng, scattered_cells(edit rng)))
+  rings.append(clumped(edit rng, halved(edit rng, scattered_cells(edit rng)[..3])))
+  lots = rings.map(ring => polygon_of(ring))
+  takers = lots.map(_ => copy parents[rng.below(parents.size)])
+
+  found = examined(parents, lots, takers.map(taker => taker.id))
+  expect_counted(found.defects, plat.boundaries_of(parents), rings)
+  for at, taker in takers {
+    expect found.defects.has(:wrong_parent(tiling.WrongParent { lot: at + 1, parent_id: taker.id }))
+      == (quarters_in_both(lots[at], taker.boundary.value) == 0)
+  }
+}
+
+test "a replat has the gaps, overlaps and spills that one parent with all of its land would" (
+  seed: u64,
+) {
+  set_time_limit(120s)
+  var rng = random.new(seed)
+  (whole, parts) = ragged_tiling(edit rng)
+  parents = List.filled_by(parts.size, at => {
+    Parent { id: at, owner: "Ann", owner_key: "ANN", boundary: json.AsText(polygon_of(parts[at])) }
+  })
+
+  lots = List.filled_by(1 + rng.below(4), _ => polygon_of(random_ring(edit rng)))
+  expect regions_in(examined(parents, lots, lots.map(_ => 0)).defects)
+    == regions_in(tiling.defects(polygon_of(whole), lots, Fraction.whole(1)))
 }
 
 fn text_of(ring: [Spot]) -> Text { ring.map(((x, y)) => "{x},{y}").join(" ") }
