@@ -8,8 +8,8 @@ limits src/main.stet
   // One file says which rows a statement can reach. Plain SQL can reach any.
   only src/access may use server/tables
   only src/approvals may use src/access.lots_of  // so that no other route adds a lot
-  only src/approvals may use db.unchecked  // for the key of the group that it locks
+  only src/approvals may use db.unchecked  // for the keys of the groups that it locks
 
   // A read of any number of boundaries can outgrow a request's memory. src/boundaries reads them
-  // in batches, and the other two read none.
-  only src/boundaries, src/approvals, src/lineage may use db.all, db.Tx.all
+  // in batches, and the others read none.
+  only src/boundaries, src/approvals, src/lineage, src/search may use db.all, db.Tx.all

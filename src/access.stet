@@ -54,7 +54,7 @@ pub type Parcels {}
 
 Parcels is tables.Shared {
   name = "parcel"
-  fixed = ["id", "parent_id"]
+  fixed = ["id", "parent_id", "parent_ids", "made_by"]
 }
 
 pub Parcels is row_ids.Table {
@@ -67,8 +67,8 @@ pub fn parcels(_: http.SignedIn<Text>) -> sql.Rows<Parcels> { Parcels.rows().rea
 
 pub fn all_parcels(_: Clerk) -> sql.Rows<Parcels> { Parcels.rows().read_only() }
 
-pub fn lots_of(_: Clerk, parent_id: Int) -> sql.Writable<Parcels, sql.Everyone> {
-  Parcels.rows().restrict_to("parent_id = {parent_id}")
+pub fn lots_of(_: Clerk, filing_id: Int) -> sql.Writable<Parcels, sql.Everyone> {
+  Parcels.rows().restrict_to("made_by = {filing_id}")
 }
 
 pub fn original_parcels(_: Clerk) -> sql.Writable<Parcels, sql.Everyone> {
@@ -89,7 +89,7 @@ pub type Filings {}
 
 Filings is tables.Shared {
   name = "filing"
-  fixed = ["id", "parent_id", "surveyor_id", "lots"]
+  fixed = ["id", "parent_id", "parent_ids", "owner_from", "surveyor_id", "lots"]
 }
 
 pub Filings is row_ids.Table {
@@ -107,4 +107,18 @@ pub fn all_filings(_: Clerk) -> sql.Writable<Filings, sql.Everyone> { Filings.ro
 pub fn visible_filings(user: User) -> sql.Rows<Filings> {
   if user.staff is some(clerk) { return all_filings(clerk).read_only() }
   Filings.rows().where("surveyor_id = {user.caller.id}").read_only()
+}
+
+pub type FilingParents {}
+FilingParents is tables.Shared { name = "filing_parent" }
+
+pub fn filing_parents(_: Surveyor) -> sql.Writable<FilingParents, sql.Everyone> {
+  FilingParents.rows()
+}
+
+// Keeps the filings that have any of these parents.
+pub fn naming(filings: sql.Rows<Filings>, parent_ids: [Int]) -> sql.Rows<Filings> {
+  filings.where(
+    "id in (select filing_id from {FilingParents.rows()} where parent_id = any({parent_ids}))"
+  )
 }

@@ -1,6 +1,7 @@
-// A clerk approves a filing, in one change that holds its parent's lock.
+// A clerk approves a filing, in one change that holds its parents' locks.
 import error
 import json { Json }
+import sql { Row }
 import server/db { Tx }
 import server/db_group
 import server/http
@@ -10,44 +11,85 @@ import ./access { Clerk }
 import ./county
 import ./filings
 import ./limits
-import ./subdivision { Approval, Docket }
+import ./plat { Plat }
+import ./subdivision { Approval, Decision, Docket, Parent }
 
 pub fn add_routes(edit router: http.Router<Text>) {
   router.with(limits.for_reports, group => group.change("POST /filings/:id/approve", approve))
 }
 
-// A row can be in only one group, and each lot is the parent in a group of its own. So the lots are
-// inserted beside this one, in the transaction that holds its lock.
-fn tables_of(edit docket: Docket, edit tables: db_group.Tables) {
-  tables.row("parcel (id)", edit docket.parent)
-  tables.rows("filing (parent_id, id)", edit docket.decisions)
-}
-
 // The new parcels' ids are in the order of the filing's lots.
-data Approved is Json { status: filings.Status, parent_id: Int, lot_ids: List<Int> }
+data Approved is Json {
+  status: filings.Status,
+  parent_id: Int?,
+  parent_ids: List<Int>,
+  lot_ids: List<Int>,
+}
 
 fn approve(clerk: Clerk, edit tx: Tx, id: Int) -> Approved {
-  // A filing's parent and lots never change, so they can be read before the lock is taken.
+  // A filing's parents and lots never change, so they can be read before the locks are taken.
   stored = error.found(tx.find<filings.Stored>(access.all_filings(clerk), id))
-  parent_id = stored.filing.parent_id
+  filings.Filing { parent_id, parent_ids, .. } = stored.filing
   now = row.required(tx.one<Moment>("select now()"))
-  approval = Approval {
-    filing_id: id,
-    parent_id,
-    lots: stored.lots.value,
-    clerk_id: clerk.id,
-    at: now,
-  }
-
+  plat = Plat { lots: stored.lots.value, owner_from: stored.lots.value.map(_ => parent_ids[0]) }
+  approval = Approval { filing_id: id, plat, clerk_id: clerk.id, at: now }
   minimum = county.min_lot_area()
 
-  key = db_group.key(["{parent_id}"])
-  (lots, _) = db_group.update(edit tx, key, Docket {}, tables_of, Docket.is_consistent, docket => {
-    docket.approve(approval, minimum)
-  })
+  lots = update_docket(edit tx, clerk, parent_ids, docket => docket.approve(approval, minimum))
 
-  own_lots = access.lots_of(clerk, parent_id)
+  own_lots = access.lots_of(clerk, id)
   _ = tx.insert_all(own_lots, lots)
   lot_ids = tx.all<Int>("select id from {own_lots} order by lot_number")
-  Approved { status: :approved, parent_id, lot_ids }
+  Approved { status: :approved, parent_id, parent_ids, lot_ids }
 }
+
+data Decided is Row { id: Int, decision: Decision }
+
+// Each parent is a group. A row can be in only one, but a replat has several parents, and each lot
+// is a parent in its turn. So filings and lots are saved beside the groups, in the same
+// transaction.
+fn update_docket<T: Copy + Owned>(
+  edit tx: Tx,
+  clerk: Clerk,
+  parent_ids: [Int],
+  change: pure fn(edit Docket) -> T fails error.Error,
+) -> T {
+  all = access.all_filings(clerk)
+  before = tx.all<Decided>("""
+    select id, status, is_held, decided_by, decided_at
+    from {access.naming(all.read_only(), parent_ids)} order by id
+    """)
+
+  empty = List<Parent?>.filled(parent_ids.size, none)
+  ((outcome, after), _) = db_group.update_several(
+    edit tx,
+    empty,
+    (parents, groups) => {
+      for at, edit parent in parents {
+        groups.add(db_group.key(["{parent_ids[at]}"]), edit parent, tables_of, is_consistent)
+      }
+    },
+    parents => {
+      var docket = Docket {
+        parents: parents.map(parent => parent else panic("a filing's parents are registered")),
+        decisions: Map.of(before, filing => (filing.id, copy filing.decision)),
+      }
+
+      changed = change(edit docket)
+      parents = docket.parents.map(parent => some(parent))
+      (changed, docket.decisions)
+    },
+  )
+
+  for filing in before {
+    tx.save(all, filing, Decided { id: filing.id, decision: after[filing.id] })
+  }
+
+  outcome
+}
+
+fn tables_of(edit parent: Parent?, edit tables: db_group.Tables) {
+  tables.row("parcel (id)", edit parent)
+}
+
+fn is_consistent(parent: Parent?) -> Bool { parent?.is_consistent() == true }

@@ -119,15 +119,17 @@ test "the database itself refuses a second subdivision, or half of one" {
     _ = subdivide(cleo, sam, parent, halves)
     with db.Pool = db.new_pool(), db.Db = test_db.of_scene() {
       expect db.transaction(
-        tx => tx.execute("update parcel set status = 'active' where parent_id is null")
+        tx => tx.execute(
+          "update parcel set status = 'active', retired_by = null where parent_id is null"
+        )
       ) fails _
       expect db.transaction(
         tx => tx.execute("update parcel set status = 'retired' where lot_number = 1")
       ) fails _
       expect db.transaction(tx => tx.execute("update filing set status = 'pending'")) fails _
       expect db.transaction(tx => tx.execute("""
-        insert into filing (parent_id, surveyor_id, lots, status)
-        select parent_id, surveyor_id, lots, 'approved' from filing where status = 'superseded'
+        insert into filing (parent_id, parent_ids, surveyor_id, lots, status)
+        select parent_id, parent_ids, surveyor_id, lots, 'approved' from filing where status = 'superseded'
         """)) fails error.Error { cause: :duplicate("one_approved_filing"), .. }
     }
   })

@@ -181,5 +181,91 @@ pub Migrations is db.Schema {
         create unique index one_account_per_license on surveyor (license_key) where not is_duplicate
         """,
     ),
+
+    // A filing can have several parents, so a parcel now says which filing made it and which
+    // retired it. The rules are off while old rows are filled in, since most of those are final. An
+    // older build wouldn't fill in new ones, so it mustn't start.
+    db.step(
+      "add_several_parents",
+      """
+        alter table filing
+          alter parent_id drop not null,
+          add parent_ids bigint[],
+          add owner_from bigint[];
+        alter table parcel
+          add parent_ids bigint[] not null default array[]::bigint[],
+          add made_by bigint,
+          add retired_by bigint;
+
+        alter table filing disable trigger user;
+        alter table parcel disable trigger user;
+        update filing set parent_ids = array[parent_id];
+        update parcel set
+          parent_ids = array_remove(array[parent_id], null),
+          made_by = (select id from filing where parent_id = parcel.parent_id and status = 'approved'),
+          retired_by = (select id from filing where parent_id = parcel.id and status = 'approved')
+        where parent_id is not null or status = 'retired';
+        alter table filing enable trigger user;
+        alter table parcel enable trigger user;
+
+        alter table filing
+          alter parent_ids set not null,
+          add constraint one_parent_or_several check (case
+            when owner_from is null then parent_id is not null and parent_ids = array[parent_id]
+            else parent_id is null and cardinality(parent_ids) > 1 and owner_from <@ parent_ids end);
+        alter table parcel
+          add foreign key (made_by) references filing,
+          add foreign key (retired_by) references filing,
+          add constraint retired_by_a_filing check ((status = 'retired') = (retired_by is not null)),
+          add constraint made_by_a_filing check (case
+            when parent_id is null then made_by is null and cardinality(parent_ids) = 0
+            else made_by is not null and parent_id = any(parent_ids) end),
+          drop constraint one_set_of_lots,
+          add constraint one_set_of_lots unique (made_by, lot_number);
+        create index parcel_by_retirement on parcel (retired_by, id) where retired_by is not null
+        """,
+    ).block_rollback(),
+
+    // This finds filings by their `parent_ids`. An index on that column would have to be a GIN
+    // index, and a serializable transaction doesn't protect what it reads through one.
+    db.step(
+      "create_filing_parent",
+      """
+        create table filing_parent (
+          parent_id bigint not null references parcel,
+          filing_id bigint not null references filing,
+          primary key (parent_id, filing_id));
+        insert into filing_parent select parent_id, id from filing
+        """,
+    ),
+
+    // These take the place of the three rules that went by `parent_id`. A parcel is retired by only
+    // one filing, so it can't be the parent of two that are approved.
+    db_rules.always(
+      "approval_retires_its_parents",
+      "filing",
+      """
+        array(select parent.id from parcel parent where parent.retired_by = filing.id order by 1)
+          = case when status = 'approved' then parent_ids else array[]::bigint[] end
+        """,
+    ),
+    db_rules.always(
+      "approval_makes_its_lots",
+      "filing",
+      """
+        case when status = 'approved' then (
+            select jsonb_agg(lot.boundary order by lot.lot_number) = filing.lots
+              and min(lot.lot_number) = 1 and max(lot.lot_number) = count(*)
+              and (filing.owner_from is null
+                or array_agg(lot.parent_id order by lot.lot_number) = filing.owner_from)
+            from parcel lot where lot.made_by = filing.id)
+          and parent_ids = array(
+            select distinct unnest(lot.parent_ids) from parcel lot where lot.made_by = filing.id order by 1)
+        else not exists (select 1 from parcel lot where lot.made_by = filing.id) end
+        """,
+    ),
+    db_rules.drop("retired_just_if_divided"),
+    db_rules.drop("retired_just_if_approved"),
+    db_rules.drop("lots_are_those_filed"),
   ]
 }

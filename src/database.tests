@@ -2,6 +2,7 @@
 // could.
 import error
 import keys { FakeKeys }
+import sql
 import server/db { Tx }
 import server/scenarios
 import server/test_db
@@ -17,11 +18,13 @@ fn breaks(rule: Str, change: fn(edit Tx)) -> Bool {
 
 // Retires parcel 1 and gives it the lots of filing 1, but approves whichever filing it's told to.
 fn divide_by_hand(edit tx: Tx, approving: Int?) {
-  tx.execute("update parcel set status = 'retired' where id = 1")
+  by = approving else 1
+  tx.execute("update parcel set status = 'retired', retired_by = {by} where id = 1")
   tx.execute("update filing set status = 'approved' where id = {approving}")
   tx.execute("""
-    insert into parcel (parent_id, lot_number, boundary, owner, area, area_key, west, south, east, north)
-    select 1, number, boundary, 'Ann Lee', '0', 0, 0, 0, 0, 0
+    insert into parcel (made_by, parent_id, parent_ids, lot_number, boundary,
+      owner, area, area_key, west, south, east, north)
+    select {by}, 1, array[1], number, boundary, 'Ann Lee', '0', 0, 0, 0, 0, 0
     from filing, jsonb_array_elements(lots) with ordinality as lot (boundary, number) where id = 1
     """)
 }
@@ -31,8 +34,8 @@ test "a parcel is retired only with the lots of an approved filing" {
     (_, sam, parent) = open_office()
     (filed, rival) = (new_filing(sam, parent, halves), new_filing(sam, parent, halves.reversed()))
     with db.Pool = db.new_pool(), db.Db = test_db.of_scene() {
-      expect breaks("retired_just_if_approved", tx => divide_by_hand(edit tx, none))
-      expect breaks("lots_are_those_filed", tx => divide_by_hand(edit tx, rival))
+      expect breaks("approval_retires_its_parents", tx => divide_by_hand(edit tx, none))
+      expect breaks("approval_makes_its_lots", tx => divide_by_hand(edit tx, rival))
       expect db.transaction(
         tx => tx.execute("update filing set status = 'approved' where id = 1")
       ) fails _
@@ -64,13 +67,17 @@ test "no part of a saved subdivision can be removed or altered" {
     (cleo, sam, parent) = open_office()
     _ = subdivide(cleo, sam, parent, halves)
     with db.Pool = db.new_pool(), db.Db = test_db.of_scene() {
-      expect breaks("retired_just_if_approved", tx => tx.execute("delete from filing"))
+      expect db.transaction(tx => {
+        tx.execute("delete from filing_parent")
+        tx.execute("delete from filing")
+      }) fails error.Error { cause: :foreign_key(_), .. }
+
       expect breaks(
-        "lots_are_those_filed",
+        "approval_makes_its_lots",
         tx => tx.execute("delete from parcel where lot_number = 2"),
       )
       expect breaks(
-        "lots_are_those_filed",
+        "approval_makes_its_lots",
         tx => tx.execute("update parcel set lot_number = 3 where lot_number = 2"),
       )
       expect breaks(
@@ -78,6 +85,56 @@ test "no part of a saved subdivision can be removed or altered" {
         tx => tx.execute("update parcel set boundary = '[]' where id = 1"),
       )
       expect breaks("decision_is_final", tx => tx.execute("update filing set decided_by = null"))
+    }
+  })
+}
+
+// An older build cut parcel 1 in two, and registered its west half again whole. The east half has a
+// pending filing.
+const before_replats: [Sql] = [
+  "insert into st_member (id, name, login_name, stamp) values ('sam', 'sam', 'sam', '-')",
+  "insert into surveyor values ('sam', 'LS-1')",
+  """
+    with shape (name, ring) as (
+      select name, jsonb_agg(jsonb_build_object('x', x::text, 'y', y::text) order by n)
+      from (values ('whole', 0, 200), ('west', 0, 100), ('east', 100, 200)) base (name, west, east),
+        lateral (values (1, west, 0), (2, east, 0), (3, 100, 100)) corner (n, x, y)
+      group by name),
+    parcels as (
+      insert into parcel (parent_id, lot_number, status, boundary, owner, area, area_key, west, south, east, north)
+      select parent_id, number, status, ring, 'Ann Lee', '0', 0, 0, 0, 0, 0
+      from shape join (values
+        (1, null, null, 'retired', 'whole'), (2, 1, 1, 'retired', 'west'),
+        (3, 1, 2, 'active', 'east'), (4, 2, 1, 'active', 'west')
+      ) saved (id, parent_id, number, status, name) using (name) order by id)
+    insert into filing (parent_id, surveyor_id, status, lots)
+    select parent_id, 'sam', status, (select jsonb_agg(ring order by name desc) from shape where name = any(lots))
+    from (values
+      (1, 'superseded', array['whole']), (1, 'approved', array['west', 'east']),
+      (2, 'approved', array['west']), (3, 'pending', array['east'])
+    ) saved (parent_id, status, lots)
+    """,
+]
+
+fn parents_in(page: scenarios.Reply) -> List<Text> {
+  List.filled_by(page.int_at("items.size"), at => {
+    "{page.json_at("items.{at}.parent_id")} {page.json_at("items.{at}.parent_ids")}"
+  })
+}
+
+test "an upgrade gives old parcels and filings their parent_ids, and they go on working" {
+  office.with_upgraded_server(before_replats, () => {
+    rita = office.signed_in("rita")
+    expect parents_in(rita.get("/parcels?sort=id")) == ["null []", "1 [1]", "1 [1]", "2 [2]"]
+    expect parents_in(rita.get("/filings")) == ["1 [1]", "1 [1]", "2 [2]", "3 [3]"]
+    expect parents_in(rita.get("/filings?parent_id=1")) == ["1 [1]", "1 [1]"]
+
+    lineage = rita.get("/parcels/4/lineage")
+    expect [0, 1].map(at => lineage.int_at("chain.{at}.made_by.id")) == [3, 2]
+    expect office.try_approve(rita, 4).json_at("parent_ids") == "[3]"
+    with db.Pool = db.new_pool(), db.Db = test_db.of_scene() {
+      expect breaks("retired_parcel_is_final", tx => tx.execute("update parcel set area = '1'"))
+      expect breaks("decision_is_final", tx => tx.execute("update filing set reason = 'None.'"))
     }
   })
 }

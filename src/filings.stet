@@ -66,6 +66,7 @@ fn submit(surveyor: Surveyor, edit tx: Tx, submission: Submission) -> Created<Re
   parent = error.found(tx.find<parcels.Parcel>(access.parcels(surveyor.caller), parent_id))
   if parent.status is :retired { fail refusal.retired() }
 
+  parent_ids: List<Int> = [parent_id]
   own = access.own_filings(surveyor)
   waiting = row.required(tx.one<Int>("select count(*) from {own} where status = 'pending'"))
   if waiting >= limits.max_pending_filings {
@@ -73,16 +74,21 @@ fn submit(surveyor: Surveyor, edit tx: Tx, submission: Submission) -> Created<Re
   }
 
   id = row.required(tx.execute_one<Id<Filings>>("""
-    insert into {own} (parent_id, surveyor_id, lots)
-    values ({parent_id}, {surveyor.caller.id}, {json.AsText(lots)}) returning id
+    insert into {own} (parent_id, parent_ids, surveyor_id, lots)
+    values ({parent_id}, {parent_ids}::bigint[], {surveyor.caller.id}, {json.AsText(lots)}) returning id
     """))
+  tx.execute("""
+    insert into {access.filing_parents(surveyor)} (parent_id, filing_id)
+    select unnest({parent_ids}::bigint[]), {id}
+    """)
   Created(Receipt { id, status: :pending, is_held: false, defects: submission.defects })
 }
 
 // The last three fields are null while it's pending, and only a rejection has a reason.
 pub data Filing {
   id: Id<Filings>,
-  parent_id: Int,
+  parent_id: Int?,
+  parent_ids: List<Int>,
   surveyor_id: Text,
   filed_at: Moment,
   status: Status,
@@ -95,6 +101,10 @@ pub data Filing {
 pub Filing is Json { writes_null = true }
 pub Filing is Row
 
+pub const columns: Sql = """
+  id, parent_id, parent_ids, surveyor_id, filed_at, status, is_held, decided_by, decided_at, reason
+  """
+
 data Filter is http.Query {
   status: Status? = none,
   parent_id: Int? = none,
@@ -105,7 +115,7 @@ data Filter is http.Query {
 fn list(user: User, filter: Filter, paging: owned.Wanted<100>) -> Page<Filing> {
   var rows = access.visible_filings(user)
   if filter.status is some(status) { rows = rows.where("status = {status}") }
-  if filter.parent_id is some(id) { rows = rows.where("parent_id = {id}") }
+  if filter.parent_id is some(id) { rows = access.naming(rows, [id]) }
   if filter.surveyor_id is some(id) { rows = rows.where("surveyor_id = {id}") }
   db.page<Filing>(rows, "id", paging.page())
 }
@@ -123,7 +133,7 @@ data Report is Json { defects: List<Defect> }
 // A report is never saved, so it's always about the parent as it now stands.
 fn report(user: User, request: Request, id: Int) -> Report {
   stored = error.found(db.find<Stored>(access.visible_filings(user), id))
-  parent = parcels.boundary_of(user.caller, stored.filing.parent_id)
+  parent = parcels.boundary_of(user.caller, stored.filing.parent_ids[0])
   Report { defects: find_defects(request, parent, stored.lots.value) }
 }
 
@@ -140,7 +150,7 @@ fn reject(clerk: Clerk, edit tx: Tx, id: Int, rejection: Rejection) -> Filing {
     set status = 'rejected', is_held = false,
       decided_by = {clerk.id}, decided_at = now(), reason = {rejection.reason}
     where id = {id}
-    returning id, parent_id, surveyor_id, filed_at, status, is_held, decided_by, decided_at, reason
+    returning {columns}
     """))
 }
 

@@ -25,17 +25,17 @@ fn trace_back(clerk: Clerk, edit tx: Tx, id: Int) -> Lineage {
       select {id}, 0
       union all
       select parcel.parent_id, depth + 1 from ancestor join {all} using (id))
-    select id, parent_id, lot_number, owner, status, area
+    select {parcels.columns}
     from {all} join ancestor using (id) order by depth
     """)
   if chain.is_empty() { fail error.not_found() }
 
   approved = tx.all<Filing>("""
-    select id, parent_id, surveyor_id, filed_at, status, is_held, decided_by, decided_at, reason
+    select {filings.columns}
     from {access.all_filings(clerk)}
     where status = 'approved' and parent_id = any({chain.filter_map(parcel => parcel.parent_id)})
     """)
-  by_parent = Map.of(approved, filing => (filing.parent_id, copy filing))
+  by_parent = Map.of(approved, filing => (filing.parent_ids[0], copy filing))
   links = chain.map(parcel => {
     parent_id = parcel.parent_id else return Link { parcel, made_by: none }
     Link { parcel, made_by: by_parent.get(parent_id) else panic("a lot comes from a filing") }

@@ -32,6 +32,7 @@ pub Status is Json, Row
 pub data Parcel {
   id: Id<Parcels>,
   parent_id: Int?,
+  parent_ids: List<Int>,
   lot_number: Int?,
   owner: Text,
   status: Status,
@@ -40,6 +41,8 @@ pub data Parcel {
 
 pub Parcel is Json { writes_null = true }
 pub Parcel is Row
+
+pub const columns: Sql = "id, parent_id, parent_ids, lot_number, owner, status, area"
 
 data Stored is Row { parcel: Parcel, boundary: json.AsText<Polygon> }
 data WithBoundary is Json { parcel: Flat<Parcel>, boundary: Polygon }
@@ -65,7 +68,7 @@ fn register(clerk: Clerk, edit tx: Tx, new: NewParcel) -> Created<Parcel> {
     insert into {access.original_parcels(clerk)} (owner, boundary, area, area_key, west, south, east, north)
     values ({new.owner}, {shape.boundary}, {shape.area}, {shape.area_key}::numeric,
       {shape.west}::numeric, {shape.south}::numeric, {shape.east}::numeric, {shape.north}::numeric)
-    returning id, parent_id, lot_number, owner, status, area
+    returning {columns}
     """)))
 }
 

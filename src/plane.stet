@@ -86,3 +86,11 @@ pub spec fn tile(lots: [Ring], parent: Ring) -> Bool {
     lots.count(lot => covers(lot, point)) == Int(covers(parent, point))
   }
 }
+
+// Each point is in as many lots as parents. So if the parents don't overlap, each point of theirs
+// is in exactly one lot, and no other point is in any.
+pub spec fn cover_alike(lots: [Ring], parents: [Ring]) -> Bool {
+  every point: Point {
+    lots.count(lot => covers(lot, point)) == parents.count(parent => covers(parent, point))
+  }
+}

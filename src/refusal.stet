@@ -2,7 +2,7 @@
 import error
 import json { Json }
 import server/http
-import ./tiling { Tangle }
+import ./tiling { Defect, Tangle }
 
 pub fn with_details<T: Json>(take e: error.Error, member: Str, details: T) -> error.Error {
   error.with_attachment(e, member, json.encode(details).into_bytes())
@@ -20,6 +20,11 @@ pub fn reply(request: http.Request, e: error.Error) -> http.Response {
 
 pub fn retired() -> error.Error {
   error.conflict("That parcel has been subdivided.", code: "retired")
+}
+
+pub fn defects(found: List<Defect>) -> error.Error {
+  e = error.new(422, "The lots don't properly tile the parent as it now stands.", code: "defects")
+  with_details(e, "defects", found)
 }
 
 pub fn too_tangled() -> error.Error {

@@ -55,7 +55,18 @@ fn search(clerk: Clerk, edit tx: Tx, wanted: Search, paging: owned.Wanted<100>) 
   }
 
   query = db_query.build("parcels", filter, filters.parse_sort(wanted.sort), _ => searchable(rows))
-  query.page_in<Parcel>(edit tx, paging.page())
+  page = query.page_in<Match>(edit tx, paging.page())
+  Page { items: in_full(edit tx, clerk, page.items.map(item => item.id)), next: page.next }
+}
+
+// A query can't give a list, such as `parent_ids`. So it finds just the ids.
+data Match is Row { id: Int }
+
+fn in_full(edit tx: Tx, clerk: Clerk, ids: [Int]) -> List<Parcel> {
+  tx.all<Parcel>("""
+    select {parcels.columns} from {access.all_parcels(clerk)}
+    where id = any({ids}) order by array_position({ids}::bigint[], id)
+    """)
 }
 
 // Whether it has a number that a search key could be on the wrong side of.

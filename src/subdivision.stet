@@ -1,18 +1,20 @@
 // Approving a filing, as a change to plain values. approvals.stet locks, loads and saves them.
 import error
-import json
-import maps
 import sql { Row }
 import ./filings
 import ./fraction { Fraction }
-import ./geometry { Polygon }
+import ./geometry
 import ./parcels
 import ./plane
+import ./plat { Plat, boundaries_of }
 import ./refusal
 import ./shape { Shape }
-import ./tiling { LotNumber, Tangle }
+import ./tiling { LotNumber }
 
-pub data Parent is Row { owner: Text, status: parcels.Status, boundary: json.AsText<Polygon> }
+pub data Parent is Row { land: plat.Parent, status: parcels.Status, retired_by: Int? }
+
+// A retired parcel has one approved filing, and an active one has none.
+pub fn Parent.is_consistent(self) -> Bool { (@status is :retired) == (@retired_by is not none) }
 
 pub data Decision is Row {
   status: filings.Status,
@@ -21,26 +23,34 @@ pub data Decision is Row {
   decided_at: Moment?,
 }
 
-// A parcel, and how each filing for it stands, by the filing's id.
-pub data Docket { parent: Parent? = none, decisions: Map<Int, Decision> = Map() }
+// A filing's parents, in order of id, and how each filing for any of them stands, by its id.
+pub data Docket { parents: List<Parent>, decisions: Map<Int, Decision> }
 
-// A retired parcel has one approved filing, and an active one has none.
-pub fn Docket.is_consistent(self) -> Bool {
-  approved = maps.count(@decisions, decision => decision.status is :approved)
-  approved == if @parent?.status == :retired { 1 } else { 0 }
+fn Docket.land(self) -> List<plat.Parent> { @parents.map(parent => copy parent.land) }
+
+pub data Approval { filing_id: Int, plat: Plat, clerk_id: Text, at: Moment }
+
+pub data Lot is Row {
+  made_by: Int,
+  parent_id: Int,
+  parent_ids: List<Int>,
+  lot_number: LotNumber,
+  owner: Text,
+  shape: Shape,
 }
 
-pub data Approval { filing_id: Int, parent_id: Int, lots: filings.Lots, clerk_id: Text, at: Moment }
-pub data Lot is Row { parent_id: Int, lot_number: LotNumber, owner: Text, shape: Shape }
-
-// Retires the parent, and returns the lots to register, which keep its owner. Its other pending
-// filings could never be approved after that, so they leave the clerks' queue.
+// Retires the parents, and returns the lots to register. Their other pending filings could never be
+// approved after that, so they leave the clerks' queue.
 pub fn Docket.approve(edit self, approval: Approval, min_lot_area: Fraction) -> List<Lot> {
-  // Only an active parcel is divided, by a pending filing, and that retires it.
+  spec land = (old self).land()
+  spec filed_lots = approval.plat.lots
+
+  // Only active parcels are divided, by a pending filing, and that retires them all.
   claim if succeeds {
-    (old @parent) is some(was)
-      and was.status is :active
-      and @parent == Parent { ..was, status: :retired }
+    @parents.size == (old @parents).size and every at, was in old @parents {
+      was.status is :active
+        and @parents[at] == Parent { ..was, status: :retired, retired_by: approval.filing_id }
+    }
   }
 
   claim if succeeds {
@@ -51,13 +61,12 @@ pub fn Docket.approve(edit self, approval: Approval, min_lot_area: Fraction) -> 
   // A held filing is never approved.
   claim if (old @decisions).get(approval.filing_id)?.is_held == true { fails }
 
-  // Any other pending filing for an active parcel is approved whenever it has no defects.
-  claim if (old @parent) is some(was)
-      and was.status is :active
+  // Any other pending filing for active parcels is approved whenever it has no defects.
+  claim if (old @parents).all(was => was.status is :active)
       and (old @decisions).get(approval.filing_id)?.status == :pending
       and (old @decisions).get(approval.filing_id)?.is_held == false {
-    if tiling.defects(was.boundary.value, approval.lots, min_lot_area) returns defects {
-      succeeds == defects.is_empty()
+    if plat.examine(land, approval.plat, min_lot_area) returns findings {
+      succeeds == findings.defects.is_empty()
     }
   }
 
@@ -78,45 +87,49 @@ pub fn Docket.approve(edit self, approval: Approval, min_lot_area: Fraction) -> 
 
   claim if fails { identical(self, old self) }
 
-  // The lots are those that were filed, and they pass against the parent as it now stands.
-  claim if succeeds and @parent is some(parent) {
-    result.size == approval.lots.size and every at, lot in result {
-      lot.shape.boundary.value == approval.lots[at]
-        and lot.owner == parent.owner
-        and lot.parent_id == approval.parent_id
+  // The lots are those that were filed, and they pass against the parents as they now stand.
+  claim if succeeds {
+    result.size == filed_lots.size and every at, lot in result {
+      lot.shape.boundary.value == filed_lots[at]
+        and lot.made_by == approval.filing_id
+        and lot.parent_id == approval.plat.owner_from[at]
+        and land.any(parent => parent.id == lot.parent_id and parent.owner == lot.owner)
         and lot.lot_number == at + 1
-        and lot.shape.area.value().is_same_as(geometry.shoelace(approval.lots[at]))
+        and lot.shape.area.value().is_same_as(geometry.shoelace(filed_lots[at]))
     }
   }
 
-  claim if succeeds and @parent is some(parent) {
-    tiling.defects(parent.boundary.value, approval.lots, min_lot_area).is_empty()
+  claim if succeeds {
+    plat.examine(land, approval.plat, min_lot_area).defects.is_empty()
   }
 
-  // So no owner gains or loses any area, and nobody is left with a sliver.
-  claim if succeeds and @parent is some(parent) {
-    tiling.areas_add_up([parent.boundary.value], approval.lots)
-  }
+  // So no area is gained or lost, and nobody is left with a sliver.
+  claim if succeeds { tiling.areas_add_up(boundaries_of(land), filed_lots) }
 
   claim if succeeds {
     every lot in result { not tiling.is_sliver(lot.shape.boundary.value, min_lot_area) }
   }
 
   // No land is left to nobody, given to two lots or taken from a neighbor.
-  claim if succeeds and @parent is some(parent) { plane.tile(approval.lots, parent.boundary.value) }
+  claim if succeeds { plane.cover_alike(filed_lots, boundaries_of(land)) }
 
   claim if succeeds {
     every lot in result { plane.is_simple(lot.shape.boundary.value) }
   }
 
-  edit parent = @parent else fail error.not_found()
   filed = @decisions.get(approval.filing_id) else fail error.not_found()
   if filed.status is not :pending { fail refusal.decided() }
   if filed.is_held { fail refusal.held() }
-  if parent.status is :retired { fail refusal.retired() }
-  check_tiling(parent.boundary.value, approval.lots, min_lot_area)
+  if @parents.any(parent => parent.status is :retired) { fail refusal.retired() }
 
-  parent.status = :retired
+  parents = @land()
+  findings = plat.examine(parents, approval.plat, min_lot_area)
+  if not findings.defects.is_empty() { fail refusal.defects(findings.defects) }
+
+  for edit parent in @parents {
+    (parent.status, parent.retired_by) = (:retired, approval.filing_id)
+  }
+
   for id, edit decision in @decisions {
     if decision.status is not :pending { continue }
     status: filings.Status = if id == approval.filing_id { :approved } else { :superseded }
@@ -128,20 +141,13 @@ pub fn Docket.approve(edit self, approval: Approval, min_lot_area: Fraction) -> 
     }
   }
 
-  List.filled_by(approval.lots.size, at => Lot {
-    parent_id: approval.parent_id,
+  Plat { lots, owner_from } = approval.plat
+  List.filled_by(lots.size, at => Lot {
+    made_by: approval.filing_id,
+    parent_id: owner_from[at],
+    parent_ids: findings.parent_ids[at],
     lot_number: at + 1,
-    owner: parent.owner,
-    shape: Shape.of(approval.lots[at]),
+    owner: plat.named(parents, owner_from[at]).owner,
+    shape: Shape.of(lots[at]),
   })
-}
-
-fn check_tiling(parent: Polygon, lots: [Polygon], minimum: Fraction) {
-  defects = tiling.defects(parent, lots, minimum) catch Tangle(tangle) {
-    fail refusal.tangled_filing(tangle)
-  }
-
-  if defects.is_empty() { return }
-  e = error.new(422, "The lots don't properly tile the parent as it now stands.", code: "defects")
-  fail refusal.with_details(e, "defects", defects)
 }

@@ -1,3 +1,4 @@
+import json
 import ./shapes { number, polygon }
 
 fn with_status(status: filings.Status) -> Decision {
@@ -7,8 +8,9 @@ fn with_status(status: filings.Status) -> Decision {
 // Filings 1 and 2 are pending, and 3 was rejected.
 fn undivided() -> Docket {
   boundary = json.AsText(polygon("0,0 6,0 6,6 0,6"))
+  land = plat.Parent { id: 7, owner: "Ann Lee", owner_key: "ANN LEE", boundary }
   Docket {
-    parent: Parent { owner: "Ann Lee", status: :active, boundary },
+    parents: [Parent { land, status: :active, retired_by: none }],
     decisions: Map.of_pairs([
       (1, with_status(:pending)),
       (2, with_status(:pending)),
@@ -18,15 +20,15 @@ fn undivided() -> Docket {
 }
 
 fn approval_of(filing_id: Int, lots: [Str] = ["0,0 6,0 6,6", "0,0 6,6 0,6"]) -> Approval {
-  boundaries = filings.Lots.of(lots.map(lot => polygon(lot))) else panic("not a filing's lots")
-  Approval { filing_id, parent_id: 7, lots: boundaries, clerk_id: "cleo", at: Moment.epoch() }
+  filed = Plat { lots: lots.map(lot => polygon(lot)), owner_from: lots.map(_ => 7) }
+  Approval { filing_id, plat: filed, clerk_id: "cleo", at: Moment.epoch() }
 }
 
 test "approval retires the parent, makes its lots and supersedes its other filings" {
   var docket = undivided()
-  expect docket.is_consistent()
+  expect docket.parents[0].is_consistent()
   lots = docket.approve(approval_of(2), number("18"))
-  expect docket.parent?.status == :retired and docket.is_consistent()
+  expect docket.parents[0].retired_by == 2 and docket.parents[0].is_consistent()
   expect lots.map(lot => "{lot.lot_number} {lot.owner} {lot.shape.area}")
     == ["1 Ann Lee 18", "2 Ann Lee 18"]
   expect docket.decisions.values().map(decision => decision.status)
