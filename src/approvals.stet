@@ -6,41 +6,63 @@ import server/db { Tx }
 import server/db_group
 import server/http
 import server/row
+import server/row_ids
 import server/verbs { Verbs }
 import ./access { Clerk }
 import ./county
 import ./filings
 import ./limits
-import ./plat { Plat }
+import ./plat { Plat, Transfer }
 import ./subdivision { Approval, Decision, Docket, Parent }
 
 pub fn add_routes(edit router: http.Router<Text>) {
   router.with(limits.for_reports, group => group.change("POST /filings/:id/approve", approve))
 }
 
+type Deed = Text where not it.is_blank() and it.char_count() <= 200, "must have 1 to 200 characters"
+
+data Terms is Json { deed: Deed? }
+
 // The new parcels' ids are in the order of the filing's lots.
-data Approved is Json {
+data Approved {
   status: filings.Status,
   parent_id: Int?,
   parent_ids: List<Int>,
   lot_ids: List<Int>,
+  deed: Text?,
+  transfers: List<Transfer>,
 }
 
-fn approve(clerk: Clerk, edit tx: Tx, id: Int) -> Approved {
+Approved is Json { writes_null = true }
+
+Approved is row_ids.Searchable {
+  skip deed
+  skip transfers
+}
+
+fn approve(
+  clerk: Clerk,
+  edit tx: Tx,
+  id: Int,
+  body: http.Body,
+  terms: http.Later<Terms>,
+) -> Approved {
+  deed: Text? = if body.bytes.is_empty() { none } else { terms.read().deed }
+
   // A filing's parents and lots never change, so they can be read before the locks are taken.
   stored = error.found(tx.find<filings.Stored>(access.all_filings(clerk), id))
   filings.Filing { parent_id, parent_ids, .. } = stored.filing
   now = row.required(tx.one<Moment>("select now()"))
   plat = Plat { lots: stored.lots.value, owner_from: stored.lots.value.map(_ => parent_ids[0]) }
-  approval = Approval { filing_id: id, plat, clerk_id: clerk.id, at: now }
+  approval = Approval { filing_id: id, plat, deed, clerk_id: clerk.id, at: now }
   minimum = county.min_lot_area()
 
-  lots = update_docket(edit tx, clerk, parent_ids, docket => docket.approve(approval, minimum))
+  outcome = update_docket(edit tx, clerk, parent_ids, docket => docket.approve(approval, minimum))
 
   own_lots = access.lots_of(clerk, id)
-  _ = tx.insert_all(own_lots, lots)
+  _ = tx.insert_all(own_lots, outcome.lots)
   lot_ids = tx.all<Int>("select id from {own_lots} order by lot_number")
-  Approved { status: :approved, parent_id, parent_ids, lot_ids }
+  Approved { status: :approved, parent_id, parent_ids, lot_ids, deed, transfers: outcome.transfers }
 }
 
 data Decided is Row { id: Int, decision: Decision }
@@ -56,7 +78,7 @@ fn update_docket<T: Copy + Owned>(
 ) -> T {
   all = access.all_filings(clerk)
   before = tx.all<Decided>("""
-    select id, status, is_held, decided_by, decided_at
+    select id, status, is_held, decided_by, decided_at, deed
     from {access.naming(all.read_only(), parent_ids)} order by id
     """)
 

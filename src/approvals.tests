@@ -5,8 +5,8 @@ import server/db
 import server/scenarios { start }
 import server/test_db
 import ./office {
-  halves, new_clerk, new_filing, open_office, subdivide, try_approve, try_correct, try_file,
-  with_server,
+  halves, new_clerk, new_filing, open_office, subdivide, try_approve, try_approve_with, try_correct,
+  try_file, with_server,
 }
 import ./shapes { points }
 
@@ -60,6 +60,35 @@ test "only a clerk approves, and only a pending filing" {
     expect try_approve(sam, id).status() == 403 and try_approve(cleo, id + 1).status() == 404
     expect cleo.post("/filings/{id}/reject", `{"reason": "No fee."}`).status() == 200
     expect try_approve(cleo, id).status() == 409
+  })
+}
+
+test "any approval may take a deed, which only that filing then shows" {
+  with_server(() => {
+    (cleo, sam, parent) = open_office()
+    (id, rival) = (new_filing(sam, parent, halves), new_filing(sam, parent, thirds))
+    expect sam.get("/filings/{id}").json_at("deed") == "null"
+    for deed in ["", " ", "\u{a0}\t", "é".repeat(201), "Book\u{0}"] {
+      expect try_approve_with(cleo, id, deed).status() == 400
+    }
+
+    expect cleo.post("/filings/{id}/approve", `{"deeds": "Book 1"}`).status() == 400
+
+    deed = "é".repeat(200)
+    approved = try_approve_with(cleo, id, deed)
+    expect approved.text_at("deed") == deed and approved.json_at("transfers") == "[]"
+    expect sam.get("/filings/{id}").text_at("deed") == deed
+    expect sam.get("/filings").text_at("items.0.deed") == deed
+    expect sam.get("/filings/{rival}").json_at("deed") == "null"
+  })
+}
+
+test "an approval needs no body, and no deed in one" {
+  with_server(() => {
+    (cleo, sam, parent) = open_office()
+    id = new_filing(sam, parent, halves)
+    approved = cleo.post("/filings/{id}/approve", each("", `{}`, `{"deed": null}`))
+    expect approved.status() == 200 and approved.json_at("deed") == "null"
   })
 }
 

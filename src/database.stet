@@ -267,5 +267,18 @@ pub Migrations is db.Schema {
     db_rules.drop("retired_just_if_divided"),
     db_rules.drop("retired_just_if_approved"),
     db_rules.drop("lots_are_those_filed"),
+    db.step(
+      "add_deed",
+      "alter table filing add deed text constraint only_approved_has_deed check (deed is null or status = 'approved')",
+    ),
+    db_rules.on_update(
+      "transfer_has_a_deed",
+      "filing",
+      """
+        new.status <> 'approved' or new.deed is not null or not exists (
+          select 1 from parcel lot join parcel parent on parent.id = any(lot.parent_ids)
+          where lot.made_by = new.id and parent.retired_by = new.id and parent.owner_key <> lot.owner_key)
+        """,
+    ),
   ]
 }

@@ -84,7 +84,8 @@ fn submit(surveyor: Surveyor, edit tx: Tx, submission: Submission) -> Created<Re
   Created(Receipt { id, status: :pending, is_held: false, defects: submission.defects })
 }
 
-// The last three fields are null while it's pending, and only a rejection has a reason.
+// The last four fields are null while it's pending. Only a rejection has a reason, and only an
+// approval can have a deed.
 pub data Filing {
   id: Id<Filings>,
   parent_id: Int?,
@@ -96,13 +97,14 @@ pub data Filing {
   decided_by: Text?,
   decided_at: Moment?,
   reason: Text?,
+  deed: Text?,
 }
 
 pub Filing is Json { writes_null = true }
 pub Filing is Row
 
 pub const columns: Sql = """
-  id, parent_id, parent_ids, surveyor_id, filed_at, status, is_held, decided_by, decided_at, reason
+  id, parent_id, parent_ids, surveyor_id, filed_at, status, is_held, decided_by, decided_at, reason, deed
   """
 
 data Filter is http.Query {

@@ -95,6 +95,10 @@ pub fn try_approve(clerk: TestClient, filing_id: Int) -> Reply {
   clerk.post("/filings/{filing_id}/approve", "")
 }
 
+pub fn try_approve_with(clerk: TestClient, filing_id: Int, deed: Str) -> Reply {
+  clerk.post("/filings/{filing_id}/approve", json.object().put("deed", deed).finish())
+}
+
 // Files and approves a subdivision, and returns the ids of its lots.
 pub fn subdivide(
   clerk: TestClient,

@@ -43,6 +43,13 @@ pub fn held() -> error.Error {
   error.conflict("That filing is held until its surveyor confirms it.", code: "held")
 }
 
+pub fn needs_deed() -> error.Error {
+  error.conflict(
+    "That filing passes land to another owner, so it needs a deed.",
+    code: "needs_deed",
+  )
+}
+
 pub fn decided() -> error.Error {
   error.conflict("That filing no longer awaits approval.", code: "decided")
 }

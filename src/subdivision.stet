@@ -6,7 +6,7 @@ import ./fraction { Fraction }
 import ./geometry
 import ./parcels
 import ./plane
-import ./plat { Plat, boundaries_of }
+import ./plat { Plat, Transfer, boundaries_of }
 import ./refusal
 import ./shape { Shape }
 import ./tiling { LotNumber }
@@ -21,6 +21,7 @@ pub data Decision is Row {
   is_held: Bool,
   decided_by: Text?,
   decided_at: Moment?,
+  deed: Text?,
 }
 
 // A filing's parents, in order of id, and how each filing for any of them stands, by its id.
@@ -28,7 +29,7 @@ pub data Docket { parents: List<Parent>, decisions: Map<Int, Decision> }
 
 fn Docket.land(self) -> List<plat.Parent> { @parents.map(parent => copy parent.land) }
 
-pub data Approval { filing_id: Int, plat: Plat, clerk_id: Text, at: Moment }
+pub data Approval { filing_id: Int, plat: Plat, deed: Text?, clerk_id: Text, at: Moment }
 
 pub data Lot is Row {
   made_by: Int,
@@ -39,9 +40,11 @@ pub data Lot is Row {
   shape: Shape,
 }
 
+pub data Outcome { lots: List<Lot>, transfers: List<Transfer> }
+
 // Retires the parents, and returns the lots to register. Their other pending filings could never be
 // approved after that, so they leave the clerks' queue.
-pub fn Docket.approve(edit self, approval: Approval, min_lot_area: Fraction) -> List<Lot> {
+pub fn Docket.approve(edit self, approval: Approval, min_lot_area: Fraction) -> Outcome {
   spec land = (old self).land()
   spec filed_lots = approval.plat.lots
 
@@ -61,12 +64,15 @@ pub fn Docket.approve(edit self, approval: Approval, min_lot_area: Fraction) -> 
   // A held filing is never approved.
   claim if (old @decisions).get(approval.filing_id)?.is_held == true { fails }
 
-  // Any other pending filing for active parcels is approved whenever it has no defects.
+  // Any other pending filing for active parcels is approved whenever it has no defects, and has
+  // a deed if it needs one.
   claim if (old @parents).all(was => was.status is :active)
       and (old @decisions).get(approval.filing_id)?.status == :pending
       and (old @decisions).get(approval.filing_id)?.is_held == false {
     if plat.examine(land, approval.plat, min_lot_area) returns findings {
-      succeeds == findings.defects.is_empty()
+      succeeds
+        == (findings.defects.is_empty()
+          and (findings.transfers.is_empty() or approval.deed is not none))
     }
   }
 
@@ -79,6 +85,7 @@ pub fn Docket.approve(edit self, approval: Approval, min_lot_area: Fraction) -> 
           is_held: false,
           decided_by: approval.clerk_id,
           decided_at: approval.at,
+          deed: if id == approval.filing_id { approval.deed } else { none },
         }
         unchanged => @decisions.get(id) == unchanged
       }
@@ -89,7 +96,7 @@ pub fn Docket.approve(edit self, approval: Approval, min_lot_area: Fraction) -> 
 
   // The lots are those that were filed, and they pass against the parents as they now stand.
   claim if succeeds {
-    result.size == filed_lots.size and every at, lot in result {
+    result.lots.size == filed_lots.size and every at, lot in result.lots {
       lot.shape.boundary.value == filed_lots[at]
         and lot.made_by == approval.filing_id
         and lot.parent_id == approval.plat.owner_from[at]
@@ -107,14 +114,14 @@ pub fn Docket.approve(edit self, approval: Approval, min_lot_area: Fraction) -> 
   claim if succeeds { tiling.areas_add_up(boundaries_of(land), filed_lots) }
 
   claim if succeeds {
-    every lot in result { not tiling.is_sliver(lot.shape.boundary.value, min_lot_area) }
+    every lot in result.lots { not tiling.is_sliver(lot.shape.boundary.value, min_lot_area) }
   }
 
   // No land is left to nobody, given to two lots or taken from a neighbor.
   claim if succeeds { plane.cover_alike(filed_lots, boundaries_of(land)) }
 
   claim if succeeds {
-    every lot in result { plane.is_simple(lot.shape.boundary.value) }
+    every lot in result.lots { plane.is_simple(lot.shape.boundary.value) }
   }
 
   filed = @decisions.get(approval.filing_id) else fail error.not_found()
@@ -125,6 +132,7 @@ pub fn Docket.approve(edit self, approval: Approval, min_lot_area: Fraction) -> 
   parents = @land()
   findings = plat.examine(parents, approval.plat, min_lot_area)
   if not findings.defects.is_empty() { fail refusal.defects(findings.defects) }
+  if not findings.transfers.is_empty() and approval.deed is none { fail refusal.needs_deed() }
 
   for edit parent in @parents {
     (parent.status, parent.retired_by) = (:retired, approval.filing_id)
@@ -138,11 +146,12 @@ pub fn Docket.approve(edit self, approval: Approval, min_lot_area: Fraction) -> 
       is_held: false,
       decided_by: approval.clerk_id,
       decided_at: approval.at,
+      deed: if id == approval.filing_id { approval.deed } else { none },
     }
   }
 
   Plat { lots, owner_from } = approval.plat
-  List.filled_by(lots.size, at => Lot {
+  made = List.filled_by(lots.size, at => Lot {
     made_by: approval.filing_id,
     parent_id: owner_from[at],
     parent_ids: findings.parent_ids[at],
@@ -150,4 +159,6 @@ pub fn Docket.approve(edit self, approval: Approval, min_lot_area: Fraction) -> 
     owner: plat.named(parents, owner_from[at]).owner,
     shape: Shape.of(lots[at]),
   })
+
+  Outcome { lots: made, transfers: findings.transfers }
 }
