@@ -12,7 +12,7 @@ import ./access { Clerk }
 import ./county
 import ./filings
 import ./limits
-import ./plat { Plat, Transfer }
+import ./plat { Transfer }
 import ./subdivision { Approval, Decision, Docket, Parent }
 
 pub fn add_routes(edit router: http.Router<Text>) {
@@ -53,8 +53,7 @@ fn approve(
   stored = error.found(tx.find<filings.Stored>(access.all_filings(clerk), id))
   filings.Filing { parent_id, parent_ids, .. } = stored.filing
   now = row.required(tx.one<Moment>("select now()"))
-  plat = Plat { lots: stored.lots.value, owner_from: stored.lots.value.map(_ => parent_ids[0]) }
-  approval = Approval { filing_id: id, plat, deed, clerk_id: clerk.id, at: now }
+  approval = Approval { filing_id: id, plat: stored.plat(), deed, clerk_id: clerk.id, at: now }
   minimum = county.min_lot_area()
 
   outcome = update_docket(edit tx, clerk, parent_ids, docket => docket.approve(approval, minimum))

@@ -6,6 +6,7 @@ import sql { Row }
 import server/db { Tx }
 import ./access { Parcels }
 import ./geometry { Polygon }
+import ./subdivision { Parent }
 
 pub data Bounded is Row { id: Int, boundary: json.AsText<Polygon> }
 
@@ -25,4 +26,15 @@ pub fn each_batch(
   for ids in all_ids.chunks(batch_size) {
     visit(tx.all<Bounded>("select id, boundary from {parcels} where id = any({ids})"))
   }
+}
+
+// A filing's parents, in order of id, or 404. There are few enough to read in one statement, which
+// sees them all at one moment, so that no two overlap however they're being corrected.
+pub fn parents(parcels: sql.Rows<Parcels>, ids: [Int]) -> List<Parent> {
+  found = db.all<Parent>("""
+    select id, owner, owner_key, boundary, status, retired_by
+    from {parcels} where id = any({ids}) order by id
+    """)
+  if found.size < ids.size { fail error.not_found() }
+  found
 }

@@ -10,12 +10,14 @@ import server/row
 import server/row_ids { Id }
 import server/verbs { Verbs }
 import ./access { Clerk, Filings, Surveyor, User }
+import ./boundaries
 import ./county
 import ./geometry { Polygon }
 import ./limits
-import ./parcels
+import ./plat { Plat, Transfer }
 import ./refusal
-import ./tiling { Defect, Tangle }
+import ./subdivision { Parent }
+import ./tiling { Defect }
 
 pub fn add_routes(edit router: http.Router<Text>) {
   router.with(limits.for_reports, group => {
@@ -29,7 +31,7 @@ pub fn add_routes(edit router: http.Router<Text>) {
   router.change("POST /filings/:id/confirm", confirm)
 }
 
-// A filing is superseded when another for the same parent is approved.
+// A filing is superseded when another for any of its parents is approved.
 pub type Status = pending | approved | rejected | superseded
 pub Status is Json, Row
 
@@ -37,36 +39,85 @@ pub type Lots = List<Polygon>
   where 1 <= it.sum(lot => lot.size) <= limits.max_filing_corners,
     "must have at least one lot, and up to 10000 corners in all"
 
-data NewFiling is Json { parent_id: Int, lots: Lots }
-data Submission { filing: NewFiling, defects: List<Defect> }
+type ParentIds = List<Int>
+  where 2 <= it.size <= limits.max_parents and Set.of(it).size == it.size,
+    "must name 2 to 100 different parcels"
 
-data Receipt is Json { id: Id<Filings>, status: Status, is_held: Bool, defects: List<Defect> }
-Receipt is row_ids.Searchable { skip defects }
+// An ordinary filing has `parent_id`, and a replat has the next two fields.
+data NewFiling is Json {
+  parent_id: Int?,
+  parent_ids: ParentIds?,
+  owner_from: List<Int>?,
+  lots: Lots,
+}
 
-// The defects are only advice, so they're found before the transaction. Approval looks again.
+// In ascending order. Fails if the fields are mixed in any other way.
+fn NewFiling.parents(self) -> List<Int> {
+  if @parent_ids is none and @owner_from is none {
+    return [error.check_field("parent_id", @parent_id, "is needed, unless there are parent_ids")]
+  }
+
+  ids = error.check_field("parent_ids", @parent_ids, "must go with owner_from")
+  if @parent_id is not none {
+    fail error.bad_request("Give parent_id or parent_ids, and not both.")
+  }
+
+  if @owner_from is some(sources)
+      and sources.size == @lots.size
+      and sources.all(id => ids.has(id)) {
+    return ids.sorted()
+  }
+
+  fail error.bad_request("owner_from must name one of parent_ids for each lot.")
+}
+
+fn plat_of(lots: Lots, parent_ids: [Int], owner_from: List<Int>?) -> Plat {
+  Plat { lots, owner_from: owner_from else List.filled(lots.size, parent_ids[0]) }
+}
+
+data Submission { filing: NewFiling, parent_ids: List<Int>, report: Report }
+data Report is Json { defects: List<Defect>, transfers: List<Transfer> }
+
+data Receipt { id: Id<Filings>, status: Status, is_held: Bool, deed: Text?, report: Flat<Report> }
+Receipt is Json { writes_null = true }
+Receipt is row_ids.Searchable { skip report }
+
+// The report is only advice, so it's made before the transaction. Approval looks again.
 fn check_submission(
   surveyor: Surveyor,
   take _key: CallKey,
   request: Request,
   filing: NewFiling,
 ) -> Submission {
-  parent = parcels.boundary_of(surveyor.caller, filing.parent_id)
-  Submission { filing, defects: find_defects(request, parent, filing.lots) }
+  parent_ids = filing.parents()
+  parents = boundaries.parents(access.parcels(surveyor.caller), parent_ids)
+
+  // A retired parcel overlaps its own lots, so a replat that names one can't be checked.
+  if parents.size > 1 and parents.any(parent => parent.status is :retired) {
+    fail refusal.retired()
+  }
+
+  filed = plat_of(filing.lots, parent_ids, filing.owner_from)
+  Submission { filing, parent_ids, report: report_on(request, parents, filed) }
 }
 
-fn find_defects(request: Request, parent: Polygon, lots: Lots) -> List<Defect> {
+fn report_on(request: Request, parents: [Parent], filed: Plat) -> Report {
   minimum = county.min_lot_area()
-  request.compute(() => tiling.defects(parent, lots, minimum) catch Tangle(tangle) {
-    fail refusal.tangled_filing(tangle)
+  request.compute(() => {
+    findings = plat.examine(parents.map(parent => copy parent.land), filed, minimum)
+    Report { defects: take findings.defects, transfers: take findings.transfers }
   })
 }
 
 fn submit(surveyor: Surveyor, edit tx: Tx, submission: Submission) -> Created<Receipt> {
-  NewFiling { parent_id, lots } = submission.filing
-  parent = error.found(tx.find<parcels.Parcel>(access.parcels(surveyor.caller), parent_id))
-  if parent.status is :retired { fail refusal.retired() }
+  NewFiling { parent_id, owner_from, lots, .. } = submission.filing
+  parent_ids = submission.parent_ids
+  retired = row.required(tx.one<Int>("""
+    select count(*) from {access.parcels(surveyor.caller)}
+    where id = any({parent_ids}) and status = 'retired'
+    """))
+  if retired > 0 { fail refusal.retired() }
 
-  parent_ids: List<Int> = [parent_id]
   own = access.own_filings(surveyor)
   waiting = row.required(tx.one<Int>("select count(*) from {own} where status = 'pending'"))
   if waiting >= limits.max_pending_filings {
@@ -74,18 +125,26 @@ fn submit(surveyor: Surveyor, edit tx: Tx, submission: Submission) -> Created<Re
   }
 
   id = row.required(tx.execute_one<Id<Filings>>("""
-    insert into {own} (parent_id, parent_ids, surveyor_id, lots)
-    values ({parent_id}, {parent_ids}::bigint[], {surveyor.caller.id}, {json.AsText(lots)}) returning id
+    insert into {own} (parent_id, parent_ids, owner_from, surveyor_id, lots)
+    values ({parent_id}, {parent_ids}::bigint[], nullif({owner_from else []}::bigint[], array[]::bigint[]),
+      {surveyor.caller.id}, {json.AsText(lots)}) returning id
     """))
   tx.execute("""
     insert into {access.filing_parents(surveyor)} (parent_id, filing_id)
     select unnest({parent_ids}::bigint[]), {id}
     """)
-  Created(Receipt { id, status: :pending, is_held: false, defects: submission.defects })
+
+  Created(Receipt {
+    id,
+    status: :pending,
+    is_held: false,
+    deed: none,
+    report: Flat(submission.report),
+  })
 }
 
-// The last four fields are null while it's pending. Only a rejection has a reason, and only an
-// approval can have a deed.
+// A replat has no `parent_id`. The last four fields are null while it's pending. Only a rejection
+// has a reason, and only an approval can have a deed.
 pub data Filing {
   id: Id<Filings>,
   parent_id: Int?,
@@ -122,21 +181,23 @@ fn list(user: User, filter: Filter, paging: owned.Wanted<100>) -> Page<Filing> {
   db.page<Filing>(rows, "id", paging.page())
 }
 
-pub data Stored is Row { filing: Filing, lots: json.AsText<Lots> }
-data WithLots is Json { filing: Flat<Filing>, lots: Lots }
+pub data Stored is Row { filing: Filing, lots: json.AsText<Lots>, owner_from: List<Int>? }
+
+pub fn Stored.plat(self) -> Plat { plat_of(@lots.value, @filing.parent_ids, @owner_from) }
+
+data WithLots { filing: Flat<Filing>, lots: Lots, owner_from: List<Int>? }
+WithLots is Json { writes_null = true }
 
 fn show(user: User, id: Int) -> WithLots {
   stored = error.found(db.find<Stored>(access.visible_filings(user), id))
-  WithLots { filing: Flat(stored.filing), lots: stored.lots.value }
+  WithLots { filing: Flat(stored.filing), lots: stored.lots.value, owner_from: stored.owner_from }
 }
 
-data Report is Json { defects: List<Defect> }
-
-// A report is never saved, so it's always about the parent as it now stands.
+// A report is never saved, so it's always about the parents as they now stand.
 fn report(user: User, request: Request, id: Int) -> Report {
   stored = error.found(db.find<Stored>(access.visible_filings(user), id))
-  parent = parcels.boundary_of(user.caller, stored.filing.parent_ids[0])
-  Report { defects: find_defects(request, parent, stored.lots.value) }
+  parents = boundaries.parents(access.parcels(user.caller), stored.filing.parent_ids)
+  report_on(request, parents, stored.plat())
 }
 
 type Reason = Text

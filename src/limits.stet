@@ -13,6 +13,9 @@ pub const for_reports = http.Options { ..for_geometry, memory: 2 << 30 }
 pub const max_pause_in_transaction = 30s
 
 pub const max_filing_corners = 10_000
+
+// For a replat.
+pub const max_parents = 100
 pub const max_parent_corners = 10_000
 
 // For each surveyor, so that a stolen tablet can't fill the database.

@@ -33,9 +33,11 @@ fn trace_back(clerk: Clerk, edit tx: Tx, id: Int) -> Lineage {
   approved = tx.all<Filing>("""
     select {filings.columns}
     from {access.all_filings(clerk)}
-    where status = 'approved' and parent_id = any({chain.filter_map(parcel => parcel.parent_id)})
+    where id in (select made_by from {all} where id = any({chain.map(parcel => parcel.id)}))
     """)
-  by_parent = Map.of(approved, filing => (filing.parent_ids[0], copy filing))
+  by_parent = Map.of_pairs(
+    approved.flat_map(filing => filing.parent_ids.map(parent => (parent, copy filing)))
+  )
   links = chain.map(parcel => {
     parent_id = parcel.parent_id else return Link { parcel, made_by: none }
     Link { parcel, made_by: by_parent.get(parent_id) else panic("a lot comes from a filing") }

@@ -85,6 +85,23 @@ pub fn new_filing(surveyor: TestClient, parent_id: Int, lots: [Str]) -> Int {
   try_file(surveyor, parent_id, lots).int_at("id")
 }
 
+pub fn try_replat(
+  surveyor: TestClient,
+  parent_ids: [Int],
+  lots: [Str],
+  owner_from: [Int],
+) -> Reply {
+  body = json.object()
+    .put("parent_ids", parent_ids.map(id => id))
+    .put("owner_from", owner_from.map(id => id))
+    .put("lots", lots.map(lot => shapes.points(lot)))
+  surveyor.post("/filings", body.finish())
+}
+
+pub fn new_replat(surveyor: TestClient, parent_ids: [Int], lots: [Str], owner_from: [Int]) -> Int {
+  try_replat(surveyor, parent_ids, lots, owner_from).int_at("id")
+}
+
 // A clerk, a surveyor, and the id of a parcel whose boundary is `square`.
 pub fn open_office() -> (TestClient, TestClient, Int) {
   cleo = new_clerk("cleo")

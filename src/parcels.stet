@@ -1,5 +1,5 @@
 // The parcels on the register. An original parcel is one that a clerk entered, and every other is a
-// lot from a subdivision.
+// lot from a subdivision or a replat.
 import error
 import format { Flat }
 import json { Json }
@@ -50,10 +50,6 @@ data WithBoundary is Json { parcel: Flat<Parcel>, boundary: Polygon }
 fn show(caller: SignedIn<Text>, id: Int) -> WithBoundary {
   stored = error.found(db.find<Stored>(access.parcels(caller), id))
   WithBoundary { parcel: Flat(stored.parcel), boundary: stored.boundary.value }
-}
-
-pub fn boundary_of(caller: SignedIn<Text>, id: Int) -> Polygon {
-  error.found(db.find<Stored>(access.parcels(caller), id)).boundary.value
 }
 
 type Owner = Text

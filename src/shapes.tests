@@ -13,3 +13,7 @@ pub fn point(text: Str) -> Point {
 pub fn points(text: Str) -> List<Point> { text.words().map(word => point(word)) }
 
 pub fn polygon(text: Str) -> Polygon { Polygon.of(points(text)) else panic("not a polygon") }
+
+pub fn rectangle(west: Int, south: Int, east: Int, north: Int) -> Text {
+  "{west},{south} {east},{south} {east},{north} {west},{north}"
+}
