@@ -4,8 +4,8 @@ import server/http
 // For routes that read or check polygons.
 pub const for_geometry = http.Options { max_body: 4 << 20, cpu: 20s }
 
-// For routes that list a filing's defects. A report can be 300 MB, and takes several times that to
-// build.
+// For routes that list a filing's defects, or a parcel's ancestors. A report can be 300 MB, and
+// takes several times that to build.
 pub const for_reports = http.Options { ..for_geometry, memory: 2 << 30 }
 
 // Geometry is checked inside transactions, and the database hears nothing meanwhile. So it has to

@@ -42,6 +42,10 @@ fn listed(client: TestClient, path: Str) -> List<Int> {
   List.filled_by(page.int_at("items.size"), at => page.int_at("items.{at}.id"))
 }
 
+fn traced(lineage: Reply, list: Str) -> List<Int> {
+  List.filled_by(lineage.int_at("{list}.size"), at => lineage.int_at("{list}.{at}.parcel.id"))
+}
+
 fn statuses(client: TestClient, table: Str, ids: [Int]) -> List<Text> {
   ids.map(id => client.get("/{table}/{id}").text_at("status"))
 }
@@ -80,6 +84,9 @@ test "one owner's parcels are merged, with no deed" {
     lot = sam.get("/parcels/{m}")
     expect lot.text_at("area") == "20000" and lot.text_at("owner") == "Ann Lee"
     expect lot.int_at("parent_id") == a and ints_at(lot, "parent_ids") == [a, b]
+    lineage = cleo.get("/parcels/{m}/lineage")
+    expect traced(lineage, "chain") == [m, a] and traced(lineage, "ancestors") == [b, a]
+    expect listed(cleo, "/parcels?from={b}") == [m]
     expect refusal_of(try_correct(cleo, m, a_and_b)) == "409 not_original"
   })
 }
@@ -212,6 +219,50 @@ test "parents may surround a neighbor, and a lot's are just those that it shares
     thirds = [office.halves[0], office.halves[1], "100,0 200,0 200,100 100,100"]
     ids = ints_at(try_approve(cleo, new_replat(sam, [a, b], thirds, [a, a, b])), "lot_ids")
     expect ids.map(id => sam.get("/parcels/{id}").json_at("parent_ids")) == ["[1]", "[1]", "[2]"]
+  })
+}
+
+test "a lot is traced and found only through the parents that it shares land with" {
+  with_three_squares((cleo, sam) => {
+    lots = [rectangle(0, 0, 50, 100), rectangle(50, 0, 250, 100), rectangle(250, 0, 300, 100)]
+    id = new_replat(sam, [a, b, c], lots, [a, c, c])
+    expect ints_at(try_approve_with(cleo, id, deed), "lot_ids") == [4, 5, 6]
+    expect office.subdivide(cleo, sam, 5, [lots[1]]) == [7]
+
+    expect traced(cleo.get("/parcels/4/lineage"), "ancestors") == [a]
+    expect traced(cleo.get("/parcels/{a}/lineage"), "ancestors").is_empty()
+    lineage = cleo.get("/parcels/7/lineage")
+    expect traced(lineage, "chain") == [7, 5, c] and traced(lineage, "ancestors") == [5, c, b, a]
+    expect lineage.json_at("ancestors.0") == lineage.json_at("chain.1")
+    expect lineage.json_at("ancestors.1") == lineage.json_at("chain.2")
+    expect lineage.int_at("ancestors.0.made_by.id") == id
+
+    expect [a, b, c, 4, 5, 99].map(from => listed(cleo, "/parcels?from={from}").sorted())
+      == [[4, 5], [5], [5, 6], [], [7], []]
+    expect listed(cleo, "/parcels?from={a}&sort=-area") == [5, 4]
+    expect listed(cleo, "/parcels?from={a}&x=10&y=10") == [4]
+    expect listed(cleo, "/parcels?from={a}&filter=parent_id={c}") == [5]
+    expect listed(cleo, "/parcels?filter=parent_id={b}").is_empty()
+  })
+}
+
+test "after forty replats of the same land, each ancestor is listed once" {
+  set_time_limit(120s)
+  with_three_squares((cleo, sam) => {
+    var ids: List<Int> = [a, b]
+    for round in 0..40 {
+      lots = if round % 2 == 0 {
+        [rectangle(0, 0, 200, 50), rectangle(0, 50, 200, 100)]
+      } else {
+        [rectangle(0, 0, 100, 100), rectangle(100, 0, 200, 100)]
+      }
+
+      ids = ints_at(try_approve(cleo, new_replat(sam, ids, lots, ids)), "lot_ids")
+    }
+
+    lineage = cleo.get("/parcels/{ids[1]}/lineage")
+    expect lineage.int_at("chain.size") == 41
+    expect traced(lineage, "ancestors") == List.filled_by(78, at => 81 - at) + [b, a]
   })
 }
 

@@ -1,4 +1,4 @@
-// Clerks search parcels by owner, area, status and location.
+// Clerks search parcels by owner, area, status and location, and by where their land came from.
 import error
 import filters
 import sql { Row }
@@ -26,6 +26,7 @@ data Search is http.Query {
   sort: Text = "",
   x: Fraction? = none,
   y: Fraction? = none,
+  from: Int? = none,
 }
 
 fn Search.point(self) -> Point? {
@@ -52,6 +53,14 @@ fn search(clerk: Clerk, edit tx: Tx, wanted: Search, paging: owned.Wanted<100>) 
   var rows = access.all_parcels(clerk)
   if wanted.point() is some(point) {
     rows = rows.where("id = any({ids_at(edit tx, clerk, point)})")
+  }
+
+  // The filing that retired a parcel made all the lots that come from it, and that has an index.
+  if wanted.from is some(id) {
+    rows = rows.where("""
+      {id} = any(parent_ids)
+        and made_by = (select retired_by from {access.all_parcels(clerk)} where id = {id})
+      """)
   }
 
   query = db_query.build("parcels", filter, filters.parse_sort(wanted.sort), _ => searchable(rows))
