@@ -134,23 +134,17 @@ spec fn shoelace_term(a: Point, b: Point) -> Ratio {
 pub fn area(polygon: Ring) -> Fraction {
   claim result.value().is_same_as(shoelace(polygon))
 
-  var total = Fraction.whole(0)
-  for at, corner in polygon {
-    invariant total.value().is_same_as(shoelace_sum(polygon, at))
+  swept_by(polygon, 0, polygon.size).abs()
+}
 
-    next = polygon[(at + 1) % polygon.size]
-    term = swept(corner, next)
-    spec before = total.value()
-    total = total.add(term)
-    proof ratio.same_sums(
-      before,
-      term.value(),
-      shoelace_sum(polygon, at),
-      shoelace_term(corner, next),
-    )
-  }
+// What these edges add to the sum. That grows longer with each term, so adding by halves is faster.
+fn swept_by(polygon: Ring, from: Int, to: Int) -> Fraction {
+  proved require 0 <= from < to <= polygon.size
+  claim shoelace_sum(polygon, from).plus(result.value()).is_same_as(shoelace_sum(polygon, to))
 
-  total.abs()
+  if to - from == 1 { return swept(polygon[from], polygon[to % polygon.size]) }
+  middle = from + (to - from) / 2
+  swept_by(polygon, from, middle).add(swept_by(polygon, middle, to))
 }
 
 // The signed area of the triangle that an edge makes with the grid's origin.

@@ -165,15 +165,15 @@ pub fn area_defects(
 pub fn total_area(rings: [Ring]) -> Fraction {
   claim result.value().is_same_as(area_of_first(rings, rings.size))
 
-  var total = Fraction.whole(0)
-  for at, ring in rings {
-    invariant total.value().is_same_as(area_of_first(rings, at))
+  if rings.is_empty() { Fraction.whole(0) } else { area_between(rings, 0, rings.size) }
+}
 
-    area = geometry.area(ring)
-    spec before = total.value()
-    total = total.add(area)
-    proof ratio.same_sums(before, area.value(), area_of_first(rings, at), geometry.shoelace(ring))
-  }
+// This adds by halves, for speed, as `geometry.area` does.
+fn area_between(rings: [Ring], from: Int, to: Int) -> Fraction {
+  proved require 0 <= from < to <= rings.size
+  claim area_of_first(rings, from).plus(result.value()).is_same_as(area_of_first(rings, to))
 
-  total
+  if to - from == 1 { return geometry.area(rings[from]) }
+  middle = from + (to - from) / 2
+  area_between(rings, from, middle).add(area_between(rings, middle, to))
 }
