@@ -52,6 +52,7 @@
 - Filings are numbered in one series, so a surveyor can tell how many others have made.
 - Registering or correcting a parcel gets 422 `too_tangled` at the same limit as a filing, but with
   no `defects`.
+- A replat with defects is told of them, even if mending those would leave it too tangled to accept.
 - An overlap is reported in pieces, one for each set of lots that covers it, and split at the
   edge of the parents' land.
 - A lot that crosses itself is taken to cover what it surrounds an odd number of times. It isn't
@@ -63,7 +64,7 @@
 - An unknown query parameter is ignored, so `/parcels?owner=Lee` lists every parcel. A filter on a
   status that doesn't exist, such as "Active", finds none.
 - An `Idempotency-Key` is remembered for a day. A repeat gets the first reply, even if the filing
-  has since been held or decided, and releases nothing. If a filing's report was over 1 MiB, a repeat
+  has since been held or decided, and releases nothing. If the reply was over 1 MiB, a repeat
   gets 409 `already_done` in place of it, and the filing is in `GET /filings`.
 - A sign-in lasts 30 days. An account has up to 20, and another ends the one used least recently.
 - Ending a surveyor's sign-ins leaves their password as it is. A thief who has that can sign in

@@ -23,6 +23,7 @@ pub data Overlay {
   points: List<Point>,  // in the order of `Point.is_before`
   regions: List<Region>,
   self_crossings: List<SelfCrossing>,
+  crossings: Int,  // how many of the points are no polygon's corner
 }
 
 pub data TooTangled {}
@@ -32,6 +33,10 @@ pub data TooTangled {}
 // all. The spare steps allow for some 10,000 crossings.
 const steps_per_edge = 10
 const spare_steps = 50_000
+
+// A replat can have 20,000 edges, but gets no more steps than the largest ordinary filing, so that
+// its report is no longer. A sound one takes up to 6 for each edge, and 6 for each crossing.
+const max_merging_steps = 160_000
 
 // Each edge runs from its earlier end to its later one, whichever way its polygon goes.
 data Edge { layer: Layer, line: Line, end: Point }
@@ -60,6 +65,7 @@ type Sweep {
   divides: List<Divide> = [],
   points: List<Point> = [],
   self_crossings: List<SelfCrossing> = [],
+  crossings: Int = 0,
   steps: Int = 0,
 }
 
@@ -68,17 +74,18 @@ pub fn of(polygons: [Polygon]) -> Overlay { swept(polygons).into_overlay() }
 // Like `of`, but the first `count` polygons are all layer 0, so the lines between them divide
 // nothing, and the rest are numbered from 1. Also returns the regions that `of` would.
 pub fn merging(polygons: [Polygon], count: Int) -> (Overlay, List<Region>) {
-  var sweep = swept(polygons)
+  var sweep = swept(polygons, max_merging_steps)
   apart = sweep.regions()
   sweep.merge_layers(count)
   (sweep.into_overlay(), apart)
 }
 
-fn swept(polygons: [Polygon]) -> Sweep {
+fn swept(polygons: [Polygon], max_steps: Int = Int.max_value()) -> Sweep {
   var sweep = Sweep(polygons)
+  allowed = min(steps_per_edge * sweep.edges.size + spare_steps, max_steps)
   while sweep.next_stop() is some((point, starting)) {
     sweep.visit(point, starting)
-    if sweep.steps > steps_per_edge * sweep.edges.size + spare_steps { fail TooTangled {} }
+    if sweep.steps > allowed { fail TooTangled {} }
   }
 
   sweep
@@ -86,7 +93,12 @@ fn swept(polygons: [Polygon]) -> Sweep {
 
 fn Sweep.into_overlay(take self) -> Overlay {
   regions = @regions()
-  Overlay { points: take @points, regions, self_crossings: take @self_crossings }
+  Overlay {
+    points: take @points,
+    regions,
+    self_crossings: take @self_crossings,
+    crossings: @crossings,
+  }
 }
 
 // The first point at which the boundary crosses or touches itself. The sweep ends there, so no
@@ -140,6 +152,7 @@ fn Sweep.visit(edit self, point: Point, starting: [Int]) {
   arriving = @strands[low..high].flat_map(strand => copy strand.edges)
   leaving = arriving.filter(edge => not @edges[edge].end.is_at(point)) + starting
   @note_self_crossings(point, arriving + leaving)
+  if starting.is_empty() and leaving.size == arriving.size { @crossings += 1 }
   @steps += leaving.size
 
   for at in low..high { @finish_strand(at) }

@@ -117,3 +117,32 @@ test "there are no transfers while there's a defect of any kind" {
   expect examined([west, east], sliver, [1, 1], owners).transfers.is_empty()
   expect examined([west, east], [west, east], [2, 1], owners).transfers.is_empty()
 }
+
+// Strips that run east to west are turned to run north to south.
+fn turned(parents: Int, lots: Int) -> Findings {
+  rows = List.filled_by(parents, y => shapes.rectangle(0, y, lots, y + 1))
+  columns = List.filled_by(lots, x => shapes.rectangle(x, 0, x + 1, parents))
+  examined(rows, columns, List.filled(lots, 1))
+}
+
+test "a sound replat's old and new lines may cross at 2,000 points, and no more" {
+  set_time_limit(120s)
+  expect turned(41, 51).defects.is_empty() and turned(2, 2001).defects.is_empty()
+  expect turned(30, 70) fails error.Error { status: 422, .. }
+}
+
+// Lines of 498 corners each, between a west and an east side that they have in common.
+fn line(y: Int, offset: Int) -> List<Text> {
+  var corners: List<Text> = ["0,{y}"]
+  corners.append(List.filled_by(496, n => "{4 * n + 1 + offset},{y}"))
+  corners + ["2000,{y}"]
+}
+
+fn bands(south_offset: Int, north_offset: Int) -> List<Text> {
+  List.filled_by(10, y => (line(y, south_offset) + line(y + 1, north_offset).reversed()).join(" "))
+}
+
+test "a sound replat isn't too tangled, even if each corner is partway along three other sides" {
+  set_time_limit(120s)
+  expect examined(bands(0, 1), bands(2, 3), List.filled_by(10, at => at + 1)).defects.is_empty()
+}
