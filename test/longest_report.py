@@ -24,3 +24,11 @@ with Office() as office:
     assert len(filing["defects"]) > 50_000
     assert office.get(f"/filings/{filing['id']}/defects")["defects"] == filing["defects"]
     assert office.approve(filing, 422)["defects"] == filing["defects"]
+    del filing
+
+    # A replat's parents add edges too, but those don't allow it a longer report.
+    strips = [[(x, y) for x in range(998)] + [(997, y + 1), (0, y + 1)] for y in range(20, 30)]
+    parents = [office.register(strip) for strip in strips]
+    more = [spike(n) for n in range(324, 396, 4)]
+    lots = spikes + across + more + [[(y, x) for x, y in lot] for lot in more] + covers + far_off[36:]
+    assert office.replat(parents, lots, parents[:1] * len(lots), 422)["code"] == "too_tangled"

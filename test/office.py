@@ -113,8 +113,8 @@ class Office:
     def get(self, path):
         return call(self.clerk, "GET", path)
 
-    def register(self, corners):
-        body = {"owner": "Ann", "boundary": ring(corners)}
+    def register(self, corners, owner="Ann"):
+        body = {"owner": owner, "boundary": ring(corners)}
         return call(self.clerk, "POST", "/parcels", body, 201)["id"]
 
     def correct(self, parcel, corners):
@@ -124,5 +124,10 @@ class Office:
         body = {"parent_id": parent, "lots": [ring(lot) for lot in lots]}
         return call(self.surveyor, "POST", "/filings", body, status)
 
-    def approve(self, filing, status=200):
-        return call(self.clerk, "POST", f"/filings/{filing['id']}/approve", status=status)
+    def replat(self, parents, lots, owner_from, status=201):
+        body = {"parent_ids": parents, "owner_from": owner_from, "lots": [ring(lot) for lot in lots]}
+        return call(self.surveyor, "POST", "/filings", body, status)
+
+    def approve(self, filing, status=200, deed=None):
+        body = deed and {"deed": deed}
+        return call(self.clerk, "POST", f"/filings/{filing['id']}/approve", body, status)
