@@ -109,16 +109,19 @@ pub fn visible_filings(user: User) -> sql.Rows<Filings> {
   Filings.rows().where("surveyor_id = {user.caller.id}").read_only()
 }
 
-pub type FilingParents {}
-FilingParents is tables.Shared { name = "filing_parent" }
+pub type ReplatParents {}
+ReplatParents is tables.Shared { name = "replat_parent" }
 
-pub fn filing_parents(_: Surveyor) -> sql.Writable<FilingParents, sql.Everyone> {
-  FilingParents.rows()
+pub fn replat_parents(_: Surveyor) -> sql.Writable<ReplatParents, sql.Everyone> {
+  ReplatParents.rows()
 }
 
 // Keeps the filings that have any of these parents.
 pub fn naming(filings: sql.Rows<Filings>, parent_ids: [Int]) -> sql.Rows<Filings> {
-  filings.where(
-    "id in (select filing_id from {FilingParents.rows()} where parent_id = any({parent_ids}))"
-  )
+  filings.where("""
+    id = any(array(
+      select ordinary.id from {Filings.rows()} ordinary where ordinary.parent_id = any({parent_ids})
+      union all
+      select named.filing_id from {ReplatParents.rows()} named where named.parent_id = any({parent_ids})))
+    """)
 }

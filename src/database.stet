@@ -226,16 +226,15 @@ pub Migrations is db.Schema {
         """,
     ).block_rollback(),
 
-    // This finds filings by their `parent_ids`. An index on that column would have to be a GIN
+    // This finds replats by their `parent_ids`. An index on that column would have to be a GIN
     // index, and a serializable transaction doesn't protect what it reads through one.
     db.step(
-      "create_filing_parent",
+      "create_replat_parent",
       """
-        create table filing_parent (
+        create table replat_parent (
           parent_id bigint not null references parcel,
           filing_id bigint not null references filing,
-          primary key (parent_id, filing_id));
-        insert into filing_parent select parent_id, id from filing
+          primary key (parent_id, filing_id))
         """,
     ),
 
@@ -272,10 +271,10 @@ pub Migrations is db.Schema {
       "alter table filing add deed text constraint only_approved_has_deed check (deed is null or status = 'approved')",
     ),
     db_rules.on_update(
-      "transfer_has_a_deed",
+      "replat_transfer_has_a_deed",
       "filing",
       """
-        new.status <> 'approved' or new.deed is not null or not exists (
+        new.status <> 'approved' or new.owner_from is null or new.deed is not null or not exists (
           select 1 from parcel lot join parcel parent on parent.id = any(lot.parent_ids)
           where lot.made_by = new.id and parent.retired_by = new.id and parent.owner_key <> lot.owner_key)
         """,

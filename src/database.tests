@@ -7,6 +7,7 @@ import server/db { Tx }
 import server/scenarios
 import server/test_db
 import ./office { halves, new_filing, open_office, subdivide, with_server }
+import ./shapes
 
 with scenarios
 with Keys, KeyChecks = FakeKeys.with_keys([("DATABASE_URL", "".bytes)])
@@ -67,10 +68,10 @@ test "no part of a saved subdivision can be removed or altered" {
     (cleo, sam, parent) = open_office()
     _ = subdivide(cleo, sam, parent, halves)
     with db.Pool = db.new_pool(), db.Db = test_db.of_scene() {
-      expect db.transaction(tx => {
-        tx.execute("delete from filing_parent")
-        tx.execute("delete from filing")
-      }) fails error.Error { cause: :foreign_key(_), .. }
+      expect db.transaction(tx => tx.execute("delete from filing")) fails error.Error {
+        cause: :foreign_key(_),
+        ..,
+      }
 
       expect breaks(
         "approval_makes_its_lots",
@@ -135,6 +136,44 @@ test "an upgrade gives old parcels and filings their parent_ids, and they go on 
     with db.Pool = db.new_pool(), db.Db = test_db.of_scene() {
       expect breaks("retired_parcel_is_final", tx => tx.execute("update parcel set area = '1'"))
       expect breaks("decision_is_final", tx => tx.execute("update filing set reason = 'None.'"))
+    }
+  })
+}
+
+// Merges parcels 1 and 2 as filing 1 asks, but retires and names only the parents that it's given.
+fn merge_by_hand(edit tx: Tx, retiring: [Int], naming: [Int], deed: Str?) {
+  tx.execute("update parcel set status = 'retired', retired_by = 1 where id = any({retiring})")
+  tx.execute("update filing set status = 'approved', deed = {deed} where id = 1")
+  tx.execute("""
+    insert into parcel (made_by, parent_id, parent_ids, lot_number, boundary,
+      owner, area, area_key, west, south, east, north)
+    select 1, {naming[0]}, {naming}::bigint[], 1, lots -> 0, 'Ann Lee', '0', 0, 0, 0, 0, 0
+    from filing where id = 1
+    """)
+}
+
+test "a replat retires all of its parents, none of them twice, and passes land only by a deed" {
+  with_server(() => {
+    (cleo, sam, ours) = open_office()
+    theirs = office.new_parcel(cleo, shapes.rectangle(100, 0, 200, 100), "Bo Diaz")
+    both = [ours, theirs]
+    for _ in 0..2 {
+      _ = office.new_replat(sam, both, [shapes.rectangle(0, 0, 200, 100)], [ours])
+    }
+
+    with db.Pool = db.new_pool(), db.Db = test_db.of_scene() {
+      expect breaks("approval_retires_its_parents", tx => merge_by_hand(edit tx, [ours], both, "1"))
+      expect breaks("approval_makes_its_lots", tx => merge_by_hand(edit tx, both, [ours], "1"))
+      expect breaks(
+        "approval_makes_its_lots",
+        tx => merge_by_hand(edit tx, both, [theirs, ours], "1"),
+      )
+      expect breaks("replat_transfer_has_a_deed", tx => merge_by_hand(edit tx, both, both, none))
+      expect db.transaction(tx => merge_by_hand(edit tx, both, both, "1")) succeeds
+      expect breaks(
+        "approval_retires_its_parents",
+        tx => tx.execute("update filing set status = 'approved', deed = '2' where id = 2"),
+      )
     }
   })
 }

@@ -129,10 +129,12 @@ fn submit(surveyor: Surveyor, edit tx: Tx, submission: Submission) -> Created<Re
     values ({parent_id}, {parent_ids}::bigint[], nullif({owner_from else []}::bigint[], array[]::bigint[]),
       {surveyor.caller.id}, {json.AsText(lots)}) returning id
     """))
-  tx.execute("""
-    insert into {access.filing_parents(surveyor)} (parent_id, filing_id)
-    select unnest({parent_ids}::bigint[]), {id}
-    """)
+  if parent_id is none {
+    tx.execute("""
+      insert into {access.replat_parents(surveyor)} (parent_id, filing_id)
+      select unnest({parent_ids}::bigint[]), {id}
+      """)
+  }
 
   Created(Receipt {
     id,

@@ -140,6 +140,7 @@ pub fn area(polygon: Ring) -> Fraction {
 // What these edges add to the sum. That grows longer with each term, so adding by halves is faster.
 fn swept_by(polygon: Ring, from: Int, to: Int) -> Fraction {
   proved require 0 <= from < to <= polygon.size
+  decreases to - from
   claim shoelace_sum(polygon, from).plus(result.value()).is_same_as(shoelace_sum(polygon, to))
 
   if to - from == 1 { return swept(polygon[from], polygon[to % polygon.size]) }

@@ -171,6 +171,7 @@ pub fn total_area(rings: [Ring]) -> Fraction {
 // This adds by halves, for speed, as `geometry.area` does.
 fn area_between(rings: [Ring], from: Int, to: Int) -> Fraction {
   proved require 0 <= from < to <= rings.size
+  decreases to - from
   claim area_of_first(rings, from).plus(result.value()).is_same_as(area_of_first(rings, to))
 
   if to - from == 1 { return geometry.area(rings[from]) }
