@@ -12,7 +12,7 @@ import ./office {
 with scenarios
 with Keys, KeyChecks = FakeKeys.with_keys([("DATABASE_URL", "".bytes)])
 
-// A surveyor with a rejected filing and a pending one, for a parcel that's apart from the other's.
+// A surveyor with a rejected filing and two pending ones, for land that's apart from the other's.
 fn set_up_surveyor(name: Str) -> Customer {
   clerk = new_clerk("clerk-of-{name}")
   first = new_surveyor(clerk, name)
@@ -25,6 +25,9 @@ fn set_up_surveyor(name: Str) -> Customer {
   _ = clerk.post("/filings/{rejected}/reject", `{"reason": "No fee from ` + name + `."}`)
   _ = try_confirm(surveyor, new_filing(surveyor, parent, [boundary]))
   _ = try_correct(clerk, parent, boundary)
+  beside = if name == access_test.names[0] { "90,0 90,90 0,90" } else { "-90,0 -90,-90 0,-90" }
+  other = new_parcel(clerk, beside)
+  _ = office.new_replat(surveyor, [parent, other], [boundary, beside], [parent, other])
   _ = clerk.get("/parcels?filter=area>1&sort=area&x=0&y=0")
 
   Customer {
@@ -53,7 +56,14 @@ test "no route lets a surveyor do a clerk's work, or reach another's filings" {
   access_test.run(
     with_server,
     set_up_surveyor,
-    [:shared("/parcels/:id"), :shared_input("POST /filings", "parent_id")],
+    [
+      :shared("/parcels/:id"),
+      :shared_input("POST /filings", "parent_id"),
+      // A replat may be for anyone's parcels too. The ids in its lists are inputs with no name.
+      :shared_input("POST /filings", ""),
+      :shared_input("POST /filings", "x"),
+      :shared_input("POST /filings", "y"),
+    ],
     read_rows: test_db.rows,
   )
 }

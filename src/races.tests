@@ -3,7 +3,7 @@
 import keys { FakeKeys }
 import sql
 import tasks
-import server/scenarios { Reply, as_user, set_peer, wait }
+import server/scenarios { Reply, TestClient, as_user, set_peer, wait }
 import server/test_db
 import ./office {
   CutOff, halves, let_back, new_clerk, new_filing, new_parcel, open_office, signed_in, try_approve,
@@ -96,6 +96,108 @@ test "of two rival filings, one is approved and the other superseded" {
     })
 
     expect seen == [[200, 409], [409, 200]]
+  })
+}
+
+// Three parcels in a row, from north to south.
+fn three_parcels(clerk: TestClient, lag: Int) -> List<Int> {
+  List.filled_by(3, n => new_parcel(clerk, land(lag, 100 * n, 100 * n + 100), "Owner {n}"))
+}
+
+// Joins the parcel at this position to the next.
+fn try_merge(surveyor: TestClient, lag: Int, parcels: [Int], at: Int) -> Reply {
+  lot = land(lag, 100 * at, 100 * at + 200)
+  office.try_replat(surveyor, parcels[at..at + 2], [lot], [parcels[at]])
+}
+
+fn try_deed(clerk: TestClient, id: Int) -> Reply { office.try_approve_with(clerk, id, "Book 1") }
+
+fn active(client: TestClient, parcels: [Int]) -> List<Bool> {
+  parcels.map(id => client.get("/parcels/{id}").text_at("status") == "active")
+}
+
+test "of two filings that share one parent, the loser's other parent stays active" {
+  set_time_limit(120s)
+  is_rival_a_replat = each(true, false)
+  with_server(() => {
+    (cleo, sam, _) = open_office()
+    carl = new_clerk("carl")
+    seen = outcomes(lag => {
+      parcels = three_parcels(cleo, lag)
+      merger = try_merge(sam, lag, parcels, 0).int_at("id")
+      rival = if is_rival_a_replat {
+        try_merge(sam, lag, parcels, 1).int_at("id")
+      } else {
+        new_filing(sam, parcels[1], [land(lag, 100, 200)])
+      }
+
+      statuses = race(lag, () => try_deed(cleo, merger), () => try_deed(carl, rival))
+      expect active(sam, parcels)
+        == if statuses[0] == 200 {
+          [false, false, true]
+        } else {
+          [true, false, not is_rival_a_replat]
+        }
+
+      statuses
+    })
+
+    expect seen == [[200, 409], [409, 200]]
+    expect count("select id from filing where status = 'pending'") == 0
+  })
+}
+
+test "two approvals that supersede the same replat both succeed" {
+  set_time_limit(120s)
+  with_server(() => {
+    (cleo, sam, _) = open_office()
+    carl = new_clerk("carl")
+    seen = outcomes(lag => {
+      parcels = three_parcels(cleo, lag)
+      merger = try_merge(sam, lag, parcels, 0).int_at("id")
+      ids = [0, 1].map(at => new_filing(sam, parcels[at], [land(lag, 100 * at, 100 * at + 100)]))
+      statuses = race(lag, () => try_approve(cleo, ids[0]), () => try_approve(carl, ids[1]))
+      expect sam.get("/filings/{merger}").text_at("status") == "superseded"
+      statuses
+    })
+
+    expect seen == [[200, 200]]
+  })
+}
+
+test "a replat that comes in as one of its parents is retired isn't left pending" {
+  set_time_limit(120s)
+  with_server(() => {
+    (cleo, sam, _) = open_office()
+    seen = outcomes(lag => {
+      parcels = three_parcels(cleo, lag)
+      id = try_merge(sam, lag, parcels, 0).int_at("id")
+      race(lag, () => try_deed(cleo, id), () => try_merge(sam, lag, parcels, 1))
+    })
+
+    expect seen == [[200, 201], [200, 409]]
+    expect count("select id from filing where status = 'pending'") == 0
+  })
+}
+
+test "a replat is never approved for a parent that has just been corrected" {
+  set_time_limit(120s)
+  with_server(() => {
+    (cleo, sam, _) = open_office()
+    carl = new_clerk("carl")
+    seen = outcomes(lag => {
+      parcels = three_parcels(cleo, lag)
+      id = try_merge(sam, lag, parcels, 0).int_at("id")
+      statuses = race(
+        lag,
+        () => try_deed(cleo, id),
+        () => try_correct(carl, parcels[1], land(lag, 100, 150)),
+      )
+      expect active(sam, parcels) == [statuses[0] != 200, statuses[0] != 200, true]
+      statuses
+    })
+
+    expect seen == [[200, 409], [422, 200]]
   })
 }
 

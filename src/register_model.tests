@@ -1,12 +1,15 @@
 // Runs generated steps on the server and on a plain model, whose parcels are strips along one road.
+import json
 import keys { FakeKeys }
 import random
 import sql
 import server/scenarios { TestClient }
 import server/test_db
 import ./office {
-  new_clerk, new_surveyor, try_approve, try_correct, try_file, try_register, with_server,
+  new_clerk, new_surveyor, try_approve, try_approve_with, try_correct, try_file, try_register,
+  try_replat, with_server,
 }
+import ./plat
 
 with scenarios
 with Keys, KeyChecks = FakeKeys.with_keys([("DATABASE_URL", "".bytes)])
@@ -16,8 +19,19 @@ data Strip { west: Int, east: Int }
 
 fn Strip.text(self) -> Text { "{@west},0 {@east},0 {@east},500 {@west},500" }
 
-data Parcel { strip: Strip, is_lot: Bool = false, is_retired: Bool = false }
-data Filing { parent: Int, lots: List<Strip>, status: Text = "pending" }
+fn Strip.shared_with(self, other: Strip) -> Int {
+  max(min(@east, other.east) - max(@west, other.west), 0)
+}
+
+// Parents are given by their positions.
+data Parcel { strip: Strip, owner: Text, parents: List<Int> = [], is_retired: Bool = false }
+
+data Filing {
+  parents: List<Int>,
+  lots: List<Strip>,
+  owner_from: List<Int>,
+  status: Text = "pending",
+}
 
 // A row's id is its position plus one. Each method returns the status that the server should give.
 type Model { parcels: List<Parcel> = [], filings: List<Filing> = [] }
@@ -31,21 +45,26 @@ fn Model.is_taken(self, strip: Strip, except: Int? = none) -> Bool {
   false
 }
 
-fn Model.register(edit self, strip: Strip) -> Int {
+fn Model.register(edit self, strip: Strip, owner: Str) -> Int {
   if @is_taken(strip) { return 409 }
-  @parcels.push(Parcel { strip })
+  @parcels.push(Parcel { strip, owner })
   201
 }
 
 fn Model.correct(edit self, at: Int, strip: Strip) -> Int {
-  if @parcels[at].is_lot or @parcels[at].is_retired or @is_taken(strip, except: at) { return 409 }
+  if not @parcels[at].parents.is_empty()
+      or @parcels[at].is_retired
+      or @is_taken(strip, except: at) {
+    return 409
+  }
+
   @parcels[at].strip = strip
   200
 }
 
-fn Model.file(edit self, parent: Int, lots: [Strip]) -> Int {
-  if @parcels[parent].is_retired { return 409 }
-  @filings.push(Filing { parent, lots: copy lots })
+fn Model.file(edit self, filing: Filing) -> Int {
+  if filing.parents.any(parent => @parcels[parent].is_retired) { return 409 }
+  @filings.push(filing)
   201
 }
 
@@ -55,22 +74,87 @@ fn Model.reject(edit self, at: Int) -> Int {
   200
 }
 
-fn Model.approve(edit self, at: Int) -> Int {
-  Filing { parent, lots, status } = copy @filings[at]
-  if status != "pending" { return 409 }
-  whole = @parcels[parent].strip
-  fits = lots[0].west == whole.west and lots[0].east == lots[1].west and lots[1].east == whole.east
-  if not fits or lots.any(lot => lot.east - lot.west < 2) { return 422 }
+fn Model.is_sound(self, filing: Filing) -> Bool {
+  for x in 0..40 {
+    unit = Strip { west: x, east: x + 1 }
+    in_parents = filing.parents.sum(parent => @parcels[parent].strip.shared_with(unit))
+    if filing.lots.sum(lot => lot.shared_with(unit)) != in_parents { return false }
+  }
 
-  @parcels[parent].is_retired = true
-  for strip in lots { @parcels.push(Parcel { strip, is_lot: true }) }
+  for at, lot in filing.lots {
+    if lot.shared_with(@parcels[filing.owner_from[at]].strip) == 0 { return false }
+  }
+
+  filing.lots.all(lot => lot.east - lot.west >= 2)
+}
+
+fn Model.transfers(self, filing: Filing) -> List<Text> {
+  var found = List<Text>()
+  for at, lot in filing.lots {
+    for parent in filing.parents {
+      (from, to) = (@parcels[parent].owner, @parcels[filing.owner_from[at]].owner)
+      area = 500 * lot.shared_with(@parcels[parent].strip)
+      if area > 0 and not from.equals_no_case_ascii(to) {
+        found.push("{at + 1} {parent + 1} {from} {to} {area}")
+      }
+    }
+  }
+
+  found
+}
+
+fn Model.approve(edit self, at: Int, has_deed: Bool) -> Int {
+  filed = copy @filings[at]
+  if filed.status != "pending" { return 409 }
+  if not @is_sound(filed) { return 422 }
+  if not has_deed and not @transfers(filed).is_empty() { return 409 }
+
+  for parent in filed.parents { @parcels[parent].is_retired = true }
+
+  for n, strip in filed.lots {
+    parents = filed.parents.filter(parent => strip.shared_with(@parcels[parent].strip) > 0)
+    @parcels.push(Parcel { strip, owner: @parcels[filed.owner_from[n]].owner, parents })
+  }
 
   for edit filing in @filings {
-    if filing.parent == parent and filing.status == "pending" { filing.status = "superseded" }
+    is_rival = filing.parents.any(parent => filed.parents.has(parent))
+    if is_rival and filing.status == "pending" { filing.status = "superseded" }
   }
 
   @filings[at].status = "approved"
   200
+}
+
+// Highest first.
+fn Model.ancestors(self, at: Int) -> List<Int> {
+  all = @parcels[at].parents.flat_map(parent => [parent] + @ancestors(parent))
+  Set.of(all).keys().sorted().reversed()
+}
+
+// Two or three parcels, which are usually active and next to each other, are cut up afresh.
+fn Model.random_replat(self, edit rng: random.Rng) -> Filing? {
+  in_order = List
+    .filled_by(@parcels.size, at => at)
+    .filter(at => not @parcels[at].is_retired or rng.below(20) == 0)
+    .sorted_by(at => @parcels[at].strip.west)
+  if in_order.size < 2 { return none }
+  parents = in_order[rng.below(in_order.size - 1)..].first_items(2 + rng.below(2))
+
+  var lots = List<Strip>(), owner_from = List<Int>()
+  for parent in parents {
+    strip = @parcels[parent].strip
+    if edit lots.last() is some(last) and last.east == strip.west {
+      last.east = strip.west + 1 + rng.below(strip.east - strip.west)
+      if last.east == strip.east { continue }
+      lots.push(Strip { west: last.east, east: strip.east })
+    } else {
+      lots.push(strip)
+    }
+
+    owner_from.push(if rng.below(8) == 0 { parents[0] } else { parent })
+  }
+
+  Filing { parents: parents.sorted(), lots, owner_from }
 }
 
 fn random_strip(edit rng: random.Rng) -> Strip {
@@ -86,11 +170,15 @@ fn take_step(edit rng: random.Rng, edit model: Model, clerk: TestClient, surveyo
   }
 
   if kind == 0 {
-    strip = random_strip(edit rng)
-    expect try_register(clerk, strip.text()).status() == model.register(strip)
+    (strip, owner) = (random_strip(edit rng), ["Ann", "ANN", "Bo"][rng.below(3)])
+    expect try_register(clerk, strip.text(), owner).status() == model.register(strip, owner)
   } else if kind == 1 {
     (at, strip) = (rng.below(model.parcels.size), random_strip(edit rng))
     expect try_correct(clerk, at + 1, strip.text()).status() == model.correct(at, strip)
+  } else if kind < 4 and model.random_replat(edit rng) is some(filing) {
+    (ids, owner_from) = (filing.parents.map(at => at + 1), filing.owner_from.map(at => at + 1))
+    texts = filing.lots.map(lot => lot.text())
+    expect try_replat(surveyor, ids, texts, owner_from).status() == model.file(filing)
   } else if kind < 6 {
     at = rng.below(model.parcels.size)
     Strip { west, east } = model.parcels[at].strip
@@ -98,14 +186,26 @@ fn take_step(edit rng: random.Rng, edit model: Model, clerk: TestClient, surveyo
     slip = if rng.below(4) == 0 { 1 } else { 0 }
     lots = [Strip { west, east: cut + slip }, Strip { west: cut, east }]
     texts = lots.map(lot => lot.text())
-    expect try_file(surveyor, at + 1, [texts[0], texts[1]]).status() == model.file(at, lots)
+    expect try_file(surveyor, at + 1, [texts[0], texts[1]]).status()
+      == model.file(Filing { parents: [at], lots, owner_from: [at, at] })
   } else if kind == 6 {
     at = rng.below(model.filings.size)
     expect clerk.post("/filings/{at + 1}/reject", `{"reason": "No fee."}`).status()
       == model.reject(at)
   } else {
     at = rng.below(model.filings.size)
-    expect try_approve(clerk, at + 1).status() == model.approve(at)
+    has_deed = rng.below(3) > 0
+    reply = if has_deed {
+      try_approve_with(clerk, at + 1, "Book 1")
+    } else {
+      try_approve(clerk, at + 1)
+    }
+
+    expect reply.status() == model.approve(at, has_deed)
+    if reply.status() != 200 { return }
+    transfers = json.decode<List<plat.Transfer>>(reply.json_at("transfers"))
+    expect transfers.map(each => "{each.lot} {each.parent_id} {each.from} {each.to} {each.area}")
+      == model.transfers(model.filings[at])
   }
 }
 
@@ -113,7 +213,7 @@ fn saved(query: Sql) -> List<Text> {
   test_db.rows(query).map(row => row[0] else panic("it isn't null"))
 }
 
-type Seed = u8 where it < 24
+type Seed = u8 where it < 48
 
 test "the register agrees with a plain model, whatever clerks and surveyors do" (seed: Seed) {
   set_time_limit(120s)
@@ -121,14 +221,32 @@ test "the register agrees with a plain model, whatever clerks and surveyors do" 
     cleo = new_clerk("cleo")
     sam = new_surveyor(cleo, "sam")
     var rng = random.new(seed), model = Model {}
+
+    // Half of the runs begin with three neighbors, so that there's more to replat.
+    for west in [4, 8, 16] {
+      if seed < 24 { break }
+      (strip, owner) = (Strip { west, east: 2 * west }, ["Ann", "ANN", "Bo"][rng.below(3)])
+      expect try_register(cleo, strip.text(), owner).status() == model.register(strip, owner)
+    }
+
     for _ in 0..50 { take_step(edit rng, edit model, cleo, sam) }
 
     expect saved("select status from filing order by id")
       == model.filings.map(filing => copy filing.status)
-    expect saved("select concat_ws(' ', west, east, area, status) from parcel order by id")
+    expect saved("select concat_ws(' ', west, east, area, status, owner) from parcel order by id")
       == model.parcels.map(parcel => {
         Strip { west, east } = parcel.strip
-        "{west} {east} {500 * (east - west)} {if parcel.is_retired { "retired" } else { "active" }}"
+        "{west} {east} {500 * (east - west)} {if parcel.is_retired { "retired" } else { "active" }} {parcel.owner}"
       })
+
+    for at in 0..model.parcels.size {
+      lineage = cleo.get("/parcels/{at + 1}/lineage")
+      expect lineage.json_at("chain.0.parcel.parent_ids")
+        == json.encode(model.parcels[at].parents.map(parent => parent + 1))
+      expect List.filled_by(
+        lineage.int_at("ancestors.size"),
+        n => lineage.int_at("ancestors.{n}.parcel.id") - 1,
+      ) == model.ancestors(at)
+    }
   })
 }

@@ -362,6 +362,22 @@ test "an ordinary filing has its one parent in parent_ids, and no transfers" {
   })
 }
 
+test "whatever fails, a replat is approved whole or not at all" {
+  set_time_limit(120s)
+  with_three_squares((cleo, sam) => {
+    _ = new_replat(sam, [a, b], [a_and_b], [a])
+    id = new_replat(sam, [b, c], moved_line, [b, c])
+    reply = simulate(() => try_approve_with(cleo, id, deed))
+
+    saved = [
+      test_db.rows("select id from parcel where status = 'retired'").size,
+      test_db.rows("select id from parcel where parent_id is not null").size,
+      test_db.rows("select id from filing where status <> 'pending'").size,
+    ]
+    expect saved == [2, 2, 2] or (saved == [0, 0, 0] and reply.end is not :status(200))
+  })
+}
+
 test "a tablet that retries a replat gets the first reply, even once it's approved" {
   with_three_squares((cleo, sam) => {
     tablet = sam.with_header("idempotency-key", "k")
