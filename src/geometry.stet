@@ -118,6 +118,8 @@ fn repeats_a_corner(corners: [Point]) -> Bool {
 pub spec fn shoelace(corners: [Point]) -> Ratio { shoelace_sum(corners, corners.size).abs() }
 
 spec fn shoelace_sum(corners: [Point], edges: Int) -> Ratio {
+  claim result.bottom > 0
+
   if edges <= 0 or edges > corners.size { return Ratio { top: 0, bottom: 1 } }
   shoelace_sum(corners, edges - 1)
     .plus(shoelace_term(corners[edges - 1], corners[edges % corners.size]))
@@ -139,13 +141,23 @@ pub fn area(polygon: Ring) -> Fraction {
 
 // What these edges add to the sum. That grows longer with each term, so adding by halves is faster.
 fn swept_by(polygon: Ring, from: Int, to: Int) -> Fraction {
-  proved require 0 <= from < to <= polygon.size
+  require 0 <= from < to <= polygon.size
   decreases to - from
   claim shoelace_sum(polygon, from).plus(result.value()).is_same_as(shoelace_sum(polygon, to))
 
   if to - from == 1 { return swept(polygon[from], polygon[to % polygon.size]) }
   middle = from + (to - from) / 2
-  swept_by(polygon, from, middle).add(swept_by(polygon, middle, to))
+  (first, second) = (swept_by(polygon, from, middle), swept_by(polygon, middle, to))
+  both = first.add(second)
+  proof ratio.steps_add_up(
+    shoelace_sum(polygon, from),
+    shoelace_sum(polygon, middle),
+    shoelace_sum(polygon, to),
+    first.value(),
+    second.value(),
+    both.value(),
+  )
+  both
 }
 
 // The signed area of the triangle that an edge makes with the grid's origin.

@@ -94,3 +94,14 @@ pub spec fn cover_alike(lots: [Ring], parents: [Ring]) -> Bool {
     lots.count(lot => covers(lot, point)) == parents.count(parent => covers(parent, point))
   }
 }
+
+pub spec fn are_apart(rings: [Ring]) -> Bool {
+  every point: Point { rings.count(ring => covers(ring, point)) <= 1 }
+}
+
+// Each point that's in both a and b is in exactly one piece, and no other point is in any.
+pub spec fn tile_overlap(pieces: [Ring], a: Ring, b: Ring) -> Bool {
+  every point: Point {
+    pieces.count(piece => covers(piece, point)) == Int(covers(a, point) and covers(b, point))
+  }
+}

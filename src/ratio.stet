@@ -39,3 +39,15 @@ pub proof fn same_order(a: Ratio, b: Ratio, same_a: Ratio, same_b: Ratio) {
   claim a.is_below(b) == same_a.is_below(same_b)
   claim a.is_same_as(b) == same_a.is_same_as(same_b)
 }
+
+// The step from a to c is the step from a to b, and then that from b to c.
+pub proof fn steps_add_up(a: Ratio, b: Ratio, c: Ratio, first: Ratio, second: Ratio, both: Ratio) {
+  require a.bottom > 0, a.plus(first).is_same_as(b), b.plus(second).is_same_as(c)
+  require both.is_same_as(first.plus(second))
+  claim a.plus(both).is_same_as(c)
+
+  same_sums(a, both, a, first.plus(second))
+  prove a.plus(first.plus(second)) == a.plus(first).plus(second)
+  same_sums(a.plus(first), second, b, second)
+  same_order(a.plus(both), c, a.plus(first).plus(second), b.plus(second))
+}

@@ -3,10 +3,10 @@ import error
 import sql { Row }
 import ./filings
 import ./fraction { Fraction }
-import ./geometry
+import ./geometry { Point }
 import ./parcels
-import ./plane
-import ./plat { Plat, Transfer, boundaries_of }
+import ./plane { covers }
+import ./plat { Plat, Transfer, land_of }
 import ./refusal
 import ./shape { Shape }
 import ./tiling { LotNumber }
@@ -27,8 +27,6 @@ pub data Decision is Row {
 // A filing's parents, in order of id, and how each filing for any of them stands, by its id.
 pub data Docket { parents: List<Parent>, decisions: Map<Int, Decision> }
 
-fn Docket.land(self) -> List<plat.Parent> { @parents.map(parent => copy parent.land) }
-
 pub data Approval { filing_id: Int, plat: Plat, deed: Text?, clerk_id: Text, at: Moment }
 
 pub data Lot is Row {
@@ -45,7 +43,7 @@ pub data Outcome { lots: List<Lot>, transfers: List<Transfer> }
 // Retires the parents, and returns the lots to register. Their other pending filings could never be
 // approved after that, so they leave the clerks' queue.
 pub fn Docket.approve(edit self, approval: Approval, min_lot_area: Fraction) -> Outcome {
-  spec land = (old self).land()
+  spec parents = (old @parents).map(parent => parent.land)
   spec filed_lots = approval.plat.lots
 
   // Only active parcels are divided, by a pending filing, and that retires them all.
@@ -69,7 +67,7 @@ pub fn Docket.approve(edit self, approval: Approval, min_lot_area: Fraction) -> 
   claim if (old @parents).all(was => was.status is :active)
       and (old @decisions).get(approval.filing_id)?.status == :pending
       and (old @decisions).get(approval.filing_id)?.is_held == false {
-    if plat.examine(land, approval.plat, min_lot_area) returns findings {
+    if plat.examine(parents, approval.plat, min_lot_area) returns findings {
       succeeds
         == (findings.defects.is_empty()
           and (findings.transfers.is_empty() or approval.deed is not none))
@@ -100,28 +98,47 @@ pub fn Docket.approve(edit self, approval: Approval, min_lot_area: Fraction) -> 
       lot.shape.boundary.value == filed_lots[at]
         and lot.made_by == approval.filing_id
         and lot.parent_id == approval.plat.owner_from[at]
-        and land.any(parent => parent.id == lot.parent_id and parent.owner == lot.owner)
+        and plat.taker_of(at, parents, approval.plat)?.owner == lot.owner
         and lot.lot_number == at + 1
         and lot.shape.area.value().is_same_as(geometry.shoelace(filed_lots[at]))
     }
   }
 
   claim if succeeds {
-    plat.examine(land, approval.plat, min_lot_area).defects.is_empty()
+    plat.examine(parents, approval.plat, min_lot_area).defects.is_empty()
   }
 
   // So no area is gained or lost, and nobody is left with a sliver.
-  claim if succeeds { tiling.areas_add_up(boundaries_of(land), filed_lots) }
+  claim if succeeds { tiling.areas_add_up(land_of(parents), filed_lots) }
 
   claim if succeeds {
     every lot in result.lots { not tiling.is_sliver(lot.shape.boundary.value, min_lot_area) }
   }
 
   // No land is left to nobody, given to two lots or taken from a neighbor.
-  claim if succeeds { plane.cover_alike(filed_lots, boundaries_of(land)) }
+  claim if succeeds { plane.cover_alike(filed_lots, land_of(parents)) }
 
   claim if succeeds {
     every lot in result.lots { plane.is_simple(lot.shape.boundary.value) }
+  }
+
+  // The transfers give exactly the land that passes to another owner, and need a deed.
+  claim if succeeds and plane.are_apart(land_of(parents)) {
+    plat.are_transfers_of(result.transfers, parents, approval.plat)
+  }
+
+  claim if succeeds and approval.deed is none { result.transfers.is_empty() }
+
+  // So without a deed, nobody's land ends up in a lot of another owner's.
+  claim if succeeds and approval.deed is none and plane.are_apart(land_of(parents)) {
+    every at, lot in filed_lots {
+      every parent in parents {
+        plat.taker_of(at, parents, approval.plat)?.owner_key == parent.owner_key
+          or every point: Point {
+            not (covers(lot, point) and covers(parent.boundary.value, point))
+          }
+      }
+    }
   }
 
   filed = @decisions.get(approval.filing_id) else fail error.not_found()
@@ -129,8 +146,8 @@ pub fn Docket.approve(edit self, approval: Approval, min_lot_area: Fraction) -> 
   if filed.is_held { fail refusal.held() }
   if @parents.any(parent => parent.status is :retired) { fail refusal.retired() }
 
-  parents = @land()
-  findings = plat.examine(parents, approval.plat, min_lot_area)
+  land = @parents.map(parent => copy parent.land)
+  findings = plat.examine(land, approval.plat, min_lot_area)
   if not findings.defects.is_empty() { fail refusal.defects(findings.defects) }
   if not findings.transfers.is_empty() and approval.deed is none { fail refusal.needs_deed() }
 
@@ -156,7 +173,7 @@ pub fn Docket.approve(edit self, approval: Approval, min_lot_area: Fraction) -> 
     parent_id: owner_from[at],
     parent_ids: findings.parent_ids[at],
     lot_number: at + 1,
-    owner: plat.named(parents, owner_from[at]).owner,
+    owner: plat.named(land, owner_from[at]).owner,
     shape: Shape.of(lots[at]),
   })
 

@@ -36,6 +36,8 @@ pub data Tangle { defects: List<Defect> }
 const parent_layer = 0
 
 pub spec fn area_of_first(rings: [Ring], count: Int) -> Ratio {
+  claim result.bottom > 0
+
   if count <= 0 or count > rings.size { return Ratio { top: 0, bottom: 1 } }
   area_of_first(rings, count - 1).plus(geometry.shoelace(rings[count - 1]))
 }
@@ -170,11 +172,21 @@ pub fn total_area(rings: [Ring]) -> Fraction {
 
 // This adds by halves, for speed, as `geometry.area` does.
 fn area_between(rings: [Ring], from: Int, to: Int) -> Fraction {
-  proved require 0 <= from < to <= rings.size
+  require 0 <= from < to <= rings.size
   decreases to - from
   claim area_of_first(rings, from).plus(result.value()).is_same_as(area_of_first(rings, to))
 
   if to - from == 1 { return geometry.area(rings[from]) }
   middle = from + (to - from) / 2
-  area_between(rings, from, middle).add(area_between(rings, middle, to))
+  (first, second) = (area_between(rings, from, middle), area_between(rings, middle, to))
+  both = first.add(second)
+  proof ratio.steps_add_up(
+    area_of_first(rings, from),
+    area_of_first(rings, middle),
+    area_of_first(rings, to),
+    first.value(),
+    second.value(),
+    both.value(),
+  )
+  both
 }
