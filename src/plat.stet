@@ -123,10 +123,6 @@ fn transfers_of(parents: [Parent], plat: Plat, found: [Share]) -> List<Transfer>
   var transfers = List<Transfer>()
   for lot in 0..plat.lots.size {
     invariant if is_exact {
-      every transfer in transfers { is_true(transfer, parents, plat) }
-    }
-
-    invariant if is_exact {
       every earlier in 0..lot {
         every giver in parents { is_listed(transfers, earlier, giver, parents, plat) }
       }

@@ -47,6 +47,8 @@ pub proof fn steps_add_up(a: Ratio, b: Ratio, c: Ratio, first: Ratio, second: Ra
   claim a.plus(both).is_same_as(c)
 
   same_sums(a, both, a, first.plus(second))
+
+  // Sums can be regrouped, and then each half is replaced by where it ends.
   prove a.plus(first.plus(second)) == a.plus(first).plus(second)
   same_sums(a.plus(first), second, b, second)
   same_order(a.plus(both), c, a.plus(first).plus(second), b.plus(second))

@@ -80,6 +80,7 @@ proof fn both_are_tiled(shares: [Share], parents: [Ring], lots: [Ring]) {
   prove every point: Point {
     lots.count(lot => covers(lot, point)) == parents.count(parent => covers(parent, point))
   } by {
+    // Both sides count the shares that have the point.
     all_are_counted(shares, parents, :parent, point)
     all_are_counted(shares, lots, :lot, point)
   }
@@ -93,6 +94,7 @@ proof fn both_are_tiled(shares: [Share], parents: [Ring], lots: [Ring]) {
       }
     }
   } by {
+    // The point is in at most one parent, and so in at most one share.
     all_are_counted(shares, parents, :parent, point)
     one_share(shares, lot, parent, point)
   }
