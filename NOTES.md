@@ -39,8 +39,8 @@
 - A lot takes the owner of its parent, or in a replat that of its `owner_from`, spelled as it is
   there. Nothing changes a parcel's owner, even to mend a mistake in the name.
 - A replat may leave one of its parents' owners with no lot.
-- In a filing or an approval, a field that's null counts as left out. An approval's body may be empty,
-  but any other has to be a JSON object with at most a `deed`.
+- In a filing or an approval, a field that's null counts as left out. An approval's body may be
+  empty, but any other has to be a JSON object with at most a `deed`.
 - A deed is kept as it was typed. Nothing checks that it exists, or that it's used only once.
 - A filing may have a single lot.
 - Lots lie inside the parents. One that spills over is refused, even if the areas add up.
@@ -79,4 +79,5 @@
 - Whoever adds an account or resets its password chooses that password, and could sign in as that
   person until they change it.
 - Clerks can't file. A clerk can't end another clerk's sign-ins, but a registrar can.
-- Nobody may reset a registrar's password or suspend them. The settings can only add another registrar.
+- Nobody may reset a registrar's password or suspend them. The settings can only add another
+  registrar.

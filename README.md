@@ -2,7 +2,8 @@
 
 An HTTP service for a county's land records office, with its data in Postgres. Surveyors file
 subdivisions in exact fractions of a foot. The registry names every gap, overlap and sliver, and
-when a clerk approves a sound filing, it retires the parent and registers the lots.
+when a clerk approves a sound filing, it retires the parent and registers the lots. A replat is a
+filing with several parents, which merges parcels or moves the lines between them.
 
 ## Running it
 `stet build` writes the server to tmp/main. It needs Postgres 14 or later at DATABASE_URL, in UTF-8
@@ -34,9 +35,22 @@ It listens on HOST and PORT, or 127.0.0.1:8080. In another shell:
     call $rita /filings/2/approve
     curl -s '127.0.0.1:8080/parcels?x=50&y=10&sort=area' -H "Authorization: Bearer $rita"
 
-**To upgrade** from a build without held filings, stop that build first. It won't start again. The
-upgrade holds the pending filings of surveyors who are suspended. If anyone else's tablet was stolen
-before then, end their sign-ins once more, which holds theirs.
+**To move a lot line,** file a replat. Here Ann Lee's second lot, parcel 3, gives a strip to her new
+neighbor. The filing's reply shows that in `transfers`, so its approval needs a deed.
+
+    call $rita /parcels '{"owner": "Bo Diaz", "boundary":
+      [{"x":"100","y":"0"}, {"x":"100","y":"100"}, {"x":"0","y":"100"}]}'
+    call $sam /filings '{"parent_ids": [3, 4], "owner_from": [3, 4], "lots": [
+      [{"x":"100/3","y":"0"}, {"x":"90","y":"0"}, {"x":"0","y":"100"}],
+      [{"x":"90","y":"0"}, {"x":"100","y":"0"}, {"x":"100","y":"100"}, {"x":"0","y":"100"}]]}'
+    # "transfers":[{"lot":2,"parent_id":3,"from":"Ann Lee","to":"Bo Diaz","area":"500"}]
+
+    call $rita /filings/3/approve '{"deed": "Book 12, page 40"}'
+    curl -s '127.0.0.1:8080/parcels?from=3' -H "Authorization: Bearer $rita"
+
+**To upgrade** from a build without replats, stop that build first. It won't start again. If it's
+also without held filings, the upgrade holds the pending filings of surveyors who are suspended. If
+anyone else's tablet was stolen before then, end their sign-ins once more, which holds theirs.
 
 ## Routes
 A registrar is a clerk who can also add and suspend clerks, and reset passwords. The first comes
@@ -56,16 +70,34 @@ from the settings.
 | `PUT /parcels/:id/boundary` | clerk | Corrects an original parcel's `boundary` |
 | `GET /parcels/:id` | signed in | A parcel, with its boundary and exact area |
 | `GET /parcels` | clerk | Searches, as below |
-| `GET /parcels/:id/lineage` | clerk | Its chain back to an original parcel, with each filing |
-| `POST /filings` | surveyor | Takes `parent_id` and `lots`, and gives an `id` and the `defects` |
-| `GET /filings` | signed in | Oldest first, by `status`, `parent_id` or `surveyor_id` |
-| `GET /filings/:id`, `GET /filings/:id/defects` | signed in | Its lots, or its defects as of now |
-| `POST /filings/:id/approve` | clerk | Gives the new `lot_ids`, or 422 with the `defects` |
+| `GET /parcels/:id/lineage` | clerk | Its `chain` back to an original parcel, and all its `ancestors`, with each filing |
+| `POST /filings` | surveyor | Takes `lots` and `parent_id`, or a replat's fields, and gives an `id`, `defects` and `transfers` |
+| `GET /filings` | signed in | Oldest first, by `status`, `surveyor_id`, or any parent as `parent_id` |
+| `GET /filings/:id`, `GET /filings/:id/defects` | signed in | Its `lots` and `owner_from`, or its `defects` and `transfers` as of now |
+| `POST /filings/:id/approve` | clerk | May take a `deed`. Gives the new `lot_ids` and the `transfers`, or 422 with the `defects` |
 | `POST /filings/:id/reject` | clerk | Takes a `reason` |
 | `POST /filings/:id/confirm` | its surveyor | Releases a held filing, or gives 409 `decided` |
 
 A surveyor sees only their own filings. A list has up to 100 `items`, and its `next` goes in
 `?after=`. A tablet that repeats a filing with the same `Idempotency-Key` header files it once.
+
+**A replat** has `parent_ids`, which names 2 to 100 different parcels, and `owner_from`, which names
+one of them for each lot. The lot takes that parent's owner. The parents needn't touch, and may
+surround other land, but the lots have to tile their land taken together. If the parents have over
+10,000 corners in all, checking it gets 422 `too_large`. An approval retires all of a filing's
+parents, and supersedes every other pending filing that names any of them.
+
+**`transfers`** has an entry for each lot and parent that share land and have different owners, by
+lot and then parent. Each has the `lot`, the `parent_id`, the owners `from` and `to`, and the exact
+`area`. It's empty while there are defects. Owners are the same if a search calls them equal, and
+touching is never sharing land. An approval that has transfers needs a `deed` of up to 200
+characters. Without one it gets 409 `needs_deed`, if nothing else is wrong, and the filing stays
+pending. A filing shows its `deed`, or null.
+
+**Parcels, filings and approvals have `parent_ids`,** in ascending order. A parcel's are those of its
+filing's parents that it shares land with. A replat's own `parent_id` is null, and its lot's is that
+lot's `owner_from`. A lineage's `chain` follows `parent_id`. Its `ancestors` has every earlier parcel
+that `parent_ids` leads to, once each, highest id first.
 
 **Held filings** have `is_held` true. Ending a surveyor's sign-ins, suspending them or resetting
 their password cuts them off, and holds all their pending filings. Signing out or changing one's own
@@ -75,8 +107,8 @@ and lifting a suspension doesn't.
 
 **Coordinates** are text, such as `"12"`, `"12.75"` or `"-51/4"`, with up to 40 digits a number. A
 boundary has 3 to 1,000 corners in either direction, and doesn't repeat the first at the end. A
-filing has up to 10,000 corners. Checking the largest takes two to five seconds. One with tens of
-thousands of defects can take ten, and over 1 GB of memory.
+filing has up to 10,000 corners. Checking the largest takes two or three seconds, and the largest
+replat about twelve. One with tens of thousands of defects can take ten, and over 1 GB of memory.
 
 A report is exact, so it can still name a point of over 40 digits, as where lots have been divided
 many times. A filing can't use that point, so the surveyor has to choose a shorter one on that side.
@@ -85,22 +117,26 @@ many times. A filing can't use that point, so the surveyor has to choose a short
 
 | Kind | It has |
 |-|-|
-| `gap` | The `boundary` and `holes` of land in the parent that no lot covers |
+| `gap` | The `boundary` and `holes` of land in the parents that no lot covers |
 | `overlap`, `outside_parent` | The same, and the `lots` that cover that land |
 | `sliver` | The `lot`, its `boundary` and `area`, and the `minimum` |
 | `self_crossing` | The `lot`, and the point `at` which it crosses or touches itself |
-| `areas_differ` | The `parent_area` and the `lots_area` |
+| `areas_differ` | The `parent_area`, which for a replat is their sum, and the `lots_area` |
+| `wrong_parent` | A replat's `lot`, and the `parent_id` of its `owner_from`, with which it shares no land |
 
 **A report has a limit.** If boundaries cross around 10,000 times, or fewer where many lots pile up,
 the filing gets 422 `too_tangled`, and nothing is saved. A filing with many corners is allowed more,
-and a true tiling never gets that. The reply's `defects` then has one `self_crossing` for each lot
-that crosses or touches itself, and nothing else. It's empty if no lot does.
+and a true tiling of one parent never gets that. The reply's `defects` then has one `self_crossing`
+for each lot that crosses or touches itself, and nothing else. It's empty if no lot does.
+
+**Even a sound replat gets `too_tangled` if its old and new lines cross at over 2,000 points.** A
+point that's a corner of a lot or a parent doesn't count.
 
 **A search** takes a `filter`, such as `owner contains "lee" and status = "active" and area >= 5000`,
 and a `sort`, such as `-area,id`. Their fields are `id`, `owner`, `status`, `area`, `parent_id`,
 `lot_number`, and the extent's `west`, `south`, `east` and `north`. Comparing with a number is exact,
 and one of more than 12 decimal places is refused. `x` and `y` keep the parcels that have that point
-inside or on their boundary.
+inside or on their boundary, and `from` keeps those with that id in their `parent_ids`.
 
 ## If a tablet is stolen
 Take it that the thief has the password too. `GET /surveyors` gives the surveyor's id.
@@ -120,20 +156,27 @@ Take it that the thief has the password too. `GET /surveyors` gives the surveyor
 
 ## What's proved, and what isn't
 These are proved of the function that decides an approval, whenever it approves:
-- No land is lost or given twice. Every point of the parent is in exactly one lot, and no other
-  point is in any.
+- No land is lost or given twice. Every point of a parent is in exactly one lot, and no other point
+  is in any.
+- Every lot that has any point of another owner's parent has a transfer from that parent. Every
+  transfer names those two owners, and has the exact area of the land that its lot and parent share.
+- Without a deed there are no transfers, and no point passes to another owner.
 - No lot's boundary crosses, touches or retraces itself.
-- The lots' exact areas, by the shoelace formula, add up to the parent's, and none is under the
+- The lots' exact areas, by the shoelace formula, add up to the parents', and none is under the
   minimum. That includes the arithmetic on fractions, whether or not they're in lowest terms.
-- The parent was active, and the filing was pending and not held. Afterward one is retired and the
-  other approved, the parent's other pending filings are superseded, and its decided ones are as
-  they were.
-- The lots to register are the ones that were filed, numbered in order, and keep the parent's owner.
+- The parents were all active, and the filing was pending and not held. Afterward they're all
+  retired, and it's approved with the deed that was given. Of the other filings that were found for
+  those parents, the pending ones are superseded, and the decided ones are as they were.
+- The lots to register are the ones that were filed, numbered in order. Each has the owner of its
+  `owner_from`, or of an ordinary filing's parent.
 
-It's also proved that a refusal changes nothing, and that a pending filing for an active parent is
-approved if it isn't held and the check finds no defects. "In a lot" means by the even-odd rule, for
-any point whose coordinates are fractions, and a point on the line between two lots goes with just
-one. That's defined in src/plane.stet.
+The first three take it that a replat's parents don't overlap, and that owners are the same just if
+their search keys are. Both of those are only tested.
+
+It's also proved that a refusal changes nothing, and that a pending filing for active parents is
+approved if it isn't held, the check finds no defects, and it has a deed or no transfers. "In a lot"
+means by the even-odd rule, for any point whose coordinates are fractions, and a point on the line
+between two lots goes with just one. That's defined in src/plane.stet.
 
 Of a search by location, just one part is proved: the test of whether a point is inside or on one
 boundary. Finding the boundaries to test is only tested.
@@ -143,12 +186,16 @@ loading and saving rows, and they say nothing of a call that panics.
 
 These are checked on every call, and a request that broke one would get 500 and save nothing:
 - That lots which were found not to tile have at least one defect to name.
+- That a replat with no defects was cut into pieces that tile each parent and each lot. What's proved
+  of a replat's land and transfers rests on this check.
 - That the check of a tiling has sorted its corners.
 
 The database checks these before each commit, whichever program writes to it:
-- A parcel is retired just if it has an approved filing, and just if it has lots. It never has two
-  approved filings.
-- Its saved lots have that filing's boundaries, in that filing's order.
+- A parcel is retired just if it's a parent of an approved filing, and just if it's in a lot's
+  `parent_ids`. It's never a parent of two approved filings.
+- A filing's saved lots have its boundaries and its `owner_from`, in its order.
+- A replat isn't approved without a deed if a lot's owner differs from that of any of its
+  `parent_ids`.
 - Retired parcels, decided filings and lots' boundaries aren't updated.
 - A held filing isn't approved, and a decided one isn't held.
 
@@ -158,9 +205,11 @@ These are only tested:
 - That the check passes every true tiling, and that a report names and outlines every gap, overlap,
   spill, sliver and self-crossing. Both are tried on random shapes, and regions are compared with
   plain counting.
+- That a replat's `wrong_parent` defects and its lots' `parent_ids` are right, and that its transfers
+  come in order and once each. These are compared with plain counting too.
 - That a filing that's too tangled is told of just the lots that cross or touch themselves.
-- That an approval is given the parent and the minimum as they then stand, and that it and its
-  rivals' statuses are saved whole or not at all, under races and crashes.
+- That an approval is given the parents and the minimum as they then stand, and finds all its rivals,
+  and that it and their statuses are saved whole or not at all, under races and crashes.
 - That original parcels never overlap or cross themselves, even when two clerks act at once.
 - Roles, on every route, and that a surveyor learns nothing of another's filing but that it exists.
 - That a sign-in ends after 30 days or when a clerk ends it, even if a filing is under way.
