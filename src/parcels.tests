@@ -30,6 +30,9 @@ test "a boundary has to be a polygon that doesn't cross itself" {
   with_server(() => {
     cleo = new_clerk("cleo")
     expect try_register(cleo, "0,0 1,1").status() == 400
+    most = List.filled_by(1000, x => "{x},{x * x}").join(" ")
+    expect try_register(cleo, "{most} 0,1").status() == 400
+    expect try_register(cleo, most).status() == 201
     expect try_register(cleo, square, owner: " ").status() == 400
     crossed = try_register(cleo, "0,0 1,1 1,0 0,2")
     expect crossed.status() == 422 and crossed.json_at("at") == json.encode(points("2/3,2/3"))

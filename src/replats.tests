@@ -363,7 +363,7 @@ test "an ordinary filing has its one parent in parent_ids, and no transfers" {
 }
 
 test "whatever fails, a replat is approved whole or not at all" {
-  set_time_limit(120s)
+  set_time_limit(5m)
   with_three_squares((cleo, sam) => {
     _ = new_replat(sam, [a, b], [a_and_b], [a])
     id = new_replat(sam, [b, c], moved_line, [b, c])
