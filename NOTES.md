@@ -1,10 +1,9 @@
 # Notes
 
 ## Open questions
-- **Should a correction be able to move land between owners?** Here it still can, in two steps, since
-  the ticket on replats doesn't name corrections. A clerk can correct one original parcel to give up
-  land, and then correct or register another to take it in, with no deed. Rule 10 takes that for
-  mending the record, and not for land that passes.
+- **Should a reopened filing be held if its surveyor has been cut off?** The ticket says that it can
+  be approved like any other pending filing, and doesn't name holds. Here rule 8 comes first, so it's
+  held until its surveyor confirms it. Otherwise rejecting and reopening would release a thief's filing.
 
 ## Rules that must always hold
 1. No land is lost or given twice: an approved filing's lots cover its parents exactly, with no gap,
@@ -27,7 +26,11 @@
 9. After a reset, no earlier sign-in works, and nor does the old password. But a reset may repeat the
    old password, which then works as the new one.
 10. Land passes to another owner only by an approval with a deed, and that approval's `transfers`
-    gives exactly the land that passed.
+    gives exactly the land that passed. A correction mends the record, and isn't land that passes, so
+    it needs no deed.
+11. Only a rejection can be taken back, and only by a clerk. Approved and superseded filings are final.
+12. Reopening changes no parcel and no other filing, and no rejection is ever lost from the record.
+13. No filing is left pending with a retired parent, even when requests race.
 
 ## Other rules
 - An original parcel can't take in registered land. A refusal names parcels that are in the way,
@@ -48,7 +51,11 @@
 - A filing that's refused at approval stays pending until a clerk rejects it. Approving one marks
   its parents' other pending filings `superseded`, and a retired parcel takes no new ones.
 - The county minimum is a required setting. The one that counts is the one that's set at approval.
-- A surveyor may have 1,000 pending filings, counting those that are held.
+- A surveyor may have 1,000 pending filings, counting those that are held or were reopened.
+- A filing may be reopened any number of times, by any clerk, and a body that's sent is ignored.
+- Older builds kept no record of cut-offs for rejected filings. So one that they rejected is held
+  when it's reopened, unless at the upgrade its surveyor had never been cut off or changed their
+  password, or still had a sign-in from before it was filed.
 - Filings are numbered in one series, so a surveyor can tell how many others have made.
 - Registering or correcting a parcel gets 422 `too_tangled` at the same limit as a filing, but with
   no `defects`.

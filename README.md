@@ -48,6 +48,9 @@ neighbor. The filing's reply shows that in `transfers`, so its approval needs a 
     call $rita /filings/3/approve '{"deed": "Book 12, page 40"}'
     curl -s '127.0.0.1:8080/parcels?from=3' -H "Authorization: Bearer $rita"
 
+**A sale between neighbors calls for a replat, and not for corrections.** A correction only mends the
+record, so it takes no deed and shows no transfer.
+
 **To upgrade** from a build without replats, stop that build first. It won't start again. If it's
 also without held filings, the upgrade holds the pending filings of surveyors who are suspended. If
 anyone else's tablet was stolen before then, end their sign-ins once more, which holds theirs.
