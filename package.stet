@@ -12,4 +12,4 @@ limits src/main.stet
 
   // A read of any number of boundaries can outgrow a request's memory. src/boundaries reads them
   // in batches, and the others read none.
-  only src/boundaries, src/approvals, src/lineage, src/search may use db.all, db.Tx.all
+  only src/boundaries, src/approvals, src/lineage, src/reopenings, src/search may use db.all, db.Tx.all

@@ -109,6 +109,16 @@ pub fn visible_filings(user: User) -> sql.Rows<Filings> {
   Filings.rows().where("surveyor_id = {user.caller.id}").read_only()
 }
 
+pub type Reopenings {}
+Reopenings is tables.Shared { name = "reopening" }
+
+// They're seen by whoever sees the filing.
+pub fn reopenings_of(user: User, filing_id: Int) -> sql.Rows<Reopenings> {
+  Reopenings.rows()
+    .where("filing_id = (select id from {visible_filings(user)} where filing.id = {filing_id})")
+    .read_only()
+}
+
 pub type ReplatParents {}
 ReplatParents is tables.Shared { name = "replat_parent" }
 

@@ -279,5 +279,34 @@ pub Migrations is db.Schema {
           where lot.made_by = new.id and parent.retired_by = new.id and parent.owner_key <> lot.owner_key)
         """,
     ),
+
+    // A rejection that's taken back moves from its filing to a row here, which is kept for good.
+    db.step(
+      "create_reopening",
+      """
+        create table reopening (
+          id bigserial primary key,
+          filing_id bigint not null references filing,
+          reason text not null,
+          decided_by text not null references st_member,
+          decided_at timestamptz not null,
+          reopened_by text not null references st_member,
+          reopened_at timestamptz not null default now());
+        create index reopening_by_filing on reopening (filing_id, id)
+        """,
+    ),
+    db_rules.on_update("reopening_is_final", "reopening", "false"),
+    db_rules.on_delete("reopening_is_kept", "reopening", "false"),
+    db_rules.on_update(
+      "decision_is_final_unless_reopened",
+      "filing",
+      """
+        old.status = 'pending' or (old.status = 'rejected' and new.status = 'pending' and exists (
+          select 1 from reopening kept
+          where kept.filing_id = old.id
+            and (kept.reason, kept.decided_by, kept.decided_at) = (old.reason, old.decided_by, old.decided_at)))
+        """,
+    ),
+    db_rules.drop("decision_is_final"),
   ]
 }

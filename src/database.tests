@@ -90,6 +90,53 @@ test "no part of a saved subdivision can be removed or altered" {
   })
 }
 
+// Makes filing 1 pending, and records that it had been rejected for this reason.
+fn reopen_by_hand(edit tx: Tx, reason: Str?) {
+  tx.execute("""
+    insert into reopening (filing_id, reason, decided_by, decided_at, reopened_by)
+    select id, {reason}, decided_by, decided_at, decided_by from filing
+    where id = 1 and {reason}::text is not null
+    """)
+  tx.execute("""
+    update filing set status = 'pending', reason = null, decided_by = null, decided_at = null
+    where id = 1
+    """)
+}
+
+test "a rejection is undone only if it's recorded, and that record is final" {
+  with_server(() => {
+    (cleo, sam, parent) = open_office()
+    id = new_filing(sam, parent, halves)
+    expect cleo.post("/filings/{id}/reject", `{"reason": "No fee."}`).status() == 200
+    expect sam.get("/filings/{id}").json_at("reopenings") == "[]"
+    with db.Pool = db.new_pool(), db.Db = test_db.of_scene() {
+      rule = "decision_is_final_unless_reopened"
+      expect breaks(rule, tx => tx.execute("update filing set reason = 'No road.'"))
+      expect breaks(rule, tx => reopen_by_hand(edit tx, none))
+      expect breaks(rule, tx => reopen_by_hand(edit tx, "No road."))
+      expect db.transaction(tx => reopen_by_hand(edit tx, "No fee.")) succeeds
+
+      expect breaks("reopening_is_final", tx => tx.execute("update reopening set reason = '-'"))
+      expect breaks("reopening_is_kept", tx => tx.execute("delete from reopening"))
+    }
+
+    expect sam.get("/filings/{id}").text_at("reopenings.0.reason") == "No fee."
+  })
+}
+
+test "a superseded filing can't be made pending, even with a record" {
+  with_server(() => {
+    (cleo, sam, parent) = open_office()
+    _ = new_filing(sam, parent, halves)
+    with db.Pool = db.new_pool(), db.Db = test_db.of_scene() {
+      // The reason is there to match the record's, and stays when the filing is superseded.
+      db.transaction(tx => tx.execute("update filing set reason = 'No fee.'"))
+      _ = subdivide(cleo, sam, parent, halves)
+      expect breaks("decision_is_final_unless_reopened", tx => reopen_by_hand(edit tx, "No fee."))
+    }
+  })
+}
+
 // An older build cut parcel 1 in two, and registered its west half again whole. The east half has a
 // pending filing.
 const before_replats: [Sql] = [

@@ -16,13 +16,14 @@ import ./geometry { Polygon }
 import ./limits
 import ./plat { Plat, Transfer }
 import ./refusal
+import ./reopenings { Reopening }
 import ./subdivision { Parent }
 import ./tiling { Defect }
 
 pub fn add_routes(edit router: http.Router<Text>) {
   router.with(limits.for_reports, group => {
     group.change_after("POST /filings", check_submission, submit)
-    group.read("GET /filings/:id", show)
+    group.query("GET /filings/:id", show)
     group.read("GET /filings/:id/defects", report)
   })
 
@@ -187,12 +188,24 @@ pub data Stored is Row { filing: Filing, lots: json.AsText<Lots>, owner_from: Li
 
 pub fn Stored.plat(self) -> Plat { plat_of(@lots.value, @filing.parent_ids, @owner_from) }
 
-data WithLots { filing: Flat<Filing>, lots: Lots, owner_from: List<Int>? }
-WithLots is Json { writes_null = true }
+data InFull {
+  filing: Flat<Filing>,
+  lots: Lots,
+  owner_from: List<Int>?,
+  reopenings: List<Reopening>,
+}
 
-fn show(user: User, id: Int) -> WithLots {
-  stored = error.found(db.find<Stored>(access.visible_filings(user), id))
-  WithLots { filing: Flat(stored.filing), lots: stored.lots.value, owner_from: stored.owner_from }
+InFull is Json { writes_null = true }
+
+// Both reads see one moment, so a rejection that's being taken back shows up just once.
+fn show(user: User, edit tx: Tx, id: Int) -> InFull {
+  stored = error.found(tx.find<Stored>(access.visible_filings(user), id))
+  InFull {
+    filing: Flat(stored.filing),
+    lots: stored.lots.value,
+    owner_from: stored.owner_from,
+    reopenings: reopenings.of(edit tx, user, id),
+  }
 }
 
 // A report is never saved, so it's always about the parents as they now stand.
