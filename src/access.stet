@@ -112,6 +112,8 @@ pub fn visible_filings(user: User) -> sql.Rows<Filings> {
 pub type Reopenings {}
 Reopenings is tables.Shared { name = "reopening" }
 
+pub fn all_reopenings(_: Clerk) -> sql.Writable<Reopenings, sql.Everyone> { Reopenings.rows() }
+
 // They're seen by whoever sees the filing.
 pub fn reopenings_of(user: User, filing_id: Int) -> sql.Rows<Reopenings> {
   Reopenings.rows()

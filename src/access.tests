@@ -12,7 +12,8 @@ import ./office {
 with scenarios
 with Keys, KeyChecks = FakeKeys.with_keys([("DATABASE_URL", "".bytes)])
 
-// A surveyor with a rejected filing and two pending ones, for land that's apart from the other's.
+// A surveyor with a filing that was rejected twice and two pending ones, for land that's apart from
+// the other's.
 fn set_up_surveyor(name: Str) -> Customer {
   clerk = new_clerk("clerk-of-{name}")
   first = new_surveyor(clerk, name)
@@ -22,7 +23,9 @@ fn set_up_surveyor(name: Str) -> Customer {
   boundary = if name == access_test.names[0] { "0,0 90,0 0,90" } else { "0,0 -90,0 0,-90" }
   parent = new_parcel(clerk, boundary)
   rejected = new_filing(surveyor, parent, [boundary, boundary])
-  _ = clerk.post("/filings/{rejected}/reject", `{"reason": "No fee from ` + name + `."}`)
+  _ = office.try_reject(clerk, rejected, "No road for {name}.")
+  _ = office.try_reopen(clerk, rejected)
+  _ = office.try_reject(clerk, rejected, "No fee from {name}.")
   _ = try_confirm(surveyor, new_filing(surveyor, parent, [boundary]))
   _ = try_correct(clerk, parent, boundary)
   beside = if name == access_test.names[0] { "90,0 90,90 0,90" } else { "-90,0 -90,-90 0,-90" }
@@ -35,7 +38,7 @@ fn set_up_surveyor(name: Str) -> Customer {
     staff: [signed_in("rita"), clerk],
     staff_only: [
       "/accounts/*", "/clerks", "/surveyors", "/filings/:id/approve", "/filings/:id/reject",
-      "/parcels", "/parcels/:id/boundary", "/parcels/:id/lineage",
+      "/filings/:id/reopen", "/parcels", "/parcels/:id/boundary", "/parcels/:id/lineage",
     ],
     refused: [
       (clerk, "POST /filings"),
@@ -46,6 +49,7 @@ fn set_up_surveyor(name: Str) -> Customer {
     never_changes: [
       ([surveyor], "select * from parcel"),
       ([surveyor], "select * from filing where status <> 'pending'"),
+      ([surveyor], "select * from reopening"),
     ],
   }
 }

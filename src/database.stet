@@ -308,5 +308,16 @@ pub Migrations is db.Schema {
         """,
     ),
     db_rules.drop("decision_is_final"),
+
+    // A rejected filing isn't held, but may have to be once it's reopened. So it notes how often
+    // its surveyor had been cut off, or null if it was held or that isn't known. An older build
+    // wouldn't count cut-offs, so it mustn't start.
+    db.step(
+      "count_cut_offs",
+      """
+        alter table surveyor add cut_offs bigint not null default 0;
+        alter table filing add clear_of_cut_offs bigint
+        """,
+    ).block_rollback(),
   ]
 }

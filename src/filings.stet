@@ -9,7 +9,7 @@ import server/owned
 import server/row
 import server/row_ids { Id }
 import server/verbs { Verbs }
-import ./access { Clerk, Filings, Surveyor, User }
+import ./access { Clerk, Filings, Parcels, Surveyor, User }
 import ./boundaries
 import ./county
 import ./geometry { Polygon }
@@ -110,18 +110,25 @@ fn report_on(request: Request, parents: [Parent], filed: Plat) -> Report {
   })
 }
 
+// Call these two in any change that makes a filing pending.
+pub fn check_parents_are_active(edit tx: Tx, parcels: sql.Rows<Parcels>, parent_ids: [Int]) {
+  retired = row.required(tx.one<Int>("""
+    select count(*) from {parcels} where id = any({parent_ids}) and status = 'retired'
+    """))
+  if retired > 0 { fail refusal.retired() }
+}
+
+pub fn is_queue_full(edit tx: Tx, of_surveyor: sql.Rows<Filings>) -> Bool {
+  waiting = row.required(tx.one<Int>("select count(*) from {of_surveyor} where status = 'pending'"))
+  waiting >= limits.max_pending_filings
+}
+
 fn submit(surveyor: Surveyor, edit tx: Tx, submission: Submission) -> Created<Receipt> {
   NewFiling { parent_id, owner_from, lots, .. } = submission.filing
   parent_ids = submission.parent_ids
-  retired = row.required(tx.one<Int>("""
-    select count(*) from {access.parcels(surveyor.caller)}
-    where id = any({parent_ids}) and status = 'retired'
-    """))
-  if retired > 0 { fail refusal.retired() }
-
   own = access.own_filings(surveyor)
-  waiting = row.required(tx.one<Int>("select count(*) from {own} where status = 'pending'"))
-  if waiting >= limits.max_pending_filings {
+  check_parents_are_active(edit tx, access.parcels(surveyor.caller), parent_ids)
+  if is_queue_full(edit tx, own.read_only()) {
     fail error.conflict("Too many of your filings await approval.", code: "too_many_pending")
   }
 
@@ -226,14 +233,20 @@ fn reject(clerk: Clerk, edit tx: Tx, id: Int, rejection: Rejection) -> Filing {
   row.required(tx.execute_one<Filing>("""
     update {filings}
     set status = 'rejected', is_held = false,
-      decided_by = {clerk.id}, decided_at = now(), reason = {rejection.reason}
+      decided_by = {clerk.id}, decided_at = now(), reason = {rejection.reason},
+      clear_of_cut_offs = case when not is_held then (
+        select cut_offs from {access.surveyors(clerk)} where surveyor.id = filing.surveyor_id) end
     where id = {id}
     returning {columns}
     """))
 }
 
 // Call this in the change that cuts a surveyor off, since a thief may have made any of these.
+// Their rejected filings go by the count, and are held if they're reopened.
 pub fn hold_pending(clerk: Clerk, edit tx: Tx, surveyor_id: Str) {
+  tx.execute(
+    "update {access.surveyors(clerk)} set cut_offs = cut_offs + 1 where id = {surveyor_id}"
+  )
   tx.execute("""
     update {access.all_filings(clerk)} set is_held = true
     where surveyor_id = {surveyor_id} and status = 'pending'

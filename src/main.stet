@@ -22,6 +22,7 @@ import ./limits
 import ./lineage
 import ./parcels
 import ./refusal
+import ./reopenings
 import ./search
 
 fn add_routes(edit router: http.Router<Text>) {
@@ -29,6 +30,7 @@ fn add_routes(edit router: http.Router<Text>) {
   parcels.add_routes(edit router)
   filings.add_routes(edit router)
   approvals.add_routes(edit router)
+  reopenings.add_routes(edit router)
   search.add_routes(edit router)
   lineage.add_routes(edit router)
   router.health("/healthz", () => true)

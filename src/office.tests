@@ -134,6 +134,14 @@ pub fn try_correct(clerk: TestClient, id: Int, boundary: Str) -> Reply {
   )
 }
 
+pub fn try_reject(clerk: TestClient, filing_id: Int, reason: Str = "No fee.") -> Reply {
+  clerk.post("/filings/{filing_id}/reject", json.object().put("reason", reason).finish())
+}
+
+pub fn try_reopen(clerk: TestClient, filing_id: Int) -> Reply {
+  clerk.post("/filings/{filing_id}/reopen", "")
+}
+
 pub fn try_confirm(surveyor: TestClient, filing_id: Int) -> Reply {
   surveyor.post("/filings/{filing_id}/confirm", "")
 }

@@ -4,7 +4,7 @@
 import random
 from fractions import Fraction
 
-from office import Office, area, band, call, near, ring, wavy, wavy_bands
+from office import PASSWORD, Office, area, band, call, log_in, near, ring, wavy, wavy_bands
 
 
 def crossed_lots(parent, lots):
@@ -73,10 +73,29 @@ def longest_fractions():
 
 
 def most_pending_filings():
-    triangle = [(-9, 0), (-8, 0), (-8, 1)]
-    parent = office.register(triangle)
+    triangle, other = [(-9, 0), (-8, 0), (-8, 1)], [(-9, 0), (-8, 1), (-9, 1)]
+    parent, beside = office.register(triangle), office.register(other)
+    too_late = office.file(beside, [other])
+    una = {"name": "una", "password": PASSWORD, "license": "2"}
+    call(office.clerk, "POST", "/surveyors", una, 201)
+    unas = call(log_in("una"), "POST", "/filings", {"parent_id": parent, "lots": [ring(triangle)]}, 201)
+    rejected = office.file(parent, [triangle])
+    for filing in [unas, rejected, too_late]:
+        office.reject(filing)
+    office.approve(office.file(beside, [other]))
+
     filings = [office.file(parent, [triangle]) for _ in range(1000)]
     assert office.file(parent, [triangle], 409)["code"] == "too_many_pending"
+
+    # A reopened filing needs a place among its own surveyor's, and takes it. That's checked last.
+    assert office.reopen(filings[0], 409)["code"] == "not_rejected"
+    assert office.reopen(too_late, 409)["code"] == "retired"
+    office.reopen(unas)
+    assert office.reopen(rejected, 409)["code"] == "too_many_pending"
+    office.reject(filings[0])
+    office.reopen(rejected)
+    assert office.file(parent, [triangle], 409)["code"] == "too_many_pending"
+
     office.approve(filings[-1])
     assert office.get("/filings?status=pending")["items"] == []
 

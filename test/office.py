@@ -131,3 +131,9 @@ class Office:
     def approve(self, filing, status=200, deed=None):
         body = deed and {"deed": deed}
         return call(self.clerk, "POST", f"/filings/{filing['id']}/approve", body, status)
+
+    def reject(self, filing, reason="No fee."):
+        return call(self.clerk, "POST", f"/filings/{filing['id']}/reject", {"reason": reason})
+
+    def reopen(self, filing, status=200):
+        return call(self.clerk, "POST", f"/filings/{filing['id']}/reopen", status=status)

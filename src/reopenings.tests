@@ -1,0 +1,171 @@
+import json
+import keys { FakeKeys }
+import tasks
+import server/scenarios { Reply, TestClient, anonymous, wait }
+import server/test_db
+import ./office {
+  CutOff, account_id, halves, let_back, new_clerk, new_filing, new_parcel, new_replat, new_surveyor,
+  open_office, signed_in, try_approve, try_confirm, try_cut_off, try_reject, try_reopen,
+  with_server,
+}
+import ./shapes { points, rectangle }
+
+with scenarios
+with Keys, KeyChecks = FakeKeys.with_keys([("DATABASE_URL", "".bytes)])
+
+// The ids of two squares, from west to east.
+const a = 1
+const b = 2
+
+const halves_of_b: [Str] = ["100,0 150,0 150,100 100,100", "150,0 200,0 200,100 150,100"]
+const moved_line: [Str] = ["0,0 120,0 120,100 0,100", "120,0 200,0 200,100 120,100"]
+
+// The scene is given a clerk and a surveyor.
+fn with_two_squares(scene: fn(TestClient, TestClient)) {
+  with_server(() => {
+    (cleo, sam, first) = open_office()
+    expect (first, new_parcel(cleo, rectangle(100, 0, 200, 100), "Bo Diaz")) == (a, b)
+    scene(cleo, sam)
+  })
+}
+
+fn each_of(reply: Reply, list: Str, field: Str) -> List<Text> {
+  List.filled_by(reply.int_at("{list}.size"), at => reply.text_at("{list}.{at}.{field}"))
+}
+
+fn lot_areas(client: TestClient, approved: Reply) -> List<Text> {
+  ids = json.decode<List<Int>>(approved.json_at("lot_ids"))
+  ids.map(id => client.get("/parcels/{id}").text_at("area"))
+}
+
+fn refusal_of(reply: Reply) -> Text { "{reply.status()} {reply.text_at("code")}" }
+
+test "the wrong filing is rejected, and gets its place back" {
+  with_two_squares((cleo, sam) => {
+    dan = new_clerk("dan")
+    (f, g) = (new_filing(sam, a, halves), new_filing(sam, b, halves_of_b))
+    queue = cleo.get("/filings?status=pending")
+    expect [0, 1].map(at => queue.int_at("items.{at}.id")) == [f, g]
+
+    wait(1h)
+    rejected = try_reject(cleo, f, "Wrong file")
+    wait(1h)
+    reopened = try_reopen(dan, f)
+    expect reopened.status() == 200 and reopened.text_at("status") == "pending"
+    expect ["reason", "decided_by", "decided_at"].all(field => reopened.json_at(field) == "null")
+    expect reopened.body == queue.json_at("items.0")
+    expect cleo.get("/filings?status=pending").body == queue.body
+    expect lot_areas(cleo, try_approve(cleo, f)) == ["5000", "5000"]
+
+    shown = cleo.get("/filings/{f}")
+    expect each_of(shown, "reopenings", "reason") == ["Wrong file"]
+    expect shown.text_at("reopenings.0.decided_by") == account_id("cleo")
+    expect shown.text_at("reopenings.0.decided_at") == rejected.text_at("decided_at")
+    expect shown.text_at("reopenings.0.reopened_by") == account_id("dan")
+    entry = json.decode<Reopening>(shown.json_at("reopenings.0"))
+    expect 1h <= entry.reopened_at - entry.decided_at < 61m
+    expect cleo.get("/filings/{g}").json_at("reopenings") == "[]"
+  })
+}
+
+test "a filing is reopened with its defects, and approved once the register is corrected" {
+  with_two_squares((cleo, sam) => {
+    id = new_filing(sam, a, ["0,0 50,0 50,90 0,90", "50,0 100,0 100,90 50,90"])
+    expect try_reject(cleo, id).status() == 200 and try_reopen(cleo, id).status() == 200
+
+    refused = try_approve(cleo, id)
+    expect refused.status() == 422
+      and each_of(refused, "defects", "kind") == ["gap", "areas_differ"]
+    expect refused.json_at("defects.0.boundary") == json.encode(points(rectangle(0, 90, 100, 100)))
+    expect refused.text_at("defects.1.parent_area") == "10000"
+    expect refused.text_at("defects.1.lots_area") == "9000"
+
+    expect office.try_correct(cleo, a, rectangle(0, 0, 100, 90)).status() == 200
+    expect lot_areas(cleo, try_approve(cleo, id)) == ["4500", "4500"]
+  })
+}
+
+test "every rejection is kept, oldest first" {
+  with_two_squares((cleo, sam) => {
+    id = new_filing(sam, a, halves)
+    for reason in ["First", "Second"] {
+      expect try_reject(cleo, id, reason).status() == 200 and try_reopen(cleo, id).status() == 200
+    }
+
+    expect try_reject(cleo, id, "Third").status() == 200
+    shown = cleo.get("/filings/{id}")
+    expect shown.text_at("status") == "rejected" and shown.text_at("reason") == "Third"
+    expect each_of(shown, "reopenings", "reason") == ["First", "Second"]
+    expect sam.get("/filings/{id}").body == shown.body
+  })
+}
+
+test "a reopened replat still needs its deed" {
+  with_two_squares((cleo, sam) => {
+    id = new_replat(sam, [a, b], moved_line, [a, b])
+    expect try_reject(cleo, id).status() == 200 and try_reopen(cleo, id).status() == 200
+    expect refusal_of(try_approve(cleo, id)) == "409 needs_deed"
+    expect office.try_approve_with(cleo, id, "Book 1").json_at("transfers")
+      == `[{"lot":1,"parent_id":2,"from":"Bo Diaz","to":"Ann Lee","area":"2000"}]`
+  })
+}
+
+test "it's too late once any parent is retired, and a filing that's in time is superseded" {
+  with_two_squares((cleo, sam) => {
+    [late, in_time] =
+      [0, 1].map(_ => new_replat(sam, [a, b], moved_line, [a, b])) else panic("there are two")
+    g = new_filing(sam, b, halves_of_b)
+    expect try_reject(cleo, late).status() == 200 and try_reject(cleo, in_time).status() == 200
+    expect try_reopen(cleo, in_time).status() == 200 and try_approve(cleo, g).status() == 200
+
+    expect refusal_of(try_reopen(cleo, late)) == "409 retired"
+    shown = cleo.get("/filings/{late}")
+    expect shown.text_at("status") == "rejected" and shown.text_at("reason") == "No fee."
+    expect shown.json_at("reopenings") == "[]"
+    expect cleo.get("/filings/{in_time}").text_at("status") == "superseded"
+  })
+}
+
+test "only a clerk reopens, and only a rejected filing" {
+  with_two_squares((cleo, sam) => {
+    (clerks, f) = ([cleo, new_clerk("dan")], new_filing(sam, a, halves))
+    expect try_reject(cleo, f).status() == 200
+    before = test_db.rows("select * from filing")
+    expect try_reopen(sam, f).status() == 403 and try_reopen(anonymous(), f).status() == 401
+    expect try_reopen(cleo, 999999).status() == 404
+    expect test_db.rows("select * from filing") == before
+
+    replies = simulate(only: [], () => tasks.map_index(2, i => try_reopen(clerks[i], f)))
+      .sorted_by(reply => reply.status())
+    expect replies[0].status() == 200 and refusal_of(replies[1]) == "409 not_rejected"
+    expect cleo.get("/filings/{f}").int_at("reopenings.size") == 1
+
+    rival = new_filing(sam, a, halves)
+    expect try_approve(cleo, f).status() == 200
+    for id in [f, rival] {
+      expect refusal_of(try_reopen(cleo, id)) == "409 not_rejected"
+    }
+  })
+}
+
+test "rejecting and reopening doesn't release a thief's filing" {
+  (way, is_rejected_first) = (each(CutOff.all), each(false, true))
+  with_two_squares((cleo, stolen) => {
+    (id, account) = (new_filing(stolen, a, halves), account_id("sam"))
+    unas = new_filing(new_surveyor(cleo, "una"), b, halves_of_b)
+    expect try_reject(cleo, unas).status() == 200
+    if is_rejected_first { expect try_reject(cleo, id).status() == 200 }
+    expect try_cut_off(signed_in("rita"), account, way).status() == 204
+    if not is_rejected_first { expect try_reject(cleo, id).status() == 200 }
+
+    sam = let_back(cleo, account, "sam")
+    expect try_reopen(cleo, id).json_at("is_held") == "true"
+    expect refusal_of(try_approve(cleo, id)) == "409 held"
+    expect try_reopen(cleo, unas).json_at("is_held") == "false"
+
+    // Sam's confirmation outlasts another rejection.
+    expect try_confirm(sam, id).status() == 204 and try_reject(cleo, id).status() == 200
+    expect try_reopen(cleo, id).json_at("is_held") == "false"
+    expect try_approve(cleo, id).status() == 200
+  })
+}
