@@ -319,5 +319,20 @@ pub Migrations is db.Schema {
         alter table filing add clear_of_cut_offs bigint
         """,
     ).block_rollback(),
+
+    // Every cut-off has added to `sign_outs` and deleted the surveyor's sessions, though so has a
+    // change of their own password. So no cut-off has come since these filings were made.
+    db.step(
+      "clear_earlier_rejections",
+      """
+        alter table filing disable trigger user;
+        update filing set clear_of_cut_offs = 0
+        from st_member member
+        where status = 'rejected' and member.id = surveyor_id and not member.disabled
+          and (member.sign_outs = 0
+            or exists (select 1 from st_session where who = member.id and born < filed_at));
+        alter table filing enable trigger user
+        """,
+    ),
   ]
 }
