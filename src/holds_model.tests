@@ -14,9 +14,10 @@ with Keys, KeyChecks = FakeKeys.with_keys([("DATABASE_URL", "".bytes)])
 data Surveyor { name: Text, id: Text, tablet: TestClient, cut_off_at: Int = -1 }
 
 // `vouched_at` is when it was made, or last confirmed.
-data Filing { by: Int, is_sound: Bool, vouched_at: Int, status: Text = "pending" }
+data Filing { by: Int, parent: Int, is_sound: Bool, vouched_at: Int, status: Text = "pending" }
 
-// A filing's id is its position plus one. Each is for `parent`, the one active parcel, as one lot.
+// A filing's id is its position plus one. Each is made for `parent`, the one active parcel, as one
+// lot.
 type Model {
   rita: TestClient,
   surveyors: List<Surveyor>,
@@ -32,7 +33,7 @@ fn Model.is_held(self, filing: Filing) -> Bool {
 fn Model.file(edit self, by: Int, is_sound: Bool) {
   lot = if is_sound { office.square } else { office.halves[0] }
   expect new_filing(@surveyors[by].tablet, @parent, [lot]) == @filings.size + 1
-  @filings.push(Filing { by, is_sound, vouched_at: @now })
+  @filings.push(Filing { by, parent: @parent, is_sound, vouched_at: @now })
 }
 
 fn Model.cut_off(edit self, who: Int, way: CutOff) {
@@ -69,6 +70,14 @@ fn Model.reject(edit self, at: Int) {
   if status == 200 { @filings[at].status = "rejected" }
 }
 
+// Reopening vouches for nothing.
+fn Model.reopen(edit self, at: Int) {
+  edit filing = @filings[at]
+  status = office.try_reopen(@rita, at + 1).status()
+  expect status == if filing.status == "rejected" and filing.parent == @parent { 200 } else { 409 }
+  if status == 200 { filing.status = "pending" }
+}
+
 fn Model.approve(edit self, at: Int) {
   reply = try_approve(@rita, at + 1)
   if @filings[at].status != "pending" {
@@ -93,12 +102,13 @@ fn Model.take_step(edit self, edit rng: Rng) {
   if @filings.is_empty() { return @file(who, true) }
 
   recent = @filings.size - 1 - rng.below(min(@filings.size, 3))
-  match rng.below(12) {
+  match rng.below(16) {
     0..=2 => @file(who, rng.below(4) > 0)
     3..=4 => @cut_off(who, CutOff.all[rng.below(CutOff.all.size)])
     5 => @sign_in_again(who, rng.below(2) == 0)
     6..=8 => @confirm(who, recent)
-    9 => @reject(recent)
+    9..=11 => @reject(recent)
+    12..=13 => @reopen(@filings.find_last_where(filing => filing.status == "rejected") else recent)
     else => @approve(recent)
   }
 }
@@ -116,7 +126,7 @@ test "a filing is held from its surveyor's last cut-off until they confirm it" (
 
     var rng = random.new(seed)
     var model = Model { rita, surveyors, parent: new_parcel(rita, office.square) }
-    for _ in 0..40 {
+    for _ in 0..54 {
       model.take_step(edit rng)
       listed = rita.get("/filings")
       for at, filing in model.filings {

@@ -31,6 +31,7 @@ data Filing {
   lots: List<Strip>,
   owner_from: List<Int>,
   status: Text = "pending",
+  reasons: List<Text> = [],  // of every rejection, oldest first
 }
 
 // A row's id is its position plus one. Each method returns the status that the server should give.
@@ -68,10 +69,19 @@ fn Model.file(edit self, filing: Filing) -> Int {
   201
 }
 
-fn Model.reject(edit self, at: Int) -> Int {
+fn Model.reject(edit self, at: Int, reason: Str) -> Int {
   if @filings[at].status != "pending" { return 409 }
   @filings[at].status = "rejected"
+  @filings[at].reasons.push(reason)
   200
+}
+
+// Returns the refusal's code, if there is one.
+fn Model.reopen(edit self, at: Int) -> Text? {
+  if @filings[at].status != "rejected" { return "not_rejected" }
+  if @filings[at].parents.any(parent => @parcels[parent].is_retired) { return "retired" }
+  @filings[at].status = "pending"
+  none
 }
 
 fn Model.is_sound(self, filing: Filing) -> Bool {
@@ -162,11 +172,29 @@ fn random_strip(edit rng: random.Rng) -> Strip {
   Strip { west, east: west + 4 + 4 * rng.below(3) }
 }
 
+const all_parcels: Sql = "select * from parcel order by id"
+const all_filings: Sql = "select * from filing order by id"
+
+// Whatever the answer, no other row changes.
+fn reopen(at: Int, edit model: Model, clerk: TestClient) {
+  (parcels, filings) = (test_db.rows(all_parcels), test_db.rows(all_filings))
+  reply = office.try_reopen(clerk, at + 1)
+  var expected = filings
+  if model.reopen(at) is some(code) {
+    expect reply.status() == 409 and reply.text_at("code") == code
+  } else {
+    expect reply.status() == 200
+    expected[at] = test_db.rows(all_filings)[at]
+  }
+
+  expect test_db.rows(all_parcels) == parcels and test_db.rows(all_filings) == expected
+}
+
 fn take_step(edit rng: random.Rng, edit model: Model, clerk: TestClient, surveyor: TestClient) {
   kind = if model.parcels.is_empty() {
     0
   } else {
-    rng.below(if model.filings.is_empty() { 6 } else { 10 })
+    rng.below(if model.filings.is_empty() { 6 } else { 13 })
   }
 
   if kind == 0 {
@@ -188,10 +216,16 @@ fn take_step(edit rng: random.Rng, edit model: Model, clerk: TestClient, surveyo
     texts = lots.map(lot => lot.text())
     expect try_file(surveyor, at + 1, [texts[0], texts[1]]).status()
       == model.file(Filing { parents: [at], lots, owner_from: [at, at] })
-  } else if kind == 6 {
-    at = rng.below(model.filings.size)
-    expect clerk.post("/filings/{at + 1}/reject", `{"reason": "No fee."}`).status()
-      == model.reject(at)
+  } else if kind < 8 {
+    (at, reason) = (rng.below(model.filings.size), "Reason {rng.below(100)}")
+    expect office.try_reject(clerk, at + 1, reason).status() == model.reject(at, reason)
+  } else if kind < 10 {
+    from = rng.below(model.filings.size)
+    reopen(
+      from + (model.filings[from..].find_where(filing => filing.status == "rejected") else 0),
+      edit model,
+      clerk,
+    )
   } else {
     at = rng.below(model.filings.size)
     has_deed = rng.below(3) > 0
@@ -229,7 +263,7 @@ test "the register agrees with a plain model, whatever clerks and surveyors do" 
       expect try_register(cleo, strip.text(), owner).status() == model.register(strip, owner)
     }
 
-    for _ in 0..50 { take_step(edit rng, edit model, cleo, sam) }
+    for _ in 0..65 { take_step(edit rng, edit model, cleo, sam) }
 
     expect saved("select status from filing order by id")
       == model.filings.map(filing => copy filing.status)
@@ -238,6 +272,14 @@ test "the register agrees with a plain model, whatever clerks and surveyors do" 
         Strip { west, east } = parcel.strip
         "{west} {east} {500 * (east - west)} {if parcel.is_retired { "retired" } else { "active" }} {parcel.owner}"
       })
+
+    for at, filing in model.filings {
+      shown = sam.get("/filings/{at + 1}")
+      var reasons =
+        List.filled_by(shown.int_at("reopenings.size"), n => shown.text_at("reopenings.{n}.reason"))
+      if filing.status == "rejected" { reasons.push(shown.text_at("reason")) }
+      expect reasons == filing.reasons
+    }
 
     for at in 0..model.parcels.size {
       lineage = cleo.get("/parcels/{at + 1}/lineage")
