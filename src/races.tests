@@ -3,11 +3,13 @@
 import keys { FakeKeys }
 import sql
 import tasks
+import server/db
 import server/scenarios { Reply, TestClient, as_user, set_peer, wait }
 import server/test_db
 import ./office {
   CutOff, halves, let_back, new_clerk, new_filing, new_parcel, open_office, signed_in, try_approve,
-  try_confirm, try_correct, try_cut_off, try_file, try_register, with_server,
+  try_confirm, try_correct, try_cut_off, try_file, try_register, try_reject, try_reopen,
+  with_server,
 }
 
 with scenarios
@@ -180,6 +182,90 @@ test "a replat that comes in as one of its parents is retired isn't left pending
   })
 }
 
+test "a filing that's reopened as one of its parents is retired isn't left pending" {
+  set_time_limit(120s)
+  is_a_replat = each(true, false)
+  with_server(() => {
+    (cleo, sam, _) = open_office()
+    carl = new_clerk("carl")
+    seen = outcomes(lag => {
+      parcels = three_parcels(cleo, lag)
+      rival = new_filing(sam, parcels[1], [land(lag, 100, 150), land(lag, 150, 200)])
+      id = if is_a_replat {
+        try_merge(sam, lag, parcels, 0).int_at("id")
+      } else {
+        new_filing(sam, parcels[1], [land(lag, 100, 200)])
+      }
+
+      expect try_reject(cleo, id).status() == 200
+      statuses = race(lag, () => try_approve(cleo, rival), () => try_reopen(carl, id))
+      saved = sam.get("/filings/{id}")
+      expect (saved.text_at("status"), saved.int_at("reopenings.size"))
+        == if statuses[1] == 200 { ("superseded", 1) } else { ("rejected", 0) }
+      statuses
+    })
+
+    expect seen == [[200, 200], [200, 409]]
+  })
+}
+
+test "when two clerks reopen one filing, its rejection is recorded once" {
+  set_time_limit(120s)
+  with_server(() => {
+    (cleo, sam, parent) = open_office()
+    carl = new_clerk("carl")
+    seen = outcomes(lag => {
+      id = new_filing(sam, parent, halves)
+      expect try_reject(cleo, id).status() == 200
+      statuses = race(lag, () => try_reopen(cleo, id), () => try_reopen(carl, id))
+      expect sam.get("/filings/{id}").int_at("reopenings.size") == 1
+      statuses
+    })
+
+    expect seen == [[200, 409], [409, 200]]
+  })
+}
+
+test "a filing that's read as it's being reopened shows its rejection just once" {
+  set_time_limit(120s)
+  with_server(() => {
+    (cleo, sam, parent) = open_office()
+    seen = outcomes(lag => {
+      id = new_filing(sam, parent, halves)
+      expect try_reject(cleo, id).status() == 200
+      shown = racing_replies(lag, () => sam.get("/filings/{id}"), () => try_reopen(cleo, id))[0]
+      [Int(shown.json_at("reason") != "null"), shown.int_at("reopenings.size")]
+    })
+
+    expect seen == [[0, 1], [1, 0]]
+  })
+}
+
+test "a reopened filing and a new one never both get their surveyor's last place" {
+  set_time_limit(120s)
+  with_server(() => {
+    (cleo, sam, parent) = open_office()
+    id = new_filing(sam, parent, halves)
+    expect try_reject(cleo, id).status() == 200
+    with db.Pool = db.new_pool(), db.Db = test_db.of_scene() {
+      db.transaction(tx => tx.execute("""
+        insert into filing (parent_id, parent_ids, surveyor_id, lots)
+        select parent_id, parent_ids, surveyor_id, lots from filing, generate_series(1, 999)
+        """))
+    }
+
+    seen = outcomes(lag => {
+      replies = racing_replies(lag, () => try_reopen(cleo, id), () => try_file(sam, parent, halves))
+      (winner, loser) = if replies[0].status() == 200 { (0, 1) } else { (1, 0) }
+      expect replies[loser].text_at("code") == "too_many_pending"
+      expect try_reject(cleo, replies[winner].int_at("id")).status() == 200
+      replies.map(reply => reply.status())
+    })
+
+    expect seen == [[200, 409], [409, 201]]
+  })
+}
+
 test "a replat is never approved for a parent that has just been corrected" {
   set_time_limit(120s)
   with_server(() => {
@@ -321,6 +407,30 @@ test "a confirmation that races its surveyor's cut-off releases nothing" {
     })
 
     expect seen == [[204, 204], [401, 204]]
+  })
+}
+
+test "a filing whose rejection or reopening races its surveyor's cut-off comes back held" {
+  set_time_limit(120s)
+  (way, races_reopening) = (each(CutOff.all), each(true, false))
+  with_server(() => {
+    (cleo, _, parent) = open_office()
+    (rita, account) = (signed_in("rita"), office.account_id("sam"))
+    seen = outcomes(lag => {
+      id = new_filing(let_back(cleo, account, "sam"), parent, halves)
+      if races_reopening { expect try_reject(cleo, id).status() == 200 }
+      statuses = race(
+        lag,
+        () => if races_reopening { try_reopen(cleo, id) } else { try_reject(cleo, id) },
+        () => try_cut_off(rita, account, way),
+      )
+
+      if not races_reopening { expect try_reopen(cleo, id).status() == 200 }
+      expect try_approve(cleo, id).text_at("code") == "held"
+      statuses
+    })
+
+    expect seen == [[200, 204]]
   })
 }
 

@@ -149,6 +149,20 @@ test "only a clerk reopens, and only a rejected filing" {
   })
 }
 
+test "whatever fails, a rejection is on the filing or in its record" {
+  set_time_limit(120s)
+  with_two_squares((cleo, sam) => {
+    id = new_filing(sam, a, halves)
+    expect try_reject(cleo, id).status() == 200
+    reply = simulate(() => try_reopen(cleo, id))
+
+    recorded = test_db.rows("select id from reopening where reason = 'No fee.'").size
+    expect test_db.rows("select id from filing where reason = 'No fee.'").size == 1 - recorded
+    expect test_db.rows("select id from filing where status = 'pending'").size == recorded
+    if reply.end is :status(200) { expect recorded == 1 }
+  })
+}
+
 test "rejecting and reopening doesn't release a thief's filing" {
   (way, is_rejected_first) = (each(CutOff.all), each(false, true))
   with_two_squares((cleo, stolen) => {
