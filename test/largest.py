@@ -66,7 +66,16 @@ def longest_fractions():
 
     filing = office.file(parent, lots)
     assert filing["defects"] == []
-    assert office.get(f"/filings/{filing['id']}")["lots"] == [ring(lot) for lot in lots]
+
+    # It's rejected again and again, for the longest reasons.
+    reasons = [f"{n:03}" + "\U0001F4D0" * 1997 for n in range(200)]
+    for reason in reasons:
+        office.reject(filing, reason)
+        office.reopen(filing)
+    shown = office.get(f"/filings/{filing['id']}")
+    assert shown["lots"] == [ring(lot) for lot in lots]
+    assert [entry["reason"] for entry in shown["reopenings"]] == reasons
+
     last = office.approve(filing)["lot_ids"][-1]
     assert Fraction(office.get(f"/parcels/{last}")["area"]) == area(lots[-1])
     assert len(office.get("/parcels?x=1/2&y=1/2&sort=area")["items"]) == 2

@@ -33,6 +33,8 @@ def most_parents_and_lots():
     assert [transfer["area"] for transfer in filing["transfers"]] == ["2"] * 99
 
     rivals = [office.replat(parents, [lots[0]], parents[:1]) for _ in range(999)]
+    office.reject(filing)
+    assert office.reopen(filing)["parent_ids"] == parents
     ids = office.approve(filing, deed=DEED)["lot_ids"]
     assert office.get(f"/filings/{rivals[-1]['id']}")["status"] == "superseded"
     assert len(office.get(f"/parcels/{ids[-1]}/lineage")["ancestors"]) == 100
