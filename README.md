@@ -51,7 +51,7 @@ neighbor. The filing's reply shows that in `transfers`, so its approval needs a 
 **A sale between neighbors calls for a replat, and not for corrections.** A correction only mends the
 record, so it takes no deed and shows no transfer.
 
-**To upgrade** from a build without replats, stop that build first. It won't start again. If it's
+**To upgrade** from a build without reopening, stop that build first. It won't start again. If it's
 also without held filings, the upgrade holds the pending filings of surveyors who are suspended. If
 anyone else's tablet was stolen before then, end their sign-ins once more, which holds theirs.
 
@@ -76,9 +76,10 @@ from the settings.
 | `GET /parcels/:id/lineage` | clerk | Its `chain` back to an original parcel, and all its `ancestors`, with each filing |
 | `POST /filings` | surveyor | Takes `lots` and `parent_id`, or a replat's fields, and gives an `id`, `defects` and `transfers` |
 | `GET /filings` | signed in | Oldest first, by `status`, `surveyor_id`, or any parent as `parent_id` |
-| `GET /filings/:id`, `GET /filings/:id/defects` | signed in | Its `lots` and `owner_from`, or its `defects` and `transfers` as of now |
+| `GET /filings/:id`, `GET /filings/:id/defects` | signed in | Its `lots`, `owner_from` and `reopenings`, or its `defects` and `transfers` as of now |
 | `POST /filings/:id/approve` | clerk | May take a `deed`. Gives the new `lot_ids` and the `transfers`, or 422 with the `defects` |
 | `POST /filings/:id/reject` | clerk | Takes a `reason` |
+| `POST /filings/:id/reopen` | clerk | Takes a rejection back, and gives the filing, which is `pending` again |
 | `POST /filings/:id/confirm` | its surveyor | Releases a held filing, or gives 409 `decided` |
 
 A surveyor sees only their own filings. A list has up to 100 `items`, and its `next` goes in
@@ -107,6 +108,13 @@ their password cuts them off, and holds all their pending filings. Signing out o
 password holds nothing. A held filing is still `pending`, and can be rejected or superseded, but
 approving it gets 409 `held`, whatever its defects. Only its surveyor's confirmation releases it,
 and lifting a suspension doesn't.
+
+**A reopened filing** keeps its id and `filed_at`, and so its place in the queue. Its `reopenings`
+has each rejection that was taken back, oldest first, with that rejection's `reason`, `decided_by`
+and `decided_at`, and with `reopened_by` and `reopened_at`. Reopening gets 409 `not_rejected` for any
+other status, then `retired` if a parent is, and then `too_many_pending` if its surveyor has 1,000
+pending. It comes back held if its surveyor has been cut off since they made it or last confirmed it.
+So may one that was rejected before the upgrade, as NOTES.md says.
 
 **Coordinates** are text, such as `"12"`, `"12.75"` or `"-51/4"`, with up to 40 digits a number. A
 boundary has 3 to 1,000 corners in either direction, and doesn't repeat the first at the end. A
@@ -199,7 +207,9 @@ The database checks these before each commit, whichever program writes to it:
 - A filing's saved lots have its boundaries and its `owner_from`, in its order.
 - A replat isn't approved without a deed if a lot's owner differs from that of any of its
   `parent_ids`.
-- Retired parcels, decided filings and lots' boundaries aren't updated.
+- Retired parcels, approved or superseded filings and lots' boundaries aren't updated.
+- A rejected filing is updated only to make it pending, and only if its `reopenings` has that
+  rejection. Those entries aren't updated or deleted.
 - A held filing isn't approved, and a decided one isn't held.
 
 It doesn't check geometry, or stop another program from deleting a parcel with all of its history.
@@ -218,6 +228,8 @@ These are only tested:
 - That a sign-in ends after 30 days or when a clerk ends it, even if a filing is under way.
 - That cutting a surveyor off holds just their pending filings, and that only their confirmation
   releases one, even when a cut-off races a filing, a confirmation or an approval.
+- That reopening changes no parcel and no other filing, releases no hold, and leaves no filing pending
+  with a retired parent, even when it races an approval or a cut-off.
 - That after a reset neither the old password nor an earlier sign-in works, even if a thief is
   signing in or changing the password just then.
 - That a license gets no second account, even when two clerks act at once.
