@@ -66,19 +66,25 @@ def longest_fractions():
 
     filing = office.file(parent, lots)
     assert filing["defects"] == []
+    office.reject(filing)
+    office.reopen(filing)
+    assert office.get(f"/filings/{filing['id']}")["lots"] == [ring(lot) for lot in lots]
+    last = office.approve(filing)["lot_ids"][-1]
+    assert Fraction(office.get(f"/parcels/{last}")["area"]) == area(lots[-1])
+    assert len(office.get("/parcels?x=1/2&y=1/2&sort=area")["items"]) == 2
 
-    # It's rejected again and again, for the longest reasons.
+
+def long_record():
+    """A filing is rejected again and again, for the longest reasons."""
+    triangle = [(-19, 0), (-18, 0), (-18, 1)]
+    filing = office.file(office.register(triangle), [triangle])
     reasons = [f"{n:03}" + "\U0001F4D0" * 1997 for n in range(200)]
     for reason in reasons:
         office.reject(filing, reason)
         office.reopen(filing)
     shown = office.get(f"/filings/{filing['id']}")
-    assert shown["lots"] == [ring(lot) for lot in lots]
     assert [entry["reason"] for entry in shown["reopenings"]] == reasons
-
-    last = office.approve(filing)["lot_ids"][-1]
-    assert Fraction(office.get(f"/parcels/{last}")["area"]) == area(lots[-1])
-    assert len(office.get("/parcels?x=1/2&y=1/2&sort=area")["items"]) == 2
+    office.approve(filing)
 
 
 def most_pending_filings():
@@ -113,6 +119,7 @@ with Office() as office:
     lot = most_lots()
     most_lots_abreast()
     longest_fractions()
+    long_record()
     most_pending_filings()
 
     # The register and the sign-ins outlast a kill.
