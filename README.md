@@ -169,9 +169,9 @@ Take it that the thief has the password too. `GET /surveyors` gives the surveyor
 These are proved of the function that decides an approval, whenever it approves:
 - No land is lost or given twice. Every point of a parent is in exactly one lot, and no other point
   is in any.
-- Every lot that has any point of another owner's parent has a transfer from that parent. Every
+- A lot that takes any land from another owner's parent has a transfer from that parent. Every
   transfer names those two owners, and has the exact area of the land that its lot and parent share.
-- Without a deed there are no transfers, and no point passes to another owner.
+- Without a deed there are no transfers, and no land passes to another owner.
 - No lot's boundary crosses, touches or retraces itself.
 - The lots' exact areas, by the shoelace formula, add up to the parents', and none is under the
   minimum. That includes the arithmetic on fractions, whether or not they're in lowest terms.
@@ -181,24 +181,27 @@ These are proved of the function that decides an approval, whenever it approves:
 - The lots to register are the ones that were filed, numbered in order. Each has the owner of its
   `owner_from`, or of an ordinary filing's parent.
 
-The first three take it that a replat's parents don't overlap, and that owners are the same just if
-their search keys are. Both of those are only tested.
+The first three assume that a replat's parents don't overlap, which is only tested. A point on the
+line between two lots counts as in just one, as src/plane.stet defines.
 
-It's also proved that a refusal changes nothing, and that a pending filing for active parents is
-approved if it isn't held, the check finds no defects, and it has a deed or no transfers. "In a lot"
-means by the even-odd rule, for any point whose coordinates are fractions, and a point on the line
-between two lots goes with just one. That's defined in src/plane.stet.
+**An owner is only a name.** Two people with the same name count as one owner, so land can pass
+between them with no transfer and no deed. Deciding whether two names are the same is only tested.
+
+It's also proved that this function changes nothing when it refuses. And it does approve a pending
+filing that isn't held, if its parents are active, the check finds no defects, and it has a deed or
+no transfers. That the check finds none in a sound filing is only tested.
 
 Of a search by location, just one part is proved: the test of whether a point is inside or on one
 boundary. Finding the boundaries to test is only tested.
 
 The proofs stop at those functions' arguments and results. They don't cover reading a request, or
-loading and saving rows, and they say nothing of a call that panics.
+loading and saving rows. Nor do they rule out a panic or a timeout, and REVIEWS.md has approvals that
+timed out.
 
 These are checked on every call, and a request that broke one would get 500 and save nothing:
 - That lots which were found not to tile have at least one defect to name.
 - That a replat with no defects was cut into pieces that tile each parent and each lot. What's proved
-  of a replat's land and transfers rests on this check.
+  of a replat's land, its transfers and its lots' boundaries rests on this check.
 - That the check of a tiling has sorted its corners.
 
 The database checks these before each commit, whichever program writes to it:
@@ -234,5 +237,5 @@ These are only tested:
   signing in or changing the password just then.
 - That a license gets no second account, even when two clerks act at once.
 - Reading fractions and printing them in lowest terms, the rest of searching, and lineage.
-- That the largest requests succeed, even if the server stalls for a few seconds, and that a search
-  by location does where 1,500 of the largest parcels are near the point.
+- That the largest requests succeed one at a time, even if the server stalls for a few seconds, and
+  that a search by location does where 1,500 of the largest parcels are near the point.
