@@ -1,10 +1,5 @@
 # Notes
 
-## Open questions
-- **Should a reopened filing be held if its surveyor has been cut off?** The ticket says that it can
-  be approved like any other pending filing, and doesn't name holds. Here rule 8 comes first, so it's
-  held until its surveyor confirms it. Otherwise rejecting and reopening would release a thief's filing.
-
 ## Rules that must always hold
 1. No land is lost or given twice: an approved filing's lots cover its parents exactly, with no gap,
    no overlap and nothing outside them, and their exact areas add up to the parents'. An ordinary
@@ -31,6 +26,8 @@
 11. Only a rejection can be taken back, and only by a clerk. Approved and superseded filings are final.
 12. Reopening changes no parcel and no other filing, and no rejection is ever lost from the record.
 13. No filing is left pending with a retired parent, even when requests race.
+14. A reopened filing is held if its surveyor has been cut off since making or confirming it, and an
+    older build's rejection is held when in doubt.
 
 ## Other rules
 - An original parcel can't take in registered land. A refusal names parcels that are in the way,
