@@ -2,10 +2,7 @@
 # The register only grows, so one place can come to have more boundaries than fit in a request's
 # memory, as when a large tract's lots are split off one at a time. Filing that many is slow, so this
 # adds them with psql.
-import os
-import subprocess
-
-from office import Office
+from office import Office, psql
 
 # Parcel n is a strip of 1,000 corners, from y = 4x + n to y = 4x + n + 1. So every one's extent has
 # the points that are looked for.
@@ -24,6 +21,6 @@ def ids_at(x, y):
 
 
 with Office() as office:
-    subprocess.run(["psql", "-X", "-c", STRIPS, os.environ["DATABASE_URL"]], check=True)
+    psql(STRIPS)
     assert ids_at(250, 1900) == [899, 900]
     assert ids_at(100, 1900) == [1499, 1500]

@@ -4,7 +4,7 @@
 import threading
 from concurrent.futures import ThreadPoolExecutor
 
-from office import Office, call, log_in, ring, send
+from office import Office, log_in, ring, send
 
 THIEVES = 8
 TRIANGLE = [(0, 0), (1, 0), (0, 1)]
@@ -30,13 +30,12 @@ def pending(after=""):
 
 with ThreadPoolExecutor(THIEVES) as pool, Office() as office:
     parent = office.register(TRIANGLE)
-    account = "/accounts/" + office.get("/surveyors")["items"][0]["id"]
     for head_start in [10, 10, 10, 100, 1000]:
         token, has_begun = log_in("sam"), threading.Semaphore(0)
         thieves = [pool.submit(flood, token, has_begun) for _ in range(THIEVES)]
         for _ in range(head_start):
             assert has_begun.acquire(timeout=60)
-        call(office.clerk, "DELETE", f"{account}/sessions", status=204)
+        office.cut_off("end sign-ins")
         for thief in thieves:
             thief.result()
         assert all(filing["is_held"] for filing in pending())

@@ -4,7 +4,7 @@
 import random
 from fractions import Fraction
 
-from office import PASSWORD, Office, area, band, call, log_in, near, ring, wavy, wavy_bands
+from office import Office, area, band, call, near, ring, wavy, wavy_bands
 
 
 def crossed_lots(parent, lots):
@@ -91,9 +91,8 @@ def most_pending_filings():
     triangle, other = [(-9, 0), (-8, 0), (-8, 1)], [(-9, 0), (-8, 1), (-9, 1)]
     parent, beside = office.register(triangle), office.register(other)
     too_late = office.file(beside, [other])
-    una = {"name": "una", "password": PASSWORD, "license": "2"}
-    call(office.clerk, "POST", "/surveyors", una, 201)
-    unas = call(log_in("una"), "POST", "/filings", {"parent_id": parent, "lots": [ring(triangle)]}, 201)
+    una = office.add_surveyor("una")
+    unas = call(una, "POST", "/filings", {"parent_id": parent, "lots": [ring(triangle)]}, 201)
     rejected = office.file(parent, [triangle])
     for filing in [unas, rejected, too_late]:
         office.reject(filing)

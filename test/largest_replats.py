@@ -4,13 +4,9 @@ import random
 import time
 from fractions import Fraction
 
-from office import Office, area, band, near, wavy
+from office import Office, area, band, near, rectangle, wavy
 
 DEED = "Book 1, page 1"
-
-
-def rectangle(west, south, east, north):
-    return [(west, south), (east, south), (east, north), (west, north)]
 
 
 def register_all(boundaries):

@@ -55,6 +55,15 @@ def log_in(name):
     return call(None, "POST", "/login", {"name": name, "password": PASSWORD})["token"]
 
 
+def psql(statement):
+    command = ["psql", "-XAtq", "-c", statement, os.environ["DATABASE_URL"]]
+    return subprocess.run(command, check=True, stdout=subprocess.PIPE, text=True).stdout.strip()
+
+
+def rectangle(west, south, east, north):
+    return [(west, south), (east, south), (east, north), (west, north)]
+
+
 def ring(corners):
     return [{"x": str(x), "y": str(y)} for x, y in corners]
 
@@ -90,13 +99,18 @@ def wavy_bands():
 class Office:
     """A running server, with a clerk and a surveyor signed in."""
 
+    CUT_OFFS = {
+        "suspend": ("PUT", "suspension", None),
+        "end sign-ins": ("DELETE", "sessions", None),
+        "reset password": ("PUT", "password", {"new_password": PASSWORD}),
+    }
+
     def __enter__(self):
         self.server = start()
         try:
             self.clerk = log_in("rita")
-            sam = {"name": "sam", "password": PASSWORD, "license": "1"}
-            call(self.clerk, "POST", "/surveyors", sam, 201)
-            self.surveyor = log_in("sam")
+            self.surveyor = self.add_surveyor("sam")
+            self.surveyor_id = self.get("/surveyors")["items"][0]["id"]
         except BaseException:
             self.server.kill()
             raise
@@ -113,6 +127,20 @@ class Office:
     def get(self, path):
         return call(self.clerk, "GET", path)
 
+    def add_surveyor(self, name):
+        body = {"name": name, "password": PASSWORD, "license": f"LS-{name}"}
+        call(self.clerk, "POST", "/surveyors", body, 201)
+        return log_in(name)
+
+    def cut_off(self, way):
+        method, part, body = self.CUT_OFFS[way]
+        call(self.clerk, method, f"/accounts/{self.surveyor_id}/{part}", body, 204)
+
+    def let_back(self):
+        call(self.clerk, "DELETE", f"/accounts/{self.surveyor_id}/suspension", status=204)
+        self.surveyor = log_in("sam")
+        return self.surveyor
+
     def register(self, corners, owner="Ann"):
         body = {"owner": owner, "boundary": ring(corners)}
         return call(self.clerk, "POST", "/parcels", body, 201)["id"]
@@ -127,6 +155,15 @@ class Office:
     def replat(self, parents, lots, owner_from, status=201):
         body = {"parent_ids": parents, "owner_from": owner_from, "lots": [ring(lot) for lot in lots]}
         return call(self.surveyor, "POST", "/filings", body, status)
+
+    def longest_replat(self):
+        """Registers 100 parents. Returns a faulty replat of them with 3,332 lots, and the last one's boundary."""
+        last = rectangle(10, 0, 59, 34)
+        parents = [self.register(rectangle(60, y, 61, y + 1)) for y in range(99)] + [self.register(last)]
+        cells = [(x, y) for x in range(10, 59) for y in range(34)]
+        lots = [[(x, y), (x + 1, y + 1), third] for x, y in cells for third in [(x + 1, y), (x, y + 1)]]
+        owner_from = [random.choice(parents[-20:]) for _ in lots]
+        return {"parent_ids": parents, "owner_from": owner_from, "lots": [ring(lot) for lot in lots]}, last
 
     def approve(self, filing, status=200, deed=None):
         body = deed and {"deed": deed}
