@@ -28,6 +28,8 @@
 13. No filing is left pending with a retired parent, even when requests race.
 14. A reopened filing is held if its surveyor has been cut off since making or confirming it, and an
     older build's rejection is held when in doubt.
+15. However many large filings a surveyor has pending, a clerk can cut them off, and can approve
+    someone else's sound filing for the same parcel.
 
 ## Other rules
 - An original parcel can't take in registered land. A refusal names parcels that are in the way,

@@ -89,7 +89,7 @@ pub type Filings {}
 
 Filings is tables.Shared {
   name = "filing"
-  fixed = ["id", "parent_id", "parent_ids", "owner_from", "surveyor_id", "lots"]
+  fixed = ["id", "parent_id", "parent_ids", "surveyor_id"]
 }
 
 pub Filings is row_ids.Table {
@@ -107,6 +107,18 @@ pub fn all_filings(_: Clerk) -> sql.Writable<Filings, sql.Everyone> { Filings.ro
 pub fn visible_filings(user: User) -> sql.Rows<Filings> {
   if user.staff is some(clerk) { return all_filings(clerk).read_only() }
   Filings.rows().where("surveyor_id = {user.caller.id}").read_only()
+}
+
+pub type Plats {}
+Plats is tables.Shared { name = "plat" }
+
+pub fn own_plats(surveyor: Surveyor) -> sql.Writable<Plats, sql.Everyone> {
+  Plats.rows().where("filing_id in (select filing.id from {own_filings(surveyor)})")
+}
+
+// They're seen by whoever sees the filings.
+pub fn plats_of(filings: sql.Rows<Filings>) -> sql.Rows<Plats> {
+  Plats.rows().where("filing_id in (select filing.id from {filings})").read_only()
 }
 
 pub type Reopenings {}

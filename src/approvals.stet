@@ -50,7 +50,8 @@ fn approve(
   deed: Text? = if body.bytes.is_empty() { none } else { terms.read().deed }
 
   // A filing's parents and lots never change, so they can be read before the locks are taken.
-  stored = error.found(tx.find<filings.Stored>(access.all_filings(clerk), id))
+  all = access.all_filings(clerk).read_only()
+  stored = error.found(tx.one<filings.Stored>(filings.select_stored(all, id)))
   filings.Filing { parent_id, parent_ids, .. } = stored.filing
   now = row.required(tx.one<Moment>("select now()"))
   approval = Approval { filing_id: id, plat: stored.plat(), deed, clerk_id: clerk.id, at: now }

@@ -157,8 +157,8 @@ test "the database itself refuses a second subdivision, or half of one" {
       ) fails _
       expect db.transaction(tx => tx.execute("update filing set status = 'pending'")) fails _
       expect db.transaction(tx => tx.execute("""
-        insert into filing (parent_id, parent_ids, surveyor_id, lots, status)
-        select parent_id, parent_ids, surveyor_id, lots, 'approved' from filing where status = 'superseded'
+        insert into filing (parent_id, parent_ids, surveyor_id, status)
+        select parent_id, parent_ids, surveyor_id, 'approved' from filing where status = 'superseded'
         """)) fails error.Error { cause: :duplicate("one_approved_filing"), .. }
     }
   })

@@ -8,6 +8,13 @@ import server/session_sql
 
 pub const accounts = members_sql.Accounts {}
 
+// Steps that have run use this, so never edit it.
+const replat_transfer_has_a_deed: Literal = """
+  new.status <> 'approved' or new.parent_id is not null or new.deed is not null or not exists (
+    select 1 from parcel lot join parcel parent on parent.id = any(lot.parent_ids)
+    where lot.made_by = new.id and parent.retired_by = new.id and parent.owner_key <> lot.owner_key)
+  """
+
 pub type Migrations {}
 
 // At startup the server runs any of these that it hasn't run before. To change a table, add a step
@@ -332,6 +339,65 @@ pub Migrations is db.Schema {
           and (member.sign_outs = 0
             or exists (select 1 from st_session where who = member.id and born < filed_at));
         alter table filing enable trigger user
+        """,
+    ),
+
+    // One change can hold or supersede a thousand filings, and each update has the table's rules
+    // and checks read every column that they name. So a filing's long columns have a table of their
+    // own. An older build would look for them in `filing`, so it mustn't start.
+    db.step(
+      "create_plat",
+      """
+        create table plat (
+          filing_id bigint primary key references filing on delete cascade,
+          lots jsonb not null,
+          owner_from bigint[]);
+        insert into plat select id, lots, owner_from from filing
+        """,
+    ).block_rollback(),
+    db_rules.on_update("plat_is_final", "plat", "false"),
+    db_rules.always(
+      "filing_has_its_plat",
+      "filing",
+      """
+        exists (select 1 from plat where plat.filing_id = filing.id and case
+          when filing.parent_id is null then plat.owner_from <@ filing.parent_ids
+          else plat.owner_from is null end)
+        """,
+    ),
+    db_rules.always(
+      "approval_makes_its_lots_2",
+      "filing",
+      """
+        case when status = 'approved' then (
+            select jsonb_agg(lot.boundary order by lot.lot_number)
+                = (select plat.lots from plat where plat.filing_id = filing.id)
+              and min(lot.lot_number) = 1 and max(lot.lot_number) = count(*)
+              and (filing.parent_id is not null or array_agg(lot.parent_id order by lot.lot_number)
+                = (select plat.owner_from from plat where plat.filing_id = filing.id))
+            from parcel lot where lot.made_by = filing.id)
+          and parent_ids = array(
+            select distinct unnest(lot.parent_ids) from parcel lot where lot.made_by = filing.id order by 1)
+        else not exists (select 1 from parcel lot where lot.made_by = filing.id) end
+        """,
+    ),
+    db_rules.on_update("replat_transfer_has_a_deed_2", "filing", replat_transfer_has_a_deed),
+    db_rules.drop("approval_makes_its_lots"),
+    db_rules.drop("replat_transfer_has_a_deed"),
+
+    // `cluster` rewrites the table without the old values. Otherwise each row's next update would
+    // have to delete them.
+    db.step(
+      "drop_filing_lots",
+      """
+        alter table filing
+          drop constraint one_parent_or_several,
+          drop lots,
+          drop owner_from,
+          add constraint one_parent_or_several check (case
+            when parent_id is null then cardinality(parent_ids) > 1
+            else parent_ids = array[parent_id] end);
+        cluster filing using filing_pkey
         """,
     ),
   ]

@@ -26,7 +26,7 @@ fn divide_by_hand(edit tx: Tx, approving: Int?) {
     insert into parcel (made_by, parent_id, parent_ids, lot_number, boundary,
       owner, area, area_key, west, south, east, north)
     select {by}, 1, array[1], number, boundary, 'Ann Lee', '0', 0, 0, 0, 0, 0
-    from filing, jsonb_array_elements(lots) with ordinality as lot (boundary, number) where id = 1
+    from plat, jsonb_array_elements(lots) with ordinality as lot (boundary, number) where filing_id = 1
     """)
 }
 
@@ -86,6 +86,29 @@ test "no part of a saved subdivision can be removed or altered" {
         tx => tx.execute("update parcel set boundary = '[]' where id = 1"),
       )
       expect breaks("decision_is_final", tx => tx.execute("update filing set decided_by = null"))
+    }
+  })
+}
+
+test "a filing keeps its plat, which has owner_from just if it's a replat, and only of its parents" {
+  with_server(() => {
+    (cleo, sam, ours) = open_office()
+    theirs = office.new_parcel(cleo, shapes.rectangle(100, 0, 200, 100))
+    ordinary = new_filing(sam, ours, halves)
+    replat = office.new_replat(sam, [ours, theirs], [office.square], [ours])
+    with db.Pool = db.new_pool(), db.Db = test_db.of_scene() {
+      expect breaks("plat_is_final", tx => tx.execute("update plat set lots = '[]'"))
+      expect breaks("filing_has_its_plat", tx => tx.execute("delete from plat"))
+
+      misfits: List<(Int, List<Int>)> = [(ordinary, [ours]), (replat, []), (replat, [99])]
+      for (id, owner_from) in misfits {
+        expect breaks("filing_has_its_plat", tx => {
+          tx.execute("delete from plat where filing_id = {id}")
+          tx.execute("""
+            insert into plat values ({id}, '[]', nullif({owner_from}::bigint[], array[]::bigint[]))
+            """)
+        })
+      }
     }
   })
 }
@@ -195,7 +218,7 @@ fn merge_by_hand(edit tx: Tx, retiring: [Int], naming: [Int], deed: Str?) {
     insert into parcel (made_by, parent_id, parent_ids, lot_number, boundary,
       owner, area, area_key, west, south, east, north)
     select 1, {naming[0]}, {naming}::bigint[], 1, lots -> 0, 'Ann Lee', '0', 0, 0, 0, 0, 0
-    from filing where id = 1
+    from plat where filing_id = 1
     """)
 }
 

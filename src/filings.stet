@@ -133,10 +133,13 @@ fn submit(surveyor: Surveyor, edit tx: Tx, submission: Submission) -> Created<Re
   }
 
   id = row.required(tx.execute_one<Id<Filings>>("""
-    insert into {own} (parent_id, parent_ids, owner_from, surveyor_id, lots)
-    values ({parent_id}, {parent_ids}::bigint[], nullif({owner_from else []}::bigint[], array[]::bigint[]),
-      {surveyor.caller.id}, {json.AsText(lots)}) returning id
+    insert into {own} (parent_id, parent_ids, surveyor_id)
+    values ({parent_id}, {parent_ids}::bigint[], {surveyor.caller.id}) returning id
     """))
+  tx.execute("""
+    insert into {access.own_plats(surveyor)} (filing_id, lots, owner_from)
+    values ({id}, {json.AsText(lots)}, nullif({owner_from else []}::bigint[], array[]::bigint[]))
+    """)
   if parent_id is none {
     tx.execute("""
       insert into {access.replat_parents(surveyor)} (parent_id, filing_id)
@@ -193,6 +196,13 @@ fn list(user: User, filter: Filter, paging: owned.Wanted<100>) -> Page<Filing> {
 
 pub data Stored is Row { filing: Filing, lots: json.AsText<Lots>, owner_from: List<Int>? }
 
+pub fn select_stored(filings: sql.Rows<Filings>, id: Int) -> sql.Statement<Stored> {
+  """
+    select {columns}, lots, owner_from
+    from {filings} join {access.plats_of(filings)} on filing_id = id where id = {id}
+    """
+}
+
 pub fn Stored.plat(self) -> Plat { plat_of(@lots.value, @filing.parent_ids, @owner_from) }
 
 data InFull {
@@ -206,7 +216,7 @@ InFull is Json { writes_null = true }
 
 // Both reads see one moment, so a rejection that's being taken back shows up just once.
 fn show(user: User, edit tx: Tx, id: Int) -> InFull {
-  stored = error.found(tx.find<Stored>(access.visible_filings(user), id))
+  stored = error.found(tx.one<Stored>(select_stored(access.visible_filings(user), id)))
   InFull {
     filing: Flat(stored.filing),
     lots: stored.lots.value,
@@ -217,7 +227,7 @@ fn show(user: User, edit tx: Tx, id: Int) -> InFull {
 
 // A report is never saved, so it's always about the parents as they now stand.
 fn report(user: User, request: Request, id: Int) -> Report {
-  stored = error.found(db.find<Stored>(access.visible_filings(user), id))
+  stored = error.found(db.one<Stored>(select_stored(access.visible_filings(user), id)))
   parents = boundaries.parents(access.parcels(user.caller), stored.filing.parent_ids)
   report_on(request, parents, stored.plat())
 }

@@ -249,8 +249,10 @@ test "a reopened filing and a new one never both get their surveyor's last place
     expect try_reject(cleo, id).status() == 200
     with db.Pool = db.new_pool(), db.Db = test_db.of_scene() {
       db.transaction(tx => tx.execute("""
-        insert into filing (parent_id, parent_ids, surveyor_id, lots)
-        select parent_id, parent_ids, surveyor_id, lots from filing, generate_series(1, 999)
+        with added as (
+          insert into filing (parent_id, parent_ids, surveyor_id)
+          select parent_id, parent_ids, surveyor_id from filing, generate_series(1, 999) returning id)
+        insert into plat (filing_id, lots) select id, lots from added, plat
         """))
     }
 
