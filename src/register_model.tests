@@ -3,7 +3,7 @@ import json
 import keys { FakeKeys }
 import random
 import sql
-import server/scenarios { TestClient }
+import server/scenarios { Reply, TestClient, start }
 import server/test_db
 import ./office {
   new_clerk, new_surveyor, try_approve, try_approve_with, try_correct, try_file, try_register,
@@ -14,7 +14,7 @@ import ./plat
 with scenarios
 with Keys, KeyChecks = FakeKeys.with_keys([("DATABASE_URL", "".bytes)])
 
-// Each unit of frontage is 500 square feet, and the county minimum is 1000.
+// Each unit of frontage is 500 square feet, and the county minimum begins at 1000.
 data Strip { west: Int, east: Int }
 
 fn Strip.text(self) -> Text { "{@west},0 {@east},0 {@east},500 {@west},500" }
@@ -35,7 +35,7 @@ data Filing {
 }
 
 // A row's id is its position plus one. Each method returns the status that the server should give.
-type Model { parcels: List<Parcel> = [], filings: List<Filing> = [] }
+type Model { parcels: List<Parcel> = [], filings: List<Filing> = [], minimum: Int = 1000 }
 
 fn Model.is_taken(self, strip: Strip, except: Int? = none) -> Bool {
   for at, parcel in @parcels {
@@ -95,7 +95,7 @@ fn Model.is_sound(self, filing: Filing) -> Bool {
     if lot.shared_with(@parcels[filing.owner_from[at]].strip) == 0 { return false }
   }
 
-  filing.lots.all(lot => lot.east - lot.west >= 2)
+  filing.lots.all(lot => 500 * (lot.east - lot.west) >= @minimum)
 }
 
 fn Model.transfers(self, filing: Filing) -> List<Text> {
@@ -236,10 +236,24 @@ fn take_step(edit rng: random.Rng, edit model: Model, clerk: TestClient, surveyo
     }
 
     expect reply.status() == model.approve(at, has_deed)
-    if reply.status() != 200 { return }
-    transfers = json.decode<List<plat.Transfer>>(reply.json_at("transfers"))
-    expect transfers.map(each => "{each.lot} {each.parent_id} {each.from} {each.to} {each.area}")
-      == model.transfers(model.filings[at])
+    if reply.status() == 200 {
+      expect transfers_in(reply) == model.transfers(model.filings[at])
+    }
+  }
+}
+
+fn transfers_in(reply: Reply) -> List<Text> {
+  transfers = json.decode<List<plat.Transfer>>(reply.json_at("transfers"))
+  transfers.map(each => "{each.lot} {each.parent_id} {each.from} {each.to} {each.area}")
+}
+
+// An approved filing's report is what its approval gave, and any other's is as of now.
+fn check_reports(model: Model, clerk: TestClient) {
+  for at, filing in model.filings {
+    report = clerk.get("/filings/{at + 1}/defects")
+    is_sound = filing.status == "approved" or model.is_sound(filing)
+    expect (report.int_at("defects.size") == 0) == is_sound
+    expect transfers_in(report) == if is_sound { model.transfers(filing) } else { [] }
   }
 }
 
@@ -289,6 +303,12 @@ test "the register agrees with a plain model, whatever clerks and surveyors do" 
         lineage.int_at("ancestors.size"),
         n => lineage.int_at("ancestors.{n}.parcel.id") - 1,
       ) == model.ancestors(at)
+    }
+
+    for minimum in [500, 1500 + 500 * rng.below(10)] {
+      model.minimum = minimum
+      start(["MIN_LOT_AREA={minimum}"])
+      check_reports(model, cleo)
     }
   })
 }
