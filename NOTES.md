@@ -30,6 +30,8 @@
     older build's rejection is held when in doubt.
 15. However many large filings a surveyor has pending, a clerk can cut them off, and can approve
     someone else's sound filing for the same parcel.
+16. Changing the minimum never changes an approved filing's report. It has no defects, and the
+    `transfers` that its approval gave.
 
 ## Other rules
 - An original parcel can't take in registered land. A refusal names parcels that are in the way,

@@ -210,6 +210,15 @@ test "an upgrade gives old parcels and filings their parent_ids, and they go on 
   })
 }
 
+test "a higher minimum finds no defects in what an older build approved" {
+  office.with_upgraded_server(before_replats, () => {
+    scenarios.start(["MIN_LOT_AREA=20000"])
+    rita = office.signed_in("rita")
+    expect [1, 2, 3, 4].map(id => rita.get("/filings/{id}/defects").int_at("defects.size"))
+      == [1, 0, 0, 1]
+  })
+}
+
 // Merges parcels 1 and 2 as filing 1 asks, but retires and names only the parents that it's given.
 fn merge_by_hand(edit tx: Tx, retiring: [Int], naming: [Int], deed: Str?) {
   tx.execute("update parcel set status = 'retired', retired_by = 1 where id = any({retiring})")

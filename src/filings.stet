@@ -12,6 +12,7 @@ import server/verbs { Verbs }
 import ./access { Clerk, Filings, Parcels, Surveyor, User }
 import ./boundaries
 import ./county
+import ./fraction { Fraction }
 import ./geometry { Polygon }
 import ./limits
 import ./plat { Plat, Transfer }
@@ -99,11 +100,11 @@ fn check_submission(
   }
 
   filed = plat_of(filing.lots, parent_ids, filing.owner_from)
-  Submission { filing, parent_ids, report: report_on(request, parents, filed) }
+  minimum = county.min_lot_area()
+  Submission { filing, parent_ids, report: report_on(request, parents, filed, minimum) }
 }
 
-fn report_on(request: Request, parents: [Parent], filed: Plat) -> Report {
-  minimum = county.min_lot_area()
+fn report_on(request: Request, parents: [Parent], filed: Plat, minimum: Fraction) -> Report {
   request.compute(() => {
     findings = plat.examine(parents.map(parent => copy parent.land), filed, minimum)
     Report { defects: take findings.defects, transfers: take findings.transfers }
@@ -225,11 +226,15 @@ fn show(user: User, edit tx: Tx, id: Int) -> InFull {
   }
 }
 
-// A report is never saved, so it's always about the parents as they now stand.
+// A report is never saved, so it's always about the parents as they now stand. An approved filing's
+// can no longer change, and it has met the only minimum that counts for it. So with none, its
+// report is what its approval found.
 fn report(user: User, request: Request, id: Int) -> Report {
   stored = error.found(db.one<Stored>(select_stored(access.visible_filings(user), id)))
   parents = boundaries.parents(access.parcels(user.caller), stored.filing.parent_ids)
-  report_on(request, parents, stored.plat())
+  is_approved = stored.filing.status is :approved
+  minimum = if is_approved { Fraction.whole(0) } else { county.min_lot_area() }
+  report_on(request, parents, stored.plat(), minimum)
 }
 
 type Reason = Text
