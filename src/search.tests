@@ -4,7 +4,7 @@ import keys { FakeKeys }
 import unicode
 import server/scenarios { TestClient }
 import ./office { new_clerk, new_parcel, open_office, subdivide, with_server }
-import ./shapes { number }
+import ./shapes { number, rectangle }
 
 with scenarios
 with Keys, KeyChecks = FakeKeys.with_keys([("DATABASE_URL", "".bytes)])
@@ -28,6 +28,10 @@ fn found_by(clerk: TestClient, query: Str) -> List<Int> {
 
 fn matching(clerk: TestClient, filter: Str) -> List<Int> {
   found_by(clerk, "filter={filter.percent_encode()}")
+}
+
+fn owned_by(clerk: TestClient, name: Str, comparison: Str = "=") -> List<Int> {
+  matching(clerk, "owner {comparison} {json.quote(name)}")
 }
 
 test "a clerk searches by owner and status" {
@@ -73,6 +77,27 @@ test "a search by owner ignores the case of accented letters too" {
   })
 }
 
+test "a search finds an owner by a name whose letters have only lately been given capitals" {
+  with_server(() => {
+    cleo = new_clerk("cleo")
+    names: [Str] = [
+      "ƛaʔuuk Family Trust",
+      "Ramɤ",
+      "Ann Lee",
+      "A\u{1c8a}",
+      "A\u{a7cd}",
+      "A\u{10d70}",
+      "A\u{16ebb}",
+    ]
+    for x, name in names { _ = new_parcel(cleo, rectangle(x, 0, x + 1, 1), name) }
+
+    for at, name in names { expect owned_by(cleo, name) == [at + 1] }
+
+    expect matching(cleo, `owner contains "ƛaʔuuk"`) == [1]
+    expect owned_by(cleo, "ƛaʔuuk FAMILY TRUST") == [1]
+  })
+}
+
 // No two are the same name, or part of another. Some differ only by an accent, which counts.
 const owners: [Str] = [
   "Ann Lee", "Peña", "Pena", "Élise Côté", "Großmann", "Łukasz Żak", "Nguyễn Đức", "Søren Ås",
@@ -101,7 +126,7 @@ test "however an owner's name was typed, each way to type it finds their parcels
     for at, owner in owners {
       for spelling in spellings(owner) {
         for comparison in ["contains", "starts_with", "like", "="] {
-          expect matching(cleo, "owner {comparison} {json.quote(spelling)}") == owned[at]
+          expect owned_by(cleo, spelling, comparison) == owned[at]
         }
       }
     }
