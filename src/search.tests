@@ -136,6 +136,58 @@ test "however an owner's name was typed, each way to type it finds their parcels
   })
 }
 
+// Between them, these have every character that's wanted.
+fn names_with_each(is_wanted: fn(Str) -> Bool) -> List<Text> {
+  var letters = List<Text>()
+  for code in 0x21..0x20000 {
+    letter = "{Char.of(u32(code)) else continue}"
+    if is_wanted(letter) { letters.push(letter) }
+  }
+
+  letters.chunks(50).map(part => part.join(""))
+}
+
+fn has_case(letter: Str) -> Bool { unicode.upper(letter) != unicode.lower(letter) }
+
+test "whatever letters a name has, it finds its parcel as it was typed" {
+  set_time_limit(120s)
+  names = names_with_each(letter => {
+    is_composed = unicode.nfd(letter) != letter and not ("가" <= letter <= "힣")
+    has_case(letter) or is_composed or letter <= "~"
+  })
+
+  with_server(() => {
+    cleo = new_clerk("cleo")
+    for x, name in names + names.map(name => unicode.nfd(name)) {
+      id = new_parcel(cleo, rectangle(x, 0, x + 1, 1), name)
+      for comparison in ["=", "contains"] { expect owned_by(cleo, name, comparison).has(id) }
+    }
+  })
+}
+
+// Registers two neighbors, with their west side at x. Searches and a replat have to agree on
+// whether they have one owner.
+fn are_one_owner(clerk: TestClient, surveyor: TestClient, x: Int, one: Str, other: Str) -> Bool {
+  ours = new_parcel(clerk, rectangle(x, 0, x + 1, 500), one)
+  theirs = new_parcel(clerk, rectangle(x, 500, x + 1, 1000), other)
+  merger = office.try_replat(surveyor, [ours, theirs], [rectangle(x, 0, x + 1, 1000)], [theirs])
+  is_same = merger.int_at("transfers.size") == 0
+  expect owned_by(clerk, one).has(theirs) == is_same and owned_by(clerk, other).has(ours) == is_same
+  expect office.try_approve(clerk, merger.int_at("id")).status() == if is_same { 200 } else { 409 }
+  is_same
+}
+
+test "whatever letters a name has, searches and replats agree on who has it in capitals" {
+  set_time_limit(120s)
+  with_server(() => {
+    cleo = new_clerk("cleo")
+    sam = office.new_surveyor(cleo, "sam")
+    for x, name in names_with_each(has_case) {
+      _ = are_one_owner(cleo, sam, x, name, unicode.upper(name))
+    }
+  })
+}
+
 test "a number with more than 12 places doesn't get a wrong answer" {
   with_server(() => {
     cleo = new_clerk("cleo")
