@@ -32,6 +32,8 @@
     someone else's sound filing for the same parcel.
 16. Changing the minimum never changes an approved filing's report. It has no defects, and the
     `transfers` that its approval gave.
+17. A parcel is always found by its owner's name as it was typed, and searches and replats agree on
+    who is the same owner.
 
 ## Other rules
 - An original parcel can't take in registered land. A refusal names parcels that are in the way,

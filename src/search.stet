@@ -2,7 +2,6 @@
 import error
 import filters
 import sql { Row }
-import unicode
 import server/db { Page, Tx }
 import server/db_query
 import server/http
@@ -44,7 +43,8 @@ fn search(clerk: Clerk, edit tx: Tx, wanted: Search, paging: owned.Wanted<100>) 
     filters.parse(wanted.filter)
   }
 
-  if is_too_fine(filter) {
+  values = values_in(filter)
+  if values.any(value => is_too_fine(value)) {
     fail error.bad_request(
       "A number in a filter may have up to {shape.exact_places} decimal places."
     )
@@ -63,7 +63,8 @@ fn search(clerk: Clerk, edit tx: Tx, wanted: Search, paging: owned.Wanted<100>) 
       """)
   }
 
-  query = db_query.build("parcels", filter, filters.parse_sort(wanted.sort), _ => searchable(rows))
+  (sort, keys) = (filters.parse_sort(wanted.sort), owner_keys(edit tx, values))
+  query = db_query.build("parcels", filter, sort, _ => searchable(rows, keys))
   page = query.page_in<Match>(edit tx, paging.page())
   Page { items: in_full(edit tx, clerk, page.items.map(item => item.id)), next: page.next }
 }
@@ -78,23 +79,23 @@ fn in_full(edit tx: Tx, clerk: Clerk, ids: [Int]) -> List<Parcel> {
     """)
 }
 
-// Whether it has a number that a search key could be on the wrong side of.
-fn is_too_fine(filter: filters.Filter) -> Bool {
+fn values_in(filter: filters.Filter) -> List<filters.Value> {
   match filter {
-    :all_of(parts) | :any_of(parts) | :none_of(parts) => parts.any(part => is_too_fine(part))
-    :exists(_, part) => is_too_fine(part)
+    :all_of(parts) | :any_of(parts) | :none_of(parts) => parts.flat_map(part => values_in(part))
+    :exists(_, part) => values_in(part)
     :compare(left, _, right) =>
-      [left, right].any(side => side is :value(value) and has_too_many_places(value))
-    :one_of(_, values) => values.any(value => has_too_many_places(value))
-    :is_null(_) => false
+      [left, right].filter_map(side => if side is :value(value) { some(copy value) } else { none })
+    :one_of(_, values) => values
+    :is_null(_) => []
   }
 }
 
-fn has_too_many_places(value: filters.Value) -> Bool {
+// Whether it's a number that a search key could be on the wrong side of.
+fn is_too_fine(value: filters.Value) -> Bool {
   value is :decimal(number) and number.size().1 > shape.exact_places
 }
 
-fn searchable(rows: sql.Rows<Parcels>) -> db_query.Table {
+fn searchable(rows: sql.Rows<Parcels>, keys: Map<Text, Text>) -> db_query.Table {
   db_query.table(
     rows,
     fields: [
@@ -102,7 +103,7 @@ fn searchable(rows: sql.Rows<Parcels>) -> db_query.Table {
       db_query.column("parent_id", :int),
       db_query.column("lot_number", :int),
       db_query.column<Parcels>("owner", :text)
-        .compared_by(db_query.column("owner_key", :text), as_owner_key),
+        .compared_by(db_query.column("owner_key", :text), as_owner_key(_, keys)),
       db_query.column("status", :text),
       db_query.column<Parcels>("area", :text)
         .compared_by(db_query.column("area_key", :decimal), as_given),
@@ -115,11 +116,24 @@ fn searchable(rows: sql.Rows<Parcels>) -> db_query.Table {
   )
 }
 
-// This has to agree with the column `owner_key`. Both use capitals, since a small letter can depend
-// on its place in a word.
-fn as_owner_key(value: filters.Value) -> filters.Value {
+// The key that each text would have as an owner's name. The database works these out, as it does
+// the stored keys, since it may know another version of Unicode than the server does.
+fn owner_keys(edit tx: Tx, values: [filters.Value]) -> Map<Text, Text> {
+  names = values.filter_map(value => if value is :text(name) { some(copy name) } else { none })
+  if names.is_empty() { return Map() }
+
+  found = tx.all<Keyed>("""
+    select name, normalize(upper(normalize(name) collate "und-x-icu")) as owner_key
+    from unnest({names}::text[]) name
+    """)
+  Map.of(found, keyed => (copy keyed.name, copy keyed.owner_key))
+}
+
+data Keyed is Row { name: Text, owner_key: Text }
+
+fn as_owner_key(value: filters.Value, keys: Map<Text, Text>) -> filters.Value {
   :text(name) = value else return value
-  :text(unicode.nfc(unicode.upper(unicode.nfc(name))))
+  :text(keys[name])
 }
 
 fn as_given(value: filters.Value) -> filters.Value { value }

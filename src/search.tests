@@ -40,6 +40,8 @@ test "a clerk searches by owner and status" {
     expect matching(cleo, `owner = "Bo Chan"`) == [4]
     expect matching(cleo, `owner contains "lee" and status = "active"`) == [2, 3, 5]
     expect matching(cleo, `status = "retired"`) == [1] and matching(cleo, "parent_id = 1") == [2, 3]
+    expect matching(cleo, `owner in ("bo chan", "CY LEEDS", "") and not "cy leeds" = owner`) == [4]
+    expect cleo.get("/parcels?filter=owner='%00'").status() == 400
     expect cleo.get("/parcels?filter=color").status() == 400
     expect cleo.get("/parcels?sort=boundary").status() == 400
   })
