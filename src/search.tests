@@ -190,6 +190,50 @@ test "whatever letters a name has, searches and replats agree on who has it in c
   })
 }
 
+const demirs: [Sql] = [
+  """
+    insert into parcel (owner, boundary, area, area_key, west, south, east, north)
+    select owner, jsonb_agg(jsonb_build_object('x', x::text, 'y', y::text) order by n),
+      '10000', 10000, west, 0, west + 100, 100
+    from (values ('Ali Demir', 0), ('ALİ DEMİR', 100)) owned (owner, west),
+      lateral (values (1, west, 0), (2, west + 100, 0), (3, west + 100, 100), (4, west, 100)) corner (n, x, y)
+    group by owner, west order by west
+    """,
+]
+
+test "Ali Demir in capitals is the same owner, even on parcels that an older build registered" {
+  office.with_upgraded_server(demirs, () => {
+    cleo = new_clerk("cleo")
+    expect owned_by(cleo, "Ali Demir") == [1, 2] and owned_by(cleo, "ALİ DEMİR") == [1, 2]
+    expect owned_by(cleo, "demir", "contains") == [1, 2]
+
+    sam = office.new_surveyor(cleo, "sam")
+    merger = office.try_replat(sam, [1, 2], [rectangle(0, 0, 200, 100)], [2])
+    expect merger.json_at("transfers") == "[]"
+    lot = office.try_approve(cleo, merger.int_at("id")).int_at("lot_ids.0")
+    expect sam.get("/parcels/{lot}").text_at("owner") == "ALİ DEMİR"
+  })
+}
+
+test "each i is one letter, a sharp s is ss, and other accents count" {
+  with_server(() => {
+    cleo = new_clerk("cleo")
+    sam = office.new_surveyor(cleo, "sam")
+    expect are_one_owner(cleo, sam, -1, "Ali Demir", "ALİ DEMİR")
+    expect are_one_owner(cleo, sam, -2, "Ali Demir", "ALI\u{307} DEMI\u{307}R")
+    expect are_one_owner(cleo, sam, -3, "Groß", "GROẞ")
+    expect are_one_owner(cleo, sam, -4, "Groß", "Gross")
+
+    a = new_parcel(cleo, office.square, "Pena")
+    b = new_parcel(cleo, rectangle(100, 0, 200, 100), "Peña")
+    expect owned_by(cleo, "PEÑA") == [b]
+    merger = office.try_replat(sam, [a, b], [rectangle(0, 0, 200, 100)], [b])
+    expect merger.json_at("transfers")
+      == `[{"lot":1,"parent_id":9,"from":"Pena","to":"Peña","area":"10000"}]`
+    expect office.try_approve(cleo, merger.int_at("id")).text_at("code") == "needs_deed"
+  })
+}
+
 test "a number with more than 12 places doesn't get a wrong answer" {
   with_server(() => {
     cleo = new_clerk("cleo")
