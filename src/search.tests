@@ -179,13 +179,14 @@ fn are_one_owner(clerk: TestClient, surveyor: TestClient, x: Int, one: Str, othe
   is_same
 }
 
-test "whatever letters a name has, searches and replats agree on who has it in capitals" {
+test "whatever letters a name has, it's one owner in either case, to searches and replats alike" {
   set_time_limit(120s)
   with_server(() => {
     cleo = new_clerk("cleo")
     sam = office.new_surveyor(cleo, "sam")
     for x, name in names_with_each(has_case) {
-      _ = are_one_owner(cleo, sam, x, name, unicode.upper(name))
+      expect are_one_owner(cleo, sam, 2 * x, name, unicode.upper(name))
+      expect are_one_owner(cleo, sam, 2 * x + 1, name, unicode.lower(name))
     }
   })
 }
@@ -231,6 +232,38 @@ test "each i is one letter, a sharp s is ss, and other accents count" {
     expect merger.json_at("transfers")
       == `[{"lot":1,"parent_id":9,"from":"Pena","to":"Peña","area":"10000"}]`
     expect office.try_approve(cleo, merger.int_at("id")).text_at("code") == "needs_deed"
+  })
+}
+
+// None begins with a dot above, which an i may have anyway.
+const accents: [Str] = [
+  "",
+  "\u{301}",
+  "\u{308}",
+  "\u{323}",
+  "\u{327}",
+  "\u{328}",
+  "\u{330}",
+  "\u{301}\u{307}",
+  "\u{328}\u{301}",
+  "\u{323}\u{331}",
+]
+
+test "however an i or a double s is written, just its accents tell two owners apart" {
+  set_time_limit(120s)
+  ways = each("i I ı İ i\u{307} I\u{307} ı\u{307} İ\u{307}", "ß ẞ ss SS sS").words().list()
+  with_server(() => {
+    cleo = new_clerk("cleo")
+    names = accents.map(accent => ways.map(way => "{way}{accent}z{way}"))
+      + [ways.map(way => "{way}ż{way}")]
+    for x, name in names.flat_map(alike => alike) {
+      _ = new_parcel(cleo, rectangle(x, 0, x + 1, 1), name)
+    }
+
+    for at, alike in names {
+      ids = List.filled_by(ways.size, n => at * ways.size + n + 1)
+      for name in alike { expect owned_by(cleo, name) == ids }
+    }
   })
 }
 
