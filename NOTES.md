@@ -31,7 +31,7 @@
 15. However many large filings a surveyor has pending, a clerk can cut them off, and can approve
     someone else's sound filing for the same parcel.
 16. Changing the minimum never changes an approved filing's report. It has no defects, and the
-    `transfers` that its approval gave.
+    `transfers` that its approval gave, less any between names that now count as one owner.
 17. A parcel is always found by its owner's name as it was typed, and searches and replats agree on
     who is the same owner.
 
@@ -67,8 +67,7 @@
   edge of the parents' land.
 - A lot that crosses itself is taken to cover what it surrounds an odd number of times. It isn't
   judged as a sliver, and its filing's areas aren't compared. In a replat it can have `wrong_parent`.
-- A search compares and sorts owners without regard to case, in any alphabet, or to whether an accent
-  was typed as one character or two. Accents and punctuation count, so "Pena" doesn't find Peña.
+- A search sorts owners by the same rule that it compares them by, which README.md gives.
 - Two areas or coordinates that agree to 12 decimal places may tie, in a sort or in a filter that
   compares two fields.
 - An unknown query parameter is ignored, so `/parcels?owner=Lee` lists every parcel. A filter on a

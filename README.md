@@ -93,10 +93,15 @@ parents, and supersedes every other pending filing that names any of them.
 
 **`transfers`** has an entry for each lot and parent that share land and have different owners, by
 lot and then parent. Each has the `lot`, the `parent_id`, the owners `from` and `to`, and the exact
-`area`. It's empty while there are defects. Owners are the same if a search calls them equal, and
-touching is never sharing land. An approval that has transfers needs a `deed` of up to 200
-characters. Without one it gets 409 `needs_deed`, if nothing else is wrong, and the filing stays
-pending. A filing shows its `deed`, or null.
+`area`. It's empty while there are defects. Touching is never sharing land. An approval that has
+transfers needs a `deed` of up to 200 characters. Without one it gets 409 `needs_deed`, if nothing
+else is wrong, and the filing stays pending. A filing shows its `deed`, or null.
+
+**Two names are one owner** if they differ only in case, in any alphabet, or in whether an accent was
+typed as one character or two. A name doesn't tell its language, so i, I, ı and İ are one letter, and
+ß, ẞ and ss are the same. That makes "Gross" and "Groß" one owner. Other accents count, as do spaces
+and punctuation, so "Pena" and "Peña" are two. Searches and replats both go by this rule, and every
+name is shown as it was typed.
 
 **Parcels, filings and approvals have `parent_ids`,** in ascending order. A parcel's are those of its
 filing's parents that it shares land with. A replat's own `parent_id` is null, and its lot's is that

@@ -400,5 +400,42 @@ pub Migrations is db.Schema {
         cluster filing using filing_pkey
         """,
     ),
+
+    // The one rule for who is the same owner. It begins as add_owner_key did, so names that were
+    // the same stay so. Then it gives their capitals to letters that ICU leaves alone: ϴ, and those
+    // of Unicode 16 and 17. Last, ẞ becomes SS, and I loses its dot, which may follow accents below
+    // it.
+    db.step(
+      "create_key_of_owner",
+      """
+        create function key_of_owner(owner text) returns text language plpgsql immutable strict as $$
+        declare
+          key text := normalize(upper(normalize(owner) collate "und-x-icu"));
+        begin
+          if octet_length(key) = length(key) then return key; end if;
+
+          key := translate(key, U&'\\03F4\\019B\\0264\\1C8A\\A7CD\\A7CF\\A7D3\\A7D5\\A7DB',
+            U&'\\0398\\A7DC\\A7CB\\1C89\\A7CC\\A7CE\\A7D2\\A7D4\\A7DA');
+          for n in 0..21 loop key := replace(key, chr(x'10D70'::int + n), chr(x'10D50'::int + n)); end loop;
+          for n in 0..24 loop key := replace(key, chr(x'16EBB'::int + n), chr(x'16EA0'::int + n)); end loop;
+
+          key := regexp_replace(key, U&'([İỊĮḬ][\\0316-\\033C]*)\\0307+', '\\1', 'g');
+          return normalize(replace(replace(key, 'İ', 'I'), 'ẞ', 'SS'));
+        end $$
+        """,
+    ),
+
+    // This rewrites the table. An older build would search by other keys, so it mustn't start.
+    db_rules.drop("replat_transfer_has_a_deed_2"),
+    db.step(
+      "rekey_owners",
+      """
+        alter table parcel drop owner_key;
+        alter table parcel add owner_key text collate "C" not null
+          generated always as (key_of_owner(owner)) stored;
+        create index parcel_by_owner_key on parcel (owner_key, id)
+        """,
+    ).block_rollback(),
+    db_rules.on_update("replat_transfer_has_a_deed_3", "filing", replat_transfer_has_a_deed),
   ]
 }

@@ -123,8 +123,7 @@ fn owner_keys(edit tx: Tx, values: [filters.Value]) -> Map<Text, Text> {
   if names.is_empty() { return Map() }
 
   found = tx.all<Keyed>("""
-    select name, normalize(upper(normalize(name) collate "und-x-icu")) as owner_key
-    from unnest({names}::text[]) name
+    select name, key_of_owner(name) as owner_key from unnest({names}::text[]) name
     """)
   Map.of(found, keyed => (copy keyed.name, copy keyed.owner_key))
 }

@@ -220,18 +220,18 @@ test "each i is one letter, a sharp s is ss, and other accents count" {
   with_server(() => {
     cleo = new_clerk("cleo")
     sam = office.new_surveyor(cleo, "sam")
-    expect are_one_owner(cleo, sam, -1, "Ali Demir", "ALİ DEMİR")
-    expect are_one_owner(cleo, sam, -2, "Ali Demir", "ALI\u{307} DEMI\u{307}R")
-    expect are_one_owner(cleo, sam, -3, "Groß", "GROẞ")
-    expect are_one_owner(cleo, sam, -4, "Groß", "Gross")
-
     a = new_parcel(cleo, office.square, "Pena")
     b = new_parcel(cleo, rectangle(100, 0, 200, 100), "Peña")
     expect owned_by(cleo, "PEÑA") == [b]
     merger = office.try_replat(sam, [a, b], [rectangle(0, 0, 200, 100)], [b])
     expect merger.json_at("transfers")
-      == `[{"lot":1,"parent_id":9,"from":"Pena","to":"Peña","area":"10000"}]`
+      == `[{"lot":1,"parent_id":1,"from":"Pena","to":"Peña","area":"10000"}]`
     expect office.try_approve(cleo, merger.int_at("id")).text_at("code") == "needs_deed"
+
+    expect are_one_owner(cleo, sam, -1, "Ali Demir", "ALİ DEMİR")
+    expect are_one_owner(cleo, sam, -2, "Ali Demir", "ALI\u{307} DEMI\u{307}R")
+    expect are_one_owner(cleo, sam, -3, "Groß", "GROẞ")
+    expect are_one_owner(cleo, sam, -4, "Groß", "Gross")
   })
 }
 
