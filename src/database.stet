@@ -8,13 +8,6 @@ import server/session_sql
 
 pub const accounts = members_sql.Accounts {}
 
-// Steps that have run use this, so never edit it.
-const replat_transfer_has_a_deed: Literal = """
-  new.status <> 'approved' or new.parent_id is not null or new.deed is not null or not exists (
-    select 1 from parcel lot join parcel parent on parent.id = any(lot.parent_ids)
-    where lot.made_by = new.id and parent.retired_by = new.id and parent.owner_key <> lot.owner_key)
-  """
-
 pub type Migrations {}
 
 // At startup the server runs any of these that it hasn't run before. To change a table, add a step
@@ -381,7 +374,15 @@ pub Migrations is db.Schema {
         else not exists (select 1 from parcel lot where lot.made_by = filing.id) end
         """,
     ),
-    db_rules.on_update("replat_transfer_has_a_deed_2", "filing", replat_transfer_has_a_deed),
+    db_rules.on_update(
+      "replat_transfer_has_a_deed_2",
+      "filing",
+      """
+        new.status <> 'approved' or new.parent_id is not null or new.deed is not null or not exists (
+          select 1 from parcel lot join parcel parent on parent.id = any(lot.parent_ids)
+          where lot.made_by = new.id and parent.retired_by = new.id and parent.owner_key <> lot.owner_key)
+        """,
+    ),
     db_rules.drop("approval_makes_its_lots"),
     db_rules.drop("replat_transfer_has_a_deed"),
 
@@ -436,6 +437,16 @@ pub Migrations is db.Schema {
         create index parcel_by_owner_key on parcel (owner_key, id)
         """,
     ).block_rollback(),
-    db_rules.on_update("replat_transfer_has_a_deed_3", "filing", replat_transfer_has_a_deed),
+
+    // With just the same words as before, this would meet a stale plan, and log an error.
+    db_rules.on_update(
+      "replat_transfer_has_a_deed_3",
+      "filing",
+      """
+        new.status <> 'approved' or new.parent_id is not null or new.deed is not null or not exists (
+          select 1 from parcel lot join parcel parent on parent.id = any(lot.parent_ids)
+          where lot.made_by = new.id and parent.retired_by = new.id and lot.owner_key <> parent.owner_key)
+        """,
+    ),
   ]
 }
