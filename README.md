@@ -51,8 +51,9 @@ neighbor. The filing's reply shows that in `transfers`, so its approval needs a 
 **A sale between neighbors calls for a replat, and not for corrections.** A correction only mends the
 record, so it takes no deed and shows no transfer.
 
-**To upgrade** from a build without reopening, stop that build first. It won't start again. If it's
-also without held filings, the upgrade holds the pending filings of surveyors who are suspended. If
+**To upgrade** from a build without the table `plat`, stop that build first. It won't start again.
+The upgrade copies every filing's lots and every parcel, so it needs the disk space for that. If the
+build is also without held filings, it holds the pending filings of surveyors who are suspended. If
 anyone else's tablet was stolen before then, end their sign-ins once more, which holds theirs.
 
 ## Routes
@@ -76,7 +77,7 @@ from the settings.
 | `GET /parcels/:id/lineage` | clerk | Its `chain` back to an original parcel, and all its `ancestors`, with each filing |
 | `POST /filings` | surveyor | Takes `lots` and `parent_id`, or a replat's fields, and gives an `id`, `defects` and `transfers` |
 | `GET /filings` | signed in | Oldest first, by `status`, `surveyor_id`, or any parent as `parent_id` |
-| `GET /filings/:id`, `GET /filings/:id/defects` | signed in | Its `lots`, `owner_from` and `reopenings`, or its `defects` and `transfers` as of now |
+| `GET /filings/:id`, `GET /filings/:id/defects` | signed in | Its `lots`, `owner_from` and `reopenings`, or its report of `defects` and `transfers` |
 | `POST /filings/:id/approve` | clerk | May take a `deed`. Gives the new `lot_ids` and the `transfers`, or 422 with the `defects` |
 | `POST /filings/:id/reject` | clerk | Takes a `reason` |
 | `POST /filings/:id/reopen` | clerk | Takes a rejection back, and gives the filing, which is `pending` again |
@@ -96,6 +97,10 @@ lot and then parent. Each has the `lot`, the `parent_id`, the owners `from` and 
 `area`. It's empty while there are defects. Touching is never sharing land. An approval that has
 transfers needs a `deed` of up to 200 characters. Without one it gets 409 `needs_deed`, if nothing
 else is wrong, and the filing stays pending. A filing shows its `deed`, or null.
+
+**An approved filing's report** has no defects and the `transfers` that its approval gave, whatever
+the minimum is now. If an older build approved it, its owners are compared by today's rule. Any other
+filing's report goes by the parents and the minimum as they now stand.
 
 **Two names are one owner** if they differ only in case, in any alphabet, or in whether an accent was
 typed as one character or two. A name doesn't tell its language, so i, I, ı and İ are one letter, and
@@ -125,6 +130,9 @@ So may one that was rejected before the upgrade, as NOTES.md says.
 boundary has 3 to 1,000 corners in either direction, and doesn't repeat the first at the end. A
 filing has up to 10,000 corners. Checking the largest takes two or three seconds, and the largest
 replat about twelve. One with tens of thousands of defects can take ten, and over 1 GB of memory.
+
+**The largest replat's approval can get 503 while other parcels are being divided.** See whether the
+filing is still pending, and if so, approve it when the office is quiet.
 
 A report is exact, so it can still name a point of over 40 digits, as where lots have been divided
 many times. A filing can't use that point, so the surveyor has to choose a shorter one on that side.
@@ -200,8 +208,7 @@ Of a search by location, just one part is proved: the test of whether a point is
 boundary. Finding the boundaries to test is only tested.
 
 The proofs stop at those functions' arguments and results. They don't cover reading a request, or
-loading and saving rows. Nor do they rule out a panic or a timeout, and REVIEWS.md has approvals that
-timed out.
+loading and saving rows. Nor do they rule out a panic or a timeout, such as the largest replat's.
 
 These are checked on every call, and a request that broke one would get 500 and save nothing:
 - That lots which were found not to tile have at least one defect to name.
@@ -213,14 +220,16 @@ The database checks these before each commit, whichever program writes to it:
 - A parcel is retired just if it's a parent of an approved filing, and just if it's in a lot's
   `parent_ids`. It's never a parent of two approved filings.
 - A filing's saved lots have its boundaries and its `owner_from`, in its order.
-- A replat isn't approved without a deed if a lot's owner differs from that of any of its
+- A replat isn't updated to `approved` without a deed if a lot's owner differs from that of any of its
   `parent_ids`.
-- Retired parcels, approved or superseded filings and lots' boundaries aren't updated.
+- Retired parcels, approved or superseded filings and lots' boundaries aren't updated. Nor are any
+  filing's `lots` and `owner_from`.
 - A rejected filing is updated only to make it pending, and only if its `reopenings` has that
   rejection. Those entries aren't updated or deleted.
 - A held filing isn't approved, and a decided one isn't held.
 
-It doesn't check geometry, or stop another program from deleting a parcel with all of its history.
+The database doesn't check the deed of a replat that another program inserts as already approved. Nor
+does it check geometry, or stop another program from deleting a parcel with all of its history.
 
 These are only tested:
 - That the check passes every true tiling, and that a report names and outlines every gap, overlap,
@@ -240,6 +249,13 @@ These are only tested:
   with a retired parent, even when it races an approval or a cut-off.
 - That after a reset neither the old password nor an earlier sign-in works, even if a thief is
   signing in or changing the password just then.
+- That a cut-off, or a rival's approval, takes under ten seconds with 900 to 1,000 of the largest
+  filings pending, while the office is busy, and that a cut-off does while a thief is confirming them.
+  That test is slow/many_large_filings.py, which is run by hand. The usual tests check that neither
+  reads those filings' lots.
+- That changing the minimum leaves an approved filing's report as it was.
+- That a name finds its parcel as it was typed, and that searches and replats agree on who is the same
+  owner. Both are tried on every letter that has a case.
 - That a license gets no second account, even when two clerks act at once.
 - Reading fractions and printing them in lowest terms, the rest of searching, and lineage.
 - That the largest requests succeed one at a time, even if the server stalls for a few seconds, and
