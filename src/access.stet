@@ -110,7 +110,11 @@ pub fn visible_filings(user: User) -> sql.Rows<Filings> {
 }
 
 pub type Plats {}
-Plats is tables.Shared { name = "plat" }
+
+Plats is tables.Shared {
+  name = "plat"
+  fixed = ["filing_id", "lots", "owner_from"]
+}
 
 pub fn own_plats(surveyor: Surveyor) -> sql.Writable<Plats, sql.Everyone> {
   Plats.rows().where("filing_id in (select filing.id from {own_filings(surveyor)})")
