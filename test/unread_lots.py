@@ -11,7 +11,7 @@ SESSIONS = "select pid from pg_stat_activity where datname = current_database() 
 
 
 def long_values_fetched():
-    # A session has reported all of its counts once it has ended.
+    # Since Postgres 15, a session has reported all of its counts once it has ended.
     sessions = set(psql(SESSIONS).split())
     office.restart()
     while sessions & set(psql(SESSIONS).split()):
