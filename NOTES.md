@@ -47,12 +47,16 @@
 - Registering or correcting a parcel gets 422 `too_tangled` at the same limit as a filing, but with
   no `defects`.
 - Nothing changes a parcel's owner, even to mend a mistake in the name.
+- Upgrading Postgres or ICU doesn't recompute how stored owners compare. A composed letter that
+  Postgres doesn't know differs from its two-character spelling.
 
 ### Filings
 - A filing may have a single lot, and a replat may leave one of its parents' owners with no lot.
 - In a filing or an approval, a field that's null counts as left out. An approval's body may be
   empty, but any other has to be a JSON object with at most a `deed`.
 - A deed is kept as it was typed. Nothing checks that it exists, or that it's used only once.
+- A correction made after a clerk reads a replat's report can change or reverse its transfers, and
+  the deed is still accepted.
 - A faulty filing is kept. Its surveyor is told the defects at once, and it waits for a clerk. If
   it's refused at approval, it stays pending.
 - A surveyor may have 1,000 pending filings, counting those that are held or were reopened.
@@ -82,6 +86,7 @@
 - A license has one account, even if that's suspended. Two licenses are the same if they differ only
   in case, in any alphabet, in whether an accent was typed as one character or two, or in white space
   at either end. Each is shown as it was typed.
+- In licenses, unlike owners' names, İ and I differ.
 - Accounts that shared a license before an upgrade keep working. All but one are marked
   `is_duplicate` in the table `surveyor`, and suspending one doesn't suspend the others.
 - The office vouches for the surveyors that it adds. Nothing checks a license with the licensing

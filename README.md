@@ -55,6 +55,7 @@ record, so it takes no deed and shows no transfer.
 The upgrade copies every filing's lots and every parcel, so it needs the disk space for that. If the
 build is also without held filings, it holds the pending filings of surveyors who are suspended. If
 anyone else's tablet was stolen before then, end their sign-ins once more, which holds theirs.
+Nothing checks that an older build was stopped before an upgrade.
 
 ## Routes
 A registrar is a clerk who can also add and suspend clerks, and reset passwords. The first comes
@@ -230,6 +231,7 @@ The database checks these before each commit, whichever program writes to it:
 
 The database doesn't check the deed of a replat that another program inserts as already approved. Nor
 does it check geometry, or stop another program from deleting a parcel with all of its history.
+Another program can also replace a pending filing's lots, by deleting them and inserting others.
 
 These are only tested:
 - That the check passes every true tiling, and that a report names and outlines every gap, overlap,
