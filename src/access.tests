@@ -4,7 +4,7 @@ import server/access_test { Customer }
 import server/scenarios { as_user, fill_in_path, served_routes }
 import server/test_db
 import server/two_worlds
-import ./office {
+import ./testing/office {
   halves, new_clerk, new_filing, new_parcel, new_surveyor, open_office, password_of, signed_in,
   try_confirm, try_correct, try_register, with_server,
 }

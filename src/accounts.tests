@@ -1,7 +1,7 @@
 import keys { FakeKeys }
 import unicode
 import server/scenarios { TestClient, anonymous, as_user, day, kill, start, wait }
-import ./office {
+import ./testing/office {
   new_clerk, new_surveyor, clerk_json, signed_in, password_of, surveyor_json, try_log_in, try_reset,
   with_server,
 }

@@ -4,11 +4,11 @@ import tasks
 import server/db
 import server/scenarios { start }
 import server/test_db
-import ./office {
+import ./testing/office {
   halves, new_clerk, new_filing, open_office, subdivide, try_approve, try_approve_with, try_correct,
   try_file, with_server,
 }
-import ./shapes { points, rectangle }
+import ./testing/notation { points, rectangle }
 
 with scenarios
 with Keys, KeyChecks = FakeKeys.with_keys([("DATABASE_URL", "".bytes)])

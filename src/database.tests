@@ -6,8 +6,8 @@ import sql
 import server/db { Tx }
 import server/scenarios
 import server/test_db
-import ./office { halves, new_filing, open_office, subdivide, with_server }
-import ./shapes
+import ./testing/office { halves, new_filing, open_office, subdivide, with_server }
+import ./testing/notation
 
 with scenarios
 with Keys, KeyChecks = FakeKeys.with_keys([("DATABASE_URL", "".bytes)])
@@ -93,7 +93,7 @@ test "no part of a saved subdivision can be removed or altered" {
 test "a filing keeps its plat, which has owner_from just if it's a replat, and only of its parents" {
   with_server(() => {
     (cleo, sam, ours) = open_office()
-    theirs = office.new_parcel(cleo, shapes.rectangle(100, 0, 200, 100))
+    theirs = office.new_parcel(cleo, notation.rectangle(100, 0, 200, 100))
     ordinary = new_filing(sam, ours, halves)
     replat = office.new_replat(sam, [ours, theirs], [office.square], [ours])
     with db.Pool = db.new_pool(), db.Db = test_db.of_scene() {
@@ -234,10 +234,10 @@ fn merge_by_hand(edit tx: Tx, retiring: [Int], naming: [Int], deed: Str?) {
 test "a replat retires all of its parents, none of them twice, and passes land only by a deed" {
   with_server(() => {
     (cleo, sam, ours) = open_office()
-    theirs = office.new_parcel(cleo, shapes.rectangle(100, 0, 200, 100), "Bo Diaz")
+    theirs = office.new_parcel(cleo, notation.rectangle(100, 0, 200, 100), "Bo Diaz")
     both = [ours, theirs]
     for _ in 0..2 {
-      _ = office.new_replat(sam, both, [shapes.rectangle(0, 0, 200, 100)], [ours])
+      _ = office.new_replat(sam, both, [notation.rectangle(0, 0, 200, 100)], [ours])
     }
 
     with db.Pool = db.new_pool(), db.Db = test_db.of_scene() {

@@ -2,8 +2,8 @@ import keys { FakeKeys }
 import server/scenarios { Reply, TestClient, anonymous }
 import server/test_db
 import ./geometry { Line, Point }
-import ./office { halves, new_filing, new_surveyor, open_office, try_file, with_server }
-import ./shapes { points }
+import ./testing/office { halves, new_filing, new_surveyor, open_office, try_file, with_server }
+import ./testing/notation { points }
 
 with scenarios
 with Keys, KeyChecks = FakeKeys.with_keys([("DATABASE_URL", "".bytes)])
@@ -97,7 +97,7 @@ test "the point where a report says that a cut meets the parent's side can be fi
     (d, e, f) = ("3105002.43,13840006.06", "3110205.57,13840901.33", "3107003.78,13845009.37")
     g = "3107606.18,13840000"
     m = "6889383200848432767/2216980339150,122735976604985841911/8867921356600"
-    (parent, exact) = (office.new_parcel(cleo, "{d} {e} {f}"), json.encode(shapes.point(m)))
+    (parent, exact) = (office.new_parcel(cleo, "{d} {e} {f}"), json.encode(notation.point(m)))
 
     spilling = try_file(una, parent, ["{d} {g} {f}", "{g} {e} {f}"])
     expect spilling.int_at("defects.size") == 3
@@ -160,7 +160,7 @@ fn sides_through(order: [Int], at: Point) -> Int {
   sides
 }
 
-fn on_parabola(k: Int) -> Point { shapes.point("{k},{1000 + k * k}") }
+fn on_parabola(k: Int) -> Point { notation.point("{k},{1000 + k * k}") }
 
 test "a filing that's too tangled to keep still says which lot is scrambled" {
   set_time_limit(120s)

@@ -1,4 +1,4 @@
-import ./shapes { number, point, points, polygon }
+import ./testing/notation { number, point, points, polygon }
 
 test "an area is exact, whichever way the boundary runs" {
   expect area(polygon("0,0 4,0 4,3 0,3")) == number("12")

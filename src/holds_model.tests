@@ -2,7 +2,7 @@
 import keys { FakeKeys }
 import random { Rng }
 import server/scenarios { TestClient }
-import ./office {
+import ./testing/office {
   CutOff, let_back, new_filing, new_parcel, new_surveyor, password_of, signed_in, try_approve,
   try_change_password, try_confirm, try_cut_off, with_server,
 }

@@ -1,6 +1,6 @@
 import keys { FakeKeys }
 import server/scenarios
-import ./office { halves, new_filing, open_office, subdivide, with_server }
+import ./testing/office { halves, new_filing, open_office, subdivide, with_server }
 
 with scenarios
 with Keys, KeyChecks = FakeKeys.with_keys([("DATABASE_URL", "".bytes)])

@@ -1,4 +1,4 @@
-import ./shapes { points, polygon }
+import ./testing/notation { points, polygon }
 
 // The outlines of the land that only the first polygon covers.
 fn left_of(texts: [Str]) -> List<Outline> {

@@ -1,4 +1,4 @@
-import ./shapes { point, points, polygon }
+import ./testing/notation { point, points, polygon }
 
 fn overlay_of(texts: [Str]) -> Overlay { of(texts.map(text => polygon(text))) }
 

@@ -2,11 +2,11 @@ import keys { FakeKeys }
 import tasks
 import server/scenarios { anonymous }
 import server/test_db
-import ./office {
+import ./testing/office {
   halves, open_office, subdivide, try_correct, new_clerk, new_parcel, new_surveyor, square,
   try_register, with_server,
 }
-import ./shapes { points }
+import ./testing/notation { points }
 
 with scenarios
 with Keys, KeyChecks = FakeKeys.with_keys([("DATABASE_URL", "".bytes)])

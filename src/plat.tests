@@ -1,7 +1,7 @@
 import error
 import format { Flat }
 import ./outline { Outline }
-import ./shapes { number, point, points, polygon }
+import ./testing/notation { number, point, points, polygon }
 import ./tiling { Areas, Covered, SelfCrossing }
 
 // The parents' ids are 1, 2 and so on.
@@ -120,8 +120,8 @@ test "there are no transfers while there's a defect of any kind" {
 
 // Strips that run east to west are turned to run north to south.
 fn turned(parents: Int, lots: Int) -> Findings {
-  rows = List.filled_by(parents, y => shapes.rectangle(0, y, lots, y + 1))
-  columns = List.filled_by(lots, x => shapes.rectangle(x, 0, x + 1, parents))
+  rows = List.filled_by(parents, y => notation.rectangle(0, y, lots, y + 1))
+  columns = List.filled_by(lots, x => notation.rectangle(x, 0, x + 1, parents))
   examined(rows, columns, List.filled(lots, 1))
 }
 

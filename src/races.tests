@@ -6,7 +6,7 @@ import tasks
 import server/db
 import server/scenarios { Reply, TestClient, as_user, set_peer, wait }
 import server/test_db
-import ./office {
+import ./testing/office {
   CutOff, halves, let_back, new_clerk, new_filing, new_parcel, open_office, signed_in, try_approve,
   try_confirm, try_correct, try_cut_off, try_file, try_register, try_reject, try_reopen,
   with_server,

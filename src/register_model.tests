@@ -5,7 +5,7 @@ import random
 import sql
 import server/scenarios { Reply, TestClient, start }
 import server/test_db
-import ./office {
+import ./testing/office {
   new_clerk, new_surveyor, try_approve, try_approve_with, try_correct, try_file, try_register,
   try_replat, with_server,
 }

@@ -4,12 +4,12 @@ import sql
 import tasks
 import server/scenarios { Reply, TestClient, anonymous, wait }
 import server/test_db
-import ./office {
+import ./testing/office {
   CutOff, account_id, halves, let_back, new_clerk, new_filing, new_parcel, new_replat, new_surveyor,
   open_office, signed_in, try_approve, try_confirm, try_cut_off, try_reject, try_reopen,
   with_server,
 }
-import ./shapes { points, rectangle }
+import ./testing/notation { points, rectangle }
 
 with scenarios
 with Keys, KeyChecks = FakeKeys.with_keys([("DATABASE_URL", "".bytes)])

@@ -3,11 +3,11 @@ import json
 import keys { FakeKeys }
 import server/scenarios { Reply, TestClient, start }
 import server/test_db
-import ./office {
+import ./testing/office {
   new_clerk, new_filing, new_parcel, new_replat, new_surveyor, try_approve, try_approve_with,
   try_correct, try_file, try_replat, with_server,
 }
-import ./shapes { points, rectangle }
+import ./testing/notation { points, rectangle }
 import ./plat
 
 with scenarios

@@ -3,8 +3,8 @@ import json
 import keys { FakeKeys }
 import unicode
 import server/scenarios { TestClient }
-import ./office { new_clerk, new_parcel, open_office, subdivide, with_server }
-import ./shapes { number, rectangle }
+import ./testing/office { new_clerk, new_parcel, open_office, subdivide, with_server }
+import ./testing/notation { number, rectangle }
 
 with scenarios
 with Keys, KeyChecks = FakeKeys.with_keys([("DATABASE_URL", "".bytes)])

@@ -1,4 +1,4 @@
-import ./shapes { number, polygon }
+import ./testing/notation { number, polygon }
 
 fn key_of(text: Str) -> Text { "{search_key(number(text))}" }
 

@@ -1,5 +1,5 @@
 import ./geometry { Polygon }
-import ./shapes { points, polygon }
+import ./testing/notation { points, polygon }
 
 fn polygons(texts: [Str]) -> List<Polygon> { texts.map(text => polygon(text)) }
 

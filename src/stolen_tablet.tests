@@ -2,7 +2,7 @@
 import keys { FakeKeys }
 import sql
 import server/scenarios { TestClient, as_user }
-import ./office {
+import ./testing/office {
   account_id, halves, let_back, new_filing, new_parcel, new_surveyor, open_office, password_of,
   signed_in, try_approve, try_change_password, try_confirm, try_cut_off, try_file, try_log_in,
   try_reset, with_server, with_upgraded_server,

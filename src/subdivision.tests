@@ -1,5 +1,5 @@
 import json
-import ./shapes { number, polygon }
+import ./testing/notation { number, polygon }
 
 fn with_status(status: filings.Status) -> Decision {
   Decision { status, is_held: false, decided_by: none, decided_at: none, deed: none }

@@ -1,5 +1,5 @@
 import random { Rng }
-import ./shapes { number, point, points, polygon }
+import ./testing/notation { number, point, points, polygon }
 
 const square: Str = "0,0 6,0 6,6 0,6"
 

@@ -6,7 +6,7 @@ import random { Rng }
 import server/scenarios { Reply }
 import ./fraction { Fraction }
 import ./geometry { Point, Polygon }
-import ./office
+import ./testing/office
 import ./outline { Outline }
 import ./overlay
 import ./plat { Findings, Parent, Plat }

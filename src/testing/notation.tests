@@ -1,6 +1,6 @@
 // Helpers that write shapes briefly, as in "0,0 4,0 4,1/3".
-import ./fraction { Fraction }
-import ./geometry { Point, Polygon }
+import ../fraction { Fraction }
+import ../geometry { Point, Polygon }
 
 // It may be longer than the server accepts.
 pub fn number(text: Str) -> Fraction { Fraction.read_saved(text) else panic("not a fraction") }

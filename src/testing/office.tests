@@ -5,9 +5,9 @@ import sql
 import server/db { Schema }
 import server/scenarios { Reply, TestClient, anonymous, as_user }
 import server/test_db
-import ./database
-import ./main
-import ./shapes
+import ../database
+import ../main
+import ./notation
 
 fn given() -> List<Text> {
   ["MIN_LOT_AREA=1000", "REGISTRAR_NAME=rita", "REGISTRAR_PASSWORD={password_of("rita")}"]
@@ -62,7 +62,7 @@ pub fn account_id(name: Str) -> Text { try_log_in(name, password_of(name)).text_
 
 // `boundary` is written as for `shapes.points`.
 pub fn try_register(clerk: TestClient, boundary: Str, owner: Str = "Ann Lee") -> Reply {
-  body = json.object().put("owner", owner).put("boundary", shapes.points(boundary)).finish()
+  body = json.object().put("owner", owner).put("boundary", notation.points(boundary)).finish()
   clerk.post("/parcels", body)
 }
 
@@ -74,7 +74,7 @@ pub const square: Str = "0,0 100,0 100,100 0,100"
 pub const halves: [Str] = ["0,0 50,0 50,100 0,100", "50,0 100,0 100,100 50,100"]
 
 pub fn try_file(surveyor: TestClient, parent_id: Int, lots: [Str]) -> Reply {
-  boundaries = lots.map(lot => shapes.points(lot))
+  boundaries = lots.map(lot => notation.points(lot))
   surveyor.post(
     "/filings",
     json.object().put("parent_id", parent_id).put("lots", boundaries).finish(),
@@ -94,7 +94,7 @@ pub fn try_replat(
   body = json.object()
     .put("parent_ids", parent_ids.map(id => id))
     .put("owner_from", owner_from.map(id => id))
-    .put("lots", lots.map(lot => shapes.points(lot)))
+    .put("lots", lots.map(lot => notation.points(lot)))
   surveyor.post("/filings", body.finish())
 }
 
@@ -130,7 +130,7 @@ pub fn subdivide(
 pub fn try_correct(clerk: TestClient, id: Int, boundary: Str) -> Reply {
   clerk.put(
     "/parcels/{id}/boundary",
-    json.object().put("boundary", shapes.points(boundary)).finish(),
+    json.object().put("boundary", notation.points(boundary)).finish(),
   )
 }
 
