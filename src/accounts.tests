@@ -5,6 +5,7 @@ import ./testing/office {
   new_clerk, new_surveyor, clerk_json, signed_in, password_of, surveyor_json, try_log_in, try_reset,
   with_server,
 }
+import ./testing/replies { fields_at }
 
 with scenarios
 
@@ -56,8 +57,7 @@ test "a suspended surveyor's license can't be used again in another spelling" {
 
     expect cleo.post("/surveyors", surveyor_json("sue", "LS-01")).status() == 201
     expect cleo.post("/surveyors", surveyor_json("una", "ls-2")).status() == 201
-    listed = cleo.get("/surveyors")
-    expect [0, 1, 2].map(at => listed.text_at("items.{at}.license")) == ["LS-1", "LS-01", "ls-2"]
+    expect fields_at(cleo.get("/surveyors"), "items", "license") == ["LS-1", "LS-01", "ls-2"]
   })
 }
 

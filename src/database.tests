@@ -8,6 +8,7 @@ import server/scenarios
 import server/test_db
 import ./testing/office { halves, new_filing, open_office, subdivide, with_server }
 import ./testing/notation
+import ./testing/replies { items_at }
 
 with scenarios
 with Keys, KeyChecks = FakeKeys.with_keys([("DATABASE_URL", "".bytes)])
@@ -187,18 +188,19 @@ const before_replats: [Sql] = [
     """,
 ]
 
-fn parents_in(page: scenarios.Reply) -> List<Text> {
-  List.filled_by(page.int_at("items.size"), at => {
-    "{page.json_at("items.{at}.parent_id")} {page.json_at("items.{at}.parent_ids")}"
-  })
-}
-
 test "an upgrade gives old parcels and filings their parent_ids, and they go on working" {
   office.with_upgraded_server(before_replats, () => {
     rita = office.signed_in("rita")
-    expect parents_in(rita.get("/parcels?sort=id")) == ["null []", "1 [1]", "1 [1]", "2 [2]"]
-    expect parents_in(rita.get("/filings")) == ["1 [1]", "1 [1]", "2 [2]", "3 [3]"]
-    expect parents_in(rita.get("/filings?parent_id=1")) == ["1 [1]", "1 [1]"]
+    pages: List<(Text, List<Text>)> = [
+      ("/parcels?sort=id", ["null []", "1 [1]", "1 [1]", "2 [2]"]),
+      ("/filings", ["1 [1]", "1 [1]", "2 [2]", "3 [3]"]),
+      ("/filings?parent_id=1", ["1 [1]", "1 [1]"]),
+    ]
+    for (path, parents) in pages {
+      items = items_at(rita.get(path), "items")
+      expect items.map(item => "{item.json_at("parent_id")} {item.json_at("parent_ids")}")
+        == parents
+    }
 
     lineage = rita.get("/parcels/4/lineage")
     expect [0, 1].map(at => lineage.int_at("chain.{at}.made_by.id")) == [3, 2]

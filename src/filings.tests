@@ -4,6 +4,7 @@ import server/test_db
 import ./geometry { Line, Point }
 import ./testing/office { halves, new_filing, new_surveyor, open_office, try_file, with_server }
 import ./testing/notation { points }
+import ./testing/replies { items_at, refusal_of }
 
 with scenarios
 with Keys, KeyChecks = FakeKeys.with_keys([("DATABASE_URL", "".bytes)])
@@ -170,18 +171,18 @@ test "a filing that's too tangled to keep still says which lot is scrambled" {
     order = List.filled_by(301, i => 150 * i % 301)
     scrambled = order.map(k => "{k},{1000 + k * k}").join(" ")
     refused = try_file(sam, parent, ["500,1000 600,1000 600,1100 500,1100", scrambled])
-    expect refused.status() == 422 and refused.text_at("code") == "too_tangled"
+    expect refusal_of(refused) == "422 too_tangled"
     expect refused.int_at("defects.size") > 0
-    for n in 0..refused.int_at("defects.size") {
-      expect refused.text_at("defects.{n}.kind") == "self_crossing"
-      expect refused.int_at("defects.{n}.lot") == 2
-      at = json.decode<Point>(refused.json_at("defects.{n}.at"))
+    for defect in items_at(refused, "defects") {
+      expect defect.text_at("kind") == "self_crossing"
+      expect defect.int_at("lot") == 2
+      at = json.decode<Point>(defect.json_at("at"))
       expect sides_through(order, at) >= 2
     }
 
     pile = List.filled_by(3333, n => "10,1000 59,{1000 + n} 59,{10999 - n}")
     piled = try_file(sam, parent, pile.map(lot => lot[..]))
-    expect piled.status() == 422 and piled.text_at("code") == "too_tangled"
+    expect refusal_of(piled) == "422 too_tangled"
     expect piled.json_at("defects") == "[]"
     expect cleo.get("/filings").int_at("items.size") == 0
   })

@@ -6,6 +6,7 @@ import ./testing/office {
   CutOff, let_back, new_filing, new_parcel, new_surveyor, password_of, signed_in, try_approve,
   try_change_password, try_confirm, try_cut_off, with_server,
 }
+import ./testing/replies { refusal_of, standings_in }
 
 with scenarios
 with Keys, KeyChecks = FakeKeys.with_keys([("DATABASE_URL", "".bytes)])
@@ -83,7 +84,7 @@ fn Model.approve(edit self, at: Int) {
   if @filings[at].status != "pending" {
     expect reply.text_at("code") == "decided"
   } else if @is_held(@filings[at]) {
-    expect reply.status() == 409 and reply.text_at("code") == "held"
+    expect refusal_of(reply) == "409 held"
   } else if not @filings[at].is_sound {
     expect reply.text_at("code") == "defects"
   } else {
@@ -128,11 +129,8 @@ test "a filing is held from its surveyor's last cut-off until they confirm it" (
     var model = Model { rita, surveyors, parent: new_parcel(rita, office.square) }
     for _ in 0..54 {
       model.take_step(edit rng)
-      listed = rita.get("/filings")
-      for at, filing in model.filings {
-        expect (listed.text_at("items.{at}.status"), listed.json_at("items.{at}.is_held"))
-          == (filing.status, "{model.is_held(filing)}")
-      }
+      expect standings_in(rita.get("/filings"))
+        == model.filings.map(filing => "{filing.status} {model.is_held(filing)}")
     }
   })
 }

@@ -10,6 +10,7 @@ import ./testing/office {
   try_replat, with_server,
 }
 import ./plat
+import ./testing/replies { fields_at, parcels_in }
 
 with scenarios
 with Keys, KeyChecks = FakeKeys.with_keys([("DATABASE_URL", "".bytes)])
@@ -289,8 +290,7 @@ test "the register agrees with a plain model, whatever clerks and surveyors do" 
 
     for at, filing in model.filings {
       shown = sam.get("/filings/{at + 1}")
-      var reasons =
-        List.filled_by(shown.int_at("reopenings.size"), n => shown.text_at("reopenings.{n}.reason"))
+      var reasons = fields_at(shown, "reopenings", "reason")
       if filing.status == "rejected" { reasons.push(shown.text_at("reason")) }
       expect reasons == filing.reasons
     }
@@ -299,10 +299,7 @@ test "the register agrees with a plain model, whatever clerks and surveyors do" 
       lineage = cleo.get("/parcels/{at + 1}/lineage")
       expect lineage.json_at("chain.0.parcel.parent_ids")
         == json.encode(model.parcels[at].parents.map(parent => parent + 1))
-      expect List.filled_by(
-        lineage.int_at("ancestors.size"),
-        n => lineage.int_at("ancestors.{n}.parcel.id") - 1,
-      ) == model.ancestors(at)
+      expect parcels_in(lineage, "ancestors").map(id => id - 1) == model.ancestors(at)
     }
 
     for minimum in [500, 1500 + 500 * rng.below(10)] {

@@ -10,6 +10,7 @@ import ./testing/office {
   with_server,
 }
 import ./testing/notation { points, rectangle }
+import ./testing/replies { fields_at, ids_in, ints_at, refusal_of }
 
 with scenarios
 with Keys, KeyChecks = FakeKeys.with_keys([("DATABASE_URL", "".bytes)])
@@ -30,23 +31,16 @@ fn with_two_squares(scene: fn(TestClient, TestClient)) {
   })
 }
 
-fn each_of(reply: Reply, list: Str, field: Str) -> List<Text> {
-  List.filled_by(reply.int_at("{list}.size"), at => reply.text_at("{list}.{at}.{field}"))
-}
-
 fn lot_areas(client: TestClient, approved: Reply) -> List<Text> {
-  ids = json.decode<List<Int>>(approved.json_at("lot_ids"))
-  ids.map(id => client.get("/parcels/{id}").text_at("area"))
+  ints_at(approved, "lot_ids").map(id => client.get("/parcels/{id}").text_at("area"))
 }
-
-fn refusal_of(reply: Reply) -> Text { "{reply.status()} {reply.text_at("code")}" }
 
 test "the wrong filing is rejected, and gets its place back" {
   with_two_squares((cleo, sam) => {
     dan = new_clerk("dan")
     (f, g) = (new_filing(sam, a, halves), new_filing(sam, b, halves_of_b))
     queue = cleo.get("/filings?status=pending")
-    expect [0, 1].map(at => queue.int_at("items.{at}.id")) == [f, g]
+    expect ids_in(queue) == [f, g]
 
     wait(1h)
     rejected = try_reject(cleo, f, "Wrong file")
@@ -59,7 +53,7 @@ test "the wrong filing is rejected, and gets its place back" {
     expect lot_areas(cleo, try_approve(cleo, f)) == ["5000", "5000"]
 
     shown = cleo.get("/filings/{f}")
-    expect each_of(shown, "reopenings", "reason") == ["Wrong file"]
+    expect fields_at(shown, "reopenings", "reason") == ["Wrong file"]
     expect shown.text_at("reopenings.0.decided_by") == account_id("cleo")
     expect shown.text_at("reopenings.0.decided_at") == rejected.text_at("decided_at")
     expect shown.text_at("reopenings.0.reopened_by") == account_id("dan")
@@ -76,7 +70,7 @@ test "a filing is reopened with its defects, and approved once the register is c
 
     refused = try_approve(cleo, id)
     expect refused.status() == 422
-      and each_of(refused, "defects", "kind") == ["gap", "areas_differ"]
+      and fields_at(refused, "defects", "kind") == ["gap", "areas_differ"]
     expect refused.json_at("defects.0.boundary") == json.encode(points(rectangle(0, 90, 100, 100)))
     expect refused.text_at("defects.1.parent_area") == "10000"
     expect refused.text_at("defects.1.lots_area") == "9000"
@@ -96,7 +90,7 @@ test "every rejection is kept, oldest first" {
     expect try_reject(cleo, id, "Third").status() == 200
     shown = cleo.get("/filings/{id}")
     expect shown.text_at("status") == "rejected" and shown.text_at("reason") == "Third"
-    expect each_of(shown, "reopenings", "reason") == ["First", "Second"]
+    expect fields_at(shown, "reopenings", "reason") == ["First", "Second"]
     expect sam.get("/filings/{id}").body == shown.body
   })
 }

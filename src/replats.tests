@@ -9,6 +9,7 @@ import ./testing/office {
 }
 import ./testing/notation { points, rectangle }
 import ./plat
+import ./testing/replies { ids_in, ints_at, parcels_in, refusal_of }
 
 with scenarios
 with Keys, KeyChecks = FakeKeys.with_keys([("DATABASE_URL", "".bytes)])
@@ -35,22 +36,9 @@ fn with_three_squares(scene: fn(TestClient, TestClient)) {
   })
 }
 
-fn ints_at(reply: Reply, path: Str) -> List<Int> { json.decode<List<Int>>(reply.json_at(path)) }
-
-fn listed(client: TestClient, path: Str) -> List<Int> {
-  page = client.get(path)
-  List.filled_by(page.int_at("items.size"), at => page.int_at("items.{at}.id"))
-}
-
-fn traced(lineage: Reply, list: Str) -> List<Int> {
-  List.filled_by(lineage.int_at("{list}.size"), at => lineage.int_at("{list}.{at}.parcel.id"))
-}
-
 fn statuses(client: TestClient, table: Str, ids: [Int]) -> List<Text> {
   ids.map(id => client.get("/{table}/{id}").text_at("status"))
 }
-
-fn refusal_of(reply: Reply) -> Text { "{reply.status()} {reply.text_at("code")}" }
 
 fn is_sound(reply: Reply) -> Bool { reply.json_at("defects") == "[]" }
 
@@ -73,7 +61,7 @@ test "one owner's parcels are merged, with no deed" {
     filing = sam.get("/filings/{id}")
     expect filing.json_at("parent_id") == "null" and ints_at(filing, "parent_ids") == [a, b]
     expect ints_at(filing, "owner_from") == [a]
-    expect [a, b, c].map(parent => listed(sam, "/filings?parent_id={parent}").size) == [1, 1, 0]
+    expect [a, b, c].map(parent => ids_in(sam.get("/filings?parent_id={parent}")).size) == [1, 1, 0]
 
     approved = try_approve(cleo, id)
     expect approved.json_at("parent_id") == "null" and ints_at(approved, "parent_ids") == [a, b]
@@ -85,8 +73,8 @@ test "one owner's parcels are merged, with no deed" {
     expect lot.text_at("area") == "20000" and lot.text_at("owner") == "Ann Lee"
     expect lot.int_at("parent_id") == a and ints_at(lot, "parent_ids") == [a, b]
     lineage = cleo.get("/parcels/{m}/lineage")
-    expect traced(lineage, "chain") == [m, a] and traced(lineage, "ancestors") == [b, a]
-    expect listed(cleo, "/parcels?from={b}") == [m]
+    expect parcels_in(lineage, "chain") == [m, a] and parcels_in(lineage, "ancestors") == [b, a]
+    expect ids_in(cleo.get("/parcels?from={b}")) == [m]
     expect refusal_of(try_correct(cleo, m, a_and_b)) == "409 not_original"
   })
 }
@@ -143,7 +131,7 @@ test "owners are the same just if a search calls them equal" {
       ours = new_parcel(cleo, rectangle(x, 200, x + 100, 300), "Peña")
       theirs = new_parcel(cleo, rectangle(x, 300, x + 100, 400), owner)
       filed = try_replat(sam, [ours, theirs], [rectangle(x, 200, x + 100, 400)], [ours])
-      is_same = listed(cleo, "/parcels?filter={`owner = "Peña"`.percent_encode()}").has(theirs)
+      is_same = ids_in(cleo.get("/parcels?filter={`owner = "Peña"`.percent_encode()}")).has(theirs)
       expect is_same == (at < 2) and filed.int_at("transfers.size") == Int(not is_same)
       expect try_approve(cleo, filed.int_at("id")).status() == if is_same { 200 } else { 409 }
     }
@@ -248,20 +236,21 @@ test "a lot is traced and found only through the parents that it shares land wit
     expect ints_at(try_approve_with(cleo, id, deed), "lot_ids") == [4, 5, 6]
     expect office.subdivide(cleo, sam, 5, [lots[1]]) == [7]
 
-    expect traced(cleo.get("/parcels/4/lineage"), "ancestors") == [a]
-    expect traced(cleo.get("/parcels/{a}/lineage"), "ancestors").is_empty()
+    expect parcels_in(cleo.get("/parcels/4/lineage"), "ancestors") == [a]
+    expect parcels_in(cleo.get("/parcels/{a}/lineage"), "ancestors").is_empty()
     lineage = cleo.get("/parcels/7/lineage")
-    expect traced(lineage, "chain") == [7, 5, c] and traced(lineage, "ancestors") == [5, c, b, a]
+    expect parcels_in(lineage, "chain") == [7, 5, c]
+      and parcels_in(lineage, "ancestors") == [5, c, b, a]
     expect lineage.json_at("ancestors.0") == lineage.json_at("chain.1")
     expect lineage.json_at("ancestors.1") == lineage.json_at("chain.2")
     expect lineage.int_at("ancestors.0.made_by.id") == id
 
-    expect [a, b, c, 4, 5, 99].map(from => listed(cleo, "/parcels?from={from}").sorted())
+    expect [a, b, c, 4, 5, 99].map(from => ids_in(cleo.get("/parcels?from={from}")).sorted())
       == [[4, 5], [5], [5, 6], [], [7], []]
-    expect listed(cleo, "/parcels?from={a}&sort=-area") == [5, 4]
-    expect listed(cleo, "/parcels?from={a}&x=10&y=10") == [4]
-    expect listed(cleo, "/parcels?from={a}&filter=parent_id={c}") == [5]
-    expect listed(cleo, "/parcels?filter=parent_id={b}").is_empty()
+    expect ids_in(cleo.get("/parcels?from={a}&sort=-area")) == [5, 4]
+    expect ids_in(cleo.get("/parcels?from={a}&x=10&y=10")) == [4]
+    expect ids_in(cleo.get("/parcels?from={a}&filter=parent_id={c}")) == [5]
+    expect ids_in(cleo.get("/parcels?filter=parent_id={b}")).is_empty()
   })
 }
 
@@ -281,7 +270,7 @@ test "after forty replats of the same land, each ancestor is listed once" {
 
     lineage = cleo.get("/parcels/{ids[1]}/lineage")
     expect lineage.int_at("chain.size") == 41
-    expect traced(lineage, "ancestors") == List.filled_by(78, at => 81 - at) + [b, a]
+    expect parcels_in(lineage, "ancestors") == List.filled_by(78, at => 81 - at) + [b, a]
   })
 }
 

@@ -5,6 +5,7 @@ import unicode
 import server/scenarios { TestClient }
 import ./testing/office { new_clerk, new_parcel, open_office, subdivide, with_server }
 import ./testing/notation { number, rectangle }
+import ./testing/replies { ids_in }
 
 with scenarios
 with Keys, KeyChecks = FakeKeys.with_keys([("DATABASE_URL", "".bytes)])
@@ -21,13 +22,8 @@ fn with_parcels(scene: fn(TestClient, TestClient)) {
   })
 }
 
-fn found_by(clerk: TestClient, query: Str) -> List<Int> {
-  page = clerk.get("/parcels?{query}")
-  List.filled_by(page.int_at("items.size"), at => page.int_at("items.{at}.id"))
-}
-
 fn matching(clerk: TestClient, filter: Str) -> List<Int> {
-  found_by(clerk, "filter={filter.percent_encode()}")
+  ids_in(clerk.get("/parcels?filter={filter.percent_encode()}"))
 }
 
 fn owned_by(clerk: TestClient, name: Str, comparison: Str = "=") -> List<Int> {
@@ -36,7 +32,7 @@ fn owned_by(clerk: TestClient, name: Str, comparison: Str = "=") -> List<Int> {
 
 test "a clerk searches by owner and status" {
   with_parcels((cleo, sam) => {
-    expect found_by(cleo, "") == [1, 2, 3, 4, 5] and sam.get("/parcels").status() == 403
+    expect ids_in(cleo.get("/parcels")) == [1, 2, 3, 4, 5] and sam.get("/parcels").status() == 403
     expect matching(cleo, `owner = "Bo Chan"`) == [4]
     expect matching(cleo, `owner contains "lee" and status = "active"`) == [2, 3, 5]
     expect matching(cleo, `status = "retired"`) == [1] and matching(cleo, "parent_id = 1") == [2, 3]
@@ -51,20 +47,20 @@ test "a search by area doesn't round" {
   with_parcels((cleo, _) => {
     expect matching(cleo, "area = 5000") == [2, 3] and matching(cleo, "area < 5000") == [4]
     expect matching(cleo, "area > 5000 and area < 5000.5") == [5]
-    expect found_by(cleo, "sort=-area,id") == [1, 5, 2, 3, 4]
+    expect ids_in(cleo.get("/parcels?sort=-area,id")) == [1, 5, 2, 3, 4]
 
     first = cleo.get("/parcels?sort=area&limit=2")
     expect first.text_at("items.0.area") == "9999999999999999999/2000000000000000"
-    expect found_by(cleo, "sort=area&after={first.text_at("next")}") == [3, 5, 1]
+    expect ids_in(cleo.get("/parcels?sort=area&after={first.text_at("next")}")) == [3, 5, 1]
   })
 }
 
 test "a search by location goes by exact boundaries, or by extent" {
   with_parcels((cleo, _) => {
-    expect found_by(cleo, "x=100/3&y=33.33333333333333333") == [1, 2]
-    expect found_by(cleo, "x=100/3&y=100/3") == [1, 2, 3]
-    expect found_by(cleo, "x=100&y=100&filter=status%3D'active'") == [2, 3]
-    expect found_by(cleo, "x=190&y=90").is_empty()
+    expect ids_in(cleo.get("/parcels?x=100/3&y=33.33333333333333333")) == [1, 2]
+    expect ids_in(cleo.get("/parcels?x=100/3&y=100/3")) == [1, 2, 3]
+    expect ids_in(cleo.get("/parcels?x=100&y=100&filter=status%3D'active'")) == [2, 3]
+    expect ids_in(cleo.get("/parcels?x=190&y=90")).is_empty()
     expect cleo.get("/parcels?x=1").status() == 400
       and cleo.get("/parcels?x=1&y=1/0").status() == 400
     expect matching(cleo, "east > 150 and west < 250 and north > 100") == [5]

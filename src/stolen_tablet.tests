@@ -7,6 +7,7 @@ import ./testing/office {
   signed_in, try_approve, try_change_password, try_confirm, try_cut_off, try_file, try_log_in,
   try_reset, with_server, with_upgraded_server,
 }
+import ./testing/replies { refusal_of, standings_in }
 
 with scenarios
 with Keys, KeyChecks = FakeKeys.with_keys([("DATABASE_URL", "".bytes)])
@@ -19,16 +20,8 @@ test "a thief's filing isn't approved once the surveyor is cut off" {
     expect cleo.put("{account}/suspension", "").status() == 204
 
     refused = try_approve(cleo, id)
-    expect refused.status() == 409 and refused.text_at("code") == "held"
+    expect refusal_of(refused) == "409 held"
     expect cleo.get("/parcels/{parent}").text_at("status") == "active"
-  })
-}
-
-// Each filing's status, and whether it's held.
-fn listed(client: TestClient, query: Str = "") -> List<Text> {
-  page = client.get("/filings{query}")
-  List.filled_by(page.int_at("items.size"), at => {
-    "{page.text_at("items.{at}.status")} {page.json_at("items.{at}.is_held")}"
   })
 }
 
@@ -52,15 +45,17 @@ test "a surveyor's filings are held until they confirm them" {
 
     // Ending Sam's sign-ins holds his, sound or not.
     expect try_cut_off(cleo, account, :end_sign_ins).status() == 204
-    expect listed(cleo, "?status=pending") == ["pending true", "pending true", "pending false"]
+    expect standings_in(cleo.get("/filings?status=pending"))
+      == ["pending true", "pending true", "pending false"]
     for id in [a, b] {
       refused = try_approve(cleo, id)
-      expect refused.status() == 409 and refused.text_at("code") == "held"
+      expect refusal_of(refused) == "409 held"
     }
 
     expect cleo.get("/parcels/{p}").text_at("status") == "active"
     expect try_approve(cleo, c).status() == 200
-    expect listed(cleo) == ["pending true", "superseded false", "approved false"]
+    expect standings_in(cleo.get("/filings"))
+      == ["pending true", "superseded false", "approved false"]
 
     // Only Sam releases one.
     expect [cleo, una, stolen].map(client => try_confirm(client, a).status()) == [403, 404, 401]
@@ -68,7 +63,7 @@ test "a surveyor's filings are held until they confirm them" {
     expect is_held(sam, a)
     expect try_confirm(sam, a).status() == 204 and try_confirm(sam, a).status() == 204
     decided = try_confirm(sam, b)
-    expect decided.status() == 409 and decided.text_at("code") == "decided"
+    expect refusal_of(decided) == "409 decided"
 
     // A password of his own choosing holds nothing, and a suspension does even once it's lifted.
     expect try_change_password(sam, password_of("sam"), "known only to sam").status() == 200
@@ -104,7 +99,7 @@ test "a surveyor gets their account back from a thief who changed the password" 
     expect try_reset(cleo, account, sams).status() == 403
     expect try_reset(una, account, sams).status() == 403
     too_short = try_reset(rita, account, "x")
-    expect too_short.status() == 400 and too_short.text_at("code") == "bad_password"
+    expect refusal_of(too_short) == "400 bad_password"
     expect not is_held(thief, id) and try_log_in("sam", thiefs).status() == 200
 
     expect try_reset(rita, account, sams).status() == 204
@@ -139,7 +134,7 @@ const before_holds: [Sql] = [
 
 test "an upgrade holds the pending filings of surveyors who are already suspended" {
   with_upgraded_server(before_holds, () => {
-    expect listed(signed_in("rita"))
+    expect standings_in(signed_in("rita").get("/filings"))
       == ["pending true", "rejected false", "pending false", "rejected false"]
   })
 }

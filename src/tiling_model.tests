@@ -11,6 +11,7 @@ import ./outline { Outline }
 import ./overlay
 import ./plat { Findings, Parent, Plat }
 import ./tiling { Defect }
+import ./testing/replies { items_at, refusal_of }
 
 type Spot = (Int, Int)
 
@@ -376,10 +377,6 @@ fn comb() -> List<Spot> {
   ring
 }
 
-fn defects_in(reply: Reply) -> List<Text> {
-  List.filled_by(reply.int_at("defects.size"), at => reply.json_at("defects.{at}"))
-}
-
 type Seed = u8 where it < 6
 
 test "however tangled a filing is, every route names just the lots that meet themselves" (
@@ -397,7 +394,7 @@ test "however tangled a filing is, every route names just the lots that meet the
     (cleo, sam, parent) = office.open_office()
     expect office.try_correct(cleo, parent, "-9,0 -8,0 -8,1").status() == 200
     in_full = office.try_file(sam, parent, lots.map(lot => lot[..]))
-    (id, all_defects) = (in_full.int_at("id"), defects_in(in_full))
+    (id, all_defects) = (in_full.int_at("id"), items_at(in_full, "defects"))
 
     // The same lots are too tangled once the parent is the comb's mirror image.
     expect office.try_correct(cleo, parent, text_of(comb().map(((x, y)) => (y, x)))).status() == 200
@@ -406,11 +403,12 @@ test "however tangled a filing is, every route names just the lots that meet the
       sam.get("/filings/{id}/defects"),
       office.try_approve(cleo, id),
     ] {
-      expect refused.status() == 422 and refused.text_at("code") == "too_tangled"
+      expect refusal_of(refused) == "422 too_tangled"
       var named = Set<Int>()
-      for defect in defects_in(refused) {
-        expect all_defects.has(defect) and json.parse(defect).at("kind").text() == "self_crossing"
-        named.add(json.parse(defect).at("lot").int())
+      for defect in items_at(refused, "defects") {
+        expect all_defects.any(known => known.body == defect.body)
+        expect defect.text_at("kind") == "self_crossing"
+        named.add(defect.int_at("lot"))
       }
 
       for at, ring in rings { expect named.has(at + 1) == not is_simple(ring) }
