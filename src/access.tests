@@ -6,7 +6,7 @@ import server/test_db
 import server/two_worlds
 import ./testing/office {
   halves, new_clerk, new_filing, new_parcel, new_surveyor, open_office, password_of, signed_in,
-  try_confirm, try_correct, try_register, with_server,
+  try_confirm, try_correct, try_register, try_reject, with_server,
 }
 
 with scenarios
@@ -77,13 +77,13 @@ test "a surveyor can't register, reject or search, and trying changes nothing" {
   with_server(() => {
     (cleo, sam, parent) = open_office()
     (id, beside) = (new_filing(sam, parent, halves), "0,0 -1,0 0,-1")
-    (reject, why, search) = ("/filings/{id}/reject", `{"reason": "Withdrawn."}`, "/parcels?x=1&y=1")
+    search = "/parcels?x=1&y=1"
     before = (test_db.rows("select * from parcel"), test_db.rows("select * from filing"))
-    expect try_register(sam, beside).status() == 403 and sam.post(reject, why).status() == 403
+    expect try_register(sam, beside).status() == 403 and try_reject(sam, id).status() == 403
     expect sam.get(search).status() == 403
     expect (test_db.rows("select * from parcel"), test_db.rows("select * from filing")) == before
 
-    expect try_register(cleo, beside).status() == 201 and cleo.post(reject, why).status() == 200
+    expect try_register(cleo, beside).status() == 201 and try_reject(cleo, id).status() == 200
     expect cleo.get(search).int_at("items.0.id") == parent
   })
 }

@@ -1,14 +1,13 @@
 import keys { FakeKeys }
-import sql
 import tasks
 import server/db
 import server/scenarios { start }
 import server/test_db
-import ./testing/office {
-  halves, new_clerk, new_filing, open_office, subdivide, try_approve, try_approve_with, try_correct,
-  try_file, with_server,
-}
 import ./testing/notation { points, rectangle }
+import ./testing/office {
+  count, halves, new_clerk, new_filing, open_office, subdivide, try_approve, try_approve_with,
+  try_correct, try_file, try_reject, with_server,
+}
 
 with scenarios
 with Keys, KeyChecks = FakeKeys.with_keys([("DATABASE_URL", "".bytes)])
@@ -18,8 +17,6 @@ const thirds: [Str] = [
   "0,100/3 100,100/3 100,200/3 0,200/3",
   "0,200/3 100,200/3 100,100 0,100",
 ]
-
-fn count(query: Sql) -> Int { test_db.rows(query).size }
 
 test "approval retires the parent and registers each lot under a new id" {
   with_server(() => {
@@ -58,7 +55,7 @@ test "only a clerk approves, and only a pending filing" {
     (cleo, sam, parent) = open_office()
     id = new_filing(sam, parent, halves)
     expect try_approve(sam, id).status() == 403 and try_approve(cleo, id + 1).status() == 404
-    expect cleo.post("/filings/{id}/reject", `{"reason": "No fee."}`).status() == 200
+    expect try_reject(cleo, id).status() == 200
     expect try_approve(cleo, id).status() == 409
   })
 }

@@ -6,8 +6,8 @@ import sql
 import server/db { Tx }
 import server/scenarios
 import server/test_db
-import ./testing/office { halves, new_filing, open_office, subdivide, with_server }
 import ./testing/notation
+import ./testing/office { halves, new_filing, open_office, subdivide, try_reject, with_server }
 import ./testing/replies { items_at }
 
 with scenarios
@@ -131,7 +131,7 @@ test "a rejection is undone only if it's recorded, and that record is final" {
   with_server(() => {
     (cleo, sam, parent) = open_office()
     id = new_filing(sam, parent, halves)
-    expect cleo.post("/filings/{id}/reject", `{"reason": "No fee."}`).status() == 200
+    expect try_reject(cleo, id).status() == 200
     expect sam.get("/filings/{id}").json_at("reopenings") == "[]"
     with db.Pool = db.new_pool(), db.Db = test_db.of_scene() {
       rule = "decision_is_final_unless_reopened"

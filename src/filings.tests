@@ -1,9 +1,10 @@
 import keys { FakeKeys }
 import server/scenarios { Reply, TestClient, anonymous }
-import server/test_db
 import ./geometry { Line, Point }
-import ./testing/office { halves, new_filing, new_surveyor, open_office, try_file, with_server }
 import ./testing/notation { points }
+import ./testing/office {
+  count, halves, new_filing, new_surveyor, open_office, try_file, try_reject, with_server,
+}
 import ./testing/replies { items_at, refusal_of }
 
 with scenarios
@@ -50,7 +51,7 @@ test "a tablet that retries doesn't file twice" {
     tablet = sam.with_header("idempotency-key", "k")
     _ = simulate(only: [:lost_reply], () => try_file(tablet, parent, halves))
     expect try_file(tablet, parent, halves).status() == 201
-    expect test_db.rows("select id from filing").size == 1
+    expect count("select id from filing") == 1
   })
 }
 
@@ -79,14 +80,14 @@ test "a clerk rejects a filing once, and its surveyor sees why" {
   with_server(() => {
     (cleo, sam, parent) = open_office()
     id = new_filing(sam, parent, halves)
-    why = `{"reason": "The east lot has no road."}`
-    expect sam.post("/filings/{id}/reject", why).status() == 403
-    expect cleo.post("/filings/{id}/reject", why).text_at("status") == "rejected"
-    expect cleo.post("/filings/{id}/reject", why).status() == 409
-    expect cleo.post("/filings/{id + 1}/reject", why).status() == 404
+    why = "The east lot has no road."
+    expect try_reject(sam, id, why).status() == 403
+    expect try_reject(cleo, id, why).text_at("status") == "rejected"
+    expect try_reject(cleo, id, why).status() == 409
+    expect try_reject(cleo, id + 1, why).status() == 404
 
     seen = sam.get("/filings/{id}")
-    expect seen.text_at("reason") == "The east lot has no road."
+    expect seen.text_at("reason") == why
     expect seen.text_at("decided_by") == office.account_id("cleo")
     expect cleo.get("/filings?status=pending").int_at("items.size") == 0
   })

@@ -4,7 +4,7 @@ import random { Rng }
 import server/scenarios { TestClient }
 import ./testing/office {
   CutOff, let_back, new_filing, new_parcel, new_surveyor, password_of, signed_in, try_approve,
-  try_change_password, try_confirm, try_cut_off, with_server,
+  try_change_password, try_confirm, try_cut_off, try_reject, with_server,
 }
 import ./testing/replies { refusal_of, standings_in }
 
@@ -66,7 +66,7 @@ fn Model.confirm(edit self, who: Int, at: Int) {
 }
 
 fn Model.reject(edit self, at: Int) {
-  status = @rita.post("/filings/{at + 1}/reject", `{"reason": "No fee."}`).status()
+  status = try_reject(@rita, at + 1).status()
   expect status == if @filings[at].status == "pending" { 200 } else { 409 }
   if status == 200 { @filings[at].status = "rejected" }
 }

@@ -1,12 +1,11 @@
 import keys { FakeKeys }
 import tasks
 import server/scenarios { anonymous }
-import server/test_db
+import ./testing/notation { points }
 import ./testing/office {
-  halves, open_office, subdivide, try_correct, new_clerk, new_parcel, new_surveyor, square,
+  count, halves, new_clerk, new_parcel, new_surveyor, open_office, square, subdivide, try_correct,
   try_register, with_server,
 }
-import ./testing/notation { points }
 
 with scenarios
 with Keys, KeyChecks = FakeKeys.with_keys([("DATABASE_URL", "".bytes)])
@@ -87,8 +86,7 @@ test "a clerk corrects a boundary, but not onto a neighbor's land, and the old o
     expect try_correct(cleo, id, taller).text_at("area") == "15000"
     expect sam.get("/parcels/{id}").json_at("boundary") == json.encode(points(taller))
     expect try_register(cleo, "0,120 10,120 0,130").status() == 409
-    expect test_db.rows("select id from correction where former_boundary -> 2 ->> 'y' = '100'").size
-      == 1
+    expect count("select id from correction where former_boundary -> 2 ->> 'y' = '100'") == 1
   })
 }
 

@@ -1,8 +1,6 @@
 import error
-import format { Flat }
-import ./outline { Outline }
-import ./testing/notation { number, point, points, polygon }
-import ./tiling { Areas, Covered, SelfCrossing }
+import ./testing/notation { areas, covered, gap, number, point, polygon, strip }
+import ./tiling { SelfCrossing }
 
 // The parents' ids are 1, 2 and so on.
 fn examined(parents: [Str], lots: [Str], owner_from: [Int], owners: [Str] = []) -> Findings {
@@ -12,14 +10,6 @@ fn examined(parents: [Str], lots: [Str], owner_from: [Int], owners: [Str] = []) 
   })
 
   examine(numbered, Plat { lots: lots.map(lot => polygon(lot)), owner_from }, number("1"))
-}
-
-fn areas(parents: Str, lots: Str) -> Defect {
-  :areas_differ(Areas { parent_area: number(parents), lots_area: number(lots) })
-}
-
-fn covered(lots: [Int], boundary: Str) -> Covered {
-  Covered { lots, outline: Flat(Outline { boundary: points(boundary) }) }
 }
 
 fn wrong_parent(lot: Int, parent_id: Int) -> Defect {
@@ -44,7 +34,7 @@ test "parents may be apart, or meet at a point" {
 
 test "the line between parents doesn't split a gap or an overlap" {
   expect examined([west, east], ["0,0 12,0 12,2 0,2", "0,3 12,3 12,6 0,6"], [1, 2]).defects
-    == [:gap(Outline { boundary: points("0,2 12,2 12,3 0,3") }), areas("72", "60")]
+    == [gap("0,2 12,2 12,3 0,3"), areas("72", "60")]
   expect examined([west, east], [both, "0,3 12,3 12,6 0,6"], [1, 2]).defects
     == [:overlap(covered([1, 2], "0,3 12,3 12,6 0,6")), areas("72", "108")]
 }
@@ -74,11 +64,6 @@ test "a wrong parent is named beside any other defects" {
 
 test "an ordinary filing never has a wrong parent" {
   expect examined([west], [east], [1]).defects is [:gap(_), :outside_parent(_)]
-}
-
-// It has 1,000 corners.
-fn strip(y: Int) -> Text {
-  List.filled_by(998, x => "{x},{y}").join(" ") + " 997,{y + 1} 0,{y + 1}"
 }
 
 test "the parents may have 10,000 corners, and no more" {

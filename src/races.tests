@@ -7,9 +7,9 @@ import server/db
 import server/scenarios { Reply, TestClient, as_user, set_peer, wait }
 import server/test_db
 import ./testing/office {
-  CutOff, halves, let_back, new_clerk, new_filing, new_parcel, open_office, signed_in, try_approve,
-  try_confirm, try_correct, try_cut_off, try_file, try_register, try_reject, try_reopen,
-  with_server,
+  CutOff, count, halves, let_back, new_clerk, new_filing, new_parcel, open_office, signed_in,
+  try_approve, try_confirm, try_correct, try_cut_off, try_file, try_register, try_reject,
+  try_reopen, with_server,
 }
 
 with scenarios
@@ -54,8 +54,6 @@ fn land(lag: Int, from: Int, to: Int) -> Text {
   "{x},{-from} {x + 100},{-from} {x + 100},{-to} {x},{-to}"
 }
 
-fn count(query: Sql) -> Int { test_db.rows(query).size }
-
 test "a filing is rejected or approved, but never both" {
   set_time_limit(120s)
   with_server(() => {
@@ -64,11 +62,7 @@ test "a filing is rejected or approved, but never both" {
     seen = outcomes(lag => {
       parent = new_parcel(cleo, land(lag, 0, 100))
       id = new_filing(sam, parent, [land(lag, 0, 50), land(lag, 50, 100)])
-      statuses = race(
-        lag,
-        () => try_approve(cleo, id),
-        () => carl.post("/filings/{id}/reject", `{"reason": "No fee."}`),
-      )
+      statuses = race(lag, () => try_approve(cleo, id), () => try_reject(carl, id))
 
       saved =
         (sam.get("/filings/{id}").text_at("status"), sam.get("/parcels/{parent}").text_at("status"))

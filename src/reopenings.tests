@@ -4,39 +4,23 @@ import sql
 import tasks
 import server/scenarios { Reply, TestClient, anonymous, wait }
 import server/test_db
-import ./testing/office {
-  CutOff, account_id, halves, let_back, new_clerk, new_filing, new_parcel, new_replat, new_surveyor,
-  open_office, signed_in, try_approve, try_confirm, try_cut_off, try_reject, try_reopen,
-  with_server,
-}
 import ./testing/notation { points, rectangle }
+import ./testing/office {
+  CutOff, a, account_id, ann_and_bo, b, count, halves, halves_of_b, let_back, new_clerk, new_filing,
+  new_replat, new_surveyor, signed_in, try_approve, try_confirm, try_cut_off, try_reject,
+  try_reopen, wider_a, with_squares,
+}
 import ./testing/replies { fields_at, ids_in, ints_at, refusal_of }
 
 with scenarios
 with Keys, KeyChecks = FakeKeys.with_keys([("DATABASE_URL", "".bytes)])
-
-// The ids of two squares, from west to east.
-const a = 1
-const b = 2
-
-const halves_of_b: [Str] = ["100,0 150,0 150,100 100,100", "150,0 200,0 200,100 150,100"]
-const moved_line: [Str] = ["0,0 120,0 120,100 0,100", "120,0 200,0 200,100 120,100"]
-
-// The scene is given a clerk and a surveyor.
-fn with_two_squares(scene: fn(TestClient, TestClient)) {
-  with_server(() => {
-    (cleo, sam, first) = open_office()
-    expect (first, new_parcel(cleo, rectangle(100, 0, 200, 100), "Bo Diaz")) == (a, b)
-    scene(cleo, sam)
-  })
-}
 
 fn lot_areas(client: TestClient, approved: Reply) -> List<Text> {
   ints_at(approved, "lot_ids").map(id => client.get("/parcels/{id}").text_at("area"))
 }
 
 test "the wrong filing is rejected, and gets its place back" {
-  with_two_squares((cleo, sam) => {
+  with_squares(ann_and_bo, (cleo, sam) => {
     dan = new_clerk("dan")
     (f, g) = (new_filing(sam, a, halves), new_filing(sam, b, halves_of_b))
     queue = cleo.get("/filings?status=pending")
@@ -64,7 +48,7 @@ test "the wrong filing is rejected, and gets its place back" {
 }
 
 test "a filing is reopened with its defects, and approved once the register is corrected" {
-  with_two_squares((cleo, sam) => {
+  with_squares(ann_and_bo, (cleo, sam) => {
     id = new_filing(sam, a, ["0,0 50,0 50,90 0,90", "50,0 100,0 100,90 50,90"])
     expect try_reject(cleo, id).status() == 200 and try_reopen(cleo, id).status() == 200
 
@@ -81,7 +65,7 @@ test "a filing is reopened with its defects, and approved once the register is c
 }
 
 test "every rejection is kept, oldest first" {
-  with_two_squares((cleo, sam) => {
+  with_squares(ann_and_bo, (cleo, sam) => {
     id = new_filing(sam, a, halves)
     for reason in ["First", "Second"] {
       expect try_reject(cleo, id, reason).status() == 200 and try_reopen(cleo, id).status() == 200
@@ -96,8 +80,8 @@ test "every rejection is kept, oldest first" {
 }
 
 test "a reopened replat still needs its deed" {
-  with_two_squares((cleo, sam) => {
-    id = new_replat(sam, [a, b], moved_line, [a, b])
+  with_squares(ann_and_bo, (cleo, sam) => {
+    id = new_replat(sam, [a, b], wider_a, [a, b])
     expect try_reject(cleo, id).status() == 200 and try_reopen(cleo, id).status() == 200
     expect refusal_of(try_approve(cleo, id)) == "409 needs_deed"
     expect office.try_approve_with(cleo, id, "Book 1").json_at("transfers")
@@ -106,9 +90,9 @@ test "a reopened replat still needs its deed" {
 }
 
 test "it's too late once any parent is retired, and a filing that's in time is superseded" {
-  with_two_squares((cleo, sam) => {
+  with_squares(ann_and_bo, (cleo, sam) => {
     [late, in_time] =
-      [0, 1].map(_ => new_replat(sam, [a, b], moved_line, [a, b])) else panic("there are two")
+      [0, 1].map(_ => new_replat(sam, [a, b], wider_a, [a, b])) else panic("there are two")
     g = new_filing(sam, b, halves_of_b)
     expect try_reject(cleo, late).status() == 200 and try_reject(cleo, in_time).status() == 200
     expect try_reopen(cleo, in_time).status() == 200 and try_approve(cleo, g).status() == 200
@@ -122,7 +106,7 @@ test "it's too late once any parent is retired, and a filing that's in time is s
 }
 
 test "only a clerk reopens, and only a rejected filing" {
-  with_two_squares((cleo, sam) => {
+  with_squares(ann_and_bo, (cleo, sam) => {
     (clerks, f) = ([cleo, new_clerk("dan")], new_filing(sam, a, halves))
     expect try_reject(cleo, f).status() == 200
     before = test_db.rows("select * from filing")
@@ -145,21 +129,21 @@ test "only a clerk reopens, and only a rejected filing" {
 
 test "whatever fails, a rejection is on the filing or in its record" {
   set_time_limit(120s)
-  with_two_squares((cleo, sam) => {
+  with_squares(ann_and_bo, (cleo, sam) => {
     id = new_filing(sam, a, halves)
     expect try_reject(cleo, id).status() == 200
     reply = simulate(() => try_reopen(cleo, id))
 
-    recorded = test_db.rows("select id from reopening where reason = 'No fee.'").size
-    expect test_db.rows("select id from filing where reason = 'No fee.'").size == 1 - recorded
-    expect test_db.rows("select id from filing where status = 'pending'").size == recorded
+    recorded = count("select id from reopening where reason = 'No fee.'")
+    expect count("select id from filing where reason = 'No fee.'") == 1 - recorded
+    expect count("select id from filing where status = 'pending'") == recorded
     if reply.end is :status(200) { expect recorded == 1 }
   })
 }
 
 test "rejecting and reopening doesn't release a thief's filing" {
   (way, is_rejected_first) = (each(CutOff.all), each(false, true))
-  with_two_squares((cleo, stolen) => {
+  with_squares(ann_and_bo, (cleo, stolen) => {
     (id, account) = (new_filing(stolen, a, halves), account_id("sam"))
     unas = new_filing(new_surveyor(cleo, "una"), b, halves_of_b)
     expect try_reject(cleo, unas).status() == 200
@@ -214,12 +198,12 @@ test "an older build's rejection comes back held, unless no cut-off can have fol
 // That upgrade relies on this.
 test "each cut-off adds to the surveyor's sign_outs, and leaves them no session" {
   way = each(CutOff.all)
-  with_two_squares((_, _) => {
+  with_squares(ann_and_bo, (_, _) => {
     expect try_cut_off(signed_in("rita"), account_id("sam"), way).status() == 204
-    expect test_db.rows("""
+    expect count("""
       select id from st_member
       where name = 'sam' and sign_outs = 1 and not exists (select 1 from st_session where who = id)
-      """).size
+      """)
       == 1
   })
 }

@@ -3,38 +3,22 @@ import json
 import keys { FakeKeys }
 import server/scenarios { Reply, TestClient, start }
 import server/test_db
-import ./testing/office {
-  new_clerk, new_filing, new_parcel, new_replat, new_surveyor, try_approve, try_approve_with,
-  try_correct, try_file, try_replat, with_server,
-}
-import ./testing/notation { points, rectangle }
 import ./plat
+import ./testing/notation { points, rectangle, strip }
+import ./testing/office {
+  a, ann_and_bo, b, c, count, new_filing, new_parcel, new_replat, try_approve, try_approve_with,
+  try_correct, try_file, try_replat, wider_a, with_squares,
+}
 import ./testing/replies { ids_in, ints_at, parcels_in, refusal_of }
 
 with scenarios
 with Keys, KeyChecks = FakeKeys.with_keys([("DATABASE_URL", "".bytes)])
 
-// The ids of three squares, from west to east.
-const a = 1
-const b = 2
-const c = 3
-
+const owners: [Str] = ["Ann Lee", "ANN LEE", "Bo Diaz"]
 const a_and_b: Str = "0,0 200,0 200,100 0,100"
 const moved_line: [Str] = ["100,0 190,0 220,100 100,100", "190,0 300,0 300,100 220,100"]
 const halves_of_c: [Str] = ["200,0 250,0 250,100 200,100", "250,0 300,0 300,100 250,100"]
 const deed: Str = "Book 12, page 40"
-
-// The scene is given a clerk and a surveyor.
-fn with_three_squares(scene: fn(TestClient, TestClient)) {
-  with_server(() => {
-    cleo = new_clerk("cleo")
-    for at, owner in ["Ann Lee", "ANN LEE", "Bo Diaz"] {
-      expect new_parcel(cleo, rectangle(100 * at, 0, 100 * at + 100, 100), owner) == at + 1
-    }
-
-    scene(cleo, new_surveyor(cleo, "sam"))
-  })
-}
 
 fn statuses(client: TestClient, table: Str, ids: [Int]) -> List<Text> {
   ids.map(id => client.get("/{table}/{id}").text_at("status"))
@@ -53,7 +37,7 @@ fn has_only(reply: Reply, kind: Str, boundary: Str, parent_area: Str, lots_area:
 }
 
 test "one owner's parcels are merged, with no deed" {
-  with_three_squares((cleo, sam) => {
+  with_squares(owners, (cleo, sam) => {
     filed = try_replat(sam, [b, a], [a_and_b], [a])
     expect filed.status() == 201 and is_sound(filed) and filed.json_at("transfers") == "[]"
 
@@ -80,7 +64,7 @@ test "one owner's parcels are merged, with no deed" {
 }
 
 test "a line is moved between neighbors, with a deed" {
-  with_three_squares((cleo, sam) => {
+  with_squares(owners, (cleo, sam) => {
     transfers = `[{"lot":1,"parent_id":3,"from":"Bo Diaz","to":"ANN LEE","area":"2000/3"},`
       + `{"lot":2,"parent_id":2,"from":"ANN LEE","to":"Bo Diaz","area":"500/3"}]`
     filed = try_replat(sam, [b, c], moved_line, [b, c])
@@ -107,10 +91,8 @@ test "a line is moved between neighbors, with a deed" {
 
 test "a higher minimum leaves an approved replat's report as its approval gave it" {
   is_divided_since = each(false, true)
-  with_server(() => {
-    (cleo, sam, _) = office.open_office()
-    expect new_parcel(cleo, rectangle(100, 0, 200, 100), "Bo Diaz") == b
-    id = new_replat(sam, [a, b], [rectangle(0, 0, 120, 100), rectangle(120, 0, 200, 100)], [a, b])
+  with_squares(ann_and_bo, (cleo, sam) => {
+    id = new_replat(sam, [a, b], wider_a, [a, b])
     lot = try_approve_with(cleo, id, deed).int_at("lot_ids.0")
     if is_divided_since {
       _ = office.subdivide(cleo, sam, lot, [rectangle(0, 0, 60, 100), rectangle(60, 0, 120, 100)])
@@ -125,7 +107,7 @@ test "a higher minimum leaves an approved replat's report as its approval gave i
 }
 
 test "owners are the same just if a search calls them equal" {
-  with_three_squares((cleo, sam) => {
+  with_squares(owners, (cleo, sam) => {
     for at, owner in ["PEÑA", "Pen\u{303}a", "Pena", "Peña ", "Peña."] {
       x = 100 * at
       ours = new_parcel(cleo, rectangle(x, 200, x + 100, 300), "Peña")
@@ -139,7 +121,7 @@ test "owners are the same just if a search calls them equal" {
 }
 
 test "a faulty replat is kept, has no transfers, and is refused with or without a deed" {
-  with_three_squares((cleo, sam) => {
+  with_squares(owners, (cleo, sam) => {
     gap = try_replat(sam, [a, b], [rectangle(0, 0, 200, 40), rectangle(0, 50, 200, 100)], [a, b])
     expect has_only(gap, "gap", rectangle(0, 40, 200, 50), "20000", "18000")
 
@@ -162,7 +144,7 @@ test "a faulty replat is kept, has no transfers, and is refused with or without 
 }
 
 test "an approval supersedes just the filings that share a parent with it" {
-  with_three_squares((cleo, sam) => {
+  with_squares(owners, (cleo, sam) => {
     merger = new_replat(sam, [b, a], [a_and_b], [a])
     moved = new_replat(sam, [b, c], moved_line, [b, c])
     (cut_of_a, cut_of_c) = (new_filing(sam, a, office.halves), new_filing(sam, c, halves_of_c))
@@ -182,7 +164,7 @@ test "an approval supersedes just the filings that share a parent with it" {
 }
 
 test "a replat is judged by its parents as they stand, and is held like any filing" {
-  with_three_squares((cleo, sam) => {
+  with_squares(owners, (cleo, sam) => {
     id = new_replat(sam, [b, a], [a_and_b], [a])
     expect try_correct(cleo, b, rectangle(101, 0, 200, 100)).status() == 200
     refused = try_approve(cleo, id)
@@ -200,7 +182,7 @@ test "a replat is judged by its parents as they stand, and is held like any fili
 }
 
 test "parents may surround a neighbor, and a lot's are just those that it shares land with" {
-  with_three_squares((cleo, sam) => {
+  with_squares(owners, (cleo, sam) => {
     var outer = List.filled_by(9, n => {
       (x, y) = (100 * (n % 3), 1000 + 100 * (n / 3))
       new_parcel(cleo, rectangle(x, y, x + 100, y + 100))
@@ -230,7 +212,7 @@ test "parents may surround a neighbor, and a lot's are just those that it shares
 }
 
 test "a lot is traced and found only through the parents that it shares land with" {
-  with_three_squares((cleo, sam) => {
+  with_squares(owners, (cleo, sam) => {
     lots = [rectangle(0, 0, 50, 100), rectangle(50, 0, 250, 100), rectangle(250, 0, 300, 100)]
     id = new_replat(sam, [a, b, c], lots, [a, c, c])
     expect ints_at(try_approve_with(cleo, id, deed), "lot_ids") == [4, 5, 6]
@@ -256,7 +238,7 @@ test "a lot is traced and found only through the parents that it shares land wit
 
 test "after forty replats of the same land, each ancestor is listed once" {
   set_time_limit(120s)
-  with_three_squares((cleo, sam) => {
+  with_squares(owners, (cleo, sam) => {
     var ids: List<Int> = [a, b]
     for round in 0..40 {
       lots = if round % 2 == 0 {
@@ -276,7 +258,7 @@ test "after forty replats of the same land, each ancestor is listed once" {
 
 test "thirty owners' strips are turned a quarter" {
   set_time_limit(120s)
-  with_three_squares((cleo, sam) => {
+  with_squares(owners, (cleo, sam) => {
     strips = List.filled_by(30, n => {
       new_parcel(cleo, rectangle(0, 1000 + 100 * n, 3000, 1100 + 100 * n), "Owner {n}")
     })
@@ -295,7 +277,7 @@ fn try_file_with(surveyor: TestClient, fields: Str) -> Reply {
 }
 
 test "any other mix of parent fields is refused, and so is an unknown parent" {
-  with_three_squares((cleo, sam) => {
+  with_squares(owners, (cleo, sam) => {
     for fields in [
       `"parent_ids": [1], "owner_from": [1]`,
       `"parent_ids": [1, 1], "owner_from": [1]`,
@@ -325,14 +307,9 @@ test "any other mix of parent fields is refused, and so is an unknown parent" {
   })
 }
 
-// It has 1,000 corners.
-fn strip(y: Int) -> Text {
-  List.filled_by(998, x => "{x},{y}").join(" ") + " 997,{y + 1} 0,{y + 1}"
-}
-
 test "parents with over 10,000 corners are refused whenever a replat is checked" {
   set_time_limit(120s)
-  with_three_squares((cleo, sam) => {
+  with_squares(owners, (cleo, sam) => {
     var ids = List.filled_by(10, n => new_parcel(cleo, strip(200 + n)))
     ids.push(new_parcel(cleo, rectangle(0, 210, 997, 211)))
     (block, first) = (rectangle(0, 200, 997, 211), ids[0])
@@ -356,7 +333,7 @@ test "parents with over 10,000 corners are refused whenever a replat is checked"
 }
 
 test "an ordinary filing has its one parent in parent_ids, and no transfers" {
-  with_three_squares((cleo, sam) => {
+  with_squares(owners, (cleo, sam) => {
     filed = try_file(sam, c, halves_of_c)
     approved = try_approve(cleo, filed.int_at("id"))
     expect filed.json_at("transfers") == "[]" and approved.json_at("transfers") == "[]"
@@ -372,22 +349,22 @@ test "an ordinary filing has its one parent in parent_ids, and no transfers" {
 
 test "whatever fails, a replat is approved whole or not at all" {
   set_time_limit(5m)
-  with_three_squares((cleo, sam) => {
+  with_squares(owners, (cleo, sam) => {
     _ = new_replat(sam, [a, b], [a_and_b], [a])
     id = new_replat(sam, [b, c], moved_line, [b, c])
     reply = simulate(() => try_approve_with(cleo, id, deed))
 
     saved = [
-      test_db.rows("select id from parcel where status = 'retired'").size,
-      test_db.rows("select id from parcel where parent_id is not null").size,
-      test_db.rows("select id from filing where status <> 'pending'").size,
+      count("select id from parcel where status = 'retired'"),
+      count("select id from parcel where parent_id is not null"),
+      count("select id from filing where status <> 'pending'"),
     ]
     expect saved == [2, 2, 2] or (saved == [0, 0, 0] and reply.end is not :status(200))
   })
 }
 
 test "a tablet that retries a replat gets the first reply, even once it's approved" {
-  with_three_squares((cleo, sam) => {
+  with_squares(owners, (cleo, sam) => {
     tablet = sam.with_header("idempotency-key", "k")
     first = try_replat(tablet, [b, c], moved_line, [b, c])
     expect try_approve_with(cleo, first.int_at("id"), deed).status() == 200

@@ -3,8 +3,8 @@ import keys { FakeKeys }
 import sql
 import server/scenarios { TestClient, as_user }
 import ./testing/office {
-  account_id, halves, let_back, new_filing, new_parcel, new_surveyor, open_office, password_of,
-  signed_in, try_approve, try_change_password, try_confirm, try_cut_off, try_file, try_log_in,
+  account_id, halves, new_filing, new_parcel, new_surveyor, open_office, password_of, signed_in,
+  try_approve, try_change_password, try_confirm, try_cut_off, try_file, try_log_in, try_reject,
   try_reset, with_server, with_upgraded_server,
 }
 import ./testing/replies { refusal_of, standings_in }
@@ -79,7 +79,7 @@ test "a held filing can be rejected, and is then no longer held" {
     (cleo, stolen, parent) = open_office()
     id = new_filing(stolen, parent, halves)
     expect try_cut_off(cleo, account_id("sam"), :suspend).status() == 204
-    rejected = cleo.post("/filings/{id}/reject", `{"reason": "Filed by a thief."}`)
+    rejected = try_reject(cleo, id, "Filed by a thief.")
     expect rejected.text_at("status") == "rejected" and rejected.json_at("is_held") == "false"
   })
 }

@@ -1,20 +1,10 @@
 import random { Rng }
-import ./testing/notation { number, point, points, polygon }
+import ./testing/notation { areas, covered, gap, number, point, points, polygon }
 
 const square: Str = "0,0 6,0 6,6 0,6"
 
 fn defects_of(lots: [Str], parent: Str = square, minimum: Str = "1") -> List<Defect> {
   defects(polygon(parent), lots.map(lot => polygon(lot)), number(minimum))
-}
-
-fn gap(boundary: Str) -> Defect { :gap(Outline { boundary: points(boundary) }) }
-
-fn covered(lots: [LotNumber], boundary: Str) -> Covered {
-  Covered { lots, outline: Flat(Outline { boundary: points(boundary) }) }
-}
-
-fn areas(parent: Str, lots: Str) -> Defect {
-  :areas_differ(Areas { parent_area: number(parent), lots_area: number(lots) })
 }
 
 test "lots that tile the parent have no defects" {

@@ -1,6 +1,9 @@
-// Helpers that write shapes briefly, as in "0,0 4,0 4,1/3".
+// Helpers that write shapes and defects briefly, as in "0,0 4,0 4,1/3".
+import format { Flat }
 import ../fraction { Fraction }
 import ../geometry { Point, Polygon }
+import ../outline { Outline }
+import ../tiling { Areas, Covered, Defect, LotNumber }
 
 // It may be longer than the server accepts.
 pub fn number(text: Str) -> Fraction { Fraction.read_saved(text) else panic("not a fraction") }
@@ -16,4 +19,19 @@ pub fn polygon(text: Str) -> Polygon { Polygon.of(points(text)) else panic("not 
 
 pub fn rectangle(west: Int, south: Int, east: Int, north: Int) -> Text {
   "{west},{south} {east},{south} {east},{north} {west},{north}"
+}
+
+// A rectangle of 997 feet by 1, drawn with 1,000 corners.
+pub fn strip(y: Int) -> Text {
+  List.filled_by(998, x => "{x},{y}").join(" ") + " 997,{y + 1} 0,{y + 1}"
+}
+
+pub fn gap(boundary: Str) -> Defect { :gap(Outline { boundary: points(boundary) }) }
+
+pub fn covered(lots: [LotNumber], boundary: Str) -> Covered {
+  Covered { lots, outline: Flat(Outline { boundary: points(boundary) }) }
+}
+
+pub fn areas(parent: Str, lots: Str) -> Defect {
+  :areas_differ(Areas { parent_area: number(parent), lots_area: number(lots) })
 }

@@ -26,6 +26,9 @@ pub fn with_upgraded_server(inserts: [Sql], scene: fn()) {
   test_db.run(main.main, steps, settings: given(), inserts: inserts, scene)
 }
 
+// How many rows the query finds.
+pub fn count(query: Sql) -> Int { test_db.rows(query).size }
+
 pub fn password_of(name: Str) -> Text { "the password of {name}" }
 
 pub fn try_log_in(name: Str, password: Str) -> Reply {
@@ -107,6 +110,30 @@ pub fn open_office() -> (TestClient, TestClient, Int) {
   cleo = new_clerk("cleo")
   (cleo, new_surveyor(cleo, "sam"), new_parcel(cleo, square))
 }
+
+// Registers a square of 100 feet to each owner, from `square` eastward, with ids from 1. The scene
+// is given a clerk and a surveyor.
+pub fn with_squares(owners: [Str], scene: fn(TestClient, TestClient)) {
+  with_server(() => {
+    cleo = new_clerk("cleo")
+    for at, owner in owners {
+      expect new_parcel(cleo, notation.rectangle(100 * at, 0, 100 * at + 100, 100), owner) == at + 1
+    }
+
+    scene(cleo, new_surveyor(cleo, "sam"))
+  })
+}
+
+// The ids of the first three squares.
+pub const a = 1
+pub const b = 2
+pub const c = 3
+
+pub const ann_and_bo: [Str] = ["Ann Lee", "Bo Diaz"]
+pub const halves_of_b: [Str] = ["100,0 150,0 150,100 100,100", "150,0 200,0 200,100 150,100"]
+
+// A replat's lots, in which A takes 20 feet from B.
+pub const wider_a: [Str] = ["0,0 120,0 120,100 0,100", "120,0 200,0 200,100 120,100"]
 
 pub fn try_approve(clerk: TestClient, filing_id: Int) -> Reply {
   clerk.post("/filings/{filing_id}/approve", "")
