@@ -115,6 +115,23 @@ test "a surveyor needs a license that isn't blank" {
   })
 }
 
+test "a license has up to 100 characters" {
+  with_server(() => {
+    rita = signed_in("rita")
+    expect rita.post("/surveyors", surveyor_json("sam", "é".repeat(101))).status() == 400
+    expect rita.post("/surveyors", surveyor_json("sam", "é".repeat(100))).status() == 201
+  })
+}
+
+test "in a license, a dotted capital I is a letter of its own" {
+  with_server(() => {
+    rita = signed_in("rita")
+    expect rita.post("/surveyors", surveyor_json("sam", "LI-1")).status() == 201
+    expect rita.post("/surveyors", surveyor_json("sue", "li-1")).status() == 409
+    expect rita.post("/surveyors", surveyor_json("una", "Lİ-1")).status() == 201
+  })
+}
+
 test "logging out ends one sign-in, and a new password ends the rest" {
   with_server(() => {
     (first, second, third) = (new_clerk("cleo"), signed_in("cleo"), signed_in("cleo"))

@@ -3,7 +3,8 @@ import server/scenarios { Reply, TestClient, anonymous }
 import ./geometry { Line, Point }
 import ./testing/notation { points }
 import ./testing/office {
-  count, halves, new_filing, new_surveyor, open_office, try_file, try_reject, with_server,
+  a, ann_and_bo, b, count, halves, new_filing, new_surveyor, open_office, try_file, try_reject,
+  with_server, with_squares,
 }
 import ./testing/replies { items_at, refusal_of }
 
@@ -148,12 +149,16 @@ test "every route takes 40 digits a number, and no more" {
   })
 }
 
-// How many sides pass through the point, partway along. `order` has each corner's x on a parabola.
-fn sides_through(order: [Int], at: Point) -> Int {
+// A boundary that visits points on a parabola in an order that makes nearly all its sides cross.
+const order: List<Int> = List.filled_by(301, i => 150 * i % 301)
+const scrambled: Text = order.map(k => "{k},{1000 + k * k}").join(" ")
+
+// How many of its sides pass through the point, partway along.
+fn sides_through(at: Point) -> Int {
   var sides = 0
-  for i, a in order {
-    b = order[(i + 1) % order.size]
-    (from, to) = (on_parabola(min(a, b)), on_parabola(max(a, b)))
+  for i, k in order {
+    next = order[(i + 1) % order.size]
+    (from, to) = (on_parabola(min(k, next)), on_parabola(max(k, next)))
     if from.is_before(at) and at.is_before(to) and Line.through(from, to).side_of(at) is :on {
       sides += 1
     }
@@ -169,8 +174,6 @@ test "a filing that's too tangled to keep still says which lot is scrambled" {
   with_server(() => {
     (cleo, sam, _) = open_office()
     parent = office.new_parcel(cleo, "0,1000 100000,1000 100000,101000 0,101000")
-    order = List.filled_by(301, i => 150 * i % 301)
-    scrambled = order.map(k => "{k},{1000 + k * k}").join(" ")
     refused = try_file(sam, parent, ["500,1000 600,1000 600,1100 500,1100", scrambled])
     expect refusal_of(refused) == "422 too_tangled"
     expect refused.int_at("defects.size") > 0
@@ -178,7 +181,7 @@ test "a filing that's too tangled to keep still says which lot is scrambled" {
       expect defect.text_at("kind") == "self_crossing"
       expect defect.int_at("lot") == 2
       at = json.decode<Point>(defect.json_at("at"))
-      expect sides_through(order, at) >= 2
+      expect sides_through(at) >= 2
     }
 
     pile = List.filled_by(3333, n => "10,1000 59,{1000 + n} 59,{10999 - n}")
@@ -186,5 +189,30 @@ test "a filing that's too tangled to keep still says which lot is scrambled" {
     expect refusal_of(piled) == "422 too_tangled"
     expect piled.json_at("defects") == "[]"
     expect cleo.get("/filings").int_at("items.size") == 0
+  })
+}
+
+test "a retired parent is refused before a replat's tangle, but after an ordinary filing's" {
+  set_time_limit(120s)
+  with_squares(ann_and_bo, (cleo, sam) => {
+    _ = office.subdivide(cleo, sam, a, halves)
+    expect refusal_of(try_file(sam, a, halves)) == "409 retired"
+    expect refusal_of(try_file(sam, a, [scrambled])) == "422 too_tangled"
+    expect refusal_of(office.try_replat(sam, [a, b], [scrambled], [b])) == "409 retired"
+
+    for refused in [office.try_register(cleo, scrambled), office.try_correct(cleo, b, scrambled)] {
+      expect refusal_of(refused) == "422 too_tangled" and not refused.contains("defects")
+    }
+
+    expect sam.get("/parcels/{b}").text_at("area") == "10000"
+  })
+}
+
+test "a reason has up to 2,000 characters, and isn't blank" {
+  with_server(() => {
+    (cleo, sam, parent) = open_office()
+    id = new_filing(sam, parent, halves)
+    reasons: List<Text> = ["é".repeat(2001), " ", "é".repeat(2000)]
+    expect reasons.map(reason => try_reject(cleo, id, reason).status()) == [400, 400, 200]
   })
 }

@@ -38,6 +38,14 @@ test "a boundary has to be a polygon that doesn't cross itself" {
   })
 }
 
+test "an owner has up to 200 characters" {
+  with_server(() => {
+    cleo = new_clerk("cleo")
+    expect [201, 200].map(size => try_register(cleo, square, "é".repeat(size)).status())
+      == [400, 201]
+  })
+}
+
 test "a parcel may border another, but not take in any of its land" {
   with_server(() => {
     cleo = new_clerk("cleo")

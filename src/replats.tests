@@ -9,7 +9,7 @@ import ./testing/office {
   a, ann_and_bo, b, c, count, new_filing, new_parcel, new_replat, try_approve, try_approve_with,
   try_correct, try_file, try_replat, wider_a, with_squares,
 }
-import ./testing/replies { ids_in, ints_at, parcels_in, refusal_of }
+import ./testing/replies { fields_at, ids_in, ints_at, parcels_in, refusal_of }
 
 with scenarios
 with Keys, KeyChecks = FakeKeys.with_keys([("DATABASE_URL", "".bytes)])
@@ -163,6 +163,38 @@ test "an approval supersedes just the filings that share a parent with it" {
   })
 }
 
+test "a superseded replat still has its report, and can't be rejected" {
+  with_squares(ann_and_bo, (cleo, sam) => {
+    id = new_replat(sam, [b, a], wider_a.reversed(), [b, a])
+    _ = office.subdivide(cleo, sam, a, office.halves)
+    expect statuses(sam, "filings", [id]) == ["superseded"]
+    expect statuses(sam, "parcels", [b]) == ["active"]
+
+    report = sam.get("/filings/{id}/defects")
+    expect is_sound(report)
+    expect report.json_at("transfers")
+      == `[{"lot":2,"parent_id":2,"from":"Bo Diaz","to":"Ann Lee","area":"2000"}]`
+    expect refusal_of(office.try_reject(cleo, id)) == "409 decided"
+  })
+}
+
+test "an original parcel may be under the minimum, and can be merged but not filed whole" {
+  with_squares(ann_and_bo, (cleo, sam) => {
+    small = rectangle(0, -10, 10, 0)
+    expect office.try_register(cleo, small, "Ann Lee").status() == 201
+    whole = try_file(sam, c, [small])
+    expect whole.status() == 201 and fields_at(whole, "defects", "kind") == ["sliver"]
+    expect whole.text_at("defects.0.area") == "100" and whole.text_at("defects.0.minimum") == "1000"
+    expect try_approve(cleo, whole.int_at("id")).status() == 422
+
+    merger = new_replat(sam, [a, c], ["0,-10 10,-10 10,0 100,0 100,100 0,100"], [c])
+    approved = try_approve(cleo, merger)
+    expect approved.status() == 200
+    expect sam.get("/parcels/{approved.int_at("lot_ids.0")}").text_at("area") == "10100"
+    expect statuses(sam, "filings", [whole.int_at("id")]) == ["superseded"]
+  })
+}
+
 test "a replat is judged by its parents as they stand, and is held like any filing" {
   with_squares(owners, (cleo, sam) => {
     id = new_replat(sam, [b, a], [a_and_b], [a])
@@ -272,8 +304,8 @@ test "thirty owners' strips are turned a quarter" {
   })
 }
 
-fn try_file_with(surveyor: TestClient, fields: Str) -> Reply {
-  surveyor.post("/filings", "\{{fields}, \"lots\": [{json.encode(points(a_and_b))}]\}")
+fn try_file_with(surveyor: TestClient, fields: Str, lots: [Str] = [a_and_b]) -> Reply {
+  surveyor.post("/filings", "\{{fields}, \"lots\": {json.encode(lots.map(lot => points(lot)))}\}")
 }
 
 test "any other mix of parent fields is refused, and so is an unknown parent" {
@@ -304,6 +336,25 @@ test "any other mix of parent fields is refused, and so is an unknown parent" {
 
     _ = office.subdivide(cleo, sam, a, office.halves)
     expect try_replat(sam, [a, 999999], [a_and_b], [a]).status() == 404
+  })
+}
+
+test "a parent field that's null counts as left out" {
+  with_squares(ann_and_bo, (_, sam) => {
+    ordinary =
+      try_file_with(sam, `"parent_id": 1, "parent_ids": null, "owner_from": null`, office.halves)
+    replat = try_file_with(
+      sam,
+      `"parent_id": null, "parent_ids": [2, 1], "owner_from": [2, 1]`,
+      wider_a.reversed(),
+    )
+    shown = [ordinary, replat].map(filed => {
+      expect filed.status() == 201
+      filing = sam.get("/filings/{filed.int_at("id")}")
+      ["parent_id", "parent_ids", "owner_from"].map(field => filing.json_at(field))
+    })
+
+    expect shown == [["1", "[1]", "null"], ["null", "[1,2]", "[2,1]"]]
   })
 }
 

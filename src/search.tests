@@ -3,9 +3,9 @@ import json
 import keys { FakeKeys }
 import unicode
 import server/scenarios { TestClient }
-import ./testing/office { new_clerk, new_parcel, open_office, subdivide, with_server }
 import ./testing/notation { number, rectangle }
-import ./testing/replies { ids_in }
+import ./testing/office { new_clerk, new_parcel, open_office, subdivide, with_server }
+import ./testing/replies { fields_at, ids_in }
 
 with scenarios
 with Keys, KeyChecks = FakeKeys.with_keys([("DATABASE_URL", "".bytes)])
@@ -40,6 +40,17 @@ test "a clerk searches by owner and status" {
     expect cleo.get("/parcels?filter=owner='%00'").status() == 400
     expect cleo.get("/parcels?filter=color").status() == 400
     expect cleo.get("/parcels?sort=boundary").status() == 400
+  })
+}
+
+test "owners are sorted as they're compared, from page to page" {
+  office.with_squares(["bo diaz", "Cy Ng", "ALİ DEMİR", "Ann Lee", "Ali Demir"], (cleo, _) => {
+    path = "/parcels?sort=owner,id&limit=2"
+    first = cleo.get(path)
+    second = cleo.get("{path}&after={first.text_at("next")}")
+    third = cleo.get("{path}&after={second.text_at("next")}")
+    expect [first, second, third].map(page => fields_at(page, "items", "owner"))
+      == [["ALİ DEMİR", "Ali Demir"], ["Ann Lee", "bo diaz"], ["Cy Ng"]]
   })
 }
 

@@ -84,6 +84,20 @@ test "a held filing can be rejected, and is then no longer held" {
   })
 }
 
+test "a repeat after a cut-off gets the first reply, and releases nothing" {
+  with_server(() => {
+    (cleo, sam, parent) = open_office()
+    first = try_file(sam.with_header("idempotency-key", "k"), parent, halves)
+    expect try_cut_off(cleo, account_id("sam"), :end_sign_ins).status() == 204
+
+    again = try_file(signed_in("sam").with_header("idempotency-key", "k"), parent, halves)
+    expect again.status() == 201 and again.body == first.body
+    expect again.json_at("is_held") == "false"
+    expect standings_in(cleo.get("/filings")) == ["pending true"]
+    expect refusal_of(try_approve(cleo, first.int_at("id"))) == "409 held"
+  })
+}
+
 test "a surveyor gets their account back from a thief who changed the password" {
   with_server(() => {
     (cleo, sam, parent) = open_office()
