@@ -11,7 +11,7 @@ import server/owned
 import server/verbs { Verbs }
 import ./access { Clerk, Registrar, Role }
 import ./database
-import ./filings
+import ./holds
 
 pub fn add_routes(edit router: http.Router<Text>) {
   router.with(members.slow, group => {
@@ -127,13 +127,13 @@ fn list_accounts(_: Clerk, paging: AccountPaging) -> Page<Account> {
 // registrar on a clerk too.
 fn end_sign_ins(clerk: Clerk, edit tx: Tx, id: Str) {
   members.end_sessions(edit tx, id, members.as_staff(clerk), database.accounts)
-  filings.hold_pending(clerk, edit tx, id)
+  holds.on_cut_off(clerk, edit tx, id)
 }
 
 // This is for a license that has lapsed, or a stolen tablet that has the password saved on it.
 fn suspend(clerk: Clerk, edit tx: Tx, id: Str) {
   members.disable(edit tx, id, members.as_staff(clerk), database.accounts)
-  filings.hold_pending(clerk, edit tx, id)
+  holds.on_cut_off(clerk, edit tx, id)
 }
 
 fn reinstate(clerk: Clerk, edit tx: Tx, id: Str) {
@@ -155,5 +155,5 @@ fn prepare_reset(
 fn reset_password(registrar: Registrar, edit tx: Tx, prepared: (Text, members.PasswordHash)) {
   (id, hash) = prepared
   members.set_password(edit tx, id, hash, members.as_staff(registrar.clerk), database.accounts)
-  filings.hold_pending(registrar.clerk, edit tx, id)
+  holds.on_cut_off(registrar.clerk, edit tx, id)
 }

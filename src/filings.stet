@@ -9,7 +9,7 @@ import server/owned
 import server/row
 import server/row_ids { Id }
 import server/verbs { Verbs }
-import ./access { Clerk, Filings, Parcels, Surveyor, User }
+import ./access { Filings, Parcels, Surveyor, User }
 import ./boundaries
 import ./county
 import ./fraction { Fraction }
@@ -29,8 +29,6 @@ pub fn add_routes(edit router: http.Router<Text>) {
   })
 
   router.read("GET /filings", list)
-  router.change("POST /filings/:id/reject", reject)
-  router.change("POST /filings/:id/confirm", confirm)
 }
 
 // A filing is superseded when another for any of its parents is approved.
@@ -235,44 +233,4 @@ fn report(user: User, request: Request, id: Int) -> Report {
   is_approved = stored.filing.status is :approved
   minimum = if is_approved { Fraction.whole(0) } else { county.min_lot_area() }
   report_on(request, parents, stored.plat(), minimum)
-}
-
-type Reason = Text
-  where not it.is_blank() and it.char_count() <= 2_000, "must have 1 to 2000 characters"
-
-data Rejection is Json { reason: Reason }
-
-fn reject(clerk: Clerk, edit tx: Tx, id: Int, rejection: Rejection) -> Filing {
-  filings = access.all_filings(clerk)
-  if error.found(tx.find<Filing>(filings, id)).status is not :pending { fail refusal.decided() }
-  row.required(tx.execute_one<Filing>("""
-    update {filings}
-    set status = 'rejected', is_held = false,
-      decided_by = {clerk.id}, decided_at = now(), reason = {rejection.reason},
-      clear_of_cut_offs = case when not is_held then (
-        select cut_offs from {access.surveyors(clerk)} where surveyor.id = filing.surveyor_id) end
-    where id = {id}
-    returning {columns}
-    """))
-}
-
-// Call this in the change that cuts a surveyor off, since a thief may have made any of these.
-// Their rejected filings go by the count, and are held if they're reopened.
-pub fn hold_pending(clerk: Clerk, edit tx: Tx, surveyor_id: Str) {
-  tx.execute(
-    "update {access.surveyors(clerk)} set cut_offs = cut_offs + 1 where id = {surveyor_id}"
-  )
-  tx.execute("""
-    update {access.all_filings(clerk)} set is_held = true
-    where surveyor_id = {surveyor_id} and status = 'pending'
-    """)
-}
-
-fn confirm(surveyor: Surveyor, edit tx: Tx, id: Int) {
-  own = access.own_filings(surveyor)
-  filing = error.found(tx.find<Filing>(own, id))
-  if filing.status is not :pending { fail refusal.decided() }
-  if filing.is_held {
-    tx.must_change("update {own} set is_held = false where id = {id}")
-  }
 }

@@ -3,8 +3,8 @@ import server/scenarios { Reply, TestClient, anonymous }
 import ./geometry { Line, Point }
 import ./testing/notation { points }
 import ./testing/office {
-  a, ann_and_bo, b, count, halves, new_filing, new_surveyor, open_office, try_file, try_reject,
-  with_server, with_squares,
+  a, ann_and_bo, b, count, halves, new_filing, new_surveyor, open_office, try_file, with_server,
+  with_squares,
 }
 import ./testing/replies { items_at, refusal_of }
 
@@ -74,23 +74,6 @@ test "a clerk reviews every filing, and a surveyor sees only their own" {
     expect sam.get("/filings").int_at("items.size") == 1
     expect sam.get("/filings/{sams}").status() == 200 and sam.get("/filings/{sues}").status() == 404
     expect sam.get("/filings/{sues}/defects").status() == 404
-  })
-}
-
-test "a clerk rejects a filing once, and its surveyor sees why" {
-  with_server(() => {
-    (cleo, sam, parent) = open_office()
-    id = new_filing(sam, parent, halves)
-    why = "The east lot has no road."
-    expect try_reject(sam, id, why).status() == 403
-    expect try_reject(cleo, id, why).text_at("status") == "rejected"
-    expect try_reject(cleo, id, why).status() == 409
-    expect try_reject(cleo, id + 1, why).status() == 404
-
-    seen = sam.get("/filings/{id}")
-    expect seen.text_at("reason") == why
-    expect seen.text_at("decided_by") == office.account_id("cleo")
-    expect cleo.get("/filings?status=pending").int_at("items.size") == 0
   })
 }
 
@@ -205,14 +188,5 @@ test "a retired parent is refused before a replat's tangle, but after an ordinar
     }
 
     expect sam.get("/parcels/{b}").text_at("area") == "10000"
-  })
-}
-
-test "a reason has up to 2,000 characters, and isn't blank" {
-  with_server(() => {
-    (cleo, sam, parent) = open_office()
-    id = new_filing(sam, parent, halves)
-    reasons: List<Text> = ["é".repeat(2001), " ", "é".repeat(2000)]
-    expect reasons.map(reason => try_reject(cleo, id, reason).status()) == [400, 400, 200]
   })
 }

@@ -18,11 +18,12 @@ import ./approvals
 import ./county
 import ./database
 import ./filings
+import ./holds
 import ./limits
 import ./lineage
 import ./parcels
 import ./refusal
-import ./reopenings
+import ./rejections
 import ./search
 
 fn add_routes(edit router: http.Router<Text>) {
@@ -30,7 +31,8 @@ fn add_routes(edit router: http.Router<Text>) {
   parcels.add_routes(edit router)
   filings.add_routes(edit router)
   approvals.add_routes(edit router)
-  reopenings.add_routes(edit router)
+  rejections.add_routes(edit router)
+  holds.add_routes(edit router)
   search.add_routes(edit router)
   lineage.add_routes(edit router)
   router.health("/healthz", () => true)

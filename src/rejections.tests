@@ -4,11 +4,12 @@ import sql
 import tasks
 import server/scenarios { Reply, TestClient, anonymous, wait }
 import server/test_db
+import ./reopenings { Reopening }
 import ./testing/notation { points, rectangle }
 import ./testing/office {
-  CutOff, a, account_id, ann_and_bo, b, count, halves, halves_of_b, let_back, new_clerk, new_filing,
-  new_replat, new_surveyor, signed_in, try_approve, try_confirm, try_cut_off, try_reject,
-  try_reopen, wider_a, with_squares,
+  CutOff, a, account_id, ann_and_bo, b, count, halves, halves_of_b, new_clerk, new_filing,
+  new_replat, open_office, signed_in, try_approve, try_cut_off, try_reject, try_reopen, wider_a,
+  with_server, with_squares,
 }
 import ./testing/replies { fields_at, ids_in, ints_at, refusal_of }
 
@@ -17,6 +18,32 @@ with Keys, KeyChecks = FakeKeys.with_keys([("DATABASE_URL", "".bytes)])
 
 fn lot_areas(client: TestClient, approved: Reply) -> List<Text> {
   ints_at(approved, "lot_ids").map(id => client.get("/parcels/{id}").text_at("area"))
+}
+
+test "a clerk rejects a filing once, and its surveyor sees why" {
+  with_server(() => {
+    (cleo, sam, parent) = open_office()
+    id = new_filing(sam, parent, halves)
+    why = "The east lot has no road."
+    expect try_reject(sam, id, why).status() == 403
+    expect try_reject(cleo, id, why).text_at("status") == "rejected"
+    expect try_reject(cleo, id, why).status() == 409
+    expect try_reject(cleo, id + 1, why).status() == 404
+
+    seen = sam.get("/filings/{id}")
+    expect seen.text_at("reason") == why
+    expect seen.text_at("decided_by") == office.account_id("cleo")
+    expect cleo.get("/filings?status=pending").int_at("items.size") == 0
+  })
+}
+
+test "a reason has up to 2,000 characters, and isn't blank" {
+  with_server(() => {
+    (cleo, sam, parent) = open_office()
+    id = new_filing(sam, parent, halves)
+    reasons: List<Text> = ["é".repeat(2001), " ", "é".repeat(2000)]
+    expect reasons.map(reason => try_reject(cleo, id, reason).status()) == [400, 400, 200]
+  })
 }
 
 test "the wrong filing is rejected, and gets its place back" {
@@ -138,28 +165,6 @@ test "whatever fails, a rejection is on the filing or in its record" {
     expect count("select id from filing where reason = 'No fee.'") == 1 - recorded
     expect count("select id from filing where status = 'pending'") == recorded
     if reply.end is :status(200) { expect recorded == 1 }
-  })
-}
-
-test "rejecting and reopening doesn't release a thief's filing" {
-  (way, is_rejected_first) = (each(CutOff.all), each(false, true))
-  with_squares(ann_and_bo, (cleo, stolen) => {
-    (id, account) = (new_filing(stolen, a, halves), account_id("sam"))
-    unas = new_filing(new_surveyor(cleo, "una"), b, halves_of_b)
-    expect try_reject(cleo, unas).status() == 200
-    if is_rejected_first { expect try_reject(cleo, id).status() == 200 }
-    expect try_cut_off(signed_in("rita"), account, way).status() == 204
-    if not is_rejected_first { expect try_reject(cleo, id).status() == 200 }
-
-    sam = let_back(cleo, account, "sam")
-    expect try_reopen(cleo, id).json_at("is_held") == "true"
-    expect refusal_of(try_approve(cleo, id)) == "409 held"
-    expect try_reopen(cleo, unas).json_at("is_held") == "false"
-
-    // Sam's confirmation outlasts another rejection.
-    expect try_confirm(sam, id).status() == 204 and try_reject(cleo, id).status() == 200
-    expect try_reopen(cleo, id).json_at("is_held") == "false"
-    expect try_approve(cleo, id).status() == 200
   })
 }
 

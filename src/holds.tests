@@ -3,9 +3,10 @@ import keys { FakeKeys }
 import sql
 import server/scenarios { TestClient, as_user }
 import ./testing/office {
-  account_id, halves, new_filing, new_parcel, new_surveyor, open_office, password_of, signed_in,
-  try_approve, try_change_password, try_confirm, try_cut_off, try_file, try_log_in, try_reject,
-  try_reset, with_server, with_upgraded_server,
+  CutOff, a, account_id, ann_and_bo, b, halves, halves_of_b, let_back, new_filing, new_parcel,
+  new_surveyor, open_office, password_of, signed_in, try_approve, try_change_password, try_confirm,
+  try_cut_off, try_file, try_log_in, try_reject, try_reopen, try_reset, with_server, with_squares,
+  with_upgraded_server,
 }
 import ./testing/replies { refusal_of, standings_in }
 
@@ -41,36 +42,37 @@ test "a surveyor's filings are held until they confirm them" {
       try_file(una, q, [west, east]),
     ]
     expect receipts.all(receipt => receipt.json_at("is_held") == "false")
-    [a, b, c] = receipts.map(receipt => receipt.int_at("id")) else panic("there are three")
+    [sound, faulty, unas] =
+      receipts.map(receipt => receipt.int_at("id")) else panic("there are three")
 
     // Ending Sam's sign-ins holds his, sound or not.
     expect try_cut_off(cleo, account, :end_sign_ins).status() == 204
     expect standings_in(cleo.get("/filings?status=pending"))
       == ["pending true", "pending true", "pending false"]
-    for id in [a, b] {
+    for id in [sound, faulty] {
       refused = try_approve(cleo, id)
       expect refusal_of(refused) == "409 held"
     }
 
     expect cleo.get("/parcels/{p}").text_at("status") == "active"
-    expect try_approve(cleo, c).status() == 200
+    expect try_approve(cleo, unas).status() == 200
     expect standings_in(cleo.get("/filings"))
       == ["pending true", "superseded false", "approved false"]
 
     // Only Sam releases one.
-    expect [cleo, una, stolen].map(client => try_confirm(client, a).status()) == [403, 404, 401]
+    expect [cleo, una, stolen].map(client => try_confirm(client, sound).status()) == [403, 404, 401]
     sam = signed_in("sam")
-    expect is_held(sam, a)
-    expect try_confirm(sam, a).status() == 204 and try_confirm(sam, a).status() == 204
-    decided = try_confirm(sam, b)
+    expect is_held(sam, sound)
+    expect try_confirm(sam, sound).status() == 204 and try_confirm(sam, sound).status() == 204
+    decided = try_confirm(sam, faulty)
     expect refusal_of(decided) == "409 decided"
 
     // A password of his own choosing holds nothing, and a suspension does even once it's lifted.
     expect try_change_password(sam, password_of("sam"), "known only to sam").status() == 200
-    expect not is_held(cleo, a)
+    expect not is_held(cleo, sound)
     expect try_cut_off(cleo, account, :suspend).status() == 204
     expect cleo.delete("/accounts/{account}/suspension").status() == 204
-    expect try_approve(cleo, a).text_at("code") == "held"
+    expect try_approve(cleo, sound).text_at("code") == "held"
   })
 }
 
@@ -81,6 +83,28 @@ test "a held filing can be rejected, and is then no longer held" {
     expect try_cut_off(cleo, account_id("sam"), :suspend).status() == 204
     rejected = try_reject(cleo, id, "Filed by a thief.")
     expect rejected.text_at("status") == "rejected" and rejected.json_at("is_held") == "false"
+  })
+}
+
+test "rejecting and reopening doesn't release a thief's filing" {
+  (way, is_rejected_first) = (each(CutOff.all), each(false, true))
+  with_squares(ann_and_bo, (cleo, stolen) => {
+    (id, account) = (new_filing(stolen, a, halves), account_id("sam"))
+    unas = new_filing(new_surveyor(cleo, "una"), b, halves_of_b)
+    expect try_reject(cleo, unas).status() == 200
+    if is_rejected_first { expect try_reject(cleo, id).status() == 200 }
+    expect try_cut_off(signed_in("rita"), account, way).status() == 204
+    if not is_rejected_first { expect try_reject(cleo, id).status() == 200 }
+
+    sam = let_back(cleo, account, "sam")
+    expect try_reopen(cleo, id).json_at("is_held") == "true"
+    expect refusal_of(try_approve(cleo, id)) == "409 held"
+    expect try_reopen(cleo, unas).json_at("is_held") == "false"
+
+    // Sam's confirmation outlasts another rejection.
+    expect try_confirm(sam, id).status() == 204 and try_reject(cleo, id).status() == 200
+    expect try_reopen(cleo, id).json_at("is_held") == "false"
+    expect try_approve(cleo, id).status() == 200
   })
 }
 
