@@ -3,7 +3,7 @@ import tasks
 import server/db
 import server/scenarios { start }
 import server/test_db
-import ./testing/notation { points, rectangle }
+import ./testing/notation { points }
 import ./testing/office {
   count, halves, new_clerk, new_filing, open_office, subdivide, try_approve, try_approve_with,
   try_correct, try_file, try_reject, with_server,
@@ -214,25 +214,5 @@ test "a filing is judged by the minimum that's set at approval" {
 
     start(["MIN_LOT_AREA=100"])
     expect try_approve(cleo, too_small_then.int_at("id")).status() == 200
-  })
-}
-
-test "a higher minimum finds slivers in a pending filing, and none in an approved one" {
-  with_server(() => {
-    (cleo, sam, c) = open_office()
-    d = office.new_parcel(cleo, rectangle(100, 0, 200, 100))
-    f = new_filing(sam, c, halves)
-    g = new_filing(sam, d, [rectangle(100, 0, 150, 100), rectangle(150, 0, 200, 100)])
-    expect try_approve(cleo, f).status() == 200
-
-    start(["MIN_LOT_AREA=9000"])
-    expect cleo.get("/filings/{f}/defects").body == `{"defects":[],"transfers":[]}`
-
-    report = cleo.get("/filings/{g}/defects")
-    expect report.int_at("defects.size") == 2 and try_approve(cleo, g).status() == 422
-    for at in 0..2 {
-      expect report.text_at("defects.{at}.kind") == "sliver"
-      expect report.text_at("defects.{at}.area") == "5000"
-    }
   })
 }

@@ -24,12 +24,16 @@ import ./lineage
 import ./parcels
 import ./refusal
 import ./rejections
+import ./reports
 import ./search
+import ./submissions
 
 fn add_routes(edit router: http.Router<Text>) {
   accounts.add_routes(edit router)
   parcels.add_routes(edit router)
   filings.add_routes(edit router)
+  submissions.add_routes(edit router)
+  reports.add_routes(edit router)
   approvals.add_routes(edit router)
   rejections.add_routes(edit router)
   holds.add_routes(edit router)

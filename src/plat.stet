@@ -51,6 +51,11 @@ pub fn examine(parents: [Parent], plat: Plat, minimum: Fraction) -> Findings {
   }
 }
 
+// Like `examine`, but no lot is a sliver, since no area is below zero.
+pub fn examine_without_minimum(parents: [Parent], plat: Plat) -> Findings {
+  examine(parents, plat, Fraction.whole(0))
+}
+
 fn examine_replat(parents: [Parent], plat: Plat, minimum: Fraction) -> Findings {
   claim if succeeds and result.defects.is_empty() { is_sound(parents, plat.lots, minimum) }
   claim if succeeds and result.defects.is_empty() and plane.are_apart(land_of(parents)) {

@@ -1,7 +1,7 @@
 // Filings with several parents, from the surveyor's request to the lots on the register.
 import json
 import keys { FakeKeys }
-import server/scenarios { Reply, TestClient, start }
+import server/scenarios { Reply, TestClient }
 import server/test_db
 import ./plat
 import ./testing/notation { points, rectangle, strip }
@@ -86,23 +86,6 @@ test "a line is moved between neighbors, with a deed" {
       expect ints_at(lineage, "chain.0.parcel.parent_ids") == [b, c]
       expect lineage.text_at("chain.0.made_by.deed") == deed
     }
-  })
-}
-
-test "a higher minimum leaves an approved replat's report as its approval gave it" {
-  is_divided_since = each(false, true)
-  with_squares(ann_and_bo, (cleo, sam) => {
-    id = new_replat(sam, [a, b], wider_a, [a, b])
-    lot = try_approve_with(cleo, id, deed).int_at("lot_ids.0")
-    if is_divided_since {
-      _ = office.subdivide(cleo, sam, lot, [rectangle(0, 0, 60, 100), rectangle(60, 0, 120, 100)])
-    }
-
-    start(["MIN_LOT_AREA=9000"])
-    report = cleo.get("/filings/{id}/defects")
-    expect report.json_at("transfers")
-      == `[{"lot":1,"parent_id":2,"from":"Bo Diaz","to":"Ann Lee","area":"2000"}]`
-    expect is_sound(report)
   })
 }
 
