@@ -76,9 +76,7 @@ fn correct(clerk: Clerk, edit tx: Tx, id: Int, correction: Correction) -> Parcel
   parcels = access.all_parcels(clerk)
   parcel = error.found(tx.find<Parcel>(parcels, id))
   if parcel.status is :retired { fail refusal.retired() }
-  if parcel.parent_id is not none {
-    fail error.conflict("A lot's boundary is fixed by its subdivision.", code: "not_original")
-  }
+  if parcel.parent_id is not none { fail refusal.not_original() }
 
   shape = Shape.of(correction.boundary)
   check_original(edit tx, clerk, shape, replacing: id)
@@ -97,8 +95,7 @@ fn correct(clerk: Clerk, edit tx: Tx, id: Int, correction: Correction) -> Parcel
 fn check_original(edit tx: Tx, clerk: Clerk, shape: Shape, replacing: Int? = none) {
   crossings = overlay_of([shape.boundary.value]).self_crossings
   if not crossings.is_empty() {
-    e = error.new(422, "The boundary crosses or touches itself.", code: "self_crossing")
-    fail refusal.with_details(e, "at", crossings.map(crossing => copy crossing.at))
+    fail refusal.self_crossing(crossings.map(crossing => copy crossing.at))
   }
 
   // A serializable transaction doesn't protect what it reads through a GiST index. So all that add
@@ -120,10 +117,7 @@ fn check_is_clear_of(boundary: Polygon, neighbors: [Bounded]) {
 
   // Neighbors never overlap, so a region's second layer is a neighbor under the new boundary.
   taken = laid.regions.flat_map(region => region.layers[1..].map(layer => neighbors[layer - 1].id))
-  if not taken.is_empty() {
-    e = error.conflict("The boundary takes in land that's registered.", code: "land_taken")
-    fail refusal.with_details(e, "parcels", Set.of(taken).keys().sorted())
-  }
+  if not taken.is_empty() { fail refusal.land_taken(Set.of(taken).keys().sorted()) }
 }
 
 fn overlay_of(polygons: [Polygon]) -> overlay.Overlay {

@@ -75,7 +75,7 @@ fn examine_replat(parents: [Parent], plat: Plat, minimum: Fraction) -> Findings 
     + tiling.area_defects(land, lots, minimum, tiling.crossed_lots(laid))
     + wrong_parents(parents, plat, regions)
   if not defects.is_empty() { return Findings { defects } }
-  if laid.crossings > limits.max_crossings { fail Tangle { defects: [] } }
+  if laid.crossings > limits.max_crossings { fail refusal.too_many_crossings() }
 
   found = shares.of(regions, laid.points, land.size)
   if not shares.fit(found, land, lots) { panic("lots with no defects tile their parents") }

@@ -114,6 +114,10 @@ test "a sound replat's old and new lines may cross at 2,000 points, and no more"
   set_time_limit(120s)
   expect turned(41, 51).defects.is_empty() and turned(2, 2001).defects.is_empty()
   expect turned(30, 70) fails error.Error { status: 422, .. }
+  _ = turned(30, 70) catch e {
+    expect e.client_code() == "too_tangled"
+    expect e.attachments() is [("defects", listed)] and listed.utf8() == "[]"
+  }
 }
 
 // Lines of 498 corners each, between a west and an east side that they have in common.

@@ -36,16 +36,11 @@ fn reject(clerk: Clerk, edit tx: Tx, id: Int, rejection: Rejection) -> Filing {
 fn reopen(clerk: Clerk, edit tx: Tx, id: Int) -> Filing {
   all = access.all_filings(clerk)
   filing = error.found(tx.find<Filing>(all, id))
-  if filing.status is not :rejected {
-    fail error.conflict("Only a rejected filing can be reopened.", code: "not_rejected")
-  }
+  if filing.status is not :rejected { fail refusal.not_rejected() }
 
   filings.check_parents_are_active(edit tx, access.all_parcels(clerk), filing.parent_ids)
   if filings.is_queue_full(edit tx, all.read_only().where("surveyor_id = {filing.surveyor_id}")) {
-    fail error.conflict(
-      "Too many of its surveyor's filings await approval.",
-      code: "too_many_pending",
-    )
+    fail refusal.surveyors_queue_full()
   }
 
   reopenings.record(edit tx, clerk, id)

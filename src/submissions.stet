@@ -82,9 +82,7 @@ fn submit(surveyor: Surveyor, edit tx: Tx, submission: Submission) -> Created<Re
   parent_ids = submission.parent_ids
   own = access.own_filings(surveyor)
   filings.check_parents_are_active(edit tx, access.parcels(surveyor.caller), parent_ids)
-  if filings.is_queue_full(edit tx, own.read_only()) {
-    fail error.conflict("Too many of your filings await approval.", code: "too_many_pending")
-  }
+  if filings.is_queue_full(edit tx, own.read_only()) { fail refusal.own_queue_full() }
 
   id = row.required(tx.execute_one<Id<Filings>>("""
     insert into {own} (parent_id, parent_ids, surveyor_id)
