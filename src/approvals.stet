@@ -12,8 +12,9 @@ import ./access { Clerk }
 import ./county
 import ./filings
 import ./limits
-import ./plat { Transfer }
-import ./subdivision { Approval, Decision, Docket, Parent }
+import ./plat { Parent, Transfer }
+import ./status { FilingStatus }
+import ./subdivision { Approval, Decision, Docket }
 
 pub fn add_routes(edit router: http.Router<Text>) {
   router.with(limits.for_reports, group => group.change("POST /filings/:id/approve", approve))
@@ -25,7 +26,7 @@ data Terms is Json { deed: Deed? }
 
 // The new parcels' ids are in the order of the filing's lots.
 data Approved {
-  status: filings.Status,
+  status: FilingStatus,
   parent_id: Int?,
   parent_ids: List<Int>,
   lot_ids: List<Int>,

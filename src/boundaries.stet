@@ -6,7 +6,7 @@ import sql { Row }
 import server/db { Tx }
 import ./access { Parcels }
 import ./geometry { Polygon }
-import ./subdivision { Parent }
+import ./plat { Parent }
 
 pub data Bounded is Row { id: Int, boundary: json.AsText<Polygon> }
 

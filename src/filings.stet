@@ -16,15 +16,12 @@ import ./limits
 import ./plat { Plat }
 import ./refusal
 import ./reopenings { Reopening }
+import ./status { FilingStatus }
 
 pub fn add_routes(edit router: http.Router<Text>) {
   router.read("GET /filings", list)
   router.with(limits.for_reports, group => group.query("GET /filings/:id", show))
 }
-
-// A filing is superseded when another for any of its parents is approved.
-pub type Status = pending | approved | rejected | superseded
-pub Status is Json, Row
 
 pub type Lots = List<Polygon>
   where 1 <= it.sum(lot => lot.size) <= limits.max_filing_corners,
@@ -38,7 +35,7 @@ pub data Filing {
   parent_ids: List<Int>,
   surveyor_id: Text,
   filed_at: Moment,
-  status: Status,
+  status: FilingStatus,
   is_held: Bool,
   decided_by: Text?,
   decided_at: Moment?,
@@ -54,7 +51,7 @@ pub const columns: Sql = """
   """
 
 data Filter is http.Query {
-  status: Status? = none,
+  status: FilingStatus? = none,
   parent_id: Int? = none,
   surveyor_id: Text? = none,
 }

@@ -16,6 +16,7 @@ import ./limits
 import ./overlay { TooTangled }
 import ./refusal
 import ./shape { Shape }
+import ./status { ParcelStatus }
 
 pub fn add_routes(edit router: http.Router<Text>) {
   router.read("GET /parcels/:id", show)
@@ -25,9 +26,6 @@ pub fn add_routes(edit router: http.Router<Text>) {
   })
 }
 
-pub type Status = active | retired
-pub Status is Json, Row
-
 // The area is kept as its text, since a long fraction is slow to read.
 pub data Parcel {
   id: Id<Parcels>,
@@ -35,7 +33,7 @@ pub data Parcel {
   parent_ids: List<Int>,
   lot_number: Int?,
   owner: Text,
-  status: Status,
+  status: ParcelStatus,
   area: Text,
 }
 

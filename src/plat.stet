@@ -8,10 +8,21 @@ import ./overlay { Region, TooTangled }
 import ./plane { covers }
 import ./refusal
 import ./shares { Share }
+import ./status { ParcelStatus }
 import ./tiling { Defect, LotNumber, Tangle, WrongParent }
 
-// Two owners are the same if their keys are, as in a search.
-pub data Parent is Row { id: Int, owner: Text, owner_key: Text, boundary: json.AsText<Polygon> }
+// A parcel that a filing would retire. Two owners are the same if their keys are, as in a search.
+pub data Parent is Row {
+  id: Int,
+  owner: Text,
+  owner_key: Text,
+  boundary: json.AsText<Polygon>,
+  status: ParcelStatus,
+  retired_by: Int?,
+}
+
+// A retired parcel has one approved filing, and an active one has none.
+pub fn Parent.is_consistent(self) -> Bool { (@status is :retired) == (@retired_by is not none) }
 
 // `owner_from` has a parent's id for each lot.
 pub data Plat { lots: List<Polygon>, owner_from: List<Int> } where lots.size == owner_from.size

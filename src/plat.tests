@@ -1,12 +1,11 @@
 import error
-import ./testing/notation { areas, covered, gap, number, point, polygon, strip }
+import ./testing/notation { active_parent, areas, covered, gap, number, point, polygon, strip }
 import ./tiling { SelfCrossing }
 
 // The parents' ids are 1, 2 and so on.
 fn examined(parents: [Str], lots: [Str], owner_from: [Int], owners: [Str] = []) -> Findings {
   numbered = List.filled_by(parents.size, at => {
-    (owner, boundary) = (owners.get(at) else "Ann", json.AsText(polygon(parents[at])))
-    Parent { id: at + 1, owner, owner_key: owner.upper_ascii(), boundary }
+    active_parent(at + 1, owners.get(at) else "Ann", polygon(parents[at]))
   })
 
   examine(numbered, Plat { lots: lots.map(lot => polygon(lot)), owner_from }, number("1"))

@@ -9,8 +9,7 @@ import ./boundaries
 import ./county
 import ./filings { Stored }
 import ./limits
-import ./plat { Findings, Plat, Transfer }
-import ./subdivision { Parent }
+import ./plat { Findings, Parent, Plat, Transfer }
 import ./tiling { Defect }
 
 pub fn add_routes(edit router: http.Router<Text>) {
@@ -35,15 +34,11 @@ fn show(user: User, request: Request, id: Int) -> Report {
 
 pub fn as_of_now(request: Request, parents: [Parent], filed: Plat) -> Report {
   minimum = county.min_lot_area()
-  request.compute(
-    () => Report.of(plat.examine(parents.map(parent => copy parent.land), filed, minimum))
-  )
+  request.compute(() => Report.of(plat.examine(parents, filed, minimum)))
 }
 
 // This finds what the approval did, since neither the lots nor the retired parents can change. The
 // minimum can, so it's left out. The lots met the one that was set when they were approved.
 fn as_approved(request: Request, parents: [Parent], filed: Plat) -> Report {
-  request.compute(
-    () => Report.of(plat.examine_without_minimum(parents.map(parent => copy parent.land), filed))
-  )
+  request.compute(() => Report.of(plat.examine_without_minimum(parents, filed)))
 }

@@ -1,23 +1,17 @@
 // Approving a filing, as a change to plain values. approvals.stet locks, loads and saves them.
 import error
 import sql { Row }
-import ./filings
 import ./fraction { Fraction }
 import ./geometry { Point }
-import ./parcels
 import ./plane { covers }
-import ./plat { Plat, Transfer, land_of }
+import ./plat { Parent, Plat, Transfer, land_of }
 import ./refusal
 import ./shape { Shape }
+import ./status { FilingStatus }
 import ./tiling { LotNumber }
 
-pub data Parent is Row { land: plat.Parent, status: parcels.Status, retired_by: Int? }
-
-// A retired parcel has one approved filing, and an active one has none.
-pub fn Parent.is_consistent(self) -> Bool { (@status is :retired) == (@retired_by is not none) }
-
 pub data Decision is Row {
-  status: filings.Status,
+  status: FilingStatus,
   is_held: Bool,
   decided_by: Text?,
   decided_at: Moment?,
@@ -43,7 +37,7 @@ pub data Outcome { lots: List<Lot>, transfers: List<Transfer> }
 // Retires the parents, and returns the lots to register. Their other pending filings could never be
 // approved after that, so they leave the clerks' queue.
 pub fn Docket.approve(edit self, approval: Approval, min_lot_area: Fraction) -> Outcome {
-  spec parents = (old @parents).map(parent => parent.land)
+  spec parents = old @parents
   spec filed_lots = approval.plat.lots
 
   // Only active parcels are divided, by a pending filing, and that retires them all.
@@ -146,10 +140,19 @@ pub fn Docket.approve(edit self, approval: Approval, min_lot_area: Fraction) -> 
   if filed.is_held { fail refusal.held() }
   if @parents.any(parent => parent.status is :retired) { fail refusal.retired() }
 
-  land = @parents.map(parent => copy parent.land)
-  findings = plat.examine(land, approval.plat, min_lot_area)
+  findings = plat.examine(@parents, approval.plat, min_lot_area)
   if not findings.defects.is_empty() { fail refusal.defects(findings.defects) }
   if not findings.transfers.is_empty() and approval.deed is none { fail refusal.needs_deed() }
+
+  Plat { lots, owner_from } = approval.plat
+  made = List.filled_by(lots.size, at => Lot {
+    made_by: approval.filing_id,
+    parent_id: owner_from[at],
+    parent_ids: findings.parent_ids[at],
+    lot_number: at + 1,
+    owner: plat.named(@parents, owner_from[at]).owner,
+    shape: Shape.of(lots[at]),
+  })
 
   for edit parent in @parents {
     (parent.status, parent.retired_by) = (:retired, approval.filing_id)
@@ -157,7 +160,7 @@ pub fn Docket.approve(edit self, approval: Approval, min_lot_area: Fraction) -> 
 
   for id, edit decision in @decisions {
     if decision.status is not :pending { continue }
-    status: filings.Status = if id == approval.filing_id { :approved } else { :superseded }
+    status: FilingStatus = if id == approval.filing_id { :approved } else { :superseded }
     decision = Decision {
       status,
       is_held: false,
@@ -166,16 +169,6 @@ pub fn Docket.approve(edit self, approval: Approval, min_lot_area: Fraction) -> 
       deed: if id == approval.filing_id { approval.deed } else { none },
     }
   }
-
-  Plat { lots, owner_from } = approval.plat
-  made = List.filled_by(lots.size, at => Lot {
-    made_by: approval.filing_id,
-    parent_id: owner_from[at],
-    parent_ids: findings.parent_ids[at],
-    lot_number: at + 1,
-    owner: plat.named(land, owner_from[at]).owner,
-    shape: Shape.of(lots[at]),
-  })
 
   Outcome { lots: made, transfers: findings.transfers }
 }

@@ -1,16 +1,13 @@
-import json
-import ./testing/notation { number, polygon }
+import ./testing/notation { active_parent, number, polygon }
 
-fn with_status(status: filings.Status) -> Decision {
+fn with_status(status: FilingStatus) -> Decision {
   Decision { status, is_held: false, decided_by: none, decided_at: none, deed: none }
 }
 
 // Filings 1 and 2 are pending, and 3 was rejected.
 fn undivided() -> Docket {
-  boundary = json.AsText(polygon("0,0 6,0 6,6 0,6"))
-  land = plat.Parent { id: 7, owner: "Ann Lee", owner_key: "ANN LEE", boundary }
   Docket {
-    parents: [Parent { land, status: :active, retired_by: none }],
+    parents: [active_parent(7, "Ann Lee", polygon("0,0 6,0 6,6 0,6"))],
     decisions: Map.of_pairs([
       (1, with_status(:pending)),
       (2, with_status(:pending)),
@@ -57,9 +54,7 @@ test "a retired parent isn't divided again, even by a filing that's still pendin
 
 test "a replat retires all of its parents or none, and passes land on only with a deed" {
   var docket = undivided()
-  boundary = json.AsText(polygon("6,0 9,0 9,6 6,6"))
-  land = plat.Parent { id: 8, owner: "Bo Diaz", owner_key: "BO DIAZ", boundary }
-  docket.parents.push(Parent { land, status: :active, retired_by: none })
+  docket.parents.push(active_parent(8, "Bo Diaz", polygon("6,0 9,0 9,6 6,6")))
   (before, merger) = (copy docket, approval_of(1, ["0,0 9,0 9,6 0,6"]))
   with_deed = Approval { ..merger, deed: "Book 1" }
   expect docket.approve(merger, number("1")) fails error.Error { status: 409, .. }

@@ -9,10 +9,11 @@ import server/row_ids { Id }
 import server/verbs { Verbs }
 import ./access { Filings, Surveyor }
 import ./boundaries
-import ./filings { Lots, Status }
+import ./filings { Lots }
 import ./limits
 import ./refusal
 import ./reports { Report }
+import ./status { FilingStatus }
 
 pub fn add_routes(edit router: http.Router<Text>) {
   router.with(limits.for_reports, group => {
@@ -54,7 +55,14 @@ fn NewFiling.parents(self) -> List<Int> {
 
 data Submission { filing: NewFiling, parent_ids: List<Int>, report: Report }
 
-data Receipt { id: Id<Filings>, status: Status, is_held: Bool, deed: Text?, report: Flat<Report> }
+data Receipt {
+  id: Id<Filings>,
+  status: FilingStatus,
+  is_held: Bool,
+  deed: Text?,
+  report: Flat<Report>,
+}
+
 Receipt is Json { writes_null = true }
 Receipt is row_ids.Searchable { skip report }
 

@@ -3,15 +3,16 @@ import big { Integer }
 import json
 import keys { FakeKeys }
 import random { Rng }
-import server/scenarios { Reply }
+import server/scenarios
 import ./fraction { Fraction }
 import ./geometry { Point, Polygon }
-import ./testing/office
 import ./outline { Outline }
 import ./overlay
 import ./plat { Findings, Parent, Plat }
-import ./tiling { Defect }
+import ./testing/notation { active_parent }
+import ./testing/office
 import ./testing/replies { items_at, refusal_of }
+import ./tiling { Defect }
 
 type Spot = (Int, Int)
 
@@ -276,13 +277,7 @@ fn scattered_cells(edit rng: Rng) -> List<Spot> {
 fn random_parents(edit rng: Rng, cells: [Spot]) -> List<Parent> {
   rings = clumped(edit rng, halved(edit rng, cells), fewest: 2)
   List.filled_by(rings.size, at => {
-    (owner, boundary) = (["Ann", "ANN", "Bo", "Cy"][rng.below(4)], polygon_of(rings[at]))
-    Parent {
-      id: 10 * (at + 1),
-      owner,
-      owner_key: owner.upper_ascii(),
-      boundary: json.AsText(boundary),
-    }
+    active_parent(10 * (at + 1), ["Ann", "ANN", "Bo", "Cy"][rng.below(4)], polygon_of(rings[at]))
   })
 }
 
@@ -358,9 +353,7 @@ test "a replat has the gaps, overlaps and spills that one parent with all of its
   set_time_limit(120s)
   var rng = random.new(seed)
   (whole, parts) = ragged_tiling(edit rng)
-  parents = List.filled_by(parts.size, at => {
-    Parent { id: at, owner: "Ann", owner_key: "ANN", boundary: json.AsText(polygon_of(parts[at])) }
-  })
+  parents = List.filled_by(parts.size, at => { active_parent(at, "Ann", polygon_of(parts[at])) })
 
   lots = List.filled_by(1 + rng.below(4), _ => polygon_of(random_ring(edit rng)))
   expect regions_in(examined(parents, lots, lots.map(_ => 0)).defects)

@@ -1,8 +1,10 @@
 // Helpers that write shapes and defects briefly, as in "0,0 4,0 4,1/3".
 import format { Flat }
+import json
 import ../fraction { Fraction }
 import ../geometry { Point, Polygon }
 import ../outline { Outline }
+import ../plat { Parent }
 import ../tiling { Areas, Covered, Defect, LotNumber }
 
 // It may be longer than the server accepts.
@@ -24,6 +26,17 @@ pub fn rectangle(west: Int, south: Int, east: Int, north: Int) -> Text {
 // A rectangle of 997 feet by 1, drawn with 1,000 corners.
 pub fn strip(y: Int) -> Text {
   List.filled_by(998, x => "{x},{y}").join(" ") + " 997,{y + 1} 0,{y + 1}"
+}
+
+pub fn active_parent(id: Int, owner: Str, boundary: Polygon) -> Parent {
+  Parent {
+    id,
+    owner,
+    owner_key: owner.upper_ascii(),
+    boundary: json.AsText(boundary),
+    status: :active,
+    retired_by: none,
+  }
 }
 
 pub fn gap(boundary: Str) -> Defect { :gap(Outline { boundary: points(boundary) }) }
