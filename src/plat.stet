@@ -1,4 +1,4 @@
-// Checks a filing's lots against its parents. A replat has several, and any other filing has one.
+// Checks a filing's lots against its parents.
 import json { Json }
 import sql { Row }
 import ./fraction { Fraction }
@@ -23,6 +23,9 @@ pub data Parent is Row {
 
 // A retired parcel has one approved filing, and an active one has none.
 pub fn Parent.is_consistent(self) -> Bool { (@status is :retired) == (@retired_by is not none) }
+
+// A replat has several parents, and an ordinary filing has one.
+pub fn is_replat(parent_count: Int) -> Bool { parent_count > 1 }
 
 // `owner_from` has a parent's id for each lot.
 pub data Plat { lots: List<Polygon>, owner_from: List<Int> } where lots.size == owner_from.size
@@ -54,7 +57,8 @@ pub fn examine(parents: [Parent], plat: Plat, minimum: Fraction) -> Findings {
   }
 
   {
-    [parent] = parents else return examine_replat(parents, plat, minimum)
+    if is_replat(parents.size) { return examine_replat(parents, plat, minimum) }
+    parent = parents[0]
     defects = tiling.defects(parent.boundary.value, plat.lots, minimum)
     Findings { defects, parent_ids: List.filled(plat.lots.size, [parent.id]) }
   } catch Tangle(tangle) {
@@ -77,19 +81,25 @@ fn examine_replat(parents: [Parent], plat: Plat, minimum: Fraction) -> Findings 
     fail refusal.too_large()
   }
 
-  (land, lots) = (boundaries_of(parents), plat.lots)
-  (laid, regions) = overlay.merging(land + lots, land.size) catch TooTangled(_) {
+  (parent_boundaries, lots) = (boundaries_of(parents), plat.lots)
+  (laid, regions) = overlay.merging(
+    parent_boundaries + lots,
+    parent_boundaries.size,
+  ) catch TooTangled(_) {
     fail tiling.tangle_of(lots)
   }
 
   defects = tiling.land_defects(laid)
-    + tiling.area_defects(land, lots, minimum, tiling.crossed_lots(laid))
+    + tiling.area_defects(parent_boundaries, lots, minimum, tiling.crossed_lots(laid))
     + wrong_parents(parents, plat, regions)
   if not defects.is_empty() { return Findings { defects } }
   if laid.crossings > limits.max_crossings { fail refusal.too_many_crossings() }
 
-  found = shares.of(regions, laid.points, land.size)
-  if not shares.fit(found, land, lots) { panic("lots with no defects tile their parents") }
+  found = shares.of(regions, laid.points, parent_boundaries.size)
+  if not shares.fit(found, parent_boundaries, lots) {
+    panic("lots with no defects tile their parents")
+  }
+
   parent_ids = List.filled_by(lots.size, lot => ids_under(lot, parents, found))
   Findings { defects, transfers: transfers_of(parents, plat, found), parent_ids }
 }
@@ -173,15 +183,18 @@ fn transfers_to(lot: Int, parents: [Parent], plat: Plat, found: [Share]) -> List
     }
 
     if giver.owner_key == taker.owner_key { continue }
-    land = own.filter(share => share.parent == at).map(share => copy share.boundary)
-    prove land == shares.land_of(found, lot, at)
+    pieces = own.filter(share => share.parent == at).map(share => copy share.boundary)
+    prove pieces == shares.pieces_of(found, lot, at)
     prove if is_exact {
-      plane.tile_overlap(land, plat.lots[lot], giver.boundary.value)
+      plane.tile_overlap(pieces, plat.lots[lot], giver.boundary.value)
     }
 
-    if land.is_empty() { continue }
-    area = tiling.total_area(land)
-    prove if is_exact { is_area_of(area, land, plat.lots[lot], giver.boundary.value) }
+    if pieces.is_empty() { continue }
+    area = tiling.total_area(pieces)
+    prove if is_exact {
+      is_area_of(area, pieces, plat.lots[lot], giver.boundary.value)
+    }
+
     transfers.push(Transfer {
       lot: lot + 1,
       parent_id: giver.id,

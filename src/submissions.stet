@@ -11,6 +11,7 @@ import ./access { Filings, Surveyor }
 import ./boundaries
 import ./filings { Lots }
 import ./limits
+import ./plat { Plat }
 import ./refusal
 import ./reports { Report }
 import ./status { FilingStatus }
@@ -53,7 +54,7 @@ fn NewFiling.parents(self) -> List<Int> {
   fail error.bad_request("owner_from must name one of parent_ids for each lot.")
 }
 
-data Submission { filing: NewFiling, parent_ids: List<Int>, report: Report }
+data Submission { parent_ids: List<Int>, plat: Plat, report: Report }
 
 data Receipt {
   id: Id<Filings>,
@@ -77,30 +78,33 @@ fn check_submission(
   parents = boundaries.parents(access.parcels(surveyor.caller), parent_ids)
 
   // A retired parcel overlaps its own lots, so a replat that names one can't be checked.
-  if parents.size > 1 and parents.any(parent => parent.status is :retired) {
+  if plat.is_replat(parents.size) and parents.any(parent => parent.status is :retired) {
     fail refusal.retired()
   }
 
   filed = filings.plat_of(filing.lots, parent_ids, filing.owner_from)
-  Submission { filing, parent_ids, report: reports.as_of_now(request, parents, filed) }
+  Submission { parent_ids, plat: filed, report: reports.as_of_now(request, parents, filed) }
 }
 
 fn submit(surveyor: Surveyor, edit tx: Tx, submission: Submission) -> Created<Receipt> {
-  NewFiling { parent_id, owner_from, lots, .. } = submission.filing
   parent_ids = submission.parent_ids
   own = access.own_filings(surveyor)
   filings.check_parents_are_active(edit tx, access.parcels(surveyor.caller), parent_ids)
   if filings.is_queue_full(edit tx, own.read_only()) { fail refusal.own_queue_full() }
 
+  // Only an ordinary filing stores a `parent_id`, and only a replat stores `owner_from`.
+  is_replat = plat.is_replat(parent_ids.size)
+  parent_id: Int? = if is_replat { none } else { parent_ids[0] }
+  Plat { lots, owner_from } = submission.plat
   id = row.required(tx.execute_one<Id<Filings>>("""
     insert into {own} (parent_id, parent_ids, surveyor_id)
     values ({parent_id}, {parent_ids}::bigint[], {surveyor.caller.id}) returning id
     """))
   tx.execute("""
     insert into {access.own_plats(surveyor)} (filing_id, lots, owner_from)
-    values ({id}, {json.AsText(lots)}, nullif({owner_from else []}::bigint[], array[]::bigint[]))
+    values ({id}, {json.AsText(lots)}, case when {is_replat} then {owner_from}::bigint[] end)
     """)
-  if parent_id is none {
+  if is_replat {
     tx.execute("""
       insert into {access.replat_parents(surveyor)} (parent_id, filing_id)
       select unnest({parent_ids}::bigint[]), {id}

@@ -2,7 +2,7 @@
 // and in as many shares as lots.
 part of shares
 
-pub spec fn land_of(shares: [Share], lot: Int, parent: Int) -> List<Ring> {
+pub spec fn pieces_of(shares: [Share], lot: Int, parent: Int) -> List<Ring> {
   own = shares.filter(share => share.lot == lot)
   own.filter(share => share.parent == parent).map(share => share.boundary)
 }
@@ -11,7 +11,7 @@ pub spec fn land_of(shares: [Share], lot: Int, parent: Int) -> List<Ring> {
 pub spec fn are_exact(shares: [Share], parents: [Ring], lots: [Ring]) -> Bool {
   every lot in 0..lots.size {
     every parent in 0..parents.size {
-      plane.tile_overlap(land_of(shares, lot, parent), lots[lot], parents[parent])
+      plane.tile_overlap(pieces_of(shares, lot, parent), lots[lot], parents[parent])
     }
   }
 }
@@ -52,7 +52,7 @@ proof fn all_are_counted(shares: [Share], rings: [Ring], whole: Whole, point: Po
 // At most one share has the point, so the lot's and the parent's are the same one.
 proof fn one_share(shares: [Share], lot: Int, parent: Int, point: Point) {
   require shares.count(share => covers(share.boundary, point)) <= 1
-  claim land_of(shares, lot, parent).count(piece => covers(piece, point)) == Int(
+  claim pieces_of(shares, lot, parent).count(piece => covers(piece, point)) == Int(
     count_at(shares, :lot, lot, point) == 1 and count_at(shares, :parent, parent, point) == 1
   )
 
@@ -62,7 +62,7 @@ proof fn one_share(shares: [Share], lot: Int, parent: Int, point: Point) {
   all = shares.count(share => covers(share.boundary, point))
   (in_lot, in_parent) =
     (count_at(shares, :lot, lot, point), count_at(shares, :parent, parent, point))
-  prove land_of(shares, lot, parent).count(piece => covers(piece, point)) == both
+  prove pieces_of(shares, lot, parent).count(piece => covers(piece, point)) == both
   prove both <= in_lot <= all
   prove both <= in_parent <= all
   prove in_lot + in_parent <= all + both
@@ -89,7 +89,7 @@ proof fn both_are_tiled(shares: [Share], parents: [Ring], lots: [Ring]) {
   prove every lot in 0..lots.size {
     every parent in 0..parents.size {
       every point: Point {
-        land_of(shares, lot, parent).count(piece => covers(piece, point))
+        pieces_of(shares, lot, parent).count(piece => covers(piece, point))
           == Int(covers(lots[lot], point) and covers(parents[parent], point))
       }
     }
