@@ -6,6 +6,7 @@ import server/db { Schema }
 import server/scenarios { Reply, TestClient, anonymous, as_user }
 import server/test_db
 import ../database
+import ../database/migrations
 import ../main
 import ./notation
 
@@ -17,13 +18,9 @@ pub fn with_server(scene: fn()) {
   test_db.run(main.main, database.Migrations.steps, settings: given(), scene)
 }
 
-// The migrations up to and including add_owner_key.
-const older_steps = 19
-
-// Starts the server on rows that were saved by a build that had only those.
+// Starts the server on rows that were saved by a build from before filings could be held.
 pub fn with_upgraded_server(inserts: [Sql], scene: fn()) {
-  steps = database.Migrations.steps[..older_steps]
-  test_db.run(main.main, steps, settings: given(), inserts: inserts, scene)
+  test_db.run(main.main, migrations.before_holds, settings: given(), inserts: inserts, scene)
 }
 
 // How many rows the query finds.
