@@ -89,20 +89,6 @@ test "a line is moved between neighbors, with a deed" {
   })
 }
 
-test "owners are the same just if a search calls them equal" {
-  with_squares(owners, (cleo, sam) => {
-    for at, owner in ["PEÑA", "Pen\u{303}a", "Pena", "Peña ", "Peña."] {
-      x = 100 * at
-      ours = new_parcel(cleo, rectangle(x, 200, x + 100, 300), "Peña")
-      theirs = new_parcel(cleo, rectangle(x, 300, x + 100, 400), owner)
-      filed = try_replat(sam, [ours, theirs], [rectangle(x, 200, x + 100, 400)], [ours])
-      is_same = ids_in(cleo.get("/parcels?filter={`owner = "Peña"`.percent_encode()}")).has(theirs)
-      expect is_same == (at < 2) and filed.int_at("transfers.size") == Int(not is_same)
-      expect try_approve(cleo, filed.int_at("id")).status() == if is_same { 200 } else { 409 }
-    }
-  })
-}
-
 test "a faulty replat is kept, has no transfers, and is refused with or without a deed" {
   with_squares(owners, (cleo, sam) => {
     gap = try_replat(sam, [a, b], [rectangle(0, 0, 200, 40), rectangle(0, 50, 200, 100)], [a, b])

@@ -9,6 +9,7 @@ import ../database
 import ../database/migrations
 import ../main
 import ./notation
+import ./replies { ids_in }
 
 fn given() -> List<Text> {
   ["MIN_LOT_AREA=1000", "REGISTRAR_NAME=rita", "REGISTRAR_PASSWORD={password_of("rita")}"]
@@ -156,6 +157,15 @@ pub fn try_correct(clerk: TestClient, id: Int, boundary: Str) -> Reply {
     "/parcels/{id}/boundary",
     json.object().put("boundary", notation.points(boundary)).finish(),
   )
+}
+
+// The ids of the parcels that a search finds.
+pub fn matching(clerk: TestClient, filter: Str) -> List<Int> {
+  ids_in(clerk.get("/parcels?filter={filter.percent_encode()}"))
+}
+
+pub fn owned_by(clerk: TestClient, name: Str, comparison: Str = "=") -> List<Int> {
+  matching(clerk, "owner {comparison} {json.quote(name)}")
 }
 
 pub fn try_reject(clerk: TestClient, filing_id: Int, reason: Str = "No fee.") -> Reply {
