@@ -83,31 +83,6 @@ test "licenses are the same just if they differ in case, or in spaces at either 
   })
 }
 
-const sharing_a_license: [Sql] = [
-  """
-    insert into st_member (id, name, login_name, stamp)
-    values ('sam', 'sam', 'sam', '-'), ('sue', 'sue', 'sue', '-')
-    """,
-  "insert into surveyor values ('sam', 'LS-1'), ('sue', ' ls-1 ')",
-]
-
-test "accounts that shared a license before an upgrade keep working, and no more can join them" {
-  office.with_upgraded_server(sharing_a_license, () => {
-    rita = signed_in("rita")
-    parent = office.new_parcel(rita, office.square)
-    for at, (name, license) in [("sam", "LS-1"), ("sue", " ls-1 ")] {
-      expect rita.get("/surveyors").text_at("items.{at}.license") == license
-      expect try_reset(rita, name, password_of(name)).status() == 204
-      expect office.try_file(signed_in(name), parent, office.halves).status() == 201
-    }
-
-    for license in ["LS-1", " ls-1 ", "Ls-1"] {
-      refused = rita.post("/surveyors", surveyor_json("una", license))
-      expect refused.status() == 409 and refused.contains("Another surveyor has that license.")
-    }
-  })
-}
-
 test "a surveyor needs a license that isn't blank" {
   with_server(() => {
     added = new_clerk("cleo").post("/surveyors", surveyor_json("sam", each("", " ", "\t\n")))

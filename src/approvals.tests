@@ -1,22 +1,14 @@
 import keys { FakeKeys }
 import tasks
-import server/db
 import server/scenarios { start }
-import server/test_db
 import ./testing/notation { points }
 import ./testing/office {
-  count, halves, new_clerk, new_filing, open_office, subdivide, try_approve, try_approve_with,
-  try_correct, try_file, try_reject, with_server,
+  count, halves, new_clerk, new_filing, open_office, subdivide, thirds, try_approve,
+  try_approve_with, try_correct, try_file, try_reject, with_server,
 }
 
 with scenarios
 with Keys, KeyChecks = FakeKeys.with_keys([("DATABASE_URL", "".bytes)])
-
-const thirds: [Str] = [
-  "0,0 100,0 100,100/3 0,100/3",
-  "0,100/3 100,100/3 100,200/3 0,200/3",
-  "0,200/3 100,200/3 100,100 0,100",
-]
 
 test "approval retires the parent and registers each lot under a new id" {
   with_server(() => {
@@ -135,29 +127,6 @@ test "whatever fails, an approval is saved whole or not at all" {
     expect count("select id from parcel where parent_id is not null") == 3 * retired
     expect count("select id from filing where status = 'approved'") == retired
     if reply.end is :status(200) { expect retired == 1 }
-  })
-}
-
-test "the database itself refuses a second subdivision, or half of one" {
-  with_server(() => {
-    (cleo, sam, parent) = open_office()
-    _ = new_filing(sam, parent, thirds)
-    _ = subdivide(cleo, sam, parent, halves)
-    with db.Pool = db.new_pool(), db.Db = test_db.of_scene() {
-      expect db.transaction(
-        tx => tx.execute(
-          "update parcel set status = 'active', retired_by = null where parent_id is null"
-        )
-      ) fails _
-      expect db.transaction(
-        tx => tx.execute("update parcel set status = 'retired' where lot_number = 1")
-      ) fails _
-      expect db.transaction(tx => tx.execute("update filing set status = 'pending'")) fails _
-      expect db.transaction(tx => tx.execute("""
-        insert into filing (parent_id, parent_ids, surveyor_id, status)
-        select parent_id, parent_ids, surveyor_id, 'approved' from filing where status = 'superseded'
-        """)) fails error.Error { cause: :duplicate("one_approved_filing"), .. }
-    }
   })
 }
 

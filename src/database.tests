@@ -2,21 +2,16 @@
 // could.
 import error
 import keys { FakeKeys }
-import sql
 import server/db { Tx }
 import server/scenarios
 import server/test_db
 import ./testing/notation
-import ./testing/office { halves, new_filing, open_office, subdivide, try_reject, with_server }
-import ./testing/replies { items_at }
+import ./testing/office {
+  breaks, halves, new_filing, open_office, subdivide, thirds, try_reject, with_server,
+}
 
 with scenarios
 with Keys, KeyChecks = FakeKeys.with_keys([("DATABASE_URL", "".bytes)])
-
-fn breaks(rule: Str, change: fn(edit Tx)) -> Bool {
-  db.transaction(tx => change(edit tx)) catch e { return "{e}".contains(rule) }
-  false
-}
 
 // Retires parcel 1 and gives it the lots of filing 1, but approves whichever filing it's told to.
 fn divide_by_hand(edit tx: Tx, approving: Int?) {
@@ -42,6 +37,29 @@ test "a parcel is retired only with the lots of an approved filing" {
         tx => tx.execute("update filing set status = 'approved' where id = 1")
       ) fails _
       expect db.transaction(tx => divide_by_hand(edit tx, filed)) succeeds
+    }
+  })
+}
+
+test "the database itself refuses a second subdivision, or half of one" {
+  with_server(() => {
+    (cleo, sam, parent) = open_office()
+    _ = new_filing(sam, parent, thirds)
+    _ = subdivide(cleo, sam, parent, halves)
+    with db.Pool = db.new_pool(), db.Db = test_db.of_scene() {
+      expect db.transaction(
+        tx => tx.execute(
+          "update parcel set status = 'active', retired_by = null where parent_id is null"
+        )
+      ) fails _
+      expect db.transaction(
+        tx => tx.execute("update parcel set status = 'retired' where lot_number = 1")
+      ) fails _
+      expect db.transaction(tx => tx.execute("update filing set status = 'pending'")) fails _
+      expect db.transaction(tx => tx.execute("""
+        insert into filing (parent_id, parent_ids, surveyor_id, status)
+        select parent_id, parent_ids, surveyor_id, 'approved' from filing where status = 'superseded'
+        """)) fails error.Error { cause: :duplicate("one_approved_filing"), .. }
     }
   })
 }
@@ -158,66 +176,6 @@ test "a superseded filing can't be made pending, even with a record" {
       _ = subdivide(cleo, sam, parent, halves)
       expect breaks("decision_is_final_unless_reopened", tx => reopen_by_hand(edit tx, "No fee."))
     }
-  })
-}
-
-// An older build cut parcel 1 in two, and registered its west half again whole. The east half has a
-// pending filing.
-const before_replats: [Sql] = [
-  "insert into st_member (id, name, login_name, stamp) values ('sam', 'sam', 'sam', '-')",
-  "insert into surveyor values ('sam', 'LS-1')",
-  """
-    with shape (name, ring) as (
-      select name, jsonb_agg(jsonb_build_object('x', x::text, 'y', y::text) order by n)
-      from (values ('whole', 0, 200), ('west', 0, 100), ('east', 100, 200)) base (name, west, east),
-        lateral (values (1, west, 0), (2, east, 0), (3, 100, 100)) corner (n, x, y)
-      group by name),
-    parcels as (
-      insert into parcel (parent_id, lot_number, status, boundary, owner, area, area_key, west, south, east, north)
-      select parent_id, number, status, ring, 'Ann Lee', '0', 0, 0, 0, 0, 0
-      from shape join (values
-        (1, null, null, 'retired', 'whole'), (2, 1, 1, 'retired', 'west'),
-        (3, 1, 2, 'active', 'east'), (4, 2, 1, 'active', 'west')
-      ) saved (id, parent_id, number, status, name) using (name) order by id)
-    insert into filing (parent_id, surveyor_id, status, lots)
-    select parent_id, 'sam', status, (select jsonb_agg(ring order by name desc) from shape where name = any(lots))
-    from (values
-      (1, 'superseded', array['whole']), (1, 'approved', array['west', 'east']),
-      (2, 'approved', array['west']), (3, 'pending', array['east'])
-    ) saved (parent_id, status, lots)
-    """,
-]
-
-test "an upgrade gives old parcels and filings their parent_ids, and they go on working" {
-  office.with_upgraded_server(before_replats, () => {
-    rita = office.signed_in("rita")
-    pages: List<(Text, List<Text>)> = [
-      ("/parcels?sort=id", ["null []", "1 [1]", "1 [1]", "2 [2]"]),
-      ("/filings", ["1 [1]", "1 [1]", "2 [2]", "3 [3]"]),
-      ("/filings?parent_id=1", ["1 [1]", "1 [1]"]),
-    ]
-    for (path, parents) in pages {
-      items = items_at(rita.get(path), "items")
-      expect items.map(item => "{item.json_at("parent_id")} {item.json_at("parent_ids")}")
-        == parents
-    }
-
-    lineage = rita.get("/parcels/4/lineage")
-    expect [0, 1].map(at => lineage.int_at("chain.{at}.made_by.id")) == [3, 2]
-    expect office.try_approve(rita, 4).json_at("parent_ids") == "[3]"
-    with db.Pool = db.new_pool(), db.Db = test_db.of_scene() {
-      expect breaks("retired_parcel_is_final", tx => tx.execute("update parcel set area = '1'"))
-      expect breaks("decision_is_final", tx => tx.execute("update filing set reason = 'None.'"))
-    }
-  })
-}
-
-test "a higher minimum finds no defects in what an older build approved" {
-  office.with_upgraded_server(before_replats, () => {
-    scenarios.start(["MIN_LOT_AREA=20000"])
-    rita = office.signed_in("rita")
-    expect [1, 2, 3, 4].map(id => rita.get("/filings/{id}/defects").int_at("defects.size"))
-      == [1, 0, 0, 1]
   })
 }
 

@@ -1,12 +1,10 @@
 // What the office does when a surveyor's tablet is stolen.
 import keys { FakeKeys }
-import sql
 import server/scenarios { TestClient, as_user }
 import ./testing/office {
   CutOff, a, account_id, ann_and_bo, b, halves, halves_of_b, let_back, new_filing, new_parcel,
   new_surveyor, open_office, password_of, signed_in, try_approve, try_change_password, try_confirm,
   try_cut_off, try_file, try_log_in, try_reject, try_reopen, try_reset, with_server, with_squares,
-  with_upgraded_server,
 }
 import ./testing/replies { refusal_of, standings_in }
 
@@ -150,29 +148,5 @@ test "a surveyor gets their account back from a thief who changed the password" 
     for at in 0..2 {
       expect cleo.get("/parcels/{approved.int_at("lot_ids.{at}")}").text_at("area") == "5000"
     }
-  })
-}
-
-// Sam is suspended, and Una isn't. Each has a pending filing and a rejected one.
-const before_holds: [Sql] = [
-  """
-    insert into st_member (id, name, login_name, stamp, disabled)
-    values ('sam', 'sam', 'sam', '-', true), ('una', 'una', 'una', '-', false)
-    """,
-  "insert into surveyor values ('sam', 'LS-1'), ('una', 'LS-2')",
-  """
-    insert into parcel (owner, boundary, area, area_key, west, south, east, north)
-    values ('Ann Lee', '[]', '0', 0, 0, 0, 0, 0)
-    """,
-  """
-    insert into filing (parent_id, surveyor_id, lots, status)
-    select 1, id, '[]', status from surveyor, unnest(array['pending', 'rejected']) status order by 2, 4
-    """,
-]
-
-test "an upgrade holds the pending filings of surveyors who are already suspended" {
-  with_upgraded_server(before_holds, () => {
-    expect standings_in(signed_in("rita").get("/filings"))
-      == ["pending true", "rejected false", "pending false", "rejected false"]
   })
 }

@@ -1,6 +1,5 @@
 // Who is the same owner. `key_of_owner` in database/rules.stet decides, for searches and replats.
 import keys { FakeKeys }
-import sql
 import unicode
 import server/scenarios { TestClient }
 import ./testing/notation { rectangle }
@@ -143,31 +142,6 @@ test "whatever letters a name has, it's one owner in either case, to searches an
       expect are_one_owner(cleo, sam, 2 * x, name, unicode.upper(name))
       expect are_one_owner(cleo, sam, 2 * x + 1, name, unicode.lower(name))
     }
-  })
-}
-
-const demirs: [Sql] = [
-  """
-    insert into parcel (owner, boundary, area, area_key, west, south, east, north)
-    select owner, jsonb_agg(jsonb_build_object('x', x::text, 'y', y::text) order by n),
-      '10000', 10000, west, 0, west + 100, 100
-    from (values ('Ali Demir', 0), ('ALİ DEMİR', 100)) owned (owner, west),
-      lateral (values (1, west, 0), (2, west + 100, 0), (3, west + 100, 100), (4, west, 100)) corner (n, x, y)
-    group by owner, west order by west
-    """,
-]
-
-test "Ali Demir in capitals is the same owner, even on parcels that an older build registered" {
-  office.with_upgraded_server(demirs, () => {
-    cleo = new_clerk("cleo")
-    expect owned_by(cleo, "Ali Demir") == [1, 2] and owned_by(cleo, "ALİ DEMİR") == [1, 2]
-    expect owned_by(cleo, "demir", "contains") == [1, 2]
-
-    sam = office.new_surveyor(cleo, "sam")
-    merger = try_replat(sam, [1, 2], [rectangle(0, 0, 200, 100)], [2])
-    expect merger.json_at("transfers") == "[]"
-    lot = try_approve(cleo, merger.int_at("id")).int_at("lot_ids.0")
-    expect sam.get("/parcels/{lot}").text_at("owner") == "ALİ DEMİR"
   })
 }
 

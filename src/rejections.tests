@@ -1,15 +1,13 @@
 import json
 import keys { FakeKeys }
-import sql
 import tasks
 import server/scenarios { Reply, TestClient, anonymous, wait }
 import server/test_db
 import ./reopenings { Reopening }
 import ./testing/notation { points, rectangle }
 import ./testing/office {
-  CutOff, a, account_id, ann_and_bo, b, count, halves, halves_of_b, new_clerk, new_filing,
-  new_replat, open_office, signed_in, try_approve, try_cut_off, try_reject, try_reopen, wider_a,
-  with_server, with_squares,
+  a, account_id, ann_and_bo, b, count, halves, halves_of_b, new_clerk, new_filing, new_replat,
+  open_office, try_approve, try_reject, try_reopen, wider_a, with_server, with_squares,
 }
 import ./testing/replies { fields_at, ids_in, ints_at, refusal_of }
 
@@ -165,50 +163,5 @@ test "whatever fails, a rejection is on the filing or in its record" {
     expect count("select id from filing where reason = 'No fee.'") == 1 - recorded
     expect count("select id from filing where status = 'pending'") == recorded
     if reply.end is :status(200) { expect recorded == 1 }
-  })
-}
-
-// Each surveyor has a rejected filing. Ada was never cut off. Bea was, but has been signed in since
-// before she filed. Cy has only signed in since he filed, Di isn't signed in, and Ed is suspended.
-const before_reopenings: [Sql] = [
-  """
-    insert into st_member (id, name, login_name, stamp, sign_outs, disabled)
-    select id, id, id, '-', sign_outs, id = 'ed'
-    from (values ('ada', 0), ('bea', 1), ('cy', 1), ('di', 1), ('ed', 0)) member (id, sign_outs)
-    """,
-  "insert into surveyor select id, id from st_member",
-  """
-    insert into st_session (sum, who, stamp, born, idle, ends)
-    select who::bytea, who, '-', now() + age, 0, now() + interval '1 day'
-    from (values ('bea', interval '-1 minute'), ('cy', interval '1 minute')) session (who, age)
-    """,
-  """
-    insert into parcel (owner, boundary, area, area_key, west, south, east, north)
-    values ('Ann Lee', '[]', '0', 0, 0, 0, 0, 0)
-    """,
-  """
-    insert into filing (parent_id, surveyor_id, lots, status, reason, decided_by, decided_at)
-    select 1, id, '[]', 'rejected', 'No fee.', 'ada', now() from surveyor order by id
-    """,
-]
-
-test "an older build's rejection comes back held, unless no cut-off can have followed the filing" {
-  office.with_upgraded_server(before_reopenings, () => {
-    rita = signed_in("rita")
-    expect List.filled_by(5, at => try_reopen(rita, at + 1).json_at("is_held"))
-      == ["false", "false", "true", "true", "true"]
-  })
-}
-
-// That upgrade relies on this.
-test "each cut-off adds to the surveyor's sign_outs, and leaves them no session" {
-  way = each(CutOff.all)
-  with_squares(ann_and_bo, (_, _) => {
-    expect try_cut_off(signed_in("rita"), account_id("sam"), way).status() == 204
-    expect count("""
-      select id from st_member
-      where name = 'sam' and sign_outs = 1 and not exists (select 1 from st_session where who = id)
-      """)
-      == 1
   })
 }

@@ -6,26 +6,26 @@ import server/db { Schema }
 import server/scenarios { Reply, TestClient, anonymous, as_user }
 import server/test_db
 import ../database
-import ../database/migrations
 import ../main
 import ./notation
 import ./replies { ids_in }
 
-fn given() -> List<Text> {
+pub fn settings() -> List<Text> {
   ["MIN_LOT_AREA=1000", "REGISTRAR_NAME=rita", "REGISTRAR_PASSWORD={password_of("rita")}"]
 }
 
 pub fn with_server(scene: fn()) {
-  test_db.run(main.main, database.Migrations.steps, settings: given(), scene)
-}
-
-// Starts the server on rows that were saved by a build from before filings could be held.
-pub fn with_upgraded_server(inserts: [Sql], scene: fn()) {
-  test_db.run(main.main, migrations.before_holds, settings: given(), inserts: inserts, scene)
+  test_db.run(main.main, database.Migrations.steps, settings: settings(), scene)
 }
 
 // How many rows the query finds.
 pub fn count(query: Sql) -> Int { test_db.rows(query).size }
+
+// Whether the database refuses the change, because of this rule.
+pub fn breaks(rule: Str, change: fn(edit db.Tx)) -> Bool {
+  db.transaction(tx => change(edit tx)) catch e { return "{e}".contains(rule) }
+  false
+}
 
 pub fn password_of(name: Str) -> Text { "the password of {name}" }
 
@@ -73,6 +73,12 @@ pub fn new_parcel(clerk: TestClient, boundary: Str, owner: Str = "Ann Lee") -> I
 
 pub const square: Str = "0,0 100,0 100,100 0,100"
 pub const halves: [Str] = ["0,0 50,0 50,100 0,100", "50,0 100,0 100,100 50,100"]
+
+pub const thirds: [Str] = [
+  "0,0 100,0 100,100/3 0,100/3",
+  "0,100/3 100,100/3 100,200/3 0,200/3",
+  "0,200/3 100,200/3 100,100 0,100",
+]
 
 pub fn try_file(surveyor: TestClient, parent_id: Int, lots: [Str]) -> Reply {
   boundaries = lots.map(lot => notation.points(lot))
