@@ -14,7 +14,8 @@ from contextlib import contextmanager, nullcontext
 from fractions import Fraction
 
 sys.path.insert(0, os.path.join(os.path.dirname(__file__), "..", "test"))
-from office import Office, band, call, log_in, psql, rectangle, ring, send
+from office import Office, Surveyor, filing_body, prepare_longest_replat, psql, replat_body, send
+from shapes import band, most_triangles, rectangle
 
 DATABASE_URL = os.environ["DATABASE_URL"]
 MAX_SECONDS = 10
@@ -44,22 +45,20 @@ def promptly(what, request):
     return reply
 
 
-def file_often(office, body, times):
+def file_often(surveyor, body, times):
+    """Keeps just the id from each reply, since a report can be megabytes."""
     with ThreadPoolExecutor(3) as pool:
-        return list(pool.map(
-            lambda _: call(office.surveyor, "POST", "/filings", body, 201)["id"], range(times)))
+        return list(pool.map(lambda _: {"id": surveyor.submit(body)["id"]}, range(times)))
 
 
-def standings(office, after=""):
+def standings(office):
     """The status of each of Sam's filings, and whether it's held."""
-    page = office.get(f"/filings?surveyor_id={office.surveyor_id}&after={after}")
-    rest = standings(office, page["next"]) if page.get("next") else []
-    return [(filing["status"], filing["is_held"]) for filing in page["items"]] + rest
+    return [(filing["status"], filing["is_held"]) for filing in office.filings(f"surveyor_id={office.sam.id}")]
 
 
-def cut_off(office, way, token, count):
-    promptly(way, lambda: office.cut_off(way))
-    call(token, "GET", "/filings", status=401)
+def cut_off(office, way, sam, count):
+    promptly(way, lambda: office.cut_off(sam, way))
+    sam.get("/filings", 401)
     assert standings(office) == [("pending", True)] * count
 
 
@@ -71,9 +70,8 @@ def others_at_work(office, una):
     def divide_parcels():
         while not is_over.is_set():
             x = 5000 + 2 * random.randrange(10**9)
-            lots = [ring(rectangle(x, y, x + 1, y + 1)) for y in range(2)]
-            body = {"parent_id": office.register(rectangle(x, 0, x + 1, 2)), "lots": lots}
-            office.approve(call(una, "POST", "/filings", body, 201))
+            parent = office.register(rectangle(x, 0, x + 1, 2))
+            office.approve(una.file(parent, [rectangle(x, y, x + 1, y + 1) for y in range(2)]))
             is_over.wait(2)
 
     with ThreadPoolExecutor(1) as pool:
@@ -89,18 +87,19 @@ def others_at_work(office, una):
 
 def exact_bands(office):
     """Ten bands of 1,000 corners, in 1.8 MB of digits that don't compress."""
-    def near(share):
+    def along(share):
+        """A coordinate this far from -1/9 to -1, as long as any can be. All share a denominator."""
         return Fraction(-(10**39 + int(share * 8e39) + random.randrange(10**36)), 9 * 10**39 + 1)
 
-    west, east = near(0), near(1)
+    west, east = along(0), along(1)
     lines = [
-        [(x, near(n / 10)) for x in [west] + [near(i / 499) for i in range(1, 499)] + [east]]
+        [(x, along(n / 10)) for x in [west] + [along(i / 499) for i in range(1, 499)] + [east]]
         for n in range(11)
     ]
     whole = band(lines[0], lines[10])
     parent = office.register(whole)
-    lots = [ring(band(lines[n], lines[n + 1])) for n in range(10)]
-    return {"parent_id": parent, "lots": lots}, parent, whole
+    lots = [band(lines[n], lines[n + 1]) for n in range(10)]
+    return filing_body(parent, lots), parent, whole
 
 
 def bands_with_gaps(office):
@@ -109,13 +108,14 @@ def bands_with_gaps(office):
                 for i in range(500)]
 
     parent = office.register(SQUARE)
-    lots = [ring(band(line(100 * n + 5), line(100 * n + 95))) for n in range(10)]
-    return {"parent_id": parent, "lots": lots}, parent, SQUARE
+    lots = [band(line(100 * n + 5), line(100 * n + 95)) for n in range(10)]
+    return filing_body(parent, lots), parent, SQUARE
 
 
 def longest_replat(office):
-    body, last = office.longest_replat()
-    return body, body["parent_ids"][-1], last
+    parents, lots, owner_from = prepare_longest_replat(office)
+    whole, _ = most_triangles()
+    return replat_body(parents, lots, owner_from), parents[-1], whole
 
 
 # ## Cases
@@ -123,54 +123,54 @@ def longest_replat(office):
 def busy_office(office, filing, is_busy_all_along=False):
     una = office.add_surveyor("una")
     with others_at_work(office, una) if is_busy_all_along else nullcontext():
-        ids = file_often(office, filing(office)[0], 900)
+        filed = file_often(office.sam, filing(office)[0], 900)
 
     with others_at_work(office, una):
-        token = office.surveyor
+        sam = office.sam
         for way in Office.CUT_OFFS:
-            cut_off(office, way, token, len(ids))
-            token = office.let_back()
-            for id in ids:
-                call(token, "POST", f"/filings/{id}/confirm", status=204)
+            cut_off(office, way, sam, len(filed))
+            sam = office.let_back(sam)
+            for receipt in filed:
+                sam.confirm(receipt)
 
 
 def busy_thief(office, filing):
-    ids = file_often(office, filing(office)[0], 900)
-    cut_off(office, "end sign-ins", office.surveyor, len(ids))
-    token, confirmed = log_in("sam"), threading.Semaphore(0)
+    filed = file_often(office.sam, filing(office)[0], 900)
+    cut_off(office, "end sign-ins", office.sam, len(filed))
+    sam, confirmed = Surveyor("sam"), threading.Semaphore(0)
 
-    def confirm_all(own_ids):
-        for id in own_ids:
-            status, _ = send(token, "POST", f"/filings/{id}/confirm")
+    def confirm_all(own):
+        for receipt in own:
+            status, _ = send(sam.token, "POST", f"/filings/{receipt['id']}/confirm")
             if status == 401:
                 return
             confirmed.release()
 
     # The newest go first, so that a cut-off meets them as late as it can.
     with ThreadPoolExecutor(8) as pool:
-        thieves = [pool.submit(confirm_all, ids[-n::-8]) for n in range(1, 9)]
+        thieves = [pool.submit(confirm_all, filed[-n::-8]) for n in range(1, 9)]
         for _ in range(50):
             assert confirmed.acquire(timeout=60)
         assert not any(thief.done() for thief in thieves)
-        cut_off(office, "suspend", token, len(ids))
-    assert standings(office) == [("pending", True)] * len(ids)
+        cut_off(office, "suspend", sam, len(filed))
+    assert standings(office) == [("pending", True)] * len(filed)
 
 
 def crowded_parcel(office, filing, is_suspended=False):
     body, parent, whole = filing(office)
-    ids = file_often(office, body, 1000)
+    filed = file_often(office.sam, body, 1000)
     if is_suspended:
-        cut_off(office, "suspend", office.surveyor, len(ids))
+        cut_off(office, "suspend", office.sam, len(filed))
 
     una = office.add_surveyor("una")
-    unas = call(una, "POST", "/filings", {"parent_id": parent, "lots": [ring(whole)]}, 201)
+    unas = una.file(parent, [whole])
     with others_at_work(office, una):
         [lot] = promptly("approve", lambda: office.approve(unas))["lot_ids"]
     assert office.get(f"/parcels/{lot}")["area"] == office.get(f"/parcels/{parent}")["area"]
-    assert standings(office) == [("superseded", False)] * len(ids)
+    assert standings(office) == [("superseded", False)] * len(filed)
 
     lots = [[{axis: str(Fraction(at[axis])) for axis in "xy"} for at in lot] for lot in body["lots"]]
-    assert all(office.get(f"/filings/{id}")["lots"] == lots for id in ids)
+    assert all(office.get(f"/filings/{receipt['id']}")["lots"] == lots for receipt in filed)
 
 
 CASES = {

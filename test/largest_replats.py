@@ -4,7 +4,8 @@ import random
 import time
 from fractions import Fraction
 
-from office import Office, area, band, near, rectangle, wavy
+from office import Office
+from shapes import area, band, near, rectangle, wavy
 
 DEED = "Book 1, page 1"
 
@@ -19,16 +20,16 @@ def most_parents_and_lots():
     cells = [(x, y) for x in range(10, 60) for y in range(0, 100, 2)]
     lots = [rectangle(x, y, x + 1, y + 2) for x, y in cells]
     owners = [parents[y] for _, y in cells]
-    assert office.replat(parents, lots, owners, 422)["code"] == "too_tangled"
+    assert office.sam.replat(parents, lots, owners, 422)["code"] == "too_tangled"
 
     # The same land in triangles, none of which crosses a line.
     cells = [(x, y) for x in range(10, 58, 3) for y in range(100)]
     lots = [[(x, y), (x + 3, y + 1), third] for x, y in cells for third in [(x + 3, y), (x, y + 1)]]
     owners = [parents[lot[0][1]] for lot in lots] + [parents[-1]]
-    filing = office.replat(parents, lots + [rectangle(58, 0, 60, 100)], owners)
+    filing = office.sam.replat(parents, lots + [rectangle(58, 0, 60, 100)], owners)
     assert [transfer["area"] for transfer in filing["transfers"]] == ["2"] * 99
 
-    rivals = [office.replat(parents, [lots[0]], parents[:1]) for _ in range(999)]
+    rivals = [office.sam.replat(parents, [lots[0]], parents[:1]) for _ in range(999)]
     office.reject(filing)
     assert office.reopen(filing)["parent_ids"] == parents
     ids = office.approve(filing, deed=DEED)["lot_ids"]
@@ -68,7 +69,7 @@ def longest_areas():
     parents = register_all(boundaries + [band(lines[n], lines[n + 1]) for n in range(8)])
     lots = [new + [(1, -1)], new + [(0, 1), (0, -1)]]
     lots += [band(moved[n], moved[n + 1]) for n in range(8)]
-    filing = office.replat(parents, lots, [parents[2]] * 2 + parents[4:] + parents[-1:])
+    filing = office.sam.replat(parents, lots, [parents[2]] * 2 + parents[4:] + parents[-1:])
     transfers = office.approve(filing, deed=DEED)["transfers"]
     assert len(transfers) == 11 and transfers == filing["transfers"]
     assert Fraction(transfers[-1]["area"]) == area(band(moved[6], lines[7]))
@@ -81,7 +82,7 @@ def deepest_lineage():
             lots = [rectangle(0, 200, 1, 202), rectangle(1, 200, 2, 202)]
         else:
             lots = [rectangle(0, 200, 2, 201), rectangle(0, 201, 2, 202)]
-        ids = office.approve(office.replat(ids, lots, ids), deed=DEED)["lot_ids"]
+        ids = office.approve(office.sam.replat(ids, lots, ids), deed=DEED)["lot_ids"]
 
     began = time.time()
     lineage = office.get(f"/parcels/{ids[0]}/lineage")

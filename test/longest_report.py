@@ -3,7 +3,8 @@
 # route that lists defects has to find room for them all.
 import random
 
-from office import Office, near
+from office import Office
+from shapes import near
 
 
 def spike(n):
@@ -20,7 +21,7 @@ far_off = [[(n, 9), (n + 1, 9), (n, 10)] for n in range(3160)]
 
 with Office() as office:
     parent = office.register([(5, 5), (6, 5), (5, 6)])
-    filing = office.file(parent, spikes + across + covers + far_off)
+    filing = office.sam.file(parent, spikes + across + covers + far_off)
     assert len(filing["defects"]) > 50_000
     assert office.get(f"/filings/{filing['id']}/defects")["defects"] == filing["defects"]
     assert office.approve(filing, 422)["defects"] == filing["defects"]
@@ -31,4 +32,4 @@ with Office() as office:
     parents = [office.register(strip) for strip in strips]
     more = [spike(n) for n in range(324, 396, 4)]
     lots = spikes + across + more + [[(y, x) for x, y in lot] for lot in more] + covers + far_off[36:]
-    assert office.replat(parents, lots, parents[:1] * len(lots), 422)["code"] == "too_tangled"
+    assert office.sam.replat(parents, lots, parents[:1] * len(lots), 422)["code"] == "too_tangled"

@@ -8,7 +8,8 @@ import socket
 import subprocess
 import sys
 import time
-from fractions import Fraction
+
+from shapes import most_triangles, rectangle, ring
 
 PORT = int(os.environ["PORT"])
 PASSWORD = "a password for tests"
@@ -52,7 +53,7 @@ def call(token, method, path, body=None, status=200):
 
 
 def log_in(name):
-    return call(None, "POST", "/login", {"name": name, "password": PASSWORD})["token"]
+    return call(None, "POST", "/login", {"name": name, "password": PASSWORD})
 
 
 def psql(statement):
@@ -60,44 +61,39 @@ def psql(statement):
     return subprocess.run(command, check=True, stdout=subprocess.PIPE, text=True).stdout.strip()
 
 
-def rectangle(west, south, east, north):
-    return [(west, south), (east, south), (east, north), (west, north)]
+def filing_body(parent, lots):
+    return {"parent_id": parent, "lots": [ring(lot) for lot in lots]}
 
 
-def ring(corners):
-    return [{"x": str(x), "y": str(y)} for x, y in corners]
+def replat_body(parents, lots, owner_from):
+    return {"parent_ids": parents, "owner_from": owner_from, "lots": [ring(lot) for lot in lots]}
 
 
-def area(corners):
-    edges = zip(corners, corners[1:] + corners[:1])
-    return abs(sum(Fraction(x1 * y2 - x2 * y1) for (x1, y1), (x2, y2) in edges)) / 2
+class Surveyor:
+    """One sign-in of a surveyor's."""
 
+    def __init__(self, name):
+        account = log_in(name)
+        self.name, self.id, self.token = name, account["id"], account["token"]
 
-def near(value):
-    """A fraction close to a value between -1 and 1, with a denominator of its own of 40 digits."""
-    denominator = random.randrange(10**39, 10**40)
-    return Fraction(round(value * denominator), denominator)
+    def get(self, path, status=200):
+        return call(self.token, "GET", path, status=status)
 
+    def submit(self, body, status=201):
+        return call(self.token, "POST", "/filings", body, status)
 
-def wavy(y):
-    """A line from west to east, whose coordinates share no denominator."""
-    return [(near(i / 501), near(y + random.random() / 100)) for i in range(500)]
+    def file(self, parent, lots, status=201):
+        return self.submit(filing_body(parent, lots), status)
 
+    def replat(self, parents, lots, owner_from, status=201):
+        return self.submit(replat_body(parents, lots, owner_from), status)
 
-def band(south, north):
-    return south + north[::-1]
-
-
-def wavy_bands():
-    """A parent and ten lots that tile it, each of 1,000 corners. They are slow to check."""
-    lines = [wavy(n / 11) for n in range(11)]
-    for line in lines:
-        line[0], line[-1] = (0, line[0][1]), (1, line[-1][1])
-    return band(lines[0], lines[10]), [band(lines[n], lines[n + 1]) for n in range(10)]
+    def confirm(self, filing):
+        call(self.token, "POST", f"/filings/{filing['id']}/confirm", status=204)
 
 
 class Office:
-    """A running server, with a clerk and a surveyor signed in."""
+    """A running server, with a clerk and the surveyor Sam signed in."""
 
     CUT_OFFS = {
         "suspend": ("PUT", "suspension", None),
@@ -108,9 +104,8 @@ class Office:
     def __enter__(self):
         self.server = start()
         try:
-            self.clerk = log_in("rita")
-            self.surveyor = self.add_surveyor("sam")
-            self.surveyor_id = self.get("/surveyors")["items"][0]["id"]
+            self.clerk = log_in("rita")["token"]
+            self.sam = self.add_surveyor("sam")
         except BaseException:
             self.server.kill()
             raise
@@ -127,19 +122,24 @@ class Office:
     def get(self, path):
         return call(self.clerk, "GET", path)
 
+    def filings(self, query, after=""):
+        """The filings on every page."""
+        page = self.get(f"/filings?{query}&after={after}")
+        return page["items"] + (self.filings(query, page["next"]) if page.get("next") else [])
+
     def add_surveyor(self, name):
         body = {"name": name, "password": PASSWORD, "license": f"LS-{name}"}
         call(self.clerk, "POST", "/surveyors", body, 201)
-        return log_in(name)
+        return Surveyor(name)
 
-    def cut_off(self, way):
+    def cut_off(self, surveyor, way):
         method, part, body = self.CUT_OFFS[way]
-        call(self.clerk, method, f"/accounts/{self.surveyor_id}/{part}", body, 204)
+        call(self.clerk, method, f"/accounts/{surveyor.id}/{part}", body, 204)
 
-    def let_back(self):
-        call(self.clerk, "DELETE", f"/accounts/{self.surveyor_id}/suspension", status=204)
-        self.surveyor = log_in("sam")
-        return self.surveyor
+    def let_back(self, surveyor):
+        """Lifts any suspension, and returns a new sign-in."""
+        call(self.clerk, "DELETE", f"/accounts/{surveyor.id}/suspension", status=204)
+        return Surveyor(surveyor.name)
 
     def register(self, corners, owner="Ann"):
         body = {"owner": owner, "boundary": ring(corners)}
@@ -147,23 +147,6 @@ class Office:
 
     def correct(self, parcel, corners):
         return call(self.clerk, "PUT", f"/parcels/{parcel}/boundary", {"boundary": ring(corners)})
-
-    def file(self, parent, lots, status=201):
-        body = {"parent_id": parent, "lots": [ring(lot) for lot in lots]}
-        return call(self.surveyor, "POST", "/filings", body, status)
-
-    def replat(self, parents, lots, owner_from, status=201):
-        body = {"parent_ids": parents, "owner_from": owner_from, "lots": [ring(lot) for lot in lots]}
-        return call(self.surveyor, "POST", "/filings", body, status)
-
-    def longest_replat(self):
-        """Registers 100 parents. Returns a faulty replat of them with 3,332 lots, and the last one's boundary."""
-        last = rectangle(10, 0, 59, 34)
-        parents = [self.register(rectangle(60, y, 61, y + 1)) for y in range(99)] + [self.register(last)]
-        cells = [(x, y) for x in range(10, 59) for y in range(34)]
-        lots = [[(x, y), (x + 1, y + 1), third] for x, y in cells for third in [(x + 1, y), (x, y + 1)]]
-        owner_from = [random.choice(parents[-20:]) for _ in lots]
-        return {"parent_ids": parents, "owner_from": owner_from, "lots": [ring(lot) for lot in lots]}, last
 
     def approve(self, filing, status=200, deed=None):
         body = deed and {"deed": deed}
@@ -174,3 +157,13 @@ class Office:
 
     def reopen(self, filing, status=200):
         return call(self.clerk, "POST", f"/filings/{filing['id']}/reopen", status=status)
+
+
+def prepare_longest_replat(office):
+    """Registers 100 parents. Returns their ids, and a faulty replat's lots and owner_from.
+
+    The last parent and the lots are those of `most_triangles`.
+    """
+    whole, lots = most_triangles()
+    parents = [office.register(rectangle(60, y, 61, y + 1)) for y in range(99)] + [office.register(whole)]
+    return parents, lots, [random.choice(parents[-20:]) for _ in lots]

@@ -6,7 +6,8 @@ import signal
 import threading
 import time
 
-from office import Office, area, wavy_bands
+from office import Office
+from shapes import area, wavy_bands
 
 PAUSE_SECONDS = 4
 
@@ -40,5 +41,5 @@ with Office() as office:
     corrected = paused_after(seconds / 2, lambda: office.correct(other, smaller))
     assert corrected["area"] == str(area(smaller))
 
-    filing, seconds = timed(lambda: office.file(parent, lots))
+    filing, seconds = timed(lambda: office.sam.file(parent, lots))
     assert len(paused_after(seconds / 2, lambda: office.approve(filing))["lot_ids"]) == len(lots)

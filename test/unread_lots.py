@@ -5,7 +5,8 @@
 import time
 from contextlib import contextmanager
 
-from office import Office, call, psql, rectangle, ring
+from office import Office, prepare_longest_replat, psql
+from shapes import most_triangles, rectangle
 
 SESSIONS = "select pid from pg_stat_activity where datname = current_database() and usename = user"
 
@@ -31,18 +32,19 @@ def counting(what):
 
 with Office() as office:
     fetched = {}
-    replat, boundary = office.longest_replat()
-    parent, neighbor = replat["parent_ids"][-1], replat["parent_ids"][0]
-    ordinary = {"parent_id": parent, "lots": replat["lots"]}
-    filings = [call(office.surveyor, "POST", "/filings", body, 201) for body in [replat, ordinary]]
+    parents, lots, owner_from = prepare_longest_replat(office)
+    parent, neighbor = parents[-1], parents[0]
+    boundary, _ = most_triangles()
+    sam = office.sam
+    filings = [sam.replat(parents, lots, owner_from), sam.file(parent, lots)]
 
     for way in Office.CUT_OFFS:
         with counting(way):
-            office.cut_off(way)
+            office.cut_off(sam, way)
         with counting(f"confirm after {way}"):
-            token = office.let_back()
+            sam = office.let_back(sam)
             for filing in filings:
-                call(token, "POST", f"/filings/{filing['id']}/confirm", status=204)
+                sam.confirm(filing)
 
     for change in [office.reject, office.reopen]:
         with counting(change.__name__):
@@ -50,7 +52,7 @@ with Office() as office:
                 change(filing)
 
     with counting("file"):
-        rival = office.replat([parent, neighbor], [boundary, rectangle(60, 0, 61, 1)], [parent, neighbor])
+        rival = sam.replat([parent, neighbor], [boundary, rectangle(60, 0, 61, 1)], [parent, neighbor])
     with counting("supersede"):
         office.approve(rival)
     with counting("list"):
