@@ -67,7 +67,6 @@
   gets 409 `already_done` in place of it, and the filing is in `GET /filings`.
 
 ### Reports
-- The county minimum is a required setting.
 - A replat with defects is told of them, even if mending those would leave it too tangled to accept.
 - An overlap is reported in pieces, one for each set of lots that covers it, and split at the
   edge of the parents' land.
